@@ -1,0 +1,117 @@
+// Exact decimal numbers, with no limit on their digits or their exponents.
+
+import big { Integer, Nat }
+import system
+
+// The value is `coefficient` × 10^`exponent`. One value has many forms, as 1.5 and 1.50 do.
+pub data Number { coefficient: Integer, exponent: Integer }
+
+pub fn Number.new(coefficient: Int, exponent: Int = 0) -> Number {
+  Number { coefficient: Integer.from_int(coefficient), exponent: Integer.from_int(exponent) }
+}
+
+// Reads a finite decimal, such as -12, 1.50, .5, 5. or 6.02E+23, and nothing else.
+pub fn parse(token: [u8]) -> Number? {
+  // No word is a number, so nor is any spelling of NaN or infinity, or one in hexadecimal.
+  claim if result is not none {
+    every byte in token { is_numeric(byte) }
+  }
+
+  // An integer of any length is read as its value.
+  claim if is_integer(token) {
+    result is some(number)
+      and number.coefficient.value() == integer_value(token)
+      and number.exponent.value() == 0
+  }
+
+  marker = token.find_where(byte => byte is 'e' | 'E') else return parse_plain(token)
+  plain = try parse_plain(token[..marker])
+  exponent = try parse_integer(token[marker + 1..])
+  Number { ..plain, exponent: plain.exponent.add(exponent) }
+}
+
+pub spec fn is_numeric(byte: u8) -> Bool { byte is '0'..='9' | '+' | '-' | '.' | 'e' | 'E' }
+
+spec fn without_sign(token: [u8]) -> [u8] {
+  if token.size > 0 and token[0] is '+' | '-' { token[1..] } else { token }
+}
+
+pub spec fn is_integer(token: [u8]) -> Bool {
+  digits = without_sign(token)
+  digits.size > 0 and every byte in digits { '0' <= byte <= '9' }
+}
+
+pub spec fn integer_value(token: [u8]) -> Int {
+  magnitude = value_of_digits(without_sign(token), 10)
+  if token.size > 0 and token[0] == '-' { -magnitude } else { magnitude }
+}
+
+// With a point, the digits on both sides are read as one integer, and those after it set the scale.
+pub proof fn point_is_read(token: [u8], whole: [u8], fraction: [u8]) {
+  require token == whole + ['.'] + fraction
+  require is_integer(whole), every byte in fraction { '0' <= byte <= '9' }
+  claim parse(token) is some(number)
+    and number.coefficient.value() == integer_value(whole + fraction)
+    and number.exponent.value() == -fraction.size
+}
+
+// An exponent moves the point of what comes before it.
+pub proof fn exponent_is_read(token: [u8], plain: [u8], marker: u8, exponent: [u8]) {
+  require token == plain + [marker] + exponent
+  require not plain.has('e'), not plain.has('E'), marker is 'e' | 'E', is_integer(exponent)
+  claim if parse(plain) is some(before) {
+    parse(token) is some(number)
+      and number.coefficient.value() == before.coefficient.value()
+      and number.exponent.value() == before.exponent.value() + integer_value(exponent)
+  }
+}
+
+// Reads a number that has no exponent.
+fn parse_plain(token: [u8]) -> Number? {
+  (is_negative, unsigned) = cut_sign(token)
+  (whole, after_point) = unsigned.cut('.')
+  fraction = after_point else []
+  magnitude = try parse_digits(concat([whole, fraction]))
+  Number {
+    coefficient: Integer.from_sign_and_magnitude(is_negative, magnitude),
+    exponent: Integer.from_int(-fraction.size),
+  }
+}
+
+// Reads digits after an optional sign, with no point and no exponent.
+pub fn parse_integer(token: [u8]) -> Integer? {
+  claim (result is not none) == is_integer(token)
+  claim if result is some(integer) { integer.value() == integer_value(token) }
+
+  (is_negative, digits) = cut_sign(token)
+  Integer.from_sign_and_magnitude(is_negative, try parse_digits(digits))
+}
+
+fn parse_digits(digits: [u8]) -> Nat? { Nat.parse_decimal(try digits.utf8(), system.no_limit) }
+
+// Returns whether there's a minus sign, and what follows any sign.
+fn cut_sign(token: [u8]) -> (Bool, [u8]) {
+  match token {
+    ['-', ..] => (true, token[1..])
+    ['+', ..] => (false, token[1..])
+    else => (false, token)
+  }
+}
+
+// A number is printed with an exponent if it would otherwise need more zeros than this.
+const max_padding = 40
+
+pub Number is Shown {
+  fn text(self) -> Text {
+    sign = if @coefficient.negative { "-" } else { "" }
+    digits = @coefficient.magnitude.decimal()
+    if @exponent.is_zero() { return "{sign}{digits}" }
+    if @exponent.neg().to_int() is some(places) and 0 < places <= digits.size + max_padding {
+      padded = digits.pad_start(places + 1, '0')
+      point = padded.size - places
+      return "{sign}{padded[..point]}.{padded[point..]}"
+    }
+
+    "{sign}{digits}e{@exponent}"
+  }
+}

@@ -10,6 +10,10 @@ pub fn Number.new(coefficient: Int, exponent: Int = 0) -> Number {
   Number { coefficient: Integer.from_int(coefficient), exponent: Integer.from_int(exponent) }
 }
 
+pub fn Number.negated(self) -> Number {
+  Number { coefficient: @coefficient.neg(), exponent: @exponent }
+}
+
 // Reads a finite decimal, such as -12, 1.50, .5, 5. or 6.02E+23, and nothing else.
 pub fn parse(token: [u8]) -> Number? {
   // No word is a number, so nor is any spelling of NaN or infinity, or one in hexadecimal.

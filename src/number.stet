@@ -83,12 +83,19 @@ fn parse_plain(token: [u8]) -> Number? {
 }
 
 // Reads digits after an optional sign, with no point and no exponent.
-pub fn parse_integer(token: [u8]) -> Integer? {
+fn parse_integer(token: [u8]) -> Integer? {
   claim (result is not none) == is_integer(token)
   claim if result is some(integer) { integer.value() == integer_value(token) }
 
   (is_negative, digits) = cut_sign(token)
   Integer.from_sign_and_magnitude(is_negative, try parse_digits(digits))
+}
+
+pub fn is_written_as_integer(token: [u8]) -> Bool {
+  claim result == is_integer(token)
+
+  (_, digits) = cut_sign(token)
+  digits.size > 0 and digits.all(byte => byte.is_digit())
 }
 
 fn parse_digits(digits: [u8]) -> Nat? { Nat.parse_decimal(try digits.utf8(), system.no_limit) }

@@ -1,0 +1,82 @@
+// Whether one token of an output matches one token of the answer.
+
+import ./distance
+import ./number { Number }
+import ./tolerance { Tolerance }
+
+// An integer is written with digits alone, and a decimal has a point or an exponent.
+pub type Value = word([u8]) | integer(Number) | decimal(Number)
+
+pub fn Value.of(token: [u8]) -> Value {
+  claim match result {
+    :word(word) => word == token and number.parse(token) is none
+    :integer(integer) => number.is_integer(token) and number.parse(token) == some(integer)
+    :decimal(decimal) => not number.is_integer(token) and number.parse(token) == some(decimal)
+  }
+
+  value = number.parse(token) else return :word(token)
+  if number.is_written_as_integer(token) { :integer(value) } else { :decimal(value) }
+}
+
+pub table Mismatch  | message: Str {
+  different_word    | "a different word"
+  not_a_number      | "not a finite number"
+  different_integer | "a different integer"
+  too_far           | "beyond the tolerance"
+}
+
+pub fn Value.mismatch(self, output: Value, tolerance: Tolerance) -> Mismatch? {
+  match self {
+    :word(expected) => if output is :word(word) and word == expected {
+      none
+    } else {
+      :different_word
+    }
+    :integer(expected) => {
+      (:integer(got) | :decimal(got)) = output else return :not_a_number
+      if distance.compare(expected, got) == 0 { none } else { :different_integer }
+    }
+    :decimal(expected) => {
+      (:integer(got) | :decimal(got)) = output else return :not_a_number
+      if tolerance.allows(expected, got) { none } else { :too_far }
+    }
+  }
+}
+
+// Returns why the output's token doesn't match, or none if it does.
+pub fn mismatch(expected: [u8], output: [u8], tolerance: Tolerance) -> Mismatch? {
+  // A decimal answer is matched up to and at the tolerance, and never beyond it.
+  claim if not number.is_integer(expected)
+      and number.parse(expected) is some(want)
+      and number.parse(output) is some(got)
+      and tolerance.allows(want, got) returns is_allowed {
+    (result is none) == is_allowed
+  }
+
+  // Integers match in value at any length, whatever the tolerance.
+  claim if number.is_integer(expected) and number.is_integer(output) {
+    (result is none) == (number.integer_value(expected) == number.integer_value(output))
+  }
+
+  // The same goes for an integer answer whose output has a point or an exponent.
+  claim if number.is_integer(expected)
+      and number.parse(expected) is some(want)
+      and number.parse(output) is some(got)
+      and distance.compare(want, got) returns order {
+    (result is none) == (order == 0)
+  }
+
+  // What isn't a finite number never matches a numeric answer, and a word matches only itself.
+  claim if number.parse(expected) is none or number.parse(output) is none {
+    (result is none) == (expected == output)
+  }
+
+  // Nobody passes by printing "nan" or "inf", in any spelling.
+  claim if number.parse(expected) is not none and (output.has('n') or output.has('N')) {
+    result == :not_a_number
+  }
+
+  // Most tokens are the same as the answer's, and then needn't be read as numbers.
+  if expected == output { return none }
+  Value.of(expected).mismatch(Value.of(output), tolerance)
+}

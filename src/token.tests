@@ -1,0 +1,56 @@
+import ./tolerance { Limit }
+
+fn judge(expected: Str, output: Str, absolute: Str = "0", relative: Str = "0") -> Mismatch? {
+  limits = Tolerance {
+    absolute: Limit.read(absolute) else panic("a test's tolerance is misspelled"),
+    relative: Limit.read(relative) else panic("a test's tolerance is misspelled"),
+  }
+
+  mismatch(expected, output, limits)
+}
+
+const hair = "000000000000000000000000000000000000001"
+
+test "the absolute tolerance passes, and a hair beyond it fails" {
+  expect judge("1.0", each("1.1", "0.9", "1", "11e-1"), absolute: "0.1") is none
+  expect judge("1.0", each("1.1{hair}", "0.89999999999999999999"), absolute: "0.1") == :too_far
+}
+
+test "the relative tolerance is a share of the answer, and not of the output" {
+  expect judge("-200.0", each("-100", "-300"), relative: "0.5") is none
+  expect judge("-200.0", each("-300.{hair}", "-400", "200"), relative: "0.5") == :too_far
+  expect judge("0.0", "1e-400", relative: "0.5") == :too_far
+}
+
+test "either tolerance is enough, and they don't add up" {
+  expect judge("10.0", "11", absolute: "1", relative: "0.01") is none
+  expect judge("1000.0", "1010", absolute: "1", relative: "0.01") is none
+  expect judge("1000.0", "1010.{hair}", absolute: "1", relative: "0.01") == :too_far
+}
+
+test "with no tolerance, a decimal has to be equal" {
+  expect judge("0.0", each("-0.000", "0")) is none
+  expect judge("0.1", "0.1{hair}") == :too_far
+}
+
+test "an integer gets no tolerance, and may be spelled in any way" {
+  expect judge("5", each("+5", "005", "5.0", "0.5e1"), absolute: "1") is none
+  expect judge("5", each("6", "-5", "5.{hair}"), absolute: "1") == :different_integer
+  long = "9".repeat(20_000)
+  expect judge("{long}8", "0{long}8") is none
+  expect judge("{long}8", "{long}9", relative: "1e-6") == :different_integer
+}
+
+test "what isn't a finite number never matches a number" {
+  output = each("nan", "-NaN", "inf", "Infinity", "0x1", "1f", "일")
+  expect judge(each("1", "1.0", "1e999"), output, absolute: "1e9999") == :not_a_number
+}
+
+test "a word matches only itself" {
+  expect judge("예", "예") is none and judge("nan", "nan") is none
+  expect judge(each("YES", "nan"), each("yes", "NaN", "1")) == :different_word
+}
+
+test "a tolerance can't be negative, or anything but a number" {
+  expect Limit.read(each("-1e-9", "nan", "inf", "", "1%")) is none
+}

@@ -1,0 +1,21 @@
+// An expected answer or a saved output, split into tokens by the club's C module.
+
+import ./legacy { Legacy, Span }
+
+pub type Document { pub readonly bytes: List<u8>, spans: List<Span> }
+
+pub fn Document.new(take bytes: List<u8>) -> Document {
+  spans = Legacy.split(bytes)
+  Document { bytes, spans }
+}
+
+pub fn Document.token_count(self) -> Size { @spans.size }
+
+pub fn Document.token(self, index: Size) -> [u8] { @bytes[@spans[index].start..@spans[index].end] }
+
+// Says where a token is, as in "line 3, token 2", where both are counted from 1.
+pub fn Document.place(self, index: Size) -> Text {
+  line = @spans[index].line
+  first_on_line = @spans.partition_point(span => span.line < line)
+  "line {line}, token {index - first_on_line + 1}"
+}

@@ -1,0 +1,72 @@
+// Points to the token behind a verdict, in words.
+
+import unicode
+import ./document { Document }
+import ./judge { Difference }
+
+pub fn difference(answer: Document, output: Document, cause: Difference) -> Text {
+  match cause {
+    :wrong(expected, got, reason) => "{pair(answer, expected, output, got)}: {reason.message}"
+    :missing(at) => "missing {quoted(answer.token(at))}, from the answer's {answer.place(at)}"
+    :extra(at) => "{output.place(at)}: got {quoted(output.token(at))}, expected nothing more"
+  }
+}
+
+fn pair(answer: Document, expected: Size, output: Document, got: Size) -> Text {
+  want = answer.token(expected)
+  have = output.token(got)
+  var focus = 0
+  while focus < min(want.size, have.size) and want[focus] == have[focus] { focus += 1 }
+
+  place = output.place(got)
+  source = if answer.place(expected) == place {
+    ""
+  } else {
+    " (the answer's {answer.place(expected)})"
+  }
+
+  "{place}: got {quoted(have, focus)}, expected {quoted(want, focus)}{source}"
+}
+
+const max_shown_bytes = 48
+
+// Quotes a token, or if it's long, the part around the byte at `focus`.
+pub fn quoted(token: [u8], focus: Size = 0) -> Text {
+  if token.size <= max_shown_bytes { return "\"{escaped(token)}\"" }
+  start = (focus - max_shown_bytes / 2).clamp(0, token.size - max_shown_bytes)
+  end = start + max_shown_bytes
+  before = if start > 0 { "…" } else { "" }
+  after = if end < token.size { "…" } else { "" }
+  shown = token[char_start(token, start)..char_start(token, end)]
+  "\"{before}{escaped(shown)}{after}\" ({token.size.with_commas()} bytes)"
+}
+
+// Moves back to the start of the UTF-8 character that `at` is inside, if there is one.
+fn char_start(bytes: [u8], at: Size) -> Size {
+  for start in max(at - 3, 0)..at {
+    if bytes.decode_char(start) is some((_, size)) and start + size > at { return start }
+  }
+
+  at
+}
+
+// Writes each byte that wouldn't be seen, or isn't UTF-8, as \xNN. Outputs come from contestants,
+// so none of their control characters may reach the terminal.
+fn escaped(bytes: [u8]) -> Text {
+  var text = "", at = 0
+  while at < bytes.size {
+    if bytes.decode_char(at) is some((char, size)) and is_visible(char) {
+      text.push_char(char)
+      at += size
+    } else {
+      text.add("\\x{Int(bytes[at]).hex(2)}")
+      at += 1
+    }
+  }
+
+  text
+}
+
+fn is_visible(char: Char) -> Bool {
+  unicode.is_printable(char) and not unicode.is_default_ignorable(char)
+}

@@ -1,0 +1,30 @@
+fn explained(answer: Str, output: Str, cause: Difference) -> Text {
+  difference(Document(copy answer.bytes), Document(copy output.bytes), cause)
+}
+
+test "a difference says where it is" {
+  expect explained("1\n2 3", "1\n2 4", :wrong(2, 2, :different_integer))
+    == `line 2, token 2: got "4", expected "3": a different integer`
+  expect explained("1\n예", "1 아니오", :wrong(1, 1, :different_word))
+    == `line 1, token 2: got "아니오", expected "예" (the answer's line 2, token 1): a different word`
+  expect explained("1\n\n2", "1", :missing(1)) == `missing "2", from the answer's line 3, token 1`
+  expect explained("1", "1 2", :extra(1)) == `line 1, token 2: got "2", expected nothing more`
+}
+
+test "long tokens are shown where they differ" {
+  side = "1".repeat(1000)
+  text = explained("{side}2{side}", "{side}3{side}", :wrong(0, 0, :different_integer))
+  expect text.contains("got \"…{side[..24]}3{side[..23]}…\" (2,001 bytes)")
+  expect text.contains("expected \"…{side[..24]}2{side[..23]}…\" (2,001 bytes)")
+  expect quoted("a{"한".repeat(100)}") == "\"a{"한".repeat(15)}…\" (301 bytes)"
+}
+
+test "bytes that can't be seen are spelled out" {
+  expect quoted("\u{1b}[2J") == `"\x1b[2J"`
+  expect quoted("\u{feff}1\u{3000}") == `"\xef\xbb\xbf1\xe3\x80\x80"`
+  expect quoted([0xbf, 0xb9]) == `"\xbf\xb9"`
+}
+
+test "no token puts a control character in a message" (token: List<u8>, focus: u8) {
+  expect quoted(token + token + token, focus).char_list().all(char => not char.is_unsafe_to_print())
+}

@@ -1,0 +1,41 @@
+// The new verdict on a whole output.
+
+import ./document { Document }
+import ./token { Mismatch }
+import ./tolerance { Tolerance }
+
+// Why an output is rejected. The numbers are indexes of tokens.
+pub type Difference =
+  | wrong(expected: Size, output: Size, reason: Mismatch)
+  | missing(expected: Size)
+  | extra(output: Size)
+
+// Compares token by token, wherever the lines break. Returns none if the output is accepted.
+pub fn in_order(answer: Document, output: Document, tolerance: Tolerance) -> Difference? {
+  // An output is accepted only if it has a match for each token, and nothing more.
+  claim if result is none {
+    answer.token_count() == output.token_count() and every i in 0..answer.token_count() {
+      token.mismatch(answer.token(i), output.token(i), tolerance) is none
+    }
+  }
+
+  // Each rejection has a real cause.
+  claim match result {
+    none => true
+    some(:wrong(i, j, reason)) =>
+      i == j and token.mismatch(answer.token(i), output.token(j), tolerance) == some(reason)
+    some(:missing(i)) => i == output.token_count() and i < answer.token_count()
+    some(:extra(i)) => i == answer.token_count() and i < output.token_count()
+  }
+
+  shared = min(answer.token_count(), output.token_count())
+  for i in 0..shared {
+    if token.mismatch(answer.token(i), output.token(i), tolerance) is some(reason) {
+      return :wrong(i, i, reason)
+    }
+  }
+
+  if shared < answer.token_count() { return :missing(shared) }
+  if shared < output.token_count() { return :extra(shared) }
+  none
+}

@@ -37,8 +37,9 @@ pub fn Tolerance.relative_to(self, expected: Number) -> Number {
 
 // Meeting either tolerance is enough.
 pub fn Tolerance.allows(self, expected: Number, output: Number) -> Bool {
-  claim result == (distance.is_at_most(expected, output, @absolute.amount)
-    or distance.is_at_most(expected, output, @relative_to(expected)))
+  claim result
+    == (distance.is_at_most(expected, output, @absolute.amount)
+      or distance.is_at_most(expected, output, @relative_to(expected)))
 
   distance.is_within(expected, output, @absolute.amount)
     or distance.is_within(expected, output, @relative_to(expected))

@@ -1,0 +1,136 @@
+// Pairs as many boxes as possible with a point inside each, using no point twice.
+//
+// This is what lines in any order come down to. Sorting both sides isn't enough, and nor is taking
+// the first line that fits, since two lines can both be close to a third and not to each other.
+
+// The whole numbers from `low` to `high`, including both.
+pub data Range { low: Int, high: Int }
+
+// A box has a range for each column, and a point has a number for each. Returns each box's point.
+pub fn pair_up(boxes: [List<Range>], points: [List<Int>]) -> List<Size?> {
+  everything = Pool(points)
+  var search = Search {
+    point_of: List.filled(boxes.size, none),
+    box_of: List.filled(points.size, none),
+    free: everything,
+    unvisited: everything,
+  }
+
+  // The searches of one round share what they've visited, so a round sees each point only once. If
+  // a round pairs nothing, no search was in another's way, and so no larger pairing exists.
+  loop {
+    var has_grown = false
+    for box in 0..boxes.size {
+      if search.point_of[box] is none and search.make_room(box, boxes) { has_grown = true }
+    }
+
+    if not has_grown { return search.point_of }
+    search.unvisited = everything
+  }
+}
+
+type Search { point_of: List<Size?>, box_of: List<Size?>, free: Pool, unvisited: Pool }
+
+// Looks for a chain of boxes from `first`, in which each can take the point of the next, and the
+// last can take a free point.
+fn Search.make_room(edit self, first: Size, boxes: [List<Range>]) -> Bool {
+  var chain: List<Size> = [first], is_new = true
+  while chain.last() is some(box) {
+    if is_new and @free.remove_inside(boxes[box]) is some(point) {
+      @pass_along(chain, point)
+      return true
+    }
+
+    if @unvisited.remove_inside(boxes[box]) is some(point) {
+      chain.push(@box_of[point] else panic("a point that isn't free has a box"))
+      is_new = true
+    } else {
+      _ = chain.pop()
+      is_new = false
+    }
+  }
+
+  false
+}
+
+fn Search.pass_along(edit self, chain: [Size], free_point: Size) {
+  var spare: Size? = free_point
+  for at in reverse 0..chain.size {
+    point = spare else panic("only the first box of a chain has no point")
+    @box_of[point] = chain[at]
+    spare = replace(edit @point_of[chain[at]], point)
+  }
+}
+
+// A k-d tree of points, which gives each one out once. The root is the last node.
+type Pool { nodes: List<Node> = [], order: List<Size> }
+type Node { remaining: Size, shape: Shape }
+
+type Shape =
+  | same(point: List<Int>, start: Size)  // equal points, which are in `order` from `start`
+  | split(column: Size, threshold: Int, below: Size, others: Size)
+
+fn Pool.new(points: [List<Int>]) -> Pool {
+  var pool = Pool { order: List.filled_by(points.size, index => index) }
+  if points.size > 0 { _ = pool.add_node(points, 0, points.size, 0) }
+  pool
+}
+
+// Builds the tree for `order[start..end]`, and returns its root. The columns take turns.
+fn Pool.add_node(edit self, points: [List<Int>], start: Size, end: Size, turn: Size) -> Size {
+  sample = points[@order[start]]
+  for step in 0..sample.size {
+    column = (turn + step) % sample.size
+    if @order[start..end].all(index => points[index][column] == sample[column]) { continue }
+    @order[start..end].sort_by_int(index => points[index][column])
+    middle = start + boundary_near_middle(@order[start..end].map(index => points[index][column]))
+    threshold = points[@order[middle]][column]
+    below = @add_node(points, start, middle, column + 1)
+    others = @add_node(points, middle, end, column + 1)
+    return @push(end - start, :split(column, threshold, below, others))
+  }
+
+  @push(end - start, :same(sample, start))
+}
+
+fn Pool.push(edit self, remaining: Size, take shape: Shape) -> Size {
+  @nodes.push(Node { remaining, shape })
+  @nodes.size - 1
+}
+
+// Where to cut sorted values that aren't all equal, so that equal ones stay together.
+fn boundary_near_middle(values: [Int]) -> Size {
+  median = values[values.size / 2]
+  before = values.partition_point(value => value < median)
+  through = values.partition_point(value => value <= median)
+  if before >= values.size - through { before } else { through }
+}
+
+fn Pool.remove_inside(edit self, box: [Range]) -> Size? {
+  if @nodes.is_empty() { none } else { @remove_below(@nodes.size - 1, box) }
+}
+
+fn Pool.remove_below(edit self, node: Size, box: [Range]) -> Size? {
+  if @nodes[node].remaining == 0 { return none }
+  var found: Size? = none
+  match @nodes[node].shape {
+    :same(point, start) => if is_inside(point, box) {
+      found = @order[start + @nodes[node].remaining - 1]
+    }
+    :split(column, threshold, below, others) => {
+      if box[column].low < threshold { found = @remove_below(below, box) }
+      if found is none and box[column].high >= threshold { found = @remove_below(others, box) }
+    }
+  }
+
+  if found is not none { @nodes[node].remaining -= 1 }
+  found
+}
+
+fn is_inside(point: [Int], box: [Range]) -> Bool {
+  for column, range in box {
+    if not (range.low <= point[column] <= range.high) { return false }
+  }
+
+  true
+}

@@ -1,0 +1,35 @@
+import random
+import ./tolerance { Limit }
+
+const samples: List<Text> = [
+  "-2", "-1.0", "-0.5", "-1e-30", "0", "-0.0", "1e-30", "0.5", "0.50", "0.51", "1", "1.0", "+1",
+  "1.5", "2", "2.0", "3.0", "1e30", "nan", "inf", "a", "b", "예",
+]
+
+const limits: List<Text> = ["0", "0.01", "0.5", "1", "3"]
+
+fn draw(edit rng: random.Rng, choices: [Text]) -> Text { choices[rng.below(choices.size)] }
+
+test "a rank is in a range exactly if the tokens match" (seed: Int) {
+  var rng = random.new(seed)
+  allowed = Tolerance {
+    absolute: try Limit.read(draw(edit rng, limits)),
+    relative: try Limit.read(draw(edit rng, limits)),
+  }
+
+  expected = List.filled_by(1 + rng.below(8), _ => draw(edit rng, samples))
+  outputs = List.filled_by(1 + rng.below(20), _ => draw(edit rng, samples))
+  ranking = rank(expected.map(text => text.bytes), outputs.map(text => text.bytes), allowed)
+  for i, range in ranking.ranges {
+    for j, output in outputs {
+      expect (range.low <= ranking.ranks[j] <= range.high)
+        == (token.mismatch(expected[i], output, allowed) is none)
+    }
+  }
+}
+
+test "a run's end is found wherever it is" {
+  limit = each(0..20)
+  length = each(0..=limit)
+  expect run_length(limit, n => n <= length) == length
+}

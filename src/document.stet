@@ -19,3 +19,20 @@ pub fn Document.place(self, index: Size) -> Text {
   first_on_line = @spans.partition_point(span => span.line < line)
   "line {line}, token {index - first_on_line + 1}"
 }
+
+// The tokens `first..first + size`.
+pub data Line { first: Size, size: Size }
+
+// The lines that have tokens, so blank ones are left out.
+pub fn Document.lines(self) -> List<Line> {
+  var lines = List<Line>()
+  for index, span in @spans {
+    if index > 0 and @spans[index - 1].line == span.line {
+      lines[lines.size - 1].size += 1
+    } else {
+      lines.push(Line { first: index, size: 1 })
+    }
+  }
+
+  lines
+}

@@ -6,7 +6,7 @@ import io
 import system
 import ./document { Document }
 import ./explain
-import ./judge
+import ./rules { Rules }
 import ./tolerance { Limit, Tolerance }
 
 // Judges contest outputs with exact decimals.
@@ -16,6 +16,7 @@ type Command =
 data RuleOptions {
   absolute: Limit?,  // how far a decimal may be from the answer, such as 1e-6
   relative: Limit?,  // the same, as a share of the answer. Meeting either is enough
+  any_order: Bool,   // let the lines come in any order
 }
 
 Command is cli.Cli
@@ -24,14 +25,16 @@ RuleOptions is cli.Cli {
   absolute as "-a --absolute NUMBER", relative as "-r --relative NUMBER"
 }
 
-fn RuleOptions.tolerance(self) -> Tolerance {
-  Tolerance { absolute: @absolute else Limit.zero(), relative: @relative else Limit.zero() }
+fn RuleOptions.rules(self) -> Rules {
+  absolute = @absolute else Limit.zero()
+  relative = @relative else Limit.zero()
+  Rules { tolerance: Tolerance { absolute, relative }, allows_any_order: @any_order }
 }
 
-fn check(answer_file: Path, output_file: Path?, tolerance: Tolerance) -> u8 {
+fn check(answer_file: Path, output_file: Path?, rules: Rules) -> u8 {
   answer = Document(io.read(answer_file))
   output = Document(io.reader_or_stdin(output_file).read_all())
-  if judge.in_order(answer, output, tolerance) is some(difference) {
+  if rules.new_verdict(answer, output) is some(difference) {
     Console.print("rejected: {explain.difference(answer, output, difference)}")
     return 1
   }
@@ -42,7 +45,7 @@ fn check(answer_file: Path, output_file: Path?, tolerance: Tolerance) -> u8 {
 
 fn run(command: Command) -> u8 {
   match command {
-    :check(answer, output, options) => check(answer.path(), output.path(), options.tolerance())
+    :check(answer, output, options) => check(answer.path(), output.path(), options.rules())
   }
 }
 

@@ -39,3 +39,15 @@ test "check gives no verdict if it can't read a file or an option" with scenario
     )
   })
 }
+
+test "check takes lines in any order only when it's asked to" with scenarios {
+  with_tool(() => {
+    write_file("answer", "서울 1.0\n부산 2.0\n")
+    expect run_command("check answer - --any-order", input: "부산 2\n서울 1") == accepted
+    expect run_command("check answer -", input: "부산 2\n서울 1")
+      == rejected(`line 1, token 1: got "부산", expected "서울": a different word`)
+    expect run_command("check answer - --any-order", input: "부산 2\n서울 3") == rejected(
+      `line 2, token 2: got "3", expected "1.0" (the answer's line 1, token 2): beyond the tolerance`
+    )
+  })
+}

@@ -67,7 +67,7 @@ type Pool { nodes: List<Node> = [], order: List<Size> }
 type Node { remaining: Size, shape: Shape }
 
 type Shape =
-  | same(point: List<Int>, start: Size)  // equal points, which are in `order` from `start`
+  | same(point: List<Int>, end: Size)  // equal points, given out earliest first from `order[..end]`
   | split(column: Size, threshold: Int, below: Size, others: Size)
 
 fn Pool.new(points: [List<Int>]) -> Pool {
@@ -90,7 +90,7 @@ fn Pool.add_node(edit self, points: [List<Int>], start: Size, end: Size, turn: S
     return @push(end - start, :split(column, threshold, below, others))
   }
 
-  @push(end - start, :same(sample, start))
+  @push(end - start, :same(sample, end))
 }
 
 fn Pool.push(edit self, remaining: Size, take shape: Shape) -> Size {
@@ -114,9 +114,7 @@ fn Pool.remove_below(edit self, node: Size, box: [Range]) -> Size? {
   if @nodes[node].remaining == 0 { return none }
   var found: Size? = none
   match @nodes[node].shape {
-    :same(point, start) => if is_inside(point, box) {
-      found = @order[start + @nodes[node].remaining - 1]
-    }
+    :same(point, end) => if is_inside(point, box) { found = @order[end - @nodes[node].remaining] }
     :split(column, threshold, below, others) => {
       if box[column].low < threshold { found = @remove_below(below, box) }
       if found is none and box[column].high >= threshold { found = @remove_below(others, box) }

@@ -8,32 +8,58 @@ pub data Range { low: Int, high: Int }
 
 // A box has a range for each column, and a point has a number for each. Returns each box's point.
 pub fn pair_up(boxes: [List<Range>], points: [List<Int>]) -> List<Size?> {
-  everything = Pool(points)
+  everything = Pool(points, List.filled_by(points.size, point => point))
   var search = Search {
     point_of: List.filled(boxes.size, none),
     box_of: List.filled(points.size, none),
     free: everything,
-    unvisited: everything,
   }
 
-  // The searches of one round share what they've visited, so a round sees each point only once. If
-  // a round pairs nothing, no search was in another's way, and so no larger pairing exists.
-  loop {
-    var has_grown = false
-    for box in 0..boxes.size {
-      if search.point_of[box] is none and search.make_room(box, boxes) { has_grown = true }
-    }
+  // A pool gives out low points first. With one column, this order makes every first choice right.
+  var unpaired: List<Size> = List.filled_by(boxes.size, box => box)
+  unpaired.sort_by(box => boxes[box].map(range => range.high))
 
-    if not has_grown { return search.point_of }
-    search.unvisited = everything
+  // These are Hopcroft and Karp's rounds, with pools in place of lists of edges, which could number
+  // billions. If a round pairs nothing, no larger pairing exists.
+  loop {
+    var layers =
+      search.layers_from(unpaired, boxes, copy everything).map(layer => Pool(points, layer))
+    count_before = unpaired.size
+    unpaired.retain(box => not search.make_room(box, boxes, edit layers))
+    if unpaired.size == count_before { return search.point_of }
   }
 }
 
-type Search { point_of: List<Size?>, box_of: List<Size?>, free: Pool, unvisited: Pool }
+type Search { point_of: List<Size?>, box_of: List<Size?>, free: Pool }
 
-// Looks for a chain of boxes from `first`, in which each can take the point of the next, and the
-// last can take a free point.
-fn Search.make_room(edit self, first: Size, boxes: [List<Range>]) -> Bool {
+// Groups the points that are taken by how few boxes lie between them and an unpaired one.
+fn Search.layers_from(
+  self,
+  unpaired: [Size],
+  boxes: [List<Range>],
+  take unseen: Pool,
+) -> List<List<Size>> {
+  var layers = List<List<Size>>(), frontier = copy unpaired
+  while not frontier.is_empty() {
+    var layer = List<Size>(), owners = List<Size>()
+    for box in frontier {
+      while unseen.remove_inside(boxes[box]) is some(point) {
+        owner = @box_of[point] else continue
+        layer.push(point)
+        owners.push(owner)
+      }
+    }
+
+    layers.push(layer)
+    frontier = owners
+  }
+
+  layers
+}
+
+// Looks for a chain of boxes from `first`, one from each layer, in which each can take the point of
+// the next, and the last can take a free point.
+fn Search.make_room(edit self, first: Size, boxes: [List<Range>], edit layers: [Pool]) -> Bool {
   var chain: List<Size> = [first], is_new = true
   while chain.last() is some(box) {
     if is_new and @free.remove_inside(boxes[box]) is some(point) {
@@ -41,8 +67,8 @@ fn Search.make_room(edit self, first: Size, boxes: [List<Range>]) -> Bool {
       return true
     }
 
-    if @unvisited.remove_inside(boxes[box]) is some(point) {
-      chain.push(@box_of[point] else panic("a point that isn't free has a box"))
+    if layers[chain.size - 1].remove_inside(boxes[box]) is some(point) {
+      chain.push(@box_of[point] else panic("a point in a layer has a box"))
       is_new = true
     } else {
       _ = chain.pop()
@@ -70,9 +96,9 @@ type Shape =
   | same(point: List<Int>, end: Size)  // equal points, given out earliest first from `order[..end]`
   | split(column: Size, threshold: Int, below: Size, others: Size)
 
-fn Pool.new(points: [List<Int>]) -> Pool {
-  var pool = Pool { order: List.filled_by(points.size, index => index) }
-  if points.size > 0 { _ = pool.add_node(points, 0, points.size, 0) }
+fn Pool.new(points: [List<Int>], members: [Size]) -> Pool {
+  var pool = Pool { order: members }
+  if members.size > 0 { _ = pool.add_node(points, 0, members.size, 0) }
   pool
 }
 

@@ -3,7 +3,8 @@
 import ./any_order
 import ./document { Document }
 import ./judge { Difference }
-import ./tolerance { Tolerance }
+import ./legacy { Legacy }
+import ./tolerance { Limit, Tolerance }
 
 pub data Rules { tolerance: Tolerance = Tolerance {}, allows_any_order: Bool = false }
 
@@ -11,4 +12,59 @@ pub data Rules { tolerance: Tolerance = Tolerance {}, allows_any_order: Bool = f
 pub fn Rules.new_verdict(self, answer: Document, output: Document) -> Difference? {
   if @allows_any_order { return any_order.compare(answer, output, @tolerance) }
   judge.in_order(answer, output, @tolerance)
+}
+
+// The old C module's verdict: the index of the token that it rejects, or none if it accepts.
+pub fn Rules.old_verdict(self, answer: Document, output: Document) -> Size? {
+  Legacy.first_difference(
+    answer.bytes,
+    output.bytes,
+    "{@tolerance.absolute}",
+    "{@tolerance.relative}",
+  )
+}
+
+pub data BadRule { line_number: Int, mistake: Mistake }
+
+pub table Mistake | message: Str {
+  unknown         | "expected `absolute NUMBER`, `relative NUMBER` or `any-order`"
+  bad_limit       | "a tolerance must be a number that isn't negative, such as 0.001 or 1e-6"
+  repeated        | "this rule was already given"
+}
+
+// Reads a problem's rules.txt. It takes bytes, since a comment may be in an older Korean encoding.
+pub fn parse(file: [u8]) -> Rules {
+  var rules = Rules {}, seen = Set<Text>()
+  text = (file.strip_prefix("\u{feff}") else file).utf8_lossy()
+  for index, line in text.lines() {
+    line_number = index + 1
+    words = line.cut('#').0.words().list()
+    match words {
+      [] => continue
+      ["absolute", limit] => rules.tolerance.absolute = parse_limit(limit, line_number)
+      ["relative", limit] => rules.tolerance.relative = parse_limit(limit, line_number)
+      ["any-order"] => rules.allows_any_order = true
+      else => fail BadRule { line_number, mistake: :unknown }
+    }
+
+    if seen.has(words[0]) { fail BadRule { line_number, mistake: :repeated } }
+    seen.add(words[0])
+  }
+
+  rules
+}
+
+fn parse_limit(text: Str, line_number: Int) -> Limit {
+  Limit.read(text) else fail BadRule { line_number, mistake: :bad_limit }
+}
+
+pub Rules is Shown {
+  fn text(self) -> Text {
+    var parts = List<Text>()
+    if not @tolerance.absolute.is_zero() { parts.push("absolute {@tolerance.absolute}") }
+    if not @tolerance.relative.is_zero() { parts.push("relative {@tolerance.relative}") }
+    if parts.is_empty() { parts.push("exact") }
+    if @allows_any_order { parts.push("any order") }
+    parts.join(", ")
+  }
 }

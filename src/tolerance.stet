@@ -8,6 +8,8 @@ pub type Limit { pub readonly amount: Number } where not amount.coefficient.nega
 
 pub fn Limit.zero() -> Limit { Limit { amount: Number(0) } }
 
+pub fn Limit.is_zero(self) -> Bool { @amount.coefficient.is_zero() }
+
 pub Limit is Shown {
   fn text(self) -> Text { "{@amount}" }
 }

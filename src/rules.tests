@@ -1,0 +1,32 @@
+test "a file of rules is read" {
+  expect "{parse("")}" == "exact"
+  expect "{parse("any-order")}" == "exact, any order"
+  expect "{parse("relative 0.5\n\n  absolute\t1e-3  # 오차\nany-order\n")}"
+    == "absolute 0.001, relative 0.5, any order"
+}
+
+test "a file from Notepad is read, in UTF-8 or with comments in CP949" {
+  expect "{parse("\u{feff}absolute 1\r\n")}" == "absolute 1"
+  expect "{parse(concat(["# ", [0xbf, 0xc0, 0xc2, 0xf7], "\r\nabsolute 1\r\n"]))}" == "absolute 1"
+}
+
+test "a mistake in the rules is refused, with its line" {
+  expect parse("\n{each("absolut 1", "absolute", "absolute 1 2", "any-order no")}") fails BadRule {
+    line_number: 2,
+    mistake: :unknown,
+  }
+
+  expect parse("relative {each("-1", "nan")}") fails BadRule { line_number: 1, mistake: :bad_limit }
+  expect parse("absolute 1\nabsolute 2") fails BadRule { line_number: 2, mistake: :repeated }
+}
+
+fn old_verdict(rules: Str, answer: Str, output: Str) -> Size? {
+  parse(rules).old_verdict(Document(copy answer.bytes), Document(copy output.bytes))
+}
+
+test "the old module gets both tolerances, and knows nothing of line order" {
+  expect old_verdict("absolute 1e-2", "100.0 100.0", "100.005 100.5") == 1
+  expect old_verdict("relative 1e-2", "100.0 100.0", "100.5 101.5") == 1
+  expect old_verdict("absolute 1e-100", "0.0 0.0", "1e-101 1e-99") == 1
+  expect old_verdict("any-order", "1\n2", "2\n1") == 0
+}

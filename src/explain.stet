@@ -3,6 +3,8 @@
 import unicode
 import ./document { Document }
 import ./judge { Difference }
+import ./token as tokens
+import ./tolerance { Tolerance }
 
 pub fn difference(answer: Document, output: Document, cause: Difference) -> Text {
   match cause {
@@ -10,6 +12,18 @@ pub fn difference(answer: Document, output: Document, cause: Difference) -> Text
     :missing(at) => "missing {quoted(answer.token(at))}, from the answer's {answer.place(at)}"
     :extra(at) => "{output.place(at)}: got {quoted(output.token(at))}, expected nothing more"
   }
+}
+
+// Explains why the old module rejected the token at `at`, in an output that's now accepted. Such an
+// output has as many tokens as the answer, so both have that one.
+pub fn old_rejection(answer: Document, output: Document, at: Size, tolerance: Tolerance) -> Text {
+  reason = if tokens.mismatch(answer.token(at), output.token(at), tolerance) is none {
+    "within the tolerance, but not as floats"
+  } else {
+    "the lines are in another order"
+  }
+
+  "{pair(answer, at, output, at)}: {reason}"
 }
 
 fn pair(answer: Document, expected: Size, output: Document, got: Size) -> Text {

@@ -1,0 +1,56 @@
+// A submission's old and new verdicts, and why they differ.
+
+import ./document { Document }
+import ./explain
+import ./rules { Rules }
+
+// What the two checkers make of one test. A change holds the token behind it, in words.
+pub type Outcome = unsaved | passes_both | fails_both | now_fails(Text) | now_passes(Text)
+
+pub fn Outcome.of(rules: Rules, answer: Document, output: Document) -> Outcome {
+  match (rules.old_verdict(answer, output), rules.new_verdict(answer, output)) {
+    (none, none) => :passes_both
+    (some(_), some(_)) => :fails_both
+    (none, some(difference)) => :now_fails(explain.difference(answer, output, difference))
+    (some(at), none) => :now_passes(explain.old_rejection(answer, output, at, rules.tolerance))
+  }
+}
+
+pub fn Outcome.passed_before(self) -> Bool { self is :passes_both | :now_fails(_) }
+
+pub fn Outcome.passes_now(self) -> Bool { self is :passes_both | :now_passes(_) }
+
+pub data Trial { test_name: Text, outcome: Outcome }
+
+pub data Submission { member: Text, problem: Text, name: Text, trials: List<Trial> }
+
+pub fn Submission.was_accepted(self) -> Bool { @trials.all(trial => trial.outcome.passed_before()) }
+
+pub fn Submission.is_accepted(self) -> Bool { @trials.all(trial => trial.outcome.passes_now()) }
+
+// The tests that change the submission's verdict. A test that changes while another fails either
+// way isn't one of them.
+pub fn Submission.causes(self) -> List<Trial> {
+  // A changed verdict always has a cause to show, and an unchanged one has none.
+  claim (result.size > 0) == (@was_accepted() != @is_accepted())
+
+  // Each cause is one of its tests, and points the same way as the change.
+  claim every trial in result {
+    @trials.has(trial)
+      and if @is_accepted() {
+        trial.outcome is :now_passes(_)
+      } else {
+        trial.outcome is :now_fails(_)
+      }
+  }
+
+  if @was_accepted() == @is_accepted() { return [] }
+  @trials.filter(trial => trial.outcome.passed_before() != trial.outcome.passes_now())
+}
+
+// The tests with no saved output, if nothing else keeps the submission from being accepted. A judge
+// that stops at the first failure never ran them, so only a rerun can settle the verdict.
+pub fn Submission.tests_to_rerun(self) -> List<Text> {
+  if @trials.any(trial => trial.outcome is :fails_both | :now_fails(_)) { return [] }
+  @trials.filter(trial => trial.outcome is :unsaved).map(trial => trial.test_name)
+}

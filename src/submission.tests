@@ -1,0 +1,49 @@
+import ./rules as rule_files
+
+fn outcome(rules: Str, answer: Str, output: Str) -> Outcome {
+  Outcome.of(rule_files.parse(rules), Document(copy answer.bytes), Document(copy output.bytes))
+}
+
+test "the checkers agree on ordinary outputs" {
+  expect outcome("absolute 0.1", "예 1.0", "예 1.05") == :passes_both
+  expect outcome("absolute 0.1", "예 1.0", each("예 1.2", "예", "예 inf")) == :fails_both
+}
+
+test "what the old module let through now fails" {
+  expect outcome("", "1 1.5", "1 nan")
+    == :now_fails(`line 1, token 2: got "nan", expected "1.5": not a finite number`)
+  expect outcome("", "9007199254740992", "9007199254740993") is :now_fails(_)
+  expect outcome("", "16", "0x10") is :now_fails(_)
+  expect outcome("relative 1e-6", "1.0e999", "inf") is :now_fails(_)
+  expect outcome("absolute 0.5", "1.0", "1.50000000000000000001") is :now_fails(_)
+  expect outcome("any-order", "1 2", "1\n2") is :now_fails(_)
+}
+
+test "what the old module wrongly rejected now passes" {
+  expect outcome("absolute 0.1\n{each("", "any-order")}", "1.0", "1.1") == :now_passes(
+    `line 1, token 1: got "1.1", expected "1.0": within the tolerance, but not as floats`
+  )
+  expect outcome("any-order", "0\n1\n2", "0\n2\n1")
+    == :now_passes(`line 2, token 1: got "2", expected "1": the lines are in another order`)
+}
+
+fn with_outcomes(outcomes: [Outcome]) -> Submission {
+  trials =
+    List.filled_by(outcomes.size, at => Trial { test_name: "{at + 1}", outcome: outcomes[at] })
+  Submission { member: "민수", problem: "A", name: "1", trials }
+}
+
+fn cause_names(outcomes: [Outcome]) -> List<Text> {
+  with_outcomes(outcomes).causes().map(trial => trial.test_name)
+}
+
+test "a test is a cause only if the whole verdict changes" {
+  expect cause_names([:now_fails(""), :passes_both, :now_fails("")]) == ["1", "3"]
+  expect cause_names([:passes_both, :now_passes("")]) == ["2"]
+  expect cause_names([:now_passes(""), each(:fails_both, :now_fails(""), :unsaved)]).is_empty()
+}
+
+test "a rerun is asked for only if it could get the submission accepted" {
+  expect with_outcomes([:now_passes(""), :unsaved, :unsaved]).tests_to_rerun() == ["2", "3"]
+  expect with_outcomes([each(:fails_both, :now_fails("")), :unsaved]).tests_to_rerun().is_empty()
+}

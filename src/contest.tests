@@ -1,0 +1,92 @@
+import system { FakeDisk }
+
+fn small_contest() -> FakeDisk {
+  var disk = FakeDisk.new()
+  for (path, text) in [
+    ("problems/A/rules.txt", "absolute 0.1"),
+    ("problems/A/2.ans", "1.0"),
+    ("problems/A/10.ans", "2.0"),
+    ("problems/B/rules.txt", ""),
+    ("problems/B/2.ans", "1.0"),
+    ("submissions/민수/A/1/2.out", "1.05"),
+    ("submissions/민수/A/1/10.out", "nan"),
+    ("submissions/민수/A/2/10.out", "2"),
+    ("submissions/지우/B/1/2.out", "1.05"),
+  ] {
+    disk.files["c/{path}"] = copy text.bytes
+  }
+
+  disk
+}
+
+with Fs, Disk, FileInfo, FileControl = small_contest()
+
+fn summary() -> List<Text> {
+  rejudge("c").submissions.map(entry => {
+    trials = entry.trials.map(trial => "{trial.test_name}={kind(trial.outcome)}")
+    "{entry.member} {entry.problem} {entry.name}: {trials.join(" ")}"
+  })
+}
+
+fn kind(outcome: Outcome) -> Str {
+  match outcome {
+    :unsaved => "unsaved"
+    :passes_both => "passes"
+    :fails_both => "fails"
+    :now_fails(_) => "now_fails"
+    :now_passes(_) => "now_passes"
+  }
+}
+
+test "each submission is judged on every test of its problem, by that problem's rules" {
+  expect summary()
+    == ["민수 A 1: 2=passes 10=now_fails", "민수 A 2: 2=unsaved 10=passes", "지우 B 1: 2=fails"]
+}
+
+test "other files are passed over" {
+  before = summary()
+  stray = each(
+    "problems/A/2.in",
+    "submissions/README",
+    "submissions/민수/A/1/a.c",
+    "problems/A/._2.ans",
+    "submissions/.git/x/y",
+  )
+  Fs.files["c/{stray}"] = []
+  expect summary() == before
+}
+
+fn refusal_with(path: Str, text: Str = "") -> Text {
+  Fs.files["c/{path}"] = copy text.bytes
+  _ = rejudge("c") catch LayoutError(e) { return "{e.path}: {e.message}" }
+  "nothing"
+}
+
+test "an output for an unknown problem is refused" {
+  expect refusal_with("submissions/민수/a/1/2.out")
+    == "c/submissions/민수/a: there's no problem of this name"
+}
+
+test "an output for an unknown test is refused" {
+  expect refusal_with("submissions/민수/A/1/02.out")
+    == "c/submissions/민수/A/1/02.out: the problem has no test of this name"
+}
+
+test "an output at the wrong depth is refused" {
+  expect refusal_with("submissions/민수/A/2.out")
+    == "c/submissions/민수/A/2.out: expected a folder here, with this file inside it"
+}
+
+test "a problem with no tests is refused" {
+  expect refusal_with("problems/C/rules.txt") == "c/problems/C: this problem has no .ans files"
+}
+
+test "a problem's rules can't be wrong" {
+  expect refusal_with("problems/B/rules.txt", "any-order\nany-order")
+    == "c/problems/B/rules.txt: line 2: this rule was already given"
+}
+
+test "a problem's rules can't be missing" {
+  Fs.files["c/problems/C/1.ans"] = []
+  expect rejudge("c") fails io.Error { reason: :missing, .. }
+}

@@ -5,6 +5,7 @@
 //     submissions/MEMBER/PROBLEM/ATTEMPT/TEST.out
 
 import io
+import system
 import ./document { Document }
 import ./rules { Rules }
 import ./submission { Outcome, Submission, Trial }
@@ -15,6 +16,10 @@ pub data Results { problems: List<Problem>, members: List<Text>, submissions: Li
 
 // A file or folder that would be judged wrongly, or not at all, if the run went on.
 pub data LayoutError { path: Text, message: Text }
+
+pub LayoutError is Shown {
+  fn text(self) -> LogLine { "{@path}: {system.unquoted_line(@message)}" }
+}
 
 // A submission that's waiting to be judged, and the tests that it has outputs for.
 type Pending { folder: Path, saved: Set<Text>, submission: Submission }

@@ -4,14 +4,17 @@
 import cli
 import io
 import system
+import ./contest
 import ./document { Document }
 import ./explain
+import ./report
 import ./rules { Rules }
 import ./tolerance { Limit, Tolerance }
 
 // Judges contest outputs with exact decimals.
 type Command =
   | check(answer: cli.File, output: cli.FileOrDash, RuleOptions)  // judge one output
+  | rejudge(contest: cli.File)  // show which past verdicts and solved counts would change
 
 data RuleOptions {
   absolute: Limit?,  // how far a decimal may be from the answer, such as 1e-6
@@ -43,9 +46,15 @@ fn check(answer_file: Path, output_file: Path?, rules: Rules) -> u8 {
   0
 }
 
+fn rejudge(folder: Path) -> u8 {
+  io.write_stdout(report.text(contest.rejudge(folder)))
+  0
+}
+
 fn run(command: Command) -> u8 {
   match command {
     :check(answer, output, options) => check(answer.path(), output.path(), options.rules())
+    :rejudge(folder) => rejudge(folder.path())
   }
 }
 

@@ -51,3 +51,72 @@ test "check takes lines in any order only when it's asked to" with scenarios {
     )
   })
 }
+
+fn write_files(files: [(Str, Str)]) {
+  for (path, text) in files { write_file("c/{path}", text) }
+}
+
+test "rejudge shows each changed verdict, its token, and the solved counts" with scenarios {
+  with_tool(() => {
+    write_files([
+      ("problems/A/rules.txt", "absolute 0.1"),
+      ("problems/A/1.ans", "1.0"),
+      ("problems/A/2.ans", "예\n2.0"),
+      ("problems/B/rules.txt", "any-order"),
+      ("problems/B/1.ans", "1\n2"),
+      ("submissions/민수/A/1/1.out", "nan"),
+      ("submissions/민수/A/1/2.out", "예\nnan"),
+      ("submissions/지우/A/1/1.out", "1.1"),
+      ("submissions/지우/B/1/1.out", "2\n1"),
+      ("submissions/지우/B/2/1.out", "2\n2"),
+    ])
+
+    expect run_command("rejudge c") == CommandResult {
+      stdout: """
+        Verdicts that would change: 2 of 4
+        민수/A/1: accepted -> rejected
+          test 1: line 1, token 1: got "nan", expected "1.0": not a finite number
+          test 2: line 2, token 1: got "nan", expected "2.0": not a finite number
+        지우/B/1: rejected -> accepted
+          test 1: line 1, token 1: got "2", expected "1": the lines are in another order
+
+        Rejected only for outputs that weren't saved:
+        지우/A/1: no output for test 2
+
+        Member  Solved  Would be  Change
+        지우         0         1      +1
+        민수         1         0      -1
+
+        Problem  Solvers  Would be  Change  Rules
+        A              1         0      -1  absolute 0.1
+        B              0         1      +1  exact, any order
+
+        """,
+    }
+  })
+}
+
+test "rejudge prints no report if part of the contest can't be judged" with scenarios {
+  with_tool(() => {
+    expect run_command("rejudge c") == refused(`"c/problems": no such file or folder`)
+    write_files([
+      ("problems/A/rules.txt", ""),
+      ("problems/A/1.ans", ""),
+      ("submissions/x/B/1/1.out", ""),
+    ])
+    expect run_command("rejudge c")
+      == refused(`"c/submissions/x/B": there's no problem of this name`)
+  })
+}
+
+test "a member's name can't forge a line of the report" with scenarios {
+  with_tool(() => {
+    write_files([
+      ("problems/A/rules.txt", ""),
+      ("problems/A/1.ans", "1"),
+      ("submissions/x\ny/A/1/1.out", "nan"),
+    ])
+    printed = run_command("rejudge c").stdout
+    expect printed.count("x\u{fffd}y") == 2 and not printed.contains("x\ny")
+  })
+}

@@ -1,0 +1,90 @@
+// What `rejudge` prints.
+
+import printf
+import unicode
+import ./contest { Results }
+import ./standings { Standings }
+import ./submission { Submission }
+
+pub fn text(results: Results) -> Text {
+  before = Standings(results.submissions, :old_floats)
+  after = Standings(results.submissions, :exact_decimals)
+  sections = [
+    changed_verdicts(results.submissions),
+    reruns(results.submissions),
+    member_table(results, before, after),
+    problem_table(results, before, after),
+  ]
+
+  sections.filter(section => not section.is_empty()).join("\n")
+}
+
+fn changed_verdicts(submissions: [Submission]) -> Text {
+  var entries = "", count = 0
+  for entry in submissions {
+    causes = entry.causes()
+    if causes.is_empty() { continue }
+    count += 1
+    entries.add(
+      line("{title(entry)}: {verdict(entry.was_accepted())} -> {verdict(entry.is_accepted())}")
+    )
+    for trial in causes {
+      (:now_fails(cause) | :now_passes(cause)) = trial.outcome else panic("a cause is a change")
+      entries.add(line("  test {trial.test_name}: {cause}"))
+    }
+  }
+
+  "Verdicts that would change: {count} of {submissions.size}\n{entries}"
+}
+
+fn reruns(submissions: [Submission]) -> Text {
+  var entries = ""
+  for entry in submissions {
+    tests = entry.tests_to_rerun()
+    if not tests.is_empty() {
+      entries.add(line("{title(entry)}: no output for test {tests.join(", ")}"))
+    }
+  }
+
+  if entries.is_empty() { "" } else { "Rejected only for outputs that weren't saved:\n{entries}" }
+}
+
+fn member_table(results: Results, before: Standings, after: Standings) -> Text {
+  var rows: List<List<Text>> = [["Member", "Solved", "Would be", "Change"]]
+  for member in results.members.sorted_by(name => -after.solved_by(name)) {
+    rows.push([member] + counts(before.solved_by(member), after.solved_by(member)))
+  }
+
+  unicode.format_table(rows, [:left, :right, :right, :right])
+}
+
+fn problem_table(results: Results, before: Standings, after: Standings) -> Text {
+  var rows: List<List<Text>> = [["Problem", "Solvers", "Would be", "Change", "Rules"]]
+  for problem in results.problems {
+    solvers = counts(before.solvers_of(problem.name), after.solvers_of(problem.name))
+    rows.push([problem.name] + solvers + ["{problem.rules}"])
+  }
+
+  unicode.format_table(rows, [:left, :right, :right, :right, :left])
+}
+
+fn counts(before: Int, after: Int) -> List<Text> {
+  change = if after > before {
+    "+{after - before}"
+  } else if after < before {
+    "{after - before}"
+  } else {
+    ""
+  }
+
+  ["{before}", "{after}", change]
+}
+
+fn title(entry: Submission) -> Text { "{entry.member}/{entry.problem}/{entry.name}" }
+
+pub fn verdict(is_accepted: Bool) -> Str {
+  if is_accepted { "accepted" } else { "rejected" }
+}
+
+// Members choose their own folders' names, so one could hold a line break or an escape.
+fn line(content: Str) -> Text { "{printf.replace_control_chars(content)}\n" }

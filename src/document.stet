@@ -20,6 +20,19 @@ pub fn Document.place(self, index: Size) -> Text {
   "line {line}, token {index - first_on_line + 1}"
 }
 
+// Returns the bytes with other text in place of some tokens, which have to be listed in order.
+pub fn Document.replacing(self, replacements: [(Size, Text)]) -> List<u8> {
+  var bytes = List<u8>(), copied = 0
+  for (index, text) in replacements {
+    bytes.extend(@bytes[copied..@spans[index].start])
+    bytes.extend(text)
+    copied = @spans[index].end
+  }
+
+  bytes.extend(@bytes[copied..])
+  bytes
+}
+
 // The tokens `first..first + size`.
 pub data Line { first: Size, size: Size }
 

@@ -1,0 +1,129 @@
+// Makes outputs that lie on either side of what an answer accepts.
+
+import big { Integer }
+import ./distance
+import ./document { Document }
+import ./number { Number }
+import ./token { Value }
+import ./tolerance { Tolerance }
+
+// The answer with some of its numbers replaced. `change` says which, in words.
+pub data Sample { name: Text, change: Text, output: List<u8> }
+
+pub table Refusal | message: LogLine {
+  no_numbers      | "the answer has no numbers, so nothing is borderline"
+  too_long        | "an answer and its tolerance are over ten million decimal places apart"
+}
+
+// The sum of 1e999999999999 and 0.1 can be compared with, but no disk could hold it.
+const max_gap = 10_000_000
+
+// How many places after a limit's last digit it's overstepped, which is more than a float can see.
+const hair_places = 20
+
+table Side | sign: Int | label: Str {
+  upper    | 1         | "plus"
+  lower    | -1        | "minus"
+}
+
+// A sample that's meant to fail has one wrong token, so a checker can't reject it for another.
+pub fn samples(answer: Document, tolerance: Tolerance) -> List<Sample> {
+  var decimals = List<(Size, Number)>()
+  var integers = List<(Size, Number)>()
+  var last_number: Size? = none
+  for at in 0..answer.token_count() {
+    match Value.of(answer.token(at)) {
+      :word(_) => continue
+      :integer(value) => integers.push((at, value))
+      :decimal(value) => decimals.push((at, value))
+    }
+
+    last_number = at
+  }
+
+  number_at = last_number else fail Refusal.no_numbers
+  decimal_samples(answer, decimals, tolerance)
+    + integer_samples(answer, integers)
+    + ["nan", "inf"].map(word => with_one(answer, word, number_at, word))
+}
+
+fn decimal_samples(
+  answer: Document,
+  decimals: [(Size, Number)],
+  tolerance: Tolerance,
+) -> List<Sample> {
+  var made = List<Sample>()
+  for side in Side.all {
+    limits = decimals.map(((at, value)) => (at, limit_of(value, tolerance, side)))
+    (last_at, last_limit) = limits.last() else break
+    made.push(Sample {
+      name: "at-{side.name}-limit",
+      change: "every decimal at its {side.name} limit",
+      output: answer.replacing(limits.map(((at, limit)) => (at, "{limit}"))),
+    })
+
+    made.push(with_one(answer, "past-{side.name}-limit", last_at, "{just_past(last_limit, side)}"))
+  }
+
+  made
+}
+
+fn integer_samples(answer: Document, integers: [(Size, Number)]) -> List<Sample> {
+  // The longest integer is the one that floats are likeliest to confuse with its neighbors.
+  (longest_at, longest) =
+    integers.max_by(((_, value)) => value.coefficient.magnitude.bit_length()) else return []
+  respelled = Sample {
+    name: "integers-with-point",
+    change: "every integer with .0 after it",
+    output: answer.replacing(integers.map(((at, value)) => (at, "{value}.0"))),
+  }
+
+  [respelled] + Side.all.map(side => {
+    with_one(
+      answer,
+      "integer-{side.label}-one",
+      longest_at,
+      "{longest.coefficient.add_int(side.sign)}",
+    )
+  })
+}
+
+fn with_one(answer: Document, name: Str, at: Size, replacement: Str) -> Sample {
+  Sample { name, change: answer.place(at), output: answer.replacing([(at, replacement)]) }
+}
+
+// The farthest output on this side that's still accepted.
+fn limit_of(expected: Number, tolerance: Tolerance, side: Side) -> Number {
+  absolute = tolerance.absolute.amount
+  relative = tolerance.relative_to(expected)
+  allowed = if distance.compare(absolute, relative) >= 0 { absolute } else { relative }
+  sum(expected, Number {
+    coefficient: allowed.coefficient.mul_int(side.sign),
+    exponent: allowed.exponent,
+  })
+}
+
+fn just_past(limit: Number, side: Side) -> Number {
+  longer = with_more_places(limit, hair_places)
+  Number { coefficient: longer.coefficient.add_int(side.sign), exponent: longer.exponent }
+}
+
+fn sum(a: Number, b: Number) -> Number {
+  if b.coefficient.is_zero() { return a }
+  if a.coefficient.is_zero() { return b }
+  if a.exponent.compare(b.exponent) < 0 { return sum(b, a) }
+  gap = a.exponent.sub(b.exponent).to_int() else fail Refusal.too_long
+  if gap > max_gap { fail Refusal.too_long }
+  Number {
+    coefficient: with_more_places(a, gap).coefficient.add(b.coefficient),
+    exponent: b.exponent,
+  }
+}
+
+// The same value, with zeros after its last digit.
+fn with_more_places(value: Number, places: Size) -> Number {
+  Number {
+    coefficient: value.coefficient.mul(Integer.from_int(10).pow(places)),
+    exponent: value.exponent.sub_int(places),
+  }
+}

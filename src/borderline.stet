@@ -10,9 +10,15 @@ import ./tolerance { Tolerance }
 // The answer with some of its numbers replaced. `change` says which, in words.
 pub data Sample { name: Text, change: Text, output: List<u8> }
 
+pub fn Sample.file_name(self) -> Text { "{@name}.out" }
+
 pub table Refusal | message: LogLine {
   no_numbers      | "the answer has no numbers, so nothing is borderline"
   too_long        | "an answer and its tolerance are over ten million decimal places apart"
+}
+
+pub Refusal is Shown {
+  fn text(self) -> LogLine { @message }
 }
 
 // The sum of 1e999999999999 and 0.1 can be compared with, but no disk could hold it.
@@ -111,12 +117,15 @@ fn just_past(limit: Number, side: Side) -> Number {
 fn sum(a: Number, b: Number) -> Number {
   if b.coefficient.is_zero() { return a }
   if a.coefficient.is_zero() { return b }
-  if a.exponent.compare(b.exponent) < 0 { return sum(b, a) }
-  gap = a.exponent.sub(b.exponent).to_int() else fail Refusal.too_long
+  if a.exponent.compare(b.exponent) >= 0 { aligned_sum(a, b) } else { aligned_sum(b, a) }
+}
+
+fn aligned_sum(coarse: Number, fine: Number) -> Number {
+  gap = coarse.exponent.sub(fine.exponent).to_int() else fail Refusal.too_long
   if gap > max_gap { fail Refusal.too_long }
   Number {
-    coefficient: with_more_places(a, gap).coefficient.add(b.coefficient),
-    exponent: b.exponent,
+    coefficient: with_more_places(coarse, gap).coefficient.add(fine.coefficient),
+    exponent: fine.exponent,
   }
 }
 

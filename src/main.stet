@@ -3,7 +3,7 @@
 
 import cli
 import io
-import system
+import ./borderline
 import ./contest
 import ./document { Document }
 import ./explain
@@ -11,10 +11,15 @@ import ./report
 import ./rules { Rules }
 import ./tolerance { Limit, Tolerance }
 
+// No file is ever replaced or removed: the program only reads, makes folders and adds new files.
+claim never uses files except [files.read, io.make_folders, io.lock, io.save_new]
+
 // Judges contest outputs with exact decimals.
 type Command =
   | check(answer: cli.File, output: cli.FileOrDash, RuleOptions)  // judge one output
   | rejudge(contest: cli.File)  // show which past verdicts and solved counts would change
+  // write outputs at and just past the limits
+  | borderline(answer: cli.File, folder: cli.File, RuleOptions)
 
 data RuleOptions {
   absolute: Limit?,  // how far a decimal may be from the answer, such as 1e-6
@@ -47,7 +52,20 @@ fn check(answer_file: Path, output_file: Path?, rules: Rules) -> u8 {
 }
 
 fn rejudge(folder: Path) -> u8 {
-  io.write_stdout(report.text(contest.rejudge(folder)))
+  io.write_stdout(report.rejudging(contest.rejudge(folder)))
+  0
+}
+
+// The folder has to be new or empty, so that no answer is replaced and no stale sample is left.
+fn write_borderline(answer_file: Path, folder: Path, rules: Rules) -> u8 {
+  answer = Document(io.read(answer_file))
+  samples = borderline.samples(answer, rules.tolerance)
+  io.make_folders(folder)
+  _lock = io.lock("{folder}/")
+  if not io.list_names(folder).is_empty() { fail io.error(folder, :not_empty) }
+  for sample in samples { io.save_new("{folder}/{sample.file_name()}", sample.output) }
+
+  io.write_stdout(report.sample_table(answer, samples, rules))
   0
 }
 
@@ -55,6 +73,8 @@ fn run(command: Command) -> u8 {
   match command {
     :check(answer, output, options) => check(answer.path(), output.path(), options.rules())
     :rejudge(folder) => rejudge(folder.path())
+    :borderline(answer, folder, options) =>
+      write_borderline(answer.path(), folder.path(), options.rules())
   }
 }
 

@@ -1,12 +1,15 @@
-// What `rejudge` prints.
+// What `rejudge` and `borderline` print.
 
 import printf
 import unicode
+import ./borderline { Sample }
 import ./contest { Results }
+import ./document { Document }
+import ./rules { Rules }
 import ./standings { Standings }
 import ./submission { Submission }
 
-pub fn text(results: Results) -> Text {
+pub fn rejudging(results: Results) -> Text {
   before = Standings(results.submissions, :old_floats)
   after = Standings(results.submissions, :exact_decimals)
   sections = [
@@ -80,9 +83,26 @@ fn counts(before: Int, after: Int) -> List<Text> {
   ["{before}", "{after}", change]
 }
 
+// Each sample is really judged. If lines may come in any order, one that's past its own limit can
+// still pass, by taking another line's place.
+pub fn sample_table(answer: Document, samples: [Sample], rules: Rules) -> Text {
+  var rows: List<List<Text>> = [["File", "Old", "New", "What's changed"]]
+  for sample in samples {
+    output = Document(sample.output)
+    rows.push([
+      sample.file_name(),
+      verdict(rules.old_verdict(answer, output) is none),
+      verdict(rules.new_verdict(answer, output) is none),
+      sample.change,
+    ])
+  }
+
+  unicode.format_table(rows, [])
+}
+
 fn title(entry: Submission) -> Text { "{entry.member}/{entry.problem}/{entry.name}" }
 
-pub fn verdict(is_accepted: Bool) -> Str {
+fn verdict(is_accepted: Bool) -> Str {
   if is_accepted { "accepted" } else { "rejected" }
 }
 

@@ -66,7 +66,7 @@ fn char_start(bytes: [u8], at: Size) -> Size {
 
 // Writes each byte that wouldn't be seen, or isn't UTF-8, as \xNN. Outputs come from contestants,
 // so none of their control characters may reach the terminal.
-fn escaped(bytes: [u8]) -> Text {
+pub fn escaped(bytes: [u8]) -> Text {
   var text = "", at = 0
   while at < bytes.size {
     if bytes.decode_char(at) is some((char, size)) and is_visible(char) {

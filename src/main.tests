@@ -117,7 +117,7 @@ test "a member's name can't forge a line of the report" with scenarios {
       ("submissions/x\ny/A/1/1.out", "nan"),
     ])
     printed = run_command("rejudge c").stdout
-    expect printed.count("x\u{fffd}y") == 2 and not printed.contains("x\ny")
+    expect printed.count(`x\x0ay`) == 2 and not printed.contains("x\ny")
   })
 }
 

@@ -1,10 +1,11 @@
 // What `rejudge` and `borderline` print.
 
-import printf
+import system
 import unicode
 import ./borderline { Sample }
 import ./contest { Results }
 import ./document { Document }
+import ./explain
 import ./rules { Rules }
 import ./standings { Standings }
 import ./submission { Submission }
@@ -29,11 +30,11 @@ fn changed_verdicts(submissions: [Submission]) -> Text {
     if causes.is_empty() { continue }
     count += 1
     entries.add(
-      line("{title(entry)}: {verdict(entry.was_accepted())} -> {verdict(entry.is_accepted())}")
+      "{title(entry)}: {verdict(entry.was_accepted())} -> {verdict(entry.is_accepted())}\n"
     )
     for trial in causes {
       (:now_fails(cause) | :now_passes(cause)) = trial.outcome else panic("a cause is a change")
-      entries.add(line("  test {trial.test_name}: {cause}"))
+      entries.add("  test {shown(trial.test_name)}: {cause}\n")
     }
   }
 
@@ -43,9 +44,9 @@ fn changed_verdicts(submissions: [Submission]) -> Text {
 fn reruns(submissions: [Submission]) -> Text {
   var entries = ""
   for entry in submissions {
-    tests = entry.tests_to_rerun()
+    tests = entry.tests_to_rerun().map(name => shown(name))
     if not tests.is_empty() {
-      entries.add(line("{title(entry)}: no output for test {tests.join(", ")}"))
+      entries.add("{title(entry)}: no output for test {tests.join(", ")}\n")
     }
   }
 
@@ -55,7 +56,7 @@ fn reruns(submissions: [Submission]) -> Text {
 fn member_table(results: Results, before: Standings, after: Standings) -> Text {
   var rows: List<List<Text>> = [["Member", "Solved", "Would be", "Change"]]
   for member in results.members.sorted_by(name => -after.solved_by(name)) {
-    rows.push([member] + counts(before.solved_by(member), after.solved_by(member)))
+    rows.push([shown(member)] + counts(before.solved_by(member), after.solved_by(member)))
   }
 
   unicode.format_table(rows, [:left, :right, :right, :right])
@@ -65,7 +66,7 @@ fn problem_table(results: Results, before: Standings, after: Standings) -> Text 
   var rows: List<List<Text>> = [["Problem", "Solvers", "Would be", "Change", "Rules"]]
   for problem in results.problems {
     solvers = counts(before.solvers_of(problem.name), after.solvers_of(problem.name))
-    rows.push([problem.name] + solvers + ["{problem.rules}"])
+    rows.push([shown(problem.name)] + solvers + ["{problem.rules}"])
   }
 
   unicode.format_table(rows, [:left, :right, :right, :right, :left])
@@ -100,11 +101,11 @@ pub fn sample_table(answer: Document, samples: [Sample], rules: Rules) -> Text {
   unicode.format_table(rows, [])
 }
 
-fn title(entry: Submission) -> Text { "{entry.member}/{entry.problem}/{entry.name}" }
+fn title(entry: Submission) -> Text { shown("{entry.member}/{entry.problem}/{entry.name}") }
 
 fn verdict(is_accepted: Bool) -> Str {
   if is_accepted { "accepted" } else { "rejected" }
 }
 
-// Members choose their own folders' names, so one could hold a line break or an escape.
-fn line(content: Str) -> Text { "{printf.replace_control_chars(content)}\n" }
+// A folder's name could hold a line break or an escape, or be in an older Korean encoding.
+fn shown(name: Str) -> Text { explain.escaped(system.raw_name_bytes(name)) }

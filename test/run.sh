@@ -28,3 +28,21 @@ expect_text out 'not a finite number'
 
 expect_exit 2 "$PROGRAM" check answer missing
 expect_text err 'no such file or folder'
+
+# In CP949, as an old archive may name a folder, these two bytes are 민.
+member=$(printf '\271\316')
+mkdir -p contest/problems/A "contest/submissions/$member/A/1"
+echo 'absolute 0.1' > contest/problems/A/rules.txt
+cp answer contest/problems/A/1.ans
+cp output "contest/submissions/$member/A/1/1.out"
+expect_exit 0 "$PROGRAM" rejudge contest
+expect_text out '\xb9\xce/A/1: rejected -> accepted'
+
+# An output can't be a link to the answer.
+ln -sf ../../../../problems/A/1.ans "contest/submissions/$member/A/1/1.out"
+expect_exit 2 "$PROGRAM" rejudge contest
+expect_text err denied
+
+expect_exit 0 "$PROGRAM" borderline --absolute 0.1 answer new/samples
+expect_exit 0 "$PROGRAM" check answer new/samples/at-lower-limit.out --absolute 0.1
+expect_exit 1 "$PROGRAM" check answer new/samples/past-lower-limit.out --absolute 0.1

@@ -111,9 +111,6 @@ proof fn narrowing_keeps_sign(
     == times_ten_to(high, upper_gap + lower_gap) + times_ten_to(middle, lower_gap)
   ten_outgrows_two(reach)
   narrowed_is_same_or_large(high, upper_gap, reach)
-  narrowed_is_same_or_large(exact, lower_gap, reach)
-  shift_never_shrinks(exact, lower_gap)
-  shift_never_shrinks(narrowed, min(lower_gap, reach))
 }
 
 proof fn narrowed_is_same_or_large(n: Int, gap: Int, reach: Int) {
@@ -123,16 +120,6 @@ proof fn narrowed_is_same_or_large(n: Int, gap: Int, reach: Int) {
   spec narrowed = times_ten_to(n, min(gap, reach))
   spec large = big.power(10, reach)
   claim exact == narrowed or min(exact, narrowed) >= large or max(exact, narrowed) <= -large
-
-  if gap > reach {
-    big.exponents_add(10, reach, gap - reach)
-    shift_never_shrinks(narrowed, gap - reach)
-    prove exact == times_ten_to(narrowed, gap - reach)
-  }
-}
-
-proof fn shift_never_shrinks(n: Int, places: Int) {
-  claim if n >= 0 { times_ten_to(n, places) >= n } else { times_ten_to(n, places) <= n }
 }
 
 proof fn ten_outgrows_two(n: Int) { claim big.power(2, n) <= big.power(10, n) }

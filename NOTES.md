@@ -15,3 +15,16 @@
 5. Every verdict that would change is shown, with the token behind it, and no other is.
 6. A problem counts once for a member who solved it, however many times they submitted.
 7. The club's answers and saved outputs are never changed.
+
+## Other rules
+- A number is ASCII digits with an optional sign, point and exponent. Hexadecimal, `1,000` and full-width digits are words.
+- An expected `nan` or `inf` is a word, so only the same bytes match it.
+- Files are compared as bytes, so an output has to be in its answer's encoding, and a byte-order mark is part of the first token, as it was for the old module. Messages show a byte that's invisible or isn't UTF-8 as `\xNN`.
+- A message shows 48 bytes of a long token, around where it differs.
+- With lines in any order, blank lines don't count. A rejection points to the leftover line that's most like the first expected line with no partner.
+- A submission is accepted if it passes every test of its problem. A test with no saved output fails under both checkers. If that's all that keeps a submission rejected, the report lists it, since only a rerun can settle it.
+- A test whose verdict changes isn't listed if the submission's verdict doesn't.
+- `rejudge` stops with no report at a problem with no rules.txt or no tests, a wrong or repeated rule, an output for an unknown problem or test, an answer or output where a folder belongs, or a link that leads out of its folder. It passes over hidden files and files with other endings.
+- Members are listed by their new solved count, highest first.
+- `borderline` changes one token in each output that's meant to fail: the last decimal, the longest integer, or for NaN and infinity the last number. With lines in any order such an output may still pass, and the table says so.
+- `borderline` refuses an answer with no numbers, and one whose limit it can't reasonably write out, because the answer's last digit and the tolerance's are over ten million places apart. Judging has no such limit.

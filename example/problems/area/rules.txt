@@ -1,0 +1,2 @@
+absolute 1e-6
+relative 1e-6

@@ -1,0 +1,2 @@
+absolute 0.01
+any-order

@@ -1,0 +1,1 @@
+25852016738884976640000

@@ -1,0 +1,1 @@
+# Integers only, so there is no tolerance.

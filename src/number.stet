@@ -16,6 +16,8 @@ pub fn Number.negated(self) -> Number {
 
 // Reads a finite decimal, such as -12, 1.50, .5, 5. or 6.02E+23, and nothing else.
 pub fn parse(token: [u8]) -> Number? {
+  claim (result is not none) == is_number(token)
+
   // No word is a number, so nor is any spelling of NaN or infinity, or one in hexadecimal.
   claim if result is not none {
     every byte in token { is_numeric(byte) }
@@ -40,9 +42,27 @@ spec fn without_sign(token: [u8]) -> [u8] {
   if token.size > 0 and token[0] is '+' | '-' { token[1..] } else { token }
 }
 
+spec fn is_digits(bytes: [u8]) -> Bool {
+  every byte in bytes { '0' <= byte <= '9' }
+}
+
 pub spec fn is_integer(token: [u8]) -> Bool {
   digits = without_sign(token)
-  digits.size > 0 and every byte in digits { '0' <= byte <= '9' }
+  digits.size > 0 and is_digits(digits)
+}
+
+// An integer, which may have one point anywhere after its sign.
+spec fn is_plain(token: [u8]) -> Bool {
+  is_integer(token) or any at, byte in token {
+    byte == '.' and is_digits(token[at + 1..]) and is_integer(token[..at] + token[at + 1..])
+  }
+}
+
+// A plain number, which may be followed by `e` or `E` and an integer.
+pub spec fn is_number(token: [u8]) -> Bool {
+  is_plain(token) or any at, byte in token {
+    byte is 'e' | 'E' and is_plain(token[..at]) and is_integer(token[at + 1..])
+  }
 }
 
 pub spec fn integer_value(token: [u8]) -> Int {
@@ -53,7 +73,7 @@ pub spec fn integer_value(token: [u8]) -> Int {
 // With a point, the digits on both sides are read as one integer, and those after it set the scale.
 pub proof fn point_is_read(token: [u8], whole: [u8], fraction: [u8]) {
   require token == whole + ['.'] + fraction
-  require is_integer(whole), every byte in fraction { '0' <= byte <= '9' }
+  require is_integer(whole + fraction), is_digits(fraction)
   claim parse(token) is some(number)
     and number.coefficient.value() == integer_value(whole + fraction)
     and number.exponent.value() == -fraction.size
@@ -72,6 +92,8 @@ pub proof fn exponent_is_read(token: [u8], plain: [u8], marker: u8, exponent: [u
 
 // Reads a number that has no exponent.
 fn parse_plain(token: [u8]) -> Number? {
+  claim (result is not none) == is_plain(token)
+
   (is_negative, unsigned) = cut_sign(token)
   (whole, after_point) = unsigned.cut('.')
   fraction = after_point else []

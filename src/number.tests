@@ -16,6 +16,16 @@ test "what isn't a finite decimal isn't read" {
   expect parse(['1', 0xff]) is none
 }
 
+// The claims use a grammar of our own, so this compares it with someone else's. The digit is 0 so
+// that no token is too large for a float.
+test "a short token of numeric bytes is a number exactly if std reads it as a float" {
+  var tokens: List<Text> = [""]
+  for _ in 0..6 {
+    tokens = tokens.flat_map(token => ["+", "-", ".", "e", "0"].map(next => "{token}{next}"))
+    for token in tokens { expect (parse(token) is none) == (token.to_float() is none) }
+  }
+}
+
 test "digits and exponents may have any length" {
   digits = "1234567890".repeat(600)
   expect "{try parse(digits)}" == digits

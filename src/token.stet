@@ -71,6 +71,9 @@ pub fn mismatch(expected: [u8], output: [u8], tolerance: Tolerance) -> Mismatch?
     (result is none) == (expected == output)
   }
 
+  // That includes a malformed number, such as 1.2.3, -, e5 or 1e+.
+  claim if number.is_number(expected) and not number.is_number(output) { result == :not_a_number }
+
   // Nobody passes by printing "nan" or "inf", in any spelling.
   claim if number.parse(expected) is not none and (output.has('n') or output.has('N')) {
     result == :not_a_number

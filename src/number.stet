@@ -136,15 +136,62 @@ const max_padding = 40
 
 pub Number is Shown {
   fn text(self) -> Text {
-    sign = if @coefficient.negative { "-" } else { "" }
+    // What's printed is read back with the same digits and exponent.
+    claim parse(result) is some(read)
+      and read.coefficient.value() == @coefficient.value()
+      and read.exponent.value() == @exponent.value()
+
+    if @exponent.is_zero() { return integer_text(@coefficient) }
     digits = @coefficient.magnitude.decimal()
-    if @exponent.is_zero() { return "{sign}{digits}" }
     if @exponent.neg().to_int() is some(places) and 0 < places <= digits.size + max_padding {
+      sign = if @coefficient.negative { "-" } else { "" }
       padded = digits.pad_start(places + 1, '0')
-      point = padded.size - places
-      return "{sign}{padded[..point]}.{padded[point..]}"
+      proof decimal_back(@coefficient.magnitude.value())
+      proof zeros_in_front(padded.size - digits.size, digits)
+      prove padded == repeated_byte('0', padded.size - digits.size) + digits.bytes
+      prove value_of_digits(padded, 10) == @coefficient.magnitude.value()
+      prove is_digits(padded)
+      unscaled = "{sign}{padded}"
+      prove without_sign(unscaled) == padded
+      prove is_integer(unscaled) and integer_value(unscaled) == @coefficient.value()
+      return with_point(unscaled, places)
     }
 
-    "{sign}{digits}e{@exponent}"
+    with_exponent(integer_text(@coefficient), integer_text(@exponent))
   }
+}
+
+fn integer_text(n: Integer) -> Text {
+  claim is_integer(result) and integer_value(result) == n.value()
+
+  proof decimal_back(n.magnitude.value())
+  n.decimal()
+}
+
+fn with_point(integer: Str, places: Size) -> Text {
+  proved require is_integer(integer), places < without_sign(integer).size
+  claim parse(result) is some(read)
+    and read.coefficient.value() == integer_value(integer)
+    and read.exponent.value() == -places
+
+  point = integer.size - places
+  text = "{integer[..point]}.{integer[point..]}"
+  prove integer.bytes[..point] + integer.bytes[point..] == integer.bytes
+  proof point_is_read(text, integer[..point], integer[point..])
+  text
+}
+
+fn with_exponent(integer: Str, exponent: Str) -> Text {
+  proved require is_integer(integer), is_integer(exponent)
+  claim parse(result) is some(read)
+    and read.coefficient.value() == integer_value(integer)
+    and read.exponent.value() == integer_value(exponent)
+
+  text = "{integer}e{exponent}"
+  proof exponent_is_read(text, integer, 'e', exponent)
+  text
+}
+
+proof fn zeros_in_front(count: Int, digits: [u8]) {
+  claim value_of_digits(repeated_byte('0', count) + digits, 10) == value_of_digits(digits, 10)
 }

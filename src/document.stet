@@ -3,8 +3,11 @@
 import ./legacy { Legacy, Span }
 
 pub type Document { pub readonly bytes: List<u8>, spans: List<Span> }
+  claim every span in @spans { span.end <= @bytes.size }
 
 pub fn Document.new(take bytes: List<u8>) -> Document {
+  claim result.bytes == old bytes and legacy.is_split(result.bytes, result.spans)
+
   spans = Legacy.split(bytes)
   Document { bytes, spans }
 }

@@ -6,8 +6,45 @@ pub data Span { start: Size, end: Size, line: Size } where start < end
 pub port Legacy {
   // Splits at ASCII white space. Both the old comparison and the new one work on these tokens.
   split(text: [u8]) readonly -> List<Span>
+    guarded claim is_split(text, result)
 
   // Compares as floats, bugs and all, and returns the index of the first token that differs. If
   // one text runs out first, that's how many tokens it has. The tolerances are decimal numbers.
   first_difference(expected: [u8], output: [u8], absolute: Str, relative: Str) readonly -> Size?
 }
+
+// Nothing can be proved of the C code, so each split is checked: a token that was dropped would
+// never be judged.
+pub fn is_split(text: [u8], spans: [Span]) -> Bool {
+  claim if result {
+    every span in spans { span.end <= text.size }
+  }
+
+  // No byte is left out of the tokens, other than white space.
+  claim if result {
+    every at, byte in text {
+      is_space(byte) or any span in spans { span.start <= at < span.end }
+    }
+  }
+
+  var end = 0, line = 1
+  for index, span in spans {
+    invariant 0 <= end <= text.size
+    invariant every at in 0..end {
+      is_space(text[at]) or any done in spans[..index] { done.start <= at < done.end }
+    }
+
+    if span.end > text.size or (index > 0 and span.start <= end) { return false }
+    gap = text[end..span.start]
+    line += gap.count(byte => byte == '\n')
+    if span.line != line or not gap.all(is_space) or text[span.start..span.end].any(is_space) {
+      return false
+    }
+
+    end = span.end
+  }
+
+  text[end..].all(is_space)
+}
+
+fn is_space(byte: u8) -> Bool { byte is ' ' | '\t'..='\r' }

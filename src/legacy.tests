@@ -38,6 +38,26 @@ test "splitting agrees with the words of each line" (pieces: List<Piece>) {
   }
 }
 
+fn accepts_split(text: Str, spans: [(Size, Size, Size)]) -> Bool {
+  is_split(text, spans.map(((start, end, line)) => Span { start, end, line }))
+}
+
+test "a wrong split wouldn't get past the check" {
+  expect accepts_split("ab\n c ", [(0, 2, 1), (4, 5, 2)])
+  wrong: List<List<(Size, Size, Size)>> = [
+    [(0, 2, 1)],                        // the last token is dropped
+    [(4, 5, 2)],                        // the first is
+    [(0, 1, 1), (4, 5, 2)],             // a token is cut short
+    [(0, 1, 1), (1, 2, 1), (4, 5, 2)],  // or cut in two
+    [(0, 5, 1)],                        // two are joined
+    [(0, 2, 1), (4, 5, 2), (4, 5, 2)],  // one is repeated
+    [(0, 2, 1), (4, 5, 1)],             // or on the wrong line
+    [(0, 2, 1), (4, 7, 2)],             // or past the end
+  ]
+
+  for spans in wrong { expect not accepts_split("ab\n c ", spans) }
+}
+
 fn difference(expected: Str, output: Str, absolute: Str = "0", relative: Str = "0") -> Size? {
   Legacy.first_difference(expected, output, absolute, relative)
 }

@@ -39,10 +39,52 @@ pub fn Document.replacing(self, replacements: [(Size, Text)]) -> List<u8> {
 // The tokens `first..first + size`.
 pub data Line { first: Size, size: Size }
 
+pub spec fn Line.end(self) -> Int { @first + @size }
+
+pub spec fn Line.has(self, index: Int) -> Bool { @first <= index < @end() }
+
+// Whether the lines take up the tokens `0..count`, one after another, with none empty.
+pub spec fn tile(lines: [Line], count: Int) -> Bool {
+  (lines.last().map(line => line.end()) else 0) == count and every at, line in lines {
+    line.size > 0
+      and line.end() <= count
+      and line.first == if at == 0 { 0 } else { lines[at - 1].end() }
+  }
+}
+
 // The lines that have tokens, so blank ones are left out.
 pub fn Document.lines(self) -> List<Line> {
+  claim tile(result, @token_count())
+  claim result.sum(line => line.size) == @token_count()
+  claim every index in 0..@token_count() {
+    any line in result { line.has(index) }
+  }
+
+  // A line ends where the file's line does, and nowhere else.
+  claim every line in result {
+    every index in line.first..line.end() { @spans[index].line == @spans[line.first].line }
+  }
+
+  claim every line in result {
+    line.first == 0 or @spans[line.first - 1].line != @spans[line.first].line
+  }
+
   var lines = List<Line>()
   for index, span in @spans {
+    invariant tile(lines, index)
+    invariant lines.sum(line => line.size) == index
+    invariant every done in 0..index {
+      any line in lines { line.has(done) }
+    }
+
+    invariant every line in lines {
+      every at in line.first..line.end() { @spans[at].line == @spans[line.first].line }
+    }
+
+    invariant every line in lines {
+      line.first == 0 or @spans[line.first - 1].line != @spans[line.first].line
+    }
+
     if index > 0 and @spans[index - 1].line == span.line {
       lines[lines.size - 1].size += 1
     } else {

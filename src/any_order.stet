@@ -1,5 +1,7 @@
 // The new verdict on an output whose lines may come in any order.
 
+part proofs/any_order
+
 import ./document { Document, Line }
 import ./judge { Difference }
 import ./pairing { Range }
@@ -9,19 +11,101 @@ import ./tolerance { Tolerance }
 
 type Comparison { answer: read Document, output: read Document, tolerance: read Tolerance }
 
+// Two lines have as many tokens, and each matches the one in its column.
+spec fn Comparison.lines_match(self, expected: Line, got: Line) -> Bool {
+  expected.size == got.size
+    and expected.end() <= @answer.token_count()
+    and got.end() <= @output.token_count()
+    and every column in 0..expected.size {
+      token.mismatch(
+        @answer.token(expected.first + column),
+        @output.token(got.first + column),
+        @tolerance,
+      ) is none
+    }
+}
+
+// Each expected line that has a partner matches it, and has it to itself.
+spec fn Comparison.is_pairing(self, expected: [Line], got: [Line], partners: [Size?]) -> Bool {
+  partners.size == expected.size and every index, partner in partners {
+    if partner is some(line) {
+      line < got.size
+        and @lines_match(expected[index], got[line])
+        and every other in 0..index { partners[other] != partner }
+    }
+  }
+}
+
+// A pairing that leaves no line of either file over.
+spec fn Comparison.is_full_pairing(self, expected: [Line], got: [Line], partners: [Size?]) -> Bool {
+  @is_pairing(expected, got, partners) and not partners.has(none) and every line in 0..got.size {
+    any partner in partners { partner is some(used) and used == line }
+  }
+}
+
+// The lines of the two files can be paired off, so that each pair matches.
+pub spec fn can_be_paired(answer: Document, output: Document, tolerance: Tolerance) -> Bool {
+  any partners: List<Size?> {
+    Comparison { answer, output, tolerance }.is_full_pairing(
+      answer.lines(),
+      output.lines(),
+      partners,
+    )
+  }
+}
+
 // Returns none if each line of the answer can have a matching line of the output to itself, with
 // none left over.
 pub fn compare(answer: Document, output: Document, tolerance: Tolerance) -> Difference? {
+  claim if result is none { can_be_paired(answer, output, tolerance) }
+  claim if result is none { answer.token_count() == output.token_count() }
+  claim if result is some(difference) { judge.is_real(difference, answer, output, tolerance) }
+
   comparison = Comparison { answer, output, tolerance }
   expected = answer.lines()
   got = output.lines()
   partners = comparison.pair_lines(expected, got)
+  leftovers = comparison.checked_leftovers(expected, got, partners)
+  if partners.find_where(partner => partner is none) is some(unpaired) {
+    return comparison.blame(expected[unpaired], leftovers)
+  }
 
-  // The search works on ranks, so each pair that it found is checked again on the tokens.
+  if leftovers.first() is some(line) { return :extra(line.first) }
+  prove comparison.is_full_pairing(expected, got, partners)
+  proof is_witness(answer, output, tolerance, partners)
+  proof comparison.sizes_agree(expected, got, partners)
+  none
+}
+
+// The search works on ranks, so each pair that it found is checked again on the tokens. Returns the
+// lines of the output that weren't used.
+fn Comparison.checked_leftovers(
+  self,
+  expected: [Line],
+  got: [Line],
+  partners: [Size?],
+) -> List<Line> {
+  proved require partners.size == expected.size
+  proved require document.tile(expected, @answer.token_count()),
+    document.tile(got, @output.token_count())
+  claim @is_pairing(expected, got, partners)
+  claim every line in result { got.has(line) }
+  claim if result.is_empty() {
+    every line in 0..got.size {
+      any partner in partners { partner is some(used) and used == line }
+    }
+  }
+
   var is_used = List.filled(got.size, false)
   for index, partner in partners {
+    invariant is_used.size == got.size
+    invariant @is_pairing(expected[..index], got, partners[..index])
+    invariant every line in 0..got.size {
+      is_used[line] == any done in partners[..index] { done is some(used) and used == line }
+    }
+
     line = partner else continue
-    if is_used[line] or comparison.line_difference(expected[index], got[line]) is not none {
+    if is_used[line] or @line_difference(expected[index], got[line]) is not none {
       panic("the search paired lines that don't match, or used one twice")
     }
 
@@ -30,17 +114,20 @@ pub fn compare(answer: Document, output: Document, tolerance: Tolerance) -> Diff
 
   var leftovers = List<Line>()
   for index, line in got {
+    invariant if leftovers.is_empty() {
+      every at in 0..index { is_used[at] }
+    }
+
     if not is_used[index] { leftovers.push(line) }
   }
 
-  unpaired = partners.find_where(partner => partner is none)
-    else return leftovers.first().map(line => Difference.extra(line.first))
-
-  comparison.blame(expected[unpaired], leftovers)
+  leftovers
 }
 
 // Returns the index in `got` of each expected line's partner, for as many as can have one.
 fn Comparison.pair_lines(self, expected: [Line], got: [Line]) -> List<Size?> {
+  claim result.size == expected.size
+
   var partners: List<Size?> = List.filled(expected.size, none)
   got_by_size = indexes_by_size(got)
   for size, wanted in indexes_by_size(expected) {
@@ -74,6 +161,10 @@ fn indexes_by_size(lines: [Line]) -> Map<Size, List<Size>> {
 
 // Explains why an expected line has no partner, by the leftover line that's most like it.
 fn Comparison.blame(self, expected: Line, leftovers: [Line]) -> Difference {
+  proved require expected.size > 0, expected.end() <= @answer.token_count()
+  proved require every line in leftovers { line.end() <= @output.token_count() }
+  claim judge.is_real(result, @answer, @output, @tolerance)
+
   closest =
     leftovers.min_by(got => @wrong_token_count(expected, got)) else return :missing(expected.first)
   @line_difference(expected, closest) else panic("two lines that match were both left unpaired")
@@ -89,6 +180,10 @@ fn Comparison.wrong_token_count(self, expected: Line, got: Line) -> Int {
 }
 
 fn Comparison.line_difference(self, expected: Line, got: Line) -> Difference? {
+  proved require expected.end() <= @answer.token_count(), got.end() <= @output.token_count()
+  claim (result is none) == @lines_match(expected, got)
+  claim if result is some(difference) { judge.is_real(difference, @answer, @output, @tolerance) }
+
   for column in 0..min(expected.size, got.size) {
     difference = @token_difference(expected.first + column, got.first + column)
     if difference is not none { return difference }

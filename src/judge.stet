@@ -10,6 +10,22 @@ pub type Difference =
   | missing(expected: Size)
   | extra(output: Size)
 
+// A difference names tokens that are there, and a pair that it calls wrong doesn't match.
+pub spec fn is_real(
+  difference: Difference,
+  answer: Document,
+  output: Document,
+  tolerance: Tolerance,
+) -> Bool {
+  match difference {
+    :wrong(i, j, reason) => i < answer.token_count()
+      and j < output.token_count()
+      and token.mismatch(answer.token(i), output.token(j), tolerance) == some(reason)
+    :missing(i) => i < answer.token_count()
+    :extra(j) => j < output.token_count()
+  }
+}
+
 // Compares token by token, wherever the lines break. Returns none if the output is accepted.
 pub fn in_order(answer: Document, output: Document, tolerance: Tolerance) -> Difference? {
   // An output is accepted only if it has a match for each token, and nothing more.

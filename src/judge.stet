@@ -26,16 +26,19 @@ pub spec fn is_real(
   }
 }
 
+pub spec fn match_in_order(answer: Document, output: Document, tolerance: Tolerance) -> Bool {
+  answer.token_count() == output.token_count() and every i in 0..answer.token_count() {
+    token.mismatch(answer.token(i), output.token(i), tolerance) is none
+  }
+}
+
 // Compares token by token, wherever the lines break. Returns none if the output is accepted.
 pub fn in_order(answer: Document, output: Document, tolerance: Tolerance) -> Difference? {
-  // An output is accepted only if it has a match for each token, and nothing more.
-  claim if result is none {
-    answer.token_count() == output.token_count() and every i in 0..answer.token_count() {
-      token.mismatch(answer.token(i), output.token(i), tolerance) is none
-    }
-  }
+  // An output is accepted exactly if it has a match for each token, and nothing more.
+  claim (result is none) == match_in_order(answer, output, tolerance)
 
   // Each rejection has a real cause.
+  claim if result is some(difference) { is_real(difference, answer, output, tolerance) }
   claim match result {
     none => true
     some(:wrong(i, j, reason)) =>

@@ -40,6 +40,22 @@ fn RuleOptions.rules(self) -> Rules {
 }
 
 fn check(answer_file: Path, output_file: Path?, rules: Rules) -> u8 {
+  // The exit code is the new verdict on what the two files hold.
+  claim before io.reader_or_stdin(path) { identical(path, output_file) }
+  claim if succeeds {
+    any io.read(path, _) returned expected {
+      any io.Reader.read_all returned got {
+        any Rules.new_verdict(used, answer, output) returned verdict {
+          path == answer_file
+            and answer.bytes == expected
+            and output.bytes == got
+            and used == rules
+            and result == if verdict is none { 0 } else { 1 }
+        }
+      }
+    }
+  }
+
   answer = Document(io.read(answer_file))
   output = Document(io.reader_or_stdin(output_file).read_all())
   if rules.new_verdict(answer, output) is some(difference) {

@@ -29,6 +29,16 @@ test "check gives a verdict, and the token behind a rejection" with scenarios {
   })
 }
 
+test "each option sets its own tolerance" with scenarios {
+  with_tool(() => {
+    write_file("answer", "100.0 0.0")
+    expect run_command("check answer - --absolute 0.5", input: "100.5 0.5") == accepted
+    expect run_command("check answer - --relative 0.5", input: "150 0") == accepted
+    expect run_command("check answer - --absolute 0.5", input: "150 0").exit_code == 1
+    expect run_command("check answer - --relative 0.5", input: "100.5 0.5").exit_code == 1
+  })
+}
+
 test "check gives no verdict if it can't read a file or an option" with scenarios {
   with_tool(() => {
     write_file("answer", "1\n")

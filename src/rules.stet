@@ -8,14 +8,39 @@ import ./tolerance { Limit, Tolerance }
 
 pub data Rules { tolerance: Tolerance = Tolerance {}, allows_any_order: Bool = false }
 
+// Whether the output deserves to be accepted.
+pub spec fn Rules.are_met(self, answer: Document, output: Document) -> Bool {
+  if @allows_any_order {
+    any_order.can_be_paired(answer, output, @tolerance)
+  } else {
+    judge.match_in_order(answer, output, @tolerance)
+  }
+}
+
 // The exact verdict, which is none if the output is accepted.
 pub fn Rules.new_verdict(self, answer: Document, output: Document) -> Difference? {
+  claim if result is none {
+    @are_met(answer, output) and answer.token_count() == output.token_count()
+  }
+
+  claim if not @allows_any_order and @are_met(answer, output) { result is none }
+  claim if result is some(difference) { judge.is_real(difference, answer, output, @tolerance) }
+
   if @allows_any_order { return any_order.compare(answer, output, @tolerance) }
   judge.in_order(answer, output, @tolerance)
 }
 
 // The old C module's verdict: the index of the token that it rejects, or none if it accepts.
 pub fn Rules.old_verdict(self, answer: Document, output: Document) -> Size? {
+  // The module is asked about these two files, under these tolerances, and its word is final.
+  claim any Legacy.first_difference(expected, got, absolute, relative) returned verdict {
+    expected == answer.bytes
+      and got == output.bytes
+      and absolute == "{@tolerance.absolute}"
+      and relative == "{@tolerance.relative}"
+      and verdict == result
+  }
+
   Legacy.first_difference(
     answer.bytes,
     output.bytes,

@@ -8,6 +8,25 @@ import ./rules { Rules }
 pub type Outcome = unsaved | passes_both | fails_both | now_fails(Text) | now_passes(Text)
 
 pub fn Outcome.of(rules: Rules, answer: Document, output: Document) -> Outcome {
+  // The outcome is what the two checkers said of these files, under these rules.
+  claim result is not :unsaved
+  claim result.passes_now() == (rules.new_verdict(answer, output) is none)
+  claim any Rules.old_verdict(used, expected, got) returned verdict {
+    used == rules
+      and expected == answer
+      and got == output
+      and result.passed_before() == (verdict is none)
+      and if result is :now_passes(cause) {
+        verdict is some(at) and cause == explain.old_rejection(answer, output, at, rules.tolerance)
+      }
+  }
+
+  // As above, a change is explained by the token that the rejecting checker named.
+  claim if result is :now_fails(cause) {
+    rules.new_verdict(answer, output) is some(difference)
+      and cause == explain.difference(answer, output, difference)
+  }
+
   match (rules.old_verdict(answer, output), rules.new_verdict(answer, output)) {
     (none, none) => :passes_both
     (some(_), some(_)) => :fails_both

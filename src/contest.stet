@@ -10,7 +10,7 @@ import ./document { Document }
 import ./rules { Rules }
 import ./submission { Outcome, Submission, Trial }
 
-pub data Problem { name: Text, rules: Rules, tests: List<Text> }
+pub data Problem { name: Text, rules: Rules, tests: List<Text> } where tests.size > 0
 
 pub data Results { problems: List<Problem>, members: List<Text>, submissions: List<Submission> }
 
@@ -21,44 +21,140 @@ pub LayoutError is Shown {
   fn text(self) -> LogLine { "{@path}: {system.unquoted_line(@message)}" }
 }
 
-// A submission that's waiting to be judged, and the tests that it has outputs for.
-type Pending { folder: Path, saved: Set<Text>, submission: Submission }
+// A submission that's waiting to be judged, the index of its problem, and the tests that it has
+// outputs for.
+type Pending { folder: Path, problem_at: Size, saved: Set<Text>, submission: Submission }
+
+spec fn Pending.is_for(self, problems: [Problem]) -> Bool {
+  @problem_at < problems.size and problems[@problem_at].name == @submission.problem
+}
+
+spec fn Pending.is_waiting(self, problems: [Problem]) -> Bool {
+  @is_for(problems) and @submission.trials.is_empty()
+}
+
+spec fn tests_tried(entry: Submission) -> [Text] { entry.trials.map(trial => trial.test_name) }
 
 pub fn rejudge(folder: Path) -> Results {
   claim never uses files except [files.read]
+
+  // A submission has one trial for each test of its problem. With none, it would be accepted.
+  claim if succeeds {
+    every entry in result.submissions {
+      entry.trials.size > 0 and any problem in result.problems {
+        problem.name == entry.problem and tests_tried(entry) == problem.tests
+      }
+    }
+  }
 
   problems =
     folders_in("{folder}/problems").map(name => read_problem("{folder}/problems/{name}", name))
   members = folders_in("{folder}/submissions")
   var queue = List<Pending>()
   for member in members {
+    invariant every pending in queue { pending.is_waiting(problems) }
+
     queue.append(find_submissions("{folder}/submissions/{member}", member, problems))
   }
 
-  // Going test by test reads each answer once, and holds only one answer and one output at a time.
-  for problem in problems {
-    for test_name in problem.tests {
-      answer = Document(io.read("{folder}/problems/{problem.name}/{test_name}.ans"))
-      for edit pending in queue {
-        if pending.submission.problem == problem.name {
-          pending.judge(test_name, problem.rules, answer)
-        }
-      }
+  for at, problem in problems {
+    invariant every pending in queue {
+      pending.is_for(problems)
+        and tests_tried(pending.submission)
+          == if pending.problem_at < at { problems[pending.problem_at].tests } else { [] }
     }
+
+    judge_problem("{folder}/problems/{problem.name}", problem, at, edit queue)
   }
 
   Results { problems, members, submissions: queue.map(pending => pending.submission) }
 }
 
+// Going test by test reads each answer once, and holds only one answer and one output at a time.
+fn judge_problem(folder: Path, problem: Problem, problem_at: Size, edit queue: [Pending]) {
+  claim if succeeds {
+    every at, pending in queue {
+      pending.follows(
+        (old queue)[at],
+        if pending.problem_at == problem_at { problem.tests } else { [] },
+      )
+    }
+  }
+
+  // A submission is judged by its own problem's rules, against the answer to the test in hand.
+  claim before Pending.judge(pending, test_name, used, answer) {
+    pending.problem_at == problem_at
+      and used == problem.rules
+      and any io.read(path, _) returned bytes {
+        identical(path, answer_file(folder, test_name)) and bytes == answer.bytes
+      }
+  }
+
+  for done, test_name in problem.tests {
+    invariant every at, pending in queue {
+      pending.follows(
+        (old queue)[at],
+        if pending.problem_at == problem_at { problem.tests[..done] } else { [] },
+      )
+    }
+
+    answer = Document(io.read(answer_file(folder, test_name)))
+    spec before = queue
+    for index in 0..queue.size {
+      invariant every at, pending in queue {
+        pending.follows(
+          before[at],
+          if pending.problem_at == problem_at and at < index { [test_name] } else { [] },
+        )
+      }
+
+      if queue[index].problem_at == problem_at {
+        queue[index].judge(test_name, problem.rules, answer)
+      }
+    }
+  }
+}
+
+fn answer_file(folder: Path, test_name: Str) -> Path { "{folder}/{test_name}.ans" }
+
+// It's the same submission as `earlier`, after being tried on these tests.
+spec fn Pending.follows(self, earlier: Pending, tests: [Text]) -> Bool {
+  @problem_at == earlier.problem_at
+    and @submission.problem == earlier.submission.problem
+    and tests_tried(@submission) == tests_tried(earlier.submission) + tests
+}
+
 fn Pending.judge(edit self, test_name: Str, rules: Rules, answer: Document) {
+  claim if succeeds { @follows(old self, [test_name]) }
+
+  // The trial is the outcome for the output that was saved, if there is one.
+  claim if succeeds {
+    @submission.trials.last() is some(trial)
+      and if @saved.has(test_name) {
+        any io.read(path, _) returned bytes {
+          any Outcome.of(used, expected, output) returned outcome {
+            identical(path, @output_file(test_name))
+              and output.bytes == bytes
+              and used == rules
+              and expected == answer
+              and trial.outcome == outcome
+          }
+        }
+      } else {
+        trial.outcome is :unsaved
+      }
+  }
+
   outcome: Outcome = if @saved.has(test_name) {
-    Outcome.of(rules, answer, Document(io.read("{@folder}/{test_name}.out")))
+    Outcome.of(rules, answer, Document(io.read(@output_file(test_name))))
   } else {
     :unsaved
   }
 
   @submission.trials.push(Trial { test_name, outcome })
 }
+
+fn Pending.output_file(self, test_name: Str) -> Path { "{@folder}/{test_name}.out" }
 
 fn read_problem(folder: Path, name: Str) -> Problem {
   tests = names_ending(folder, ".ans")
@@ -75,11 +171,16 @@ fn read_problem(folder: Path, name: Str) -> Problem {
 }
 
 fn find_submissions(member_folder: Path, member: Str, problems: [Problem]) -> List<Pending> {
+  claim if succeeds {
+    every pending in result { pending.is_waiting(problems) }
+  }
+
   var found = List<Pending>()
   for problem_name in folders_in(member_folder) {
     problem_folder: Path = "{member_folder}/{problem_name}"
-    problem = problems.first_where(known => known.name == problem_name)
+    problem_at = problems.find_where(known => known.name == problem_name)
       else fail misplaced(problem_folder, "there's no problem of this name")
+    problem = problems[problem_at]
 
     for name in folders_in(problem_folder) {
       folder: Path = "{problem_folder}/{name}"
@@ -89,7 +190,7 @@ fn find_submissions(member_folder: Path, member: Str, problems: [Problem]) -> Li
       }
 
       attempt = Submission { member, problem: problem_name, name, trials: [] }
-      found.push(Pending { folder, saved: Set.of(saved), submission: attempt })
+      found.push(Pending { folder, problem_at, saved: Set.of(saved), submission: attempt })
     }
   }
 

@@ -43,6 +43,19 @@ test "each submission is judged on every test of its problem, by that problem's 
     == ["민수 A 1: 2=passes 10=now_fails", "민수 A 2: 2=unsaved 10=passes", "지우 B 1: 2=fails"]
 }
 
+test "problems whose names start alike don't share tests or outputs" {
+  for (path, text) in [
+    ("problems/A2/rules.txt", ""),
+    ("problems/A2/2.ans", "7"),
+    ("submissions/지우/A2/1/2.out", "7"),
+    ("submissions/지우/A2/2/main.c", ""),
+  ] {
+    Fs.files["c/{path}"] = copy text.bytes
+  }
+
+  expect summary()[2..] == ["지우 B 1: 2=fails", "지우 A2 1: 2=passes", "지우 A2 2: 2=unsaved"]
+}
+
 test "other files are passed over" {
   before = summary()
   stray = each(

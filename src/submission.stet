@@ -43,9 +43,19 @@ pub data Trial { test_name: Text, outcome: Outcome }
 
 pub data Submission { member: Text, problem: Text, name: Text, trials: List<Trial> }
 
-pub fn Submission.was_accepted(self) -> Bool { @trials.all(trial => trial.outcome.passed_before()) }
+pub fn Submission.was_accepted(self) -> Bool {
+  claim result
+    == not any trial in @trials { trial.outcome is :unsaved | :fails_both | :now_passes(_) }
 
-pub fn Submission.is_accepted(self) -> Bool { @trials.all(trial => trial.outcome.passes_now()) }
+  @trials.all(trial => trial.outcome.passed_before())
+}
+
+pub fn Submission.is_accepted(self) -> Bool {
+  claim result
+    == not any trial in @trials { trial.outcome is :unsaved | :fails_both | :now_fails(_) }
+
+  @trials.all(trial => trial.outcome.passes_now())
+}
 
 // The tests that change the submission's verdict. A test that changes while another fails either
 // way isn't one of them.
@@ -63,6 +73,13 @@ pub fn Submission.causes(self) -> List<Trial> {
       }
   }
 
+  // No test behind a change is left out.
+  claim if @was_accepted() != @is_accepted() {
+    every trial in @trials {
+      if trial.outcome is :now_fails(_) | :now_passes(_) { result.has(trial) }
+    }
+  }
+
   if @was_accepted() == @is_accepted() { return [] }
   @trials.filter(trial => trial.outcome.passed_before() != trial.outcome.passes_now())
 }
@@ -70,6 +87,20 @@ pub fn Submission.causes(self) -> List<Trial> {
 // The tests with no saved output, if nothing else keeps the submission from being accepted. A judge
 // that stops at the first failure never ran them, so only a rerun can settle the verdict.
 pub fn Submission.tests_to_rerun(self) -> List<Text> {
+  // A rerun is asked for exactly if the submission is rejected, though each saved output passes.
+  claim (result.size > 0)
+    == (not @is_accepted()
+      and every trial in @trials { trial.outcome is :unsaved or trial.outcome.passes_now() })
+
+  // It's then asked for each test that has no output, and for no other.
+  claim every name in result {
+    any trial in @trials { trial.test_name == name and trial.outcome is :unsaved }
+  }
+
+  claim if result.size > 0 {
+    every trial in @trials { trial.outcome.passes_now() or result.has(trial.test_name) }
+  }
+
   if @trials.any(trial => trial.outcome is :fails_both | :now_fails(_)) { return [] }
   @trials.filter(trial => trial.outcome is :unsaved).map(trial => trial.test_name)
 }

@@ -7,17 +7,15 @@ import ./contest { Results }
 import ./document { Document }
 import ./explain
 import ./rules { Rules }
-import ./standings { Standings }
+import ./standings { Tally }
 import ./submission { Submission }
 
 pub fn rejudging(results: Results) -> Text {
-  before = Standings(results.submissions, :old_floats)
-  after = Standings(results.submissions, :exact_decimals)
   sections = [
     changed_verdicts(results.submissions),
     reruns(results.submissions),
-    member_table(results, before, after),
-    problem_table(results, before, after),
+    member_table(results),
+    problem_table(results),
   ]
 
   sections.filter(section => not section.is_empty()).join("\n")
@@ -53,26 +51,25 @@ fn reruns(submissions: [Submission]) -> Text {
   if entries.is_empty() { "" } else { "Rejected only for outputs that weren't saved:\n{entries}" }
 }
 
-fn member_table(results: Results, before: Standings, after: Standings) -> Text {
+fn member_table(results: Results) -> Text {
   var rows: List<List<Text>> = [["Member", "Solved", "Would be", "Change"]]
-  for member in results.members.sorted_by(name => -after.solved_by(name)) {
-    rows.push([shown(member)] + counts(before.solved_by(member), after.solved_by(member)))
-  }
+  for tally in standings.by_member(results.submissions, results.members) { rows.push(cells(tally)) }
 
   unicode.format_table(rows, [:left, :right, :right, :right])
 }
 
-fn problem_table(results: Results, before: Standings, after: Standings) -> Text {
+fn problem_table(results: Results) -> Text {
   var rows: List<List<Text>> = [["Problem", "Solvers", "Would be", "Change", "Rules"]]
-  for problem in results.problems {
-    solvers = counts(before.solvers_of(problem.name), after.solvers_of(problem.name))
-    rows.push([shown(problem.name)] + solvers + ["{problem.rules}"])
+  names = results.problems.map(problem => problem.name)
+  for at, tally in standings.by_problem(results.submissions, names) {
+    rows.push(cells(tally) + ["{results.problems[at].rules}"])
   }
 
   unicode.format_table(rows, [:left, :right, :right, :right, :left])
 }
 
-fn counts(before: Int, after: Int) -> List<Text> {
+fn cells(tally: Tally) -> List<Text> {
+  Tally { name, before, after } = tally
   change = if after > before {
     "+{after - before}"
   } else if after < before {
@@ -81,7 +78,7 @@ fn counts(before: Int, after: Int) -> List<Text> {
     ""
   }
 
-  ["{before}", "{after}", change]
+  [shown(name), "{before}", "{after}", change]
 }
 
 // Each sample is really judged. If lines may come in any order, one that's past its own limit can

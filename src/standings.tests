@@ -21,3 +21,17 @@ test "a problem counts once, and stays solved while any submission is accepted" 
   expect (before.solvers_of("A"), before.solvers_of("B")) == (1, 1)
   expect (after.solvers_of("A"), after.solvers_of("B")) == (2, 0)
 }
+
+test "members are ranked by their new count, and one who has solved nothing is still listed" {
+  submissions = [
+    attempt("민수", "A", :now_fails("")),
+    attempt("민수", "B", :now_fails("")),
+    attempt("지우", "A", :now_passes("")),
+  ]
+
+  expect by_member(submissions, ["민수", "서연", "지우"]) == [
+    Tally { name: "지우", before: 0, after: 1 },
+    Tally { name: "민수", before: 2, after: 0 },
+    Tally { name: "서연", before: 0, after: 0 },
+  ]
+}

@@ -106,6 +106,33 @@ test "rejudge shows each changed verdict, its token, and the solved counts" with
   })
 }
 
+test "rejudge shows no change where only a test's verdict changes" with scenarios {
+  with_tool(() => {
+    write_files([
+      ("problems/A/rules.txt", ""),
+      ("problems/A/1.ans", "1"),
+      ("problems/A/2.ans", "2"),
+      ("submissions/x/A/1/1.out", "nan"),
+      ("submissions/x/A/1/2.out", "3"),
+      ("submissions/x/A/2/1.out", "1"),
+      ("submissions/x/A/2/2.out", "2"),
+    ])
+
+    expect run_command("rejudge c") == CommandResult {
+      stdout: """
+        Verdicts that would change: 0 of 2
+
+        Member  Solved  Would be  Change
+        x            1         1
+
+        Problem  Solvers  Would be  Change  Rules
+        A              1         1          exact
+
+        """,
+    }
+  })
+}
+
 test "rejudge prints no report if part of the contest can't be judged" with scenarios {
   with_tool(() => {
     expect run_command("rejudge c") == refused(`"c/problems": no such file or folder`)

@@ -22,21 +22,41 @@ pub fn rejudging(results: Results) -> Text {
 }
 
 fn changed_verdicts(submissions: [Submission]) -> Text {
+  // Each verdict that changes is counted and shown, and no other is.
+  spec changed = submissions.filter(entry => entry.was_accepted() != entry.is_accepted())
+  claim result
+    == heading(changed.size, submissions.size).bytes
+      + changed.flat_map(entry => describe(entry).bytes)
+
   var entries = "", count = 0
-  for entry in submissions {
-    causes = entry.causes()
-    if causes.is_empty() { continue }
+  for at, entry in submissions {
+    invariant count
+      == submissions[..at].filter(each => each.was_accepted() != each.is_accepted()).size
+    invariant entries
+      == submissions[..at]
+        .filter(each => each.was_accepted() != each.is_accepted())
+        .flat_map(each => describe(each).bytes)
+
+    if entry.was_accepted() == entry.is_accepted() { continue }
     count += 1
-    entries.add(
-      "{title(entry)}: {verdict(entry.was_accepted())} -> {verdict(entry.is_accepted())}\n"
-    )
-    for trial in causes {
-      (:now_fails(cause) | :now_passes(cause)) = trial.outcome else panic("a cause is a change")
-      entries.add("  test {shown(trial.test_name)}: {cause}\n")
-    }
+    entries.add(describe(entry))
   }
 
-  "Verdicts that would change: {count} of {submissions.size}\n{entries}"
+  heading(count, submissions.size) + entries
+}
+
+fn heading(changed: Int, total: Int) -> Text {
+  "Verdicts that would change: {changed} of {total}\n"
+}
+
+fn describe(entry: Submission) -> Text {
+  var lines = "{title(entry)}: {verdict(entry.was_accepted())} -> {verdict(entry.is_accepted())}\n"
+  for trial in entry.causes() {
+    (:now_fails(cause) | :now_passes(cause)) = trial.outcome else panic("a cause is a change")
+    lines.add("  test {shown(trial.test_name)}: {cause}\n")
+  }
+
+  lines
 }
 
 fn reruns(submissions: [Submission]) -> Text {

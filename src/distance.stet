@@ -18,10 +18,14 @@ pub spec fn sign_of(n: Int) -> Int {
   if n < 0 { -1 } else if n == 0 { 0 } else { 1 }
 }
 
-// Returns -1, 0 or 1, as `a` is less than, equal to or greater than `b` in value.
+// -1, 0 or 1, as `a` is less than, equal to or greater than `b` in value.
+pub spec fn order(a: Number, b: Number) -> Int {
+  unit = common_unit(a, b, b)
+  sign_of(in_units(a, unit) - in_units(b, unit))
+}
+
 pub fn compare(a: Number, b: Number) -> Int {
-  spec unit = common_unit(a, b, b)
-  claim result == sign_of(in_units(a, unit) - in_units(b, unit))
+  claim result == order(a, b)
 
   if a.exponent.compare(b.exponent) == 0 { return a.coefficient.compare(b.coefficient) }
   sign_of_sum(a, b.negated(), Number { coefficient: Integer.from_int(0), exponent: b.exponent })
@@ -123,3 +127,30 @@ proof fn narrowed_is_same_or_large(n: Int, gap: Int, reach: Int) {
 }
 
 proof fn ten_outgrows_two(n: Int) { claim big.power(2, n) <= big.power(10, n) }
+
+// A finer unit multiplies each count by the same power of ten.
+pub proof fn in_finer_units(number: Number, unit: Int, finer: Int) {
+  require finer <= unit <= number.exponent.value()
+  claim in_units(number, finer) == in_units(number, unit) * big.power(10, unit - finer)
+
+  big.exponents_add(10, number.exponent.value() - unit, unit - finer)
+}
+
+// So numbers compare in the same way in any unit in which they're whole.
+pub proof fn order_in(a: Number, b: Number, unit: Int) {
+  require unit <= common_unit(a, b, b)
+  claim order(a, b) == sign_of(in_units(a, unit) - in_units(b, unit))
+
+  in_finer_units(a, common_unit(a, b, b), unit)
+  in_finer_units(b, common_unit(a, b, b), unit)
+}
+
+pub proof fn is_at_most_in(a: Number, b: Number, limit: Number, unit: Int) {
+  require unit <= common_unit(a, b, limit)
+  claim is_at_most(a, b, limit)
+    == (-in_units(limit, unit) <= in_units(a, unit) - in_units(b, unit) <= in_units(limit, unit))
+
+  in_finer_units(a, common_unit(a, b, limit), unit)
+  in_finer_units(b, common_unit(a, b, limit), unit)
+  in_finer_units(limit, common_unit(a, b, limit), unit)
+}

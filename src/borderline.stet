@@ -1,7 +1,9 @@
 // Makes outputs that lie on either side of what an answer accepts.
 
+part proofs/borderline
+
 import big { Integer }
-import ./distance
+import ./distance { in_units }
 import ./document { Document }
 import ./number { Number }
 import ./token { Value }
@@ -98,29 +100,62 @@ fn with_one(answer: Document, name: Str, at: Size, replacement: Str) -> Sample {
   Sample { name, change: answer.place(at), output: answer.replacing([(at, replacement)]) }
 }
 
-// The farthest output on this side that's still accepted.
+// The value is accepted, and none that's farther out on this side is, by however little.
+spec fn is_limit(limit: Number, expected: Number, tolerance: Tolerance, side: Side) -> Bool {
+  tolerance.covers(expected, limit) and every farther: Number {
+    if distance.order(farther, limit) == side.sign { not tolerance.covers(expected, farther) }
+  }
+}
+
+// The value is out on this side by 1, in the 20th place after the limit's last digit.
+spec fn is_just_past(past: Number, limit: Number, side: Side) -> Bool {
+  unit = past.exponent.value()
+  unit == limit.exponent.value() - 20
+    and past.coefficient.value() == in_units(limit, unit) + side.sign
+}
+
 fn limit_of(expected: Number, tolerance: Tolerance, side: Side) -> Number {
+  claim if succeeds { is_limit(result, expected, tolerance, side) }
+
   absolute = tolerance.absolute.amount
   relative = tolerance.relative_to(expected)
   allowed = if distance.compare(absolute, relative) >= 0 { absolute } else { relative }
-  sum(expected, Number {
-    coefficient: allowed.coefficient.mul_int(side.sign),
-    exponent: allowed.exponent,
-  })
+  step = Number { coefficient: allowed.coefficient.mul_int(side.sign), exponent: allowed.exponent }
+  limit = sum(expected, step)
+
+  spec unit = tolerance.unit(expected, limit)
+  proof distance.order_in(absolute, relative, unit)
+  proof sum_in(limit, expected, step, unit)
+  prove in_units(step, unit) == side.sign * tolerance.slack(expected, unit)
+  proof whole_slack_is_limit(limit, expected, tolerance, side)
+  limit
 }
 
 fn just_past(limit: Number, side: Side) -> Number {
+  claim is_just_past(result, limit, side)
+  claim distance.order(result, limit) == side.sign
+
   longer = with_more_places(limit, hair_places)
   Number { coefficient: longer.coefficient.add_int(side.sign), exponent: longer.exponent }
 }
 
+spec fn is_sum(total: Number, a: Number, b: Number) -> Bool {
+  unit = distance.common_unit(total, a, b)
+  in_units(total, unit) == in_units(a, unit) + in_units(b, unit)
+}
+
 fn sum(a: Number, b: Number) -> Number {
+  claim if succeeds { is_sum(result, a, b) }
+
   if b.coefficient.is_zero() { return a }
   if a.coefficient.is_zero() { return b }
   if a.exponent.compare(b.exponent) >= 0 { aligned_sum(a, b) } else { aligned_sum(b, a) }
 }
 
 fn aligned_sum(coarse: Number, fine: Number) -> Number {
+  proved require coarse.exponent.value() >= fine.exponent.value()
+  claim if succeeds { is_sum(result, coarse, fine) }
+
   gap = coarse.exponent.sub(fine.exponent).to_int() else fail Refusal.too_long
   if gap > max_gap { fail Refusal.too_long }
   Number {

@@ -94,13 +94,19 @@ pub proof fn Tolerance.any_unit_will_do(self, expected: Number, output: Number, 
   spec unit = @unit(expected, output)
   distance.in_finer_units(expected, unit, finer)
   distance.in_finer_units(output, unit, finer)
+  @slack_in_finer_units(expected, unit, finer)
+}
+
+pub proof fn Tolerance.slack_in_finer_units(self, expected: Number, unit: Int, finer: Int) {
+  require finer <= unit <= @unit(expected, expected)
+  claim @slack(expected, finer) == @slack(expected, unit) * big.power(10, unit - finer)
+
   distance.in_finer_units(@absolute.amount, unit, finer)
   big.exponents_add(
     10,
     @relative.amount.exponent.value() + expected.exponent.value() - unit,
     unit - finer,
   )
-  prove @slack(expected, finer) == @slack(expected, unit) * big.power(10, unit - finer)
 }
 
 // What's accepted has no holes: it's every value between two that are.

@@ -9,10 +9,40 @@ import ./number { Number }
 import ./token { Value }
 import ./tolerance { Tolerance }
 
-// The answer with some of its numbers replaced. `change` says which, in words.
-pub data Sample { name: Text, change: Text, output: List<u8> }
+// The answer with some of its numbers replaced, each by its token's index and the text for it.
+pub data Sample { kind: Kind, replacements: List<(Size, Text)> }
 
-pub fn Sample.file_name(self) -> Text { "{@name}.out" }
+pub type Kind =
+  | at_limit(Side)
+  | past_limit(Side)
+  | integers_with_point
+  | integer_off_by_one(Side)
+  | nan
+  | inf
+
+pub fn Sample.name(self) -> Text {
+  match @kind {
+    :at_limit(side) => "at-{side.name}-limit"
+    :past_limit(side) => "past-{side.name}-limit"
+    :integers_with_point => "integers-with-point"
+    :integer_off_by_one(side) => "integer-{side.label}-one"
+    :nan => "nan"
+    :inf => "inf"
+  }
+}
+
+pub fn Sample.file_name(self) -> Text { "{@name()}.out" }
+
+// Says what's replaced, in words.
+pub fn Sample.change(self, answer: Document) -> Text {
+  match @kind {
+    :at_limit(side) => "every decimal at its {side.name} limit"
+    :integers_with_point => "every integer with .0 after it"
+    :past_limit(_) | :integer_off_by_one(_) | :nan | :inf => answer.place(@replacements[0].0)
+  }
+}
+
+pub fn Sample.output(self, answer: Document) -> List<u8> { answer.replacing(@replacements) }
 
 pub table Refusal | message: LogLine {
   no_numbers      | "the answer has no numbers, so nothing is borderline"
@@ -29,17 +59,100 @@ const max_gap = 10_000_000
 // How many places after a limit's last digit it's overstepped, which is more than a float can see.
 const hair_places = 20
 
-table Side | sign: Int | label: Str {
-  upper    | 1         | "plus"
-  lower    | -1        | "minus"
+pub table Side | sign: Int | label: Str {
+  upper        | 1         | "plus"
+  lower        | -1        | "minus"
+}
+
+// Whether a sample of this kind may have `text` in place of the answer's token `expected`.
+spec fn Kind.fits(self, expected: [u8], text: [u8], tolerance: Tolerance) -> Bool {
+  opaque
+  want = number.parse(expected) else return false
+  is_integer = number.is_integer(expected)
+  match self {
+    :at_limit(side) => not is_integer and spells_limit(text, want, tolerance, side)
+    :past_limit(side) => not is_integer and spells_past_limit(text, want, tolerance, side)
+    :integers_with_point => is_integer and spells_with_point(text, number.integer_value(expected))
+    :integer_off_by_one(side) => is_integer
+      and number.is_integer(text)
+      and number.integer_value(text) == number.integer_value(expected) + side.sign
+    :nan => text == "nan"
+    :inf => text == "inf"
+  }
+}
+
+spec fn spells_limit(text: [u8], expected: Number, tolerance: Tolerance, side: Side) -> Bool {
+  number.is_number(text)
+    and if number.parse(text) is some(got) { is_limit(got, expected, tolerance, side) }
+}
+
+spec fn spells_past_limit(text: [u8], expected: Number, tolerance: Tolerance, side: Side) -> Bool {
+  number.is_number(text)
+    and if number.parse(text) is some(got) {
+      not tolerance.covers(expected, got) and any limit: Number {
+        is_limit(limit, expected, tolerance, side) and is_just_past(got, limit, side)
+      }
+    }
+}
+
+spec fn spells_with_point(text: [u8], integer: Int) -> Bool {
+  number.is_number(text)
+    and if number.parse(text) is some(got) {
+      got.coefficient.value() == 10 * integer and got.exponent.value() == -1
+    }
+}
+
+spec fn is_decimal(token: [u8]) -> Bool { number.is_number(token) and not number.is_integer(token) }
+
+spec fn Sample.is_as_named(self, answer: Document, tolerance: Tolerance) -> Bool {
+  opaque
+  (every (at, text) in @replacements {
+    at < answer.token_count() and @kind.fits(answer.token(at), text, tolerance)
+  })
+    and match @kind {
+      :at_limit(_) => every at in 0..answer.token_count() {
+        if is_decimal(answer.token(at)) { @replacements.any(each => each.0 == at) }
+      }
+      :integers_with_point => true
+      :past_limit(_) | :integer_off_by_one(_) | :nan | :inf => @replacements.size == 1
+    }
+}
+
+// Each entry is a token's index and its value.
+spec fn are_values(entries: [(Size, Number)], answer: Document, is_integer: Bool) -> Bool {
+  every (at, value) in entries {
+    at < answer.token_count()
+      and number.parse(answer.token(at)) == some(value)
+      and number.is_integer(answer.token(at)) == is_integer
+  }
 }
 
 // A sample that's meant to fail has one wrong token, so a checker can't reject it for another.
 pub fn samples(answer: Document, tolerance: Tolerance) -> List<Sample> {
+  claim if succeeds {
+    every sample in result { sample.is_as_named(answer, tolerance) }
+  }
+
+  claim if succeeds and any at in 0..answer.token_count() { is_decimal(answer.token(at)) } {
+    every side: Side {
+      result.any(sample => sample.kind == :at_limit(side))
+        and result.any(sample => sample.kind == :past_limit(side))
+    }
+  }
+
   var decimals = List<(Size, Number)>()
   var integers = List<(Size, Number)>()
   var last_number: Size? = none
   for at in 0..answer.token_count() {
+    invariant are_values(decimals, answer, false) and are_values(integers, answer, true)
+    invariant every done in 0..at {
+      if is_decimal(answer.token(done)) { decimals.any(each => each.0 == done) }
+    }
+
+    invariant if last_number is some(last) {
+      last < at and number.parse(answer.token(last)) is not none
+    }
+
     match Value.of(answer.token(at)) {
       :word(_) => continue
       :integer(value) => integers.push((at, value))
@@ -50,58 +163,94 @@ pub fn samples(answer: Document, tolerance: Tolerance) -> List<Sample> {
   }
 
   number_at = last_number else fail Refusal.no_numbers
-  decimal_samples(answer, decimals, tolerance)
-    + integer_samples(answer, integers)
-    + ["nan", "inf"].map(word => with_one(answer, word, number_at, word))
+  upper = decimal_samples(proof_only(answer), decimals, tolerance, :upper)
+  lower = decimal_samples(proof_only(answer), decimals, tolerance, :lower)
+  whole = integer_samples(proof_only(answer), integers)
+  words = [with_one(:nan, number_at, "nan"), with_one(:inf, number_at, "inf")]
+  prove every sample in words { sample.is_as_named(answer, tolerance) }
+  prove every sample in whole { sample.is_as_named(answer, tolerance) }
+  upper + lower + whole + words
 }
 
 fn decimal_samples(
-  answer: Document,
+  answer: ProofOnly<Document>,
   decimals: [(Size, Number)],
   tolerance: Tolerance,
+  side: Side,
 ) -> List<Sample> {
-  var made = List<Sample>()
-  for side in Side.all {
-    limits = decimals.map(((at, value)) => (at, limit_of(value, tolerance, side)))
-    (last_at, last_limit) = limits.last() else break
-    made.push(Sample {
-      name: "at-{side.name}-limit",
-      change: "every decimal at its {side.name} limit",
-      output: answer.replacing(limits.map(((at, limit)) => (at, "{limit}"))),
-    })
-
-    made.push(with_one(answer, "past-{side.name}-limit", last_at, "{just_past(last_limit, side)}"))
+  proved require are_values(decimals, answer, false)
+  proved require every at in 0..answer.token_count() {
+    if is_decimal(answer.token(at)) { decimals.any(each => each.0 == at) }
   }
 
-  made
+  claim if succeeds {
+    every sample in result { sample.is_as_named(answer, tolerance) }
+  }
+
+  claim if succeeds and decimals.size > 0 {
+    result is [first, second] and first.kind == :at_limit(side) and second.kind == :past_limit(side)
+  }
+
+  (last_at, last) = decimals.last() else return []
+  limits = decimals.map(((at, value)) => (at, limit_text(value, tolerance, side)))
+  prove every i in 0..decimals.size {
+    limits[i].0 == decimals[i].0
+      and Kind.at_limit(side).fits(answer.token(limits[i].0), limits[i].1, tolerance)
+  }
+
+  at_limit = Sample { kind: :at_limit(side), replacements: limits }
+  prove at_limit.is_as_named(answer, tolerance)
+  past_limit = with_one(:past_limit(side), last_at, past_limit_text(last, tolerance, side))
+  prove past_limit.is_as_named(answer, tolerance)
+  [at_limit, past_limit]
 }
 
-fn integer_samples(answer: Document, integers: [(Size, Number)]) -> List<Sample> {
+fn limit_text(expected: Number, tolerance: Tolerance, side: Side) -> Text {
+  claim if succeeds { spells_limit(result, expected, tolerance, side) }
+
+  limit_of(expected, tolerance, side).text()
+}
+
+fn past_limit_text(expected: Number, tolerance: Tolerance, side: Side) -> Text {
+  claim if succeeds { spells_past_limit(result, expected, tolerance, side) }
+
+  just_past(limit_of(expected, tolerance, side), side).text()
+}
+
+fn integer_samples(answer: ProofOnly<Document>, integers: [(Size, Number)]) -> List<Sample> {
+  proved require are_values(integers, answer, true)
+  claim every tolerance: Tolerance {
+    every sample in result { sample.is_as_named(answer, tolerance) }
+  }
+
   // The longest integer is the one that floats are likeliest to confuse with its neighbors.
   (longest_at, longest) =
     integers.max_by(((_, value)) => value.coefficient.magnitude.bit_length()) else return []
   respelled = Sample {
-    name: "integers-with-point",
-    change: "every integer with .0 after it",
-    output: answer.replacing(integers.map(((at, value)) => (at, "{value}.0"))),
+    kind: :integers_with_point,
+    replacements: integers.map(((at, value)) => (at, with_point(value.coefficient))),
   }
 
+  prove every tolerance: Tolerance { respelled.is_as_named(answer, tolerance) }
   [respelled] + Side.all.map(side => {
-    with_one(
-      answer,
-      "integer-{side.label}-one",
-      longest_at,
-      "{longest.coefficient.add_int(side.sign)}",
-    )
+    neighbor = longest.coefficient.add_int(side.sign)
+    with_one(:integer_off_by_one(side), longest_at, number.integer_text(neighbor))
   })
 }
 
-fn with_one(answer: Document, name: Str, at: Size, replacement: Str) -> Sample {
-  Sample { name, change: answer.place(at), output: answer.replacing([(at, replacement)]) }
+fn with_point(integer: Integer) -> Text {
+  claim spells_with_point(result, integer.value())
+
+  Number { coefficient: integer.mul_int(10), exponent: Integer.from_int(-1) }.text()
+}
+
+fn with_one(kind: Kind, at: Size, text: Str) -> Sample {
+  Sample { kind, replacements: [(at, text)] }
 }
 
 // The value is accepted, and none that's farther out on this side is, by however little.
 spec fn is_limit(limit: Number, expected: Number, tolerance: Tolerance, side: Side) -> Bool {
+  opaque
   tolerance.covers(expected, limit) and every farther: Number {
     if distance.order(farther, limit) == side.sign { not tolerance.covers(expected, farther) }
   }

@@ -2,8 +2,9 @@ import ./judge
 import ./rules
 
 fn made(answer: Str, rule_lines: Str) -> List<Text> {
-  samples(Document(copy answer.bytes), rules.parse(rule_lines).tolerance)
-    .map(sample => "{sample.name}: {sample.output.utf8_lossy()}")
+  document = Document(copy answer.bytes)
+  samples(document, rules.parse(rule_lines).tolerance)
+    .map(sample => "{sample.name()}: {sample.output(document).utf8_lossy()}")
 }
 
 test "each kind of number gets its samples, and the rest of the answer is kept" {
@@ -36,7 +37,28 @@ test "samples at a limit pass, and all that are past one fail" (
   allowed =
     rules.parse("absolute {absolute.0}e{absolute.1}\nrelative {relative.0}e{relative.1}").tolerance
   passing = samples(answer, allowed)
-    .filter(sample => judge.in_order(answer, Document(sample.output), allowed) is none)
-  expect passing.map(sample => sample.name)
+    .filter(sample => judge.in_order(answer, Document(sample.output(answer)), allowed) is none)
+  expect passing.map(sample => sample.name())
     == ["at-upper-limit", "at-lower-limit", "integers-with-point"]
+}
+
+table Piece | text: Str {
+  word      | "예 "
+  integer   | "-007\t"
+  decimal   | "1.50 "
+  scaled    | ".5E-3\r\n"
+  blank     | "\n"
+}
+
+// The claims stop at a sample's replacements, so this follows them into the bytes.
+test "an output is the answer with just its sample's tokens replaced" (pieces: List<Piece>) {
+  answer = Document(copy "{pieces.map(piece => piece.text).join("")}9".bytes)
+  for sample in samples(answer, rules.parse("absolute 0.1").tolerance) {
+    var expected = List.filled_by(answer.token_count(), at => copy answer.token(at))
+    for (at, text) in sample.replacements { expected[at] = copy text.bytes }
+
+    output = Document(sample.output(answer))
+    expect List.filled_by(output.token_count(), at => copy output.token(at)) == expected
+    expect output.lines() == answer.lines()
+  }
 }

@@ -79,7 +79,9 @@ fn write_borderline(answer_file: Path, folder: Path, rules: Rules) -> u8 {
   io.make_folders(folder)
   _lock = io.lock("{folder}/")
   if not io.list_names(folder).is_empty() { fail io.error(folder, :not_empty) }
-  for sample in samples { io.save_new("{folder}/{sample.file_name()}", sample.output) }
+  for sample in samples {
+    io.save_new("{folder}/{sample.file_name()}", sample.output(answer))
+  }
 
   io.write_stdout(report.sample_table(answer, samples, rules))
   0

@@ -136,10 +136,15 @@ const max_padding = 40
 
 pub Number is Shown {
   fn text(self) -> Text {
+    claim is_number(result)
+
     // What's printed is read back with the same digits and exponent.
-    claim parse(result) is some(read)
-      and read.coefficient.value() == @coefficient.value()
-      and read.exponent.value() == @exponent.value()
+    claim parse(result) == some(self) by {
+      if parse(result) is some(read) {
+        read.coefficient.equals_by_value(@coefficient)
+        read.exponent.equals_by_value(@exponent)
+      }
+    }
 
     if @exponent.is_zero() { return integer_text(@coefficient) }
     digits = @coefficient.magnitude.decimal()
@@ -161,7 +166,7 @@ pub Number is Shown {
   }
 }
 
-fn integer_text(n: Integer) -> Text {
+pub fn integer_text(n: Integer) -> Text {
   claim is_integer(result) and integer_value(result) == n.value()
 
   proof decimal_back(n.magnitude.value())
@@ -170,6 +175,7 @@ fn integer_text(n: Integer) -> Text {
 
 fn with_point(integer: Str, places: Size) -> Text {
   proved require is_integer(integer), places < without_sign(integer).size
+  claim is_number(result)
   claim parse(result) is some(read)
     and read.coefficient.value() == integer_value(integer)
     and read.exponent.value() == -places
@@ -183,6 +189,7 @@ fn with_point(integer: Str, places: Size) -> Text {
 
 fn with_exponent(integer: Str, exponent: Str) -> Text {
   proved require is_integer(integer), is_integer(exponent)
+  claim is_number(result)
   claim parse(result) is some(read)
     and read.coefficient.value() == integer_value(integer)
     and read.exponent.value() == integer_value(exponent)

@@ -106,12 +106,12 @@ fn cells(tally: Tally) -> List<Text> {
 pub fn sample_table(answer: Document, samples: [Sample], rules: Rules) -> Text {
   var rows: List<List<Text>> = [["File", "Old", "New", "What's changed"]]
   for sample in samples {
-    output = Document(sample.output)
+    output = Document(sample.output(answer))
     rows.push([
       sample.file_name(),
       verdict(rules.old_verdict(answer, output) is none),
       verdict(rules.new_verdict(answer, output) is none),
-      sample.change,
+      sample.change(answer),
     ])
   }
 

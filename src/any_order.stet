@@ -17,11 +17,11 @@ spec fn Comparison.lines_match(self, expected: Line, got: Line) -> Bool {
     and expected.end() <= @answer.token_count()
     and got.end() <= @output.token_count()
     and every column in 0..expected.size {
-      token.mismatch(
+      token.is_match(
         @answer.token(expected.first + column),
         @output.token(got.first + column),
         @tolerance,
-      ) is none
+      )
     }
 }
 

@@ -28,7 +28,7 @@ pub spec fn is_real(
 
 pub spec fn match_in_order(answer: Document, output: Document, tolerance: Tolerance) -> Bool {
   answer.token_count() == output.token_count() and every i in 0..answer.token_count() {
-    token.mismatch(answer.token(i), output.token(i), tolerance) is none
+    token.is_match(answer.token(i), output.token(i), tolerance)
   }
 }
 

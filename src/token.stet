@@ -7,12 +7,16 @@ import ./tolerance { Tolerance }
 // An integer is written with digits alone, and a decimal has a point or an exponent.
 pub type Value = word([u8]) | integer(Number) | decimal(Number)
 
-pub fn Value.of(token: [u8]) -> Value {
-  claim match result {
+pub spec fn Value.is_of(self, token: [u8]) -> Bool {
+  match self {
     :word(word) => word == token and number.parse(token) is none
     :integer(integer) => number.is_integer(token) and number.parse(token) == some(integer)
     :decimal(decimal) => not number.is_integer(token) and number.parse(token) == some(decimal)
   }
+}
+
+pub fn Value.of(token: [u8]) -> Value {
+  claim result.is_of(token)
 
   value = number.parse(token) else return :word(token)
   if number.is_written_as_integer(token) { :integer(value) } else { :decimal(value) }
@@ -25,7 +29,18 @@ pub table Mismatch  | message: Str {
   too_far           | "beyond the tolerance"
 }
 
+pub spec fn Value.accepts(self, output: Value, tolerance: Tolerance) -> Bool {
+  match (self, output) {
+    (:word(expected), :word(got)) => expected == got
+    (:integer(expected), :integer(got) | :decimal(got)) => distance.order(expected, got) == 0
+    (:decimal(expected), :integer(got) | :decimal(got)) => tolerance.covers(expected, got)
+    else => false
+  }
+}
+
 pub fn Value.mismatch(self, output: Value, tolerance: Tolerance) -> Mismatch? {
+  claim (result is none) == @accepts(output, tolerance)
+
   match self {
     :word(expected) => if output is :word(word) and word == expected {
       none
@@ -43,8 +58,22 @@ pub fn Value.mismatch(self, output: Value, tolerance: Tolerance) -> Mismatch? {
   }
 }
 
+// The whole rule for one token. The claims about lines and outputs are stated with it.
+pub spec fn is_match(expected: [u8], output: [u8], tolerance: Tolerance) -> Bool {
+  opaque
+  want = number.parse(expected) else return expected == output
+  got = number.parse(output) else return false
+  if number.is_integer(expected) {
+    distance.order(want, got) == 0
+  } else {
+    tolerance.covers(want, got)
+  }
+}
+
 // Returns why the output's token doesn't match, or none if it does.
 pub fn mismatch(expected: [u8], output: [u8], tolerance: Tolerance) -> Mismatch? {
+  claim (result is none) == is_match(expected, output, tolerance)
+
   // A decimal answer is matched up to and at the tolerance, and never beyond it.
   claim if not number.is_integer(expected)
       and number.parse(expected) is some(want)
@@ -82,4 +111,15 @@ pub fn mismatch(expected: [u8], output: [u8], tolerance: Tolerance) -> Mismatch?
   // Most tokens are the same as the answer's, and then needn't be read as numbers.
   if expected == output { return none }
   Value.of(expected).mismatch(Value.of(output), tolerance)
+}
+
+pub proof fn values_match_as_tokens(
+  expected: [u8],
+  want: Value,
+  output: [u8],
+  got: Value,
+  tolerance: Tolerance,
+) {
+  require want.is_of(expected), got.is_of(output)
+  claim want.accepts(got, tolerance) == is_match(expected, output, tolerance)
 }

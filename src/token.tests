@@ -42,7 +42,7 @@ test "an integer gets no tolerance, and may be spelled in any way" {
 }
 
 test "what isn't a finite number never matches a number" {
-  output = each("nan", "-NaN", "inf", "Infinity", "0x1", "1f", "일")
+  output = each("nan", "-NaN", "inf", "Infinity", "0x1", "1f", "일", "1.2.3", "-", "e5", "1e+")
   expect judge(each("1", "1.0", "1e999"), output, absolute: "1e9999") == :not_a_number
 }
 

@@ -6,6 +6,8 @@
 // The whole numbers from `low` to `high`, including both.
 pub data Range { low: Int, high: Int }
 
+pub spec fn Range.has(self, n: Int) -> Bool { @low <= n <= @high }
+
 // A box has a range for each column, and a point has a number for each. Returns each box's point.
 pub fn pair_up(boxes: [List<Range>], points: [List<Int>]) -> List<Size?> {
   everything = Pool(points, List.filled_by(points.size, point => point))

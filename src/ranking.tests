@@ -1,4 +1,5 @@
 import random
+import ./number { Number }
 import ./tolerance { Limit }
 
 const samples: List<Text> = [
@@ -31,5 +32,9 @@ test "a rank is in a range exactly if the tokens match" (seed: Int) {
 test "a run's end is found wherever it is" {
   limit = each(0..20)
   length = each(0..=limit)
-  expect run_length(limit, n => n <= length) == length
+  values = List.filled_by(2 * limit + 1, n => Value.decimal(Number(n)))
+  order = List.filled_by(values.size, n => n)
+  allowed = Tolerance { absolute: try Limit.read("{length}") }
+  expect Sorted { values, order, tolerance: allowed }.run_around(limit)
+    == Range { low: limit - length, high: limit + length }
 }

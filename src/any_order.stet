@@ -4,7 +4,8 @@ part proofs/any_order
 
 import ./document { Document, Line }
 import ./judge { Difference }
-import ./pairing { Range }
+import ./pairing
+import ./pool { Range }
 import ./ranking
 import ./token
 import ./tolerance { Tolerance }

@@ -4,7 +4,7 @@
 part proofs/ranking
 
 import ./distance
-import ./pairing { Range }
+import ./pool { Range }
 import ./token { Value }
 import ./tolerance { Tolerance }
 

@@ -5,9 +5,32 @@
 
 import ./pool { Pool, Range }
 
+// Some boxes, and fewer points, which are all that lie inside them. They can't each have one.
+pub data Shortage { boxes: List<Size>, points: List<Size> }
+
+pub spec fn Shortage.is_real(self, boxes: [List<Range>], points: [List<Int>]) -> Bool {
+  @points.size < @boxes.size and @boxes.all_distinct(box => box) and every box in @boxes {
+    box < boxes.size and every point in 0..points.size {
+      if pool.lies_inside(points, point, boxes[box]) { @points.any(listed => listed == point) }
+    }
+  }
+}
+
 // A box has a range for each column, and a point has a number for each. Returns each box's point.
 pub fn pair_up(boxes: [List<Range>], points: [List<Int>]) -> List<Size?> {
-  everything = Pool(points, List.filled_by(points.size, point => point))
+  claim result.size == boxes.size
+
+  // A box goes without a point only if no pairing could give one to every box.
+  claim if result.has(none) {
+    any shortage: Shortage { shortage.is_real(boxes, points) }
+  }
+
+  all_points: List<Size> = List.filled_by(points.size, point => point)
+  everything = Pool(points, all_points)
+  prove every point in 0..points.size {
+    all_points[point] == point and everything.held().any(held => held == point)
+  }
+
   var search = Search {
     point_of: List.filled(boxes.size, none),
     box_of: List.filled(points.size, none),
@@ -21,12 +44,67 @@ pub fn pair_up(boxes: [List<Range>], points: [List<Int>]) -> List<Size?> {
   // These are Hopcroft and Karp's rounds, with pools in place of lists of edges, which could number
   // billions. If a round pairs nothing, no larger pairing exists.
   loop {
+    invariant search.point_of.size == boxes.size
+
     var layers =
       search.layers_from(unpaired, boxes, copy everything).map(layer => Pool(points, layer))
     count_before = unpaired.size
     unpaired.retain(box => not search.make_room(box, boxes, edit layers))
-    if unpaired.size == count_before { return search.point_of }
+    if unpaired.size == count_before { break }
   }
+
+  // The rounds aren't proved, so they're only believed if they lead to a shortage.
+  if search.point_of.find_where(point => point is none) is some(box) {
+    shortage = shortage_around(box, boxes, search.box_of, everything)
+      else panic("the search gave up, though a larger pairing exists")
+    prove shortage.is_real(boxes, points)
+  }
+
+  search.point_of
+}
+
+// Starts from a box with no point, and follows each point inside it to the box that has that point.
+// Returns none if it comes to a point that's free, or to a box for the second time.
+fn shortage_around(
+  first: Size,
+  boxes: [List<Range>],
+  box_of: [Size?],
+  take unseen: Pool,
+) -> Shortage? {
+  proved require every point in 0..unseen.points().size { unseen.held().any(held => held == point) }
+  claim if result is some(shortage) { shortage.is_real(boxes, (old unseen).points()) }
+
+  spec points = unseen.points()
+  var reached: List<Size> = [first], seen = List<Size>(), searched = 0
+  var is_reached = List.filled(boxes.size, false)
+  is_reached[first] = true
+  while searched < reached.size {
+    invariant unseen.points() == points and is_reached.size == boxes.size
+    invariant 0 <= searched <= reached.size and reached.size == seen.size + 1
+    invariant reached.all_distinct(box => box)
+      and every box in reached { box < boxes.size and is_reached[box] }
+    invariant every point in 0..points.size {
+      unseen.held().any(held => held == point) or seen.any(listed => listed == point)
+    }
+
+    invariant every box in reached[..searched] {
+      every point in 0..points.size {
+        if pool.lies_inside(points, point, boxes[box]) { seen.any(listed => listed == point) }
+      }
+    }
+
+    if unseen.remove_inside(boxes[reached[searched]]) is some(point) {
+      owner = try box_of[point]
+      if is_reached[owner] { return none }
+      is_reached[owner] = true
+      reached.push(owner)
+      seen.push(point)
+    } else {
+      searched += 1
+    }
+  }
+
+  Shortage { boxes: reached, points: seen }
 }
 
 type Search { point_of: List<Size?>, box_of: List<Size?>, free: Pool }

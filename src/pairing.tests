@@ -13,6 +13,18 @@ test "a point is used once" {
   expect pair_up([], [[0]]).is_empty()
 }
 
+test "a search that gave up too soon wouldn't be believed" {
+  points: List<List<Int>> = [[0], [1]]
+  both = Pool(points, [0, 1])
+  crowded: List<List<Range>> = [[range(0, 0)], [range(0, 0)]]
+  expect shortage_around(1, crowded, [some(0), none], both)
+    == Shortage { boxes: [1, 0], points: [0] }
+
+  // Here box 0 could have moved to point 1.
+  roomy: List<List<Range>> = [[range(0, 1)], [range(0, 0)]]
+  expect shortage_around(1, roomy, [some(0), each(none, some(0))], both) is none
+}
+
 test "a chain may be as long as the input" {
   size = 30_000
   var boxes = List<List<Range>>(), points = List<List<Int>>()

@@ -4,7 +4,7 @@ part proofs/any_order
 
 import ./document { Document, Line }
 import ./judge { Difference }
-import ./pairing
+import ./pairing { Shortage }
 import ./pool { Range }
 import ./ranking
 import ./token
@@ -44,21 +44,19 @@ spec fn Comparison.is_full_pairing(self, expected: [Line], got: [Line], partners
   }
 }
 
+spec fn Comparison.can_pair(self, expected: [Line], got: [Line]) -> Bool {
+  any partners: List<Size?> { @is_full_pairing(expected, got, partners) }
+}
+
 // The lines of the two files can be paired off, so that each pair matches.
 pub spec fn can_be_paired(answer: Document, output: Document, tolerance: Tolerance) -> Bool {
-  any partners: List<Size?> {
-    Comparison { answer, output, tolerance }.is_full_pairing(
-      answer.lines(),
-      output.lines(),
-      partners,
-    )
-  }
+  Comparison { answer, output, tolerance }.can_pair(answer.lines(), output.lines())
 }
 
 // Returns none if each line of the answer can have a matching line of the output to itself, with
 // none left over.
 pub fn compare(answer: Document, output: Document, tolerance: Tolerance) -> Difference? {
-  claim if result is none { can_be_paired(answer, output, tolerance) }
+  claim (result is none) == can_be_paired(answer, output, tolerance)
   claim if result is none { answer.token_count() == output.token_count() }
   claim if result is some(difference) { judge.is_real(difference, answer, output, tolerance) }
 
@@ -71,7 +69,11 @@ pub fn compare(answer: Document, output: Document, tolerance: Tolerance) -> Diff
     return comparison.blame(expected[unpaired], leftovers)
   }
 
-  if leftovers.first() is some(line) { return :extra(line.first) }
+  if leftovers.first() is some(line) {
+    proof comparison.leftover_is_surplus(expected, got, partners)
+    return :extra(line.first)
+  }
+
   prove comparison.is_full_pairing(expected, got, partners)
   proof is_witness(answer, output, tolerance, partners)
   proof comparison.sizes_agree(expected, got, partners)
@@ -91,10 +93,8 @@ fn Comparison.checked_leftovers(
     document.tile(got, @output.token_count())
   claim @is_pairing(expected, got, partners)
   claim every line in result { got.has(line) }
-  claim if result.is_empty() {
-    every line in 0..got.size {
-      any partner in partners { partner is some(used) and used == line }
-    }
+  claim result.is_empty() == every line in 0..got.size {
+    any partner in partners { partner is some(used) and used == line }
   }
 
   var is_used = List.filled(got.size, false)
@@ -115,9 +115,7 @@ fn Comparison.checked_leftovers(
 
   var leftovers = List<Line>()
   for index, line in got {
-    invariant if leftovers.is_empty() {
-      every at in 0..index { is_used[at] }
-    }
+    invariant leftovers.is_empty() == every at in 0..index { is_used[at] }
 
     if not is_used[index] { leftovers.push(line) }
   }
@@ -127,36 +125,125 @@ fn Comparison.checked_leftovers(
 
 // Returns the index in `got` of each expected line's partner, for as many as can have one.
 fn Comparison.pair_lines(self, expected: [Line], got: [Line]) -> List<Size?> {
+  proved require document.tile(expected, @answer.token_count())
+  proved require document.tile(got, @output.token_count())
   claim result.size == expected.size
+  claim if result.has(none) { not @can_pair(expected, got) }
 
   var partners: List<Size?> = List.filled(expected.size, none)
   got_by_size = indexes_by_size(got)
-  for size, wanted in indexes_by_size(expected) {
-    offered = got_by_size.get(size) else continue
-    var boxes = List.filled(wanted.size, List<Range>())
-    var points = List.filled(offered.size, List<Int>())
-    for column in 0..size {
-      ranked = ranking.rank(
-        wanted.map(index => @answer.token(expected[index].first + column)),
-        offered.map(index => @output.token(got[index].first + column)),
-        @tolerance,
-      )
-
-      for at, range in ranked.ranges { boxes[at].push(range) }
-      for at, rank in ranked.ranks { points[at].push(rank) }
+  expected_by_size = indexes_by_size(expected)
+  for size, wanted in expected_by_size {
+    invariant partners.size == expected.size
+    invariant if @can_pair(expected, got) {
+      every index, line in expected { _rest.has(line.size) or partners[index] is not none }
     }
 
-    for at, point in pairing.pair_up(boxes, points) {
-      partners[wanted[at]] = point.map(index => offered[index])
+    if got_by_size.get(size) is some(offered) {
+      points = @pair_group(expected, wanted, got, offered, size)
+      spec before = partners
+      for at, point in points {
+        invariant partners.size == expected.size
+        invariant if @can_pair(expected, got) {
+          (every index, partner in before { partner is none or partners[index] is not none })
+            and every index in wanted[..at] { partners[index] is not none }
+        }
+
+        partners[wanted[at]] = point.map(index => offered[index])
+      }
+    } else {
+      prove every line in got { line.size != size }
+      prove wanted.is_empty() or not @can_pair(expected, got)
     }
   }
 
   partners
 }
 
+// Pairs the lines that have `size` tokens. Returns each wanted line's position in `offered`.
+fn Comparison.pair_group(
+  self,
+  expected: [Line],
+  wanted: [Size],
+  got: [Line],
+  offered: [Size],
+  size: Size,
+) -> List<Size?> {
+  proved require is_group(wanted, expected, size), is_group(offered, got, size)
+  proved require document.tile(expected, @answer.token_count())
+  proved require document.tile(got, @output.token_count())
+  claim result.size == wanted.size
+  claim if result.has(none) { not @can_pair(expected, got) }
+
+  var boxes = List.filled(wanted.size, List<Range>())
+  var points = List.filled(offered.size, List<Int>())
+  for column in 0..size {
+    invariant boxes.size == wanted.size and every box in boxes { box.size == column }
+    invariant points.size == offered.size and every point in points { point.size == column }
+    invariant every i, box in boxes {
+      every j, point in points {
+        if @lines_match(expected[wanted[i]], got[offered[j]]) {
+          every done in 0..column { box[done].has(point[done]) }
+        }
+      }
+    }
+
+    ranked = ranking.rank(
+      wanted.map(index => @answer.token(expected[index].first + column)),
+      offered.map(index => @output.token(got[index].first + column)),
+      @tolerance,
+    )
+
+    prove every i, range in ranked.ranges {
+      every j, rank in ranked.ranks {
+        if @lines_match(expected[wanted[i]], got[offered[j]]) { range.has(rank) }
+      }
+    }
+
+    add_column(edit boxes, ranked.ranges)
+    add_column(edit points, ranked.ranks)
+  }
+
+  prove every shortage: Shortage {
+    every partners: List<Size?> {
+      if shortage.is_real(boxes, points) { not @is_full_pairing(expected, got, partners) }
+    }
+  } by {
+    @shortage_leaves_a_line(expected, wanted, got, offered, size, boxes, points, shortage, partners)
+  }
+
+  pairing.pair_up(boxes, points)
+}
+
+fn add_column<T: Plain>(edit rows: [List<T>], column: [T]) {
+  proved require rows.size == column.size
+  claim every at, row in rows { identical(row, (old rows)[at] + [column[at]]) }
+
+  for at, item in column { rows[at].push(item) }
+}
+
+// The indexes of all the lines that have `size` tokens, each once.
+spec fn is_group(indexes: [Size], lines: [Line], size: Int) -> Bool {
+  indexes.all_distinct(index => index)
+    and (every index in indexes { index < lines.size and lines[index].size == size })
+    and every index, line in lines { line.size != size or indexes.any(listed => listed == index) }
+}
+
 fn indexes_by_size(lines: [Line]) -> Map<Size, List<Size>> {
+  claim every size, indexes in result { is_group(indexes, lines, size) }
+  claim every line in lines { result.has(line.size) }
+
   var groups = Map<Size, List<Size>>()
-  for index, line in lines { groups.get_or_insert(line.size, []).push(index) }
+  for index, line in lines {
+    invariant every size: Size {
+      if groups.get(size) is some(indexes) { is_group(indexes, lines[..index], size) }
+    }
+
+    invariant every done in lines[..index] { groups.has(done.size) }
+
+    groups.get_or_insert(line.size, []).push(index)
+  }
+
   groups
 }
 

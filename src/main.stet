@@ -40,17 +40,16 @@ fn RuleOptions.rules(self) -> Rules {
 }
 
 fn check(answer_file: Path, output_file: Path?, rules: Rules) -> u8 {
-  // The exit code is the new verdict on what the two files hold.
+  // The exit code says whether what the two files hold meets the rules.
   claim before io.reader_or_stdin(path) { identical(path, output_file) }
   claim if succeeds {
     any io.read(path, _) returned expected {
       any io.Reader.read_all returned got {
-        any Rules.new_verdict(used, answer, output) returned verdict {
+        any Rules.new_verdict(_, answer, output) returned _ {
           path == answer_file
             and answer.bytes == expected
             and output.bytes == got
-            and used == rules
-            and result == if verdict is none { 0 } else { 1 }
+            and result == if rules.are_met(answer, output) { 0 } else { 1 }
         }
       }
     }

@@ -19,11 +19,8 @@ pub spec fn Rules.are_met(self, answer: Document, output: Document) -> Bool {
 
 // The exact verdict, which is none if the output is accepted.
 pub fn Rules.new_verdict(self, answer: Document, output: Document) -> Difference? {
-  claim if result is none {
-    @are_met(answer, output) and answer.token_count() == output.token_count()
-  }
-
-  claim if not @allows_any_order and @are_met(answer, output) { result is none }
+  claim (result is none) == @are_met(answer, output)
+  claim if result is none { answer.token_count() == output.token_count() }
   claim if result is some(difference) { judge.is_real(difference, answer, output, @tolerance) }
 
   if @allows_any_order { return any_order.compare(answer, output, @tolerance) }

@@ -10,7 +10,7 @@ pub type Outcome = unsaved | passes_both | fails_both | now_fails(Text) | now_pa
 pub fn Outcome.of(rules: Rules, answer: Document, output: Document) -> Outcome {
   // The outcome is what the two checkers said of these files, under these rules.
   claim result is not :unsaved
-  claim result.passes_now() == (rules.new_verdict(answer, output) is none)
+  claim result.passes_now() == rules.are_met(answer, output)
   claim any Rules.old_verdict(used, expected, got) returned verdict {
     used == rules
       and expected == answer

@@ -18,6 +18,7 @@ proof fn is_witness(
 
 proof fn Comparison.sizes_agree(self, expected: [Line], got: [Line], partners: [Size?]) {
   require @is_full_pairing(expected, got, partners)
+  claim expected.size == got.size
   claim expected.sum(line => line.size) == got.sum(line => line.size)
 
   spec order = partners.map(partner => Int(partner else 0))
@@ -45,4 +46,61 @@ proof fn same_items_are_permuted(a: [Int], b: [Int]) {
 proof fn occurs_once(items: [Int], n: Int) {
   require items.all_distinct(item => item)
   claim items.count_of(n) == if items.has(n) { 1 } else { 0 }
+}
+
+// If every expected line has a partner and a line is still left, the output has too many.
+proof fn Comparison.leftover_is_surplus(self, expected: [Line], got: [Line], partners: [Size?]) {
+  require @is_pairing(expected, got, partners), not partners.has(none)
+  require not @is_full_pairing(expected, got, partners)
+  claim not @can_pair(expected, got)
+
+  pigeonhole_in_range(partners, partner => Int(partner else 0), 0, got.size)
+  prove expected.size < got.size
+  prove every other: List<Size?> {
+    if @is_full_pairing(expected, got, other) { expected.size == got.size }
+  } by {
+    @sizes_agree(expected, got, other)
+  }
+}
+
+// Lines that match are a box and a point inside it, so a shortage of points is one of lines too.
+proof fn Comparison.shortage_leaves_a_line(
+  self,
+  expected: [Line],
+  wanted: [Size],
+  got: [Line],
+  offered: [Size],
+  size: Int,
+  boxes: [List<Range>],
+  points: [List<Int>],
+  shortage: Shortage,
+  partners: [Size?],
+) {
+  require is_group(wanted, expected, size), is_group(offered, got, size)
+  require boxes.size == wanted.size, points.size == offered.size, shortage.is_real(boxes, points)
+  require every i, box in boxes {
+    every j in 0..points.size {
+      if @lines_match(expected[wanted[i]], got[offered[j]]) { pool.lies_inside(points, j, box) }
+    }
+  }
+
+  claim not @is_full_pairing(expected, got, partners)
+
+  if @is_full_pairing(expected, got, partners) {
+    spec needed = shortage.boxes.map(box => partners.get(wanted.get(box) else 0) else none)
+    spec available = shortage.points.map(point => offered.get(point))
+    prove needed.all_distinct(line => line)
+    prove every at, line in needed { available.has(line) } by {
+      spec box = shortage.boxes[at]
+      prove line is some(index) and @lines_match(expected[wanted[box]], got[index])
+      if offered.find_where(index => line == some(index)) is some(point) {
+        prove pool.lies_inside(points, point, boxes[box])
+        if shortage.points.find_where(listed => listed == point) is some(place) {
+          prove available[place] == line
+        }
+      }
+    }
+
+    pigeonhole(needed, line => line, available)
+  }
 }

@@ -58,6 +58,7 @@ pub spec fn can_be_paired(answer: Document, output: Document, tolerance: Toleran
 pub fn compare(answer: Document, output: Document, tolerance: Tolerance) -> Difference? {
   claim (result is none) == can_be_paired(answer, output, tolerance)
   claim if result is none { answer.token_count() == output.token_count() }
+  claim if result is none { judge.has_no_stray_word(answer, output) }
   claim if result is some(difference) { judge.is_real(difference, answer, output, tolerance) }
 
   comparison = Comparison { answer, output, tolerance }
@@ -77,6 +78,7 @@ pub fn compare(answer: Document, output: Document, tolerance: Tolerance) -> Diff
   prove comparison.is_full_pairing(expected, got, partners)
   proof is_witness(answer, output, tolerance, partners)
   proof comparison.sizes_agree(expected, got, partners)
+  proof comparison.every_token_is_matched(expected, got, partners)
   none
 }
 

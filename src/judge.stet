@@ -1,6 +1,7 @@
 // The new verdict on a whole output.
 
 import ./document { Document }
+import ./number
 import ./token { Mismatch }
 import ./tolerance { Tolerance }
 
@@ -32,10 +33,19 @@ pub spec fn match_in_order(answer: Document, output: Document, tolerance: Tolera
   }
 }
 
+// Each token of the output is a finite number, or else a word that the answer has too.
+pub spec fn has_no_stray_word(answer: Document, output: Document) -> Bool {
+  every j in 0..output.token_count() {
+    number.is_number(output.token(j))
+      or any i in 0..answer.token_count() { answer.token(i) == output.token(j) }
+  }
+}
+
 // Compares token by token, wherever the lines break. Returns none if the output is accepted.
 pub fn in_order(answer: Document, output: Document, tolerance: Tolerance) -> Difference? {
   // An output is accepted exactly if it has a match for each token, and nothing more.
   claim (result is none) == match_in_order(answer, output, tolerance)
+  claim if result is none { has_no_stray_word(answer, output) }
 
   // Each rejection has a real cause.
   claim if result is some(difference) { is_real(difference, answer, output, tolerance) }

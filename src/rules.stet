@@ -20,8 +20,12 @@ pub spec fn Rules.are_met(self, answer: Document, output: Document) -> Bool {
 // The exact verdict, which is none if the output is accepted.
 pub fn Rules.new_verdict(self, answer: Document, output: Document) -> Difference? {
   claim (result is none) == @are_met(answer, output)
-  claim if result is none { answer.token_count() == output.token_count() }
   claim if result is some(difference) { judge.is_real(difference, answer, output, @tolerance) }
+
+  // Whatever the rules, nobody passes with too few tokens, too many, or a NaN that wasn't expected.
+  claim if result is none {
+    answer.token_count() == output.token_count() and judge.has_no_stray_word(answer, output)
+  }
 
   if @allows_any_order { return any_order.compare(answer, output, @tolerance) }
   judge.in_order(answer, output, @tolerance)

@@ -61,6 +61,9 @@ pub fn Value.mismatch(self, output: Value, tolerance: Tolerance) -> Mismatch? {
 // The whole rule for one token. The claims about lines and outputs are stated with it.
 pub spec fn is_match(expected: [u8], output: [u8], tolerance: Tolerance) -> Bool {
   opaque
+
+  claim if result { number.is_number(output) or output == expected }
+
   want = number.parse(expected) else return expected == output
   got = number.parse(output) else return false
   if number.is_integer(expected) {

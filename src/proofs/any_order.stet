@@ -104,3 +104,28 @@ proof fn Comparison.shortage_leaves_a_line(
     pigeonhole(needed, line => line, available)
   }
 }
+
+proof fn Comparison.every_token_is_matched(self, expected: [Line], got: [Line], partners: [Size?]) {
+  require @is_full_pairing(expected, got, partners)
+  require every j in 0..@output.token_count() {
+    any line in got { line.has(j) }
+  }
+
+  claim judge.has_no_stray_word(@answer, @output)
+
+  prove every j in 0..@output.token_count() {
+    any i in 0..@answer.token_count() {
+      token.is_match(@answer.token(i), @output.token(j), @tolerance)
+    }
+  } by {
+    if got.find_where(line => line.has(j)) is some(line)
+        and partners.find_where(partner => partner == some(line)) is some(index) {
+      spec column = j - got[line].first
+      prove token.is_match(
+        @answer.token(expected[index].first + column),
+        @output.token(got[line].first + column),
+        @tolerance,
+      )
+    }
+  }
+}

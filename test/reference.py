@@ -1,6 +1,6 @@
 #!/usr/bin/env python3
 """Rejudges a random contest with the built program, $PROGRAM, and with Python's fractions and
-floats, and expects the same changed verdicts and solved counts."""
+floats, and expects the same changed verdicts, causes, reruns and solved counts."""
 import itertools
 import os
 import random
@@ -36,7 +36,15 @@ def old_match(want, got, absolute, relative):
 
 
 def passes(match, answer, output, limits):
-    return all(match(want, got, *limits) for want, got in zip(sum(answer, []), sum(output, [])))
+    wanted, given = sum(answer, []), sum(output, [])
+    return len(wanted) == len(given) and all(match(*pair, *limits) for pair in zip(wanted, given))
+
+
+def passes_in_any_order(answer, output, limits):
+    return any(
+        list(map(len, order)) == list(map(len, answer)) and passes(new_match, answer, order, limits)
+        for order in itertools.permutations(output)
+    )
 
 
 def draw_token():
@@ -53,13 +61,50 @@ def disturb(token, absolute, relative):
     return str(rng.choice([limit, limit, limit + hair, limit - hair, value + side, f"{value:e}", "nan", "inf"]))
 
 
+def damage(output):
+    line = rng.choice(output)
+    kind = rng.choice(["missing token", "extra token", "malformed", "extra line", "broken line"])
+    if kind == "missing token":
+        line.pop()
+    elif kind == "extra token":
+        line.append(line[-1])
+    elif kind == "malformed":
+        line[0] = rng.choice(["1.2.3", "-", "e5", "1e+"])
+    elif kind == "extra line":
+        output.append(list(line))
+    else:
+        output.insert(output.index(line) + 1, [line.pop()])
+
+
 def save(path, lines):
     Path(path).parent.mkdir(parents=True, exist_ok=True)
     Path(path).write_text("".join(" ".join(line) + "\n" for line in lines), encoding="utf-8")
 
 
+def check_cause(message, test, answer, output, limits, match):
+    """The message names tokens that are where it says, and that the rejecting checker can't match."""
+    def token_at(lines, place):
+        line, column = map(int, re.findall(r"\d+", place))
+        return lines[line - 1][column - 1]
+
+    def is_shown(token, quoted):
+        return quoted == token if len(token) <= 48 else quoted.strip("…") in token
+
+    place = r"(line \d+, token \d+)"
+    if found := re.fullmatch(rf'  test {test}: missing "(.*)".*, from the answer\'s {place}', message):
+        assert is_shown(token_at(answer, found[2]), found[1]), message
+    elif found := re.fullmatch(rf'  test {test}: {place}: got "(.*)".*, expected nothing more', message):
+        assert is_shown(token_at(output, found[1]), found[2]), message
+    else:
+        found = re.fullmatch(rf'  test {test}: {place}: got "(.*)".*, expected "(.*)"(?: \(the answer\'s {place}\))?: .*', message)
+        got, want = token_at(output, found[1]), token_at(answer, found[4] or found[1])
+        assert is_shown(got, found[2]) and is_shown(want, found[3]), message
+        assert not match(want, got, *limits), message
+
+
 members = [f"회원{n}" for n in range(12)]
 changes, solved_before, solved_now = set(), set(), set()
+causes, reruns = {}, {}
 for problem in "ABCDEFGHIJKLMNOPQRST":
     limits = rng.choice(["0", "0.1", "1e-6"]), rng.choice(["0", "0.25", "1e-9"])
     any_order = rng.random() < 0.4
@@ -70,17 +115,30 @@ for problem in "ABCDEFGHIJKLMNOPQRST":
         save(f"c/problems/{problem}/{test}.ans", answer)
 
     for member, attempt in itertools.product(members, range(3)):
-        before = now = True
+        title = f"{member}/{problem}/{attempt}"
+        Path("c/submissions", title).mkdir(parents=True)
+        trials, unsaved = [], []
         for test, answer in enumerate(answers):
+            if rng.random() < 0.05:
+                unsaved.append(str(test))
+                continue
             output = [[disturb(token, *limits) for token in line] for line in answer]
+            if rng.random() < 0.1:
+                damage(output)
             if rng.random() < 0.2:
                 rng.shuffle(output)
-            save(f"c/submissions/{member}/{problem}/{attempt}/{test}.out", output)
-            orders = itertools.permutations(output) if any_order else [output]
-            before &= passes(old_match, answer, output, limits)
-            now &= any(passes(new_match, answer, order, limits) for order in orders)
+            save(f"c/submissions/{title}/{test}.out", output)
+            old = passes(old_match, answer, output, limits)
+            new = passes_in_any_order(answer, output, limits) if any_order else passes(new_match, answer, output, limits)
+            trials.append((old, new, (str(test), answer, output, limits)))
+
+        before = not unsaved and all(old for old, _, _ in trials)
+        now = not unsaved and all(new for _, new, _ in trials)
         if before != now:
-            changes.add((f"{member}/{problem}/{attempt}", "accepted" if now else "rejected"))
+            changes.add((title, "accepted" if now else "rejected"))
+            causes[title] = [files for old, new, files in trials if old != new]
+        if unsaved and all(new for _, new, _ in trials):
+            reruns[title] = ", ".join(unsaved)
         if before:
             solved_before.add((member, problem))
         if now:
@@ -88,7 +146,14 @@ for problem in "ABCDEFGHIJKLMNOPQRST":
 
 report = subprocess.check_output([os.environ["PROGRAM"], "rejudge", "c"], encoding="utf-8")
 assert {verdict for _, verdict in changes} == {"accepted", "rejected"}
-assert set(re.findall(r"^(\S+): \w+ -> (\w+)\n  test \d: line \d, token \d", report, re.M)) == changes
+entries = re.findall(r"^(\S+): \w+ -> (\w+)\n((?:  test .*\n)+)", report, re.M)
+assert sorted((title, verdict) for title, verdict, _ in entries) == sorted(changes)
+for title, verdict, lines in entries:
+    assert len(lines.splitlines()) == len(causes[title]), title
+    for line, cause in zip(lines.splitlines(), causes[title]):
+        check_cause(line, *cause, match=old_match if verdict == "accepted" else new_match)
+
+assert reruns and dict(re.findall(r"^(\S+): no output for test (.*)", report, re.M)) == reruns
 
 rows = {name: (int(a), int(b)) for name, a, b in re.findall(r"^(\w+) +(\d+) +(\d+)", report, re.M)}
 assert len(rows) == len(members) + 20

@@ -75,8 +75,6 @@ pub fn compare(answer: Document, output: Document, tolerance: Tolerance) -> Diff
     return :extra(line.first)
   }
 
-  prove comparison.is_full_pairing(expected, got, partners)
-  proof is_witness(answer, output, tolerance, partners)
   proof comparison.sizes_agree(expected, got, partners)
   proof comparison.every_token_is_matched(expected, got, partners)
   none
@@ -101,7 +99,6 @@ fn Comparison.checked_leftovers(
 
   var is_used = List.filled(got.size, false)
   for index, partner in partners {
-    invariant is_used.size == got.size
     invariant @is_pairing(expected[..index], got, partners[..index])
     invariant every line in 0..got.size {
       is_used[line] == any done in partners[..index] { done is some(used) and used == line }
@@ -117,8 +114,6 @@ fn Comparison.checked_leftovers(
 
   var leftovers = List<Line>()
   for index, line in got {
-    invariant leftovers.is_empty() == every at in 0..index { is_used[at] }
-
     if not is_used[index] { leftovers.push(line) }
   }
 
@@ -136,26 +131,20 @@ fn Comparison.pair_lines(self, expected: [Line], got: [Line]) -> List<Size?> {
   got_by_size = indexes_by_size(got)
   expected_by_size = indexes_by_size(expected)
   for size, wanted in expected_by_size {
-    invariant partners.size == expected.size
     invariant if @can_pair(expected, got) {
       every index, line in expected { _rest.has(line.size) or partners[index] is not none }
     }
 
-    if got_by_size.get(size) is some(offered) {
-      points = @pair_group(expected, wanted, got, offered, size)
-      spec before = partners
-      for at, point in points {
-        invariant partners.size == expected.size
-        invariant if @can_pair(expected, got) {
-          (every index, partner in before { partner is none or partners[index] is not none })
-            and every index in wanted[..at] { partners[index] is not none }
-        }
-
-        partners[wanted[at]] = point.map(index => offered[index])
+    offered = got_by_size.get(size) else continue
+    points = @pair_group(expected, wanted, got, offered, size)
+    spec before = partners
+    for at, point in points {
+      invariant if @can_pair(expected, got) {
+        (every index, partner in before { partner is none or partners[index] is not none })
+          and every index in wanted[..at] { partners[index] is not none }
       }
-    } else {
-      prove every line in got { line.size != size }
-      prove wanted.is_empty() or not @can_pair(expected, got)
+
+      partners[wanted[at]] = point.map(index => offered[index])
     }
   }
 

@@ -145,6 +145,8 @@ pub fn samples(answer: Document, tolerance: Tolerance) -> List<Sample> {
   var last_number: Size? = none
   for at in 0..answer.token_count() {
     invariant are_values(decimals, answer, false) and are_values(integers, answer, true)
+
+    // No decimal is passed over.
     invariant every done in 0..at {
       if is_decimal(answer.token(done)) { decimals.any(each => each.0 == done) }
     }
@@ -167,8 +169,6 @@ pub fn samples(answer: Document, tolerance: Tolerance) -> List<Sample> {
   lower = decimal_samples(proof_only(answer), decimals, tolerance, :lower)
   whole = integer_samples(proof_only(answer), integers)
   words = [with_one(:nan, number_at, "nan"), with_one(:inf, number_at, "inf")]
-  prove every sample in words { sample.is_as_named(answer, tolerance) }
-  prove every sample in whole { sample.is_as_named(answer, tolerance) }
   upper + lower + whole + words
 }
 
@@ -231,7 +231,6 @@ fn integer_samples(answer: ProofOnly<Document>, integers: [(Size, Number)]) -> L
     replacements: integers.map(((at, value)) => (at, with_point(value.coefficient))),
   }
 
-  prove every tolerance: Tolerance { respelled.is_as_named(answer, tolerance) }
   [respelled] + Side.all.map(side => {
     neighbor = longest.coefficient.add_int(side.sign)
     with_one(:integer_off_by_one(side), longest_at, number.integer_text(neighbor))

@@ -52,8 +52,6 @@ pub fn rejudge(folder: Path) -> Results {
   members = folders_in("{folder}/submissions")
   var queue = List<Pending>()
   for member in members {
-    invariant every pending in queue { pending.is_waiting(problems) }
-
     queue.append(find_submissions("{folder}/submissions/{member}", member, problems))
   }
 
@@ -90,14 +88,7 @@ fn judge_problem(folder: Path, problem: Problem, problem_at: Size, edit queue: [
       }
   }
 
-  for done, test_name in problem.tests {
-    invariant every at, pending in queue {
-      pending.follows(
-        (old queue)[at],
-        if pending.problem_at == problem_at { problem.tests[..done] } else { [] },
-      )
-    }
-
+  for test_name in problem.tests {
     answer = Document(io.read(answer_file(folder, test_name)))
     spec before = queue
     for index in 0..queue.size {

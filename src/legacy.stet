@@ -29,11 +29,6 @@ pub fn is_split(text: [u8], spans: [Span]) -> Bool {
 
   var end = 0, line = 1
   for index, span in spans {
-    invariant 0 <= end <= text.size
-    invariant every at in 0..end {
-      is_space(text[at]) or any done in spans[..index] { done.start <= at < done.end }
-    }
-
     if span.end > text.size or (index > 0 and span.start <= end) { return false }
     gap = text[end..span.start]
     line += gap.count(byte => byte == '\n')

@@ -151,14 +151,8 @@ pub Number is Shown {
     if @exponent.neg().to_int() is some(places) and 0 < places <= digits.size + max_padding {
       sign = if @coefficient.negative { "-" } else { "" }
       padded = digits.pad_start(places + 1, '0')
-      proof decimal_back(@coefficient.magnitude.value())
       proof zeros_in_front(padded.size - digits.size, digits)
-      prove padded == repeated_byte('0', padded.size - digits.size) + digits.bytes
-      prove value_of_digits(padded, 10) == @coefficient.magnitude.value()
-      prove is_digits(padded)
       unscaled = "{sign}{padded}"
-      prove without_sign(unscaled) == padded
-      prove is_integer(unscaled) and integer_value(unscaled) == @coefficient.value()
       return with_point(unscaled, places)
     }
 
@@ -169,7 +163,6 @@ pub Number is Shown {
 pub fn integer_text(n: Integer) -> Text {
   claim is_integer(result) and integer_value(result) == n.value()
 
-  proof decimal_back(n.magnitude.value())
   n.decimal()
 }
 
@@ -182,7 +175,6 @@ fn with_point(integer: Str, places: Size) -> Text {
 
   point = integer.size - places
   text = "{integer[..point]}.{integer[point..]}"
-  prove integer.bytes[..point] + integer.bytes[point..] == integer.bytes
   proof point_is_read(text, integer[..point], integer[point..])
   text
 }
@@ -195,7 +187,6 @@ fn with_exponent(integer: Str, exponent: Str) -> Text {
     and read.exponent.value() == integer_value(exponent)
 
   text = "{integer}e{exponent}"
-  proof exponent_is_read(text, integer, 'e', exponent)
   text
 }
 

@@ -44,8 +44,6 @@ pub fn pair_up(boxes: [List<Range>], points: [List<Int>]) -> List<Size?> {
   // These are Hopcroft and Karp's rounds, with pools in place of lists of edges, which could number
   // billions. If a round pairs nothing, no larger pairing exists.
   loop {
-    invariant search.point_of.size == boxes.size
-
     var layers =
       search.layers_from(unpaired, boxes, copy everything).map(layer => Pool(points, layer))
     count_before = unpaired.size
@@ -54,10 +52,9 @@ pub fn pair_up(boxes: [List<Range>], points: [List<Int>]) -> List<Size?> {
   }
 
   // The rounds aren't proved, so they're only believed if they lead to a shortage.
-  if search.point_of.find_where(point => point is none) is some(box) {
-    shortage = shortage_around(box, boxes, search.box_of, everything)
-      else panic("the search gave up, though a larger pairing exists")
-    prove shortage.is_real(boxes, points)
+  if search.point_of.find_where(point => point is none) is some(box)
+      and shortage_around(box, boxes, search.box_of, everything) is none {
+    panic("the search gave up, though a larger pairing exists")
   }
 
   search.point_of
@@ -79,18 +76,10 @@ fn shortage_around(
   var is_reached = List.filled(boxes.size, false)
   is_reached[first] = true
   while searched < reached.size {
-    invariant unseen.points() == points and is_reached.size == boxes.size
-    invariant 0 <= searched <= reached.size and reached.size == seen.size + 1
     invariant reached.all_distinct(box => box)
       and every box in reached { box < boxes.size and is_reached[box] }
     invariant every point in 0..points.size {
       unseen.held().any(held => held == point) or seen.any(listed => listed == point)
-    }
-
-    invariant every box in reached[..searched] {
-      every point in 0..points.size {
-        if pool.lies_inside(points, point, boxes[box]) { seen.any(listed => listed == point) }
-      }
     }
 
     if unseen.remove_inside(boxes[reached[searched]]) is some(point) {

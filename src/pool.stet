@@ -66,7 +66,6 @@ fn Tree.add_node(edit self, points: [List<Int>], start: Size, end: Size, turn: S
 
   sample = points[@order[start]]
   for step in 0..sample.size {
-    invariant identical(self, old self)
     invariant every done in 0..step { @agree_in((turn + done) % sample.size, sample, start, end) }
 
     column = (turn + step) % sample.size
@@ -88,7 +87,6 @@ fn Tree.add_node(edit self, points: [List<Int>], start: Size, end: Size, turn: S
     proof built.frame(self, below)
     proof built.frame(self, others)
     prove @held(node) == @order[start..middle] + @order[middle..end]
-    prove @is_sound(node)
     return node
   }
 
@@ -111,20 +109,7 @@ fn Tree.cut(edit self, points: [List<Int>], start: Size, end: Size, column: Size
 
   @order[start..end].sort_by_int(index => points[index][column])
   values = @order[start..end].map(index => points[index][column])
-  prove every at in 0..values.size { values[at] == coordinate(points, @order[start + at], column) }
-  prove every j in 0..values.size {
-    every i in 0..j { values[i] <= values[j] }
-  }
 
-  prove every index in @order[start..end] {
-    values[0] <= coordinate(points, index, column) <= values[values.size - 1]
-  }
-
-  prove every index in (old @order)[start..end] {
-    values[0] <= coordinate(points, index, column) <= values[values.size - 1]
-  }
-
-  prove values[0] < values[values.size - 1]
   start + boundary_near_middle(values)
 }
 

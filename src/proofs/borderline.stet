@@ -20,7 +20,6 @@ proof fn whole_slack_is_limit(limit: Number, expected: Number, tolerance: Tolera
 
   claim is_limit(limit, expected, tolerance, side)
 
-  tolerance.any_unit_will_do(expected, limit, unit)
   prove every farther: Number {
     if distance.order(farther, limit) == side.sign { not tolerance.covers(expected, farther) }
   } by {
@@ -29,10 +28,6 @@ proof fn whole_slack_is_limit(limit: Number, expected: Number, tolerance: Tolera
     distance.in_finer_units(limit, unit, finer)
     distance.in_finer_units(expected, unit, finer)
     tolerance.slack_in_finer_units(expected, unit, finer)
-    prove in_units(limit, finer) - in_units(expected, finer)
-        == side.sign * tolerance.slack(expected, finer) by {
-      cases side
-    }
 
     tolerance.any_unit_will_do(expected, farther, finer)
   }

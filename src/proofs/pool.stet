@@ -127,6 +127,7 @@ proof fn Tree.frame_children(self, later: Tree, node: Int) {
       and later.held(others) == @held(others)
   }
 
+  // Each child is a branch that the two trees share.
   if @nodes[node].shape is :split(_, _, below, others) {
     @frame(later, below)
     @frame(later, others)
@@ -152,8 +153,6 @@ proof fn Tree.halves_stay_apart(
 
   prove built.order[start..middle] == halfway.order[start..middle]
   prove halfway.order[middle..end] == @order[middle..end]
-  prove built.order[start..end] == built.order[start..middle] + built.order[middle..end]
-  prove @order[start..end] == @order[start..middle] + @order[middle..end]
 }
 
 // The step at which a column's turn comes.

@@ -61,6 +61,9 @@ proof fn run_is_whole(values: [Value], order: [Int], at: Int, run: Range, tolera
     run.has(position) == expected.accepts(values[id], tolerance)
   } by {
     accepts_itself(expected, tolerance)
+
+    // A position in the run lies between two matches. And a match outside it would make one of the
+    // position that's just past the run's end.
     if run.low < position < run.high {
       accepts_between(
         expected,
@@ -70,8 +73,10 @@ proof fn run_is_whole(values: [Value], order: [Int], at: Int, run: Range, tolera
         tolerance,
       )
     } else if position < run.low - 1 and expected.accepts(values[id], tolerance) {
+      // Below the run.
       accepts_between(expected, values[id], values[order[run.low - 1]], expected, tolerance)
     } else if position > run.high + 1 and expected.accepts(values[id], tolerance) {
+      // Above it.
       accepts_between(expected, expected, values[order[run.high + 1]], values[id], tolerance)
     }
   }

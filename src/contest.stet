@@ -33,6 +33,10 @@ spec fn Pending.is_waiting(self, problems: [Problem]) -> Bool {
   @is_for(problems) and @submission.trials.is_empty()
 }
 
+spec fn is_same_attempt(a: Submission, b: Submission) -> Bool {
+  a.member == b.member and a.problem == b.problem and a.name == b.name
+}
+
 spec fn tests_tried(entry: Submission) -> [Text] { entry.trials.map(trial => trial.test_name) }
 
 pub fn rejudge(folder: Path) -> Results {
@@ -47,15 +51,35 @@ pub fn rejudge(folder: Path) -> Results {
     }
   }
 
+  // Each submission that's found is in the results.
+  claim if succeeds {
+    every find_submissions returned found {
+      every pending in found {
+        any entry in result.submissions { is_same_attempt(entry, pending.submission) }
+      }
+    }
+  }
+
   problems =
     folders_in("{folder}/problems").map(name => read_problem("{folder}/problems/{name}", name))
   members = folders_in("{folder}/submissions")
   var queue = List<Pending>()
   for member in members {
+    invariant every find_submissions returned found {
+      every pending in found {
+        any queued in queue { is_same_attempt(queued.submission, pending.submission) }
+      }
+    }
+
     queue.append(find_submissions("{folder}/submissions/{member}", member, problems))
   }
 
+  spec waiting = queue
   for at, problem in problems {
+    invariant queue.size == waiting.size and every index, pending in queue {
+      is_same_attempt(pending.submission, waiting[index].submission)
+    }
+
     invariant every pending in queue {
       pending.is_for(problems)
         and tests_tried(pending.submission)
@@ -111,7 +135,7 @@ fn answer_file(folder: Path, test_name: Str) -> Path { "{folder}/{test_name}.ans
 // It's the same submission as `earlier`, after being tried on these tests.
 spec fn Pending.follows(self, earlier: Pending, tests: [Text]) -> Bool {
   @problem_at == earlier.problem_at
-    and @submission.problem == earlier.submission.problem
+    and is_same_attempt(@submission, earlier.submission)
     and tests_tried(@submission) == tests_tried(earlier.submission) + tests
 }
 

@@ -15,6 +15,7 @@
 5. Every verdict that would change is shown, with the token behind it, and no other is.
 6. A problem counts once for a member who solved it, however many times they submitted.
 7. The club's answers and saved outputs are never changed.
+8. A borderline output is exactly at its limit, or past it, as its name says.
 
 ## Other rules
 - A number is ASCII digits with an optional sign, point and exponent. Hexadecimal, `1,000` and full-width digits are words.

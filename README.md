@@ -19,7 +19,7 @@ Build it with `stet build -o tmp/checker`, which needs a C compiler. Keep the fo
 
 White space only separates tokens. With `--any-order`, lines may come in any order, but each has to match a whole line of the answer.
 
-The exit code is 1 if `check` rejects the output, 2 if a command can't do its job, and otherwise 0.
+The exit code is 1 if `check` rejects the output, 2 if a command can't do its job, 101 if the program catches a fault of its own, and otherwise 0.
 
 ## Rejudging a contest
 
@@ -66,17 +66,55 @@ This writes outputs at and just past an answer's limits into a new or empty fold
 
 ## What's proved
 
+These hold for every run that finishes. That it finishes, without running out of memory or failing one of the checks below, is only tested.
+
+**Numbers**
+
+- A token is a number exactly when it has an optional sign, digits with at most one point, and an optional exponent. So `1.2.3`, `-`, `e5`, `1e+`, NaN and infinity aren't numbers, and never match a numeric answer.
+- Every number, including `.5` and `-.5e3`, is read as its exact value, and a printed number reads back the same.
 - A number matches a decimal answer exactly when it's within a tolerance or at it, in exact arithmetic, for any digits and exponent.
-- A number matches an integer answer exactly when their values are equal, at any length.
-- Numbers such as `12`, `-1.50` and `1.5e-7` are read as their exact values. Reading `.5` is only tested.
-- A token with any byte but digits, signs, a point, `e` or `E` never matches a numeric answer, so nor does NaN or infinity. Refusing a malformed number such as `1.2.3` is only tested.
-- With lines in order, an output is accepted only if every token matches and none is missing or extra, and it's rejected only for one of those.
-- Given each test's outcome, a submission has a test to blame exactly when its verdict changes, and a member has solved a problem exactly when one of their submissions to it is accepted. Finding the outcomes, adding up the counts and printing them are only tested.
-- The only things done to files are reading, making and locking a folder, and adding files under names that are free.
+- A number matches an integer answer exactly when their values are equal, at any length. A word matches only itself.
 
-With lines in any order, each pair of lines that's found is checked on every run: they match, and no line is used twice. That a pairing is found whenever one exists is only tested, against trying every order.
+**Outputs**
 
-The C module, reading a contest's folder and making borderline outputs are only tested. test/reference.py compares a whole rejudging with Python's fractions. The C code runs in a sandbox with no access to your files.
+- With lines in order, an output is accepted exactly when every token matches and none is missing or extra.
+- With lines in any order, it's accepted exactly when its lines can be paired off with the answer's, so that each pair matches and no line of either file is left over or used twice. The lines hold every token once. This rests on the second and third checks below.
+- Either way, an accepted output has as many tokens as the answer, and no word that the answer doesn't have.
+- A rejection names tokens that exist, and a pair that it calls wrong doesn't match. Which leftover line is blamed, and the message's wording, line and token numbers, are only tested.
+- When `check` gives a verdict, its exit code is that verdict on the bytes that it read. Reading the options is only tested.
+
+**Rejudging**
+
+- Each submission that's found has one trial for each test of its problem, and so at least one. Listing the folders and their saved outputs, the files' paths, and reading rules.txt are only tested.
+- A trial's outcome is the new verdict and the C module's on that test's answer and output, under that problem's rules. A submission is accepted exactly when all its trials pass, and one with no saved output doesn't.
+- The report has one entry for each submission whose verdict changes, and no other. That submission's causes are the tests that changed, and there's always one.
+- A submission has tests to rerun exactly when it's rejected though every saved output passes, and they're the ones with no output.
+- Under each checker, a member's count is how many different problems they have an accepted submission for, and a problem's is how many different members have one. Members are ranked by the new count.
+- Putting causes, reruns and counts into lines and tables is only tested.
+
+**Borderline outputs**
+
+- If `borderline` doesn't refuse an answer that has a decimal, it makes a sample at each limit and one past it. When it refuses is only tested.
+- A sample at a limit replaces every decimal with a value that's accepted, when none farther out on that side would be.
+- A sample past a limit replaces one decimal with a value that isn't accepted, and is beyond the limit by 1 in the 20th place after its last digit.
+- A sample of integers has the same values with `.0`, or one integer that's off by one.
+- Splicing those numbers into the answer's bytes, and naming and writing the files, are only tested.
+
+**Files**
+
+- The only things done to files are reading, making and locking a folder, and adding files under names that are free. Reading a contest only reads.
+
+## What's checked on every run
+
+If one of these fails, the program stops with exit code 101 and gives no verdict.
+
+1. The C module's tokens are exactly the runs of bytes between white space, with the right line numbers. It's proved that a split which passes has dropped nothing but white space.
+2. The search that pairs lines isn't proved, so each pair that it finds is compared again, and no line may be used twice.
+3. If it leaves an expected line unpaired, it has to show some lines that have too few matches between them. The tokens that it sorted have to be in order, too.
+
+## What's only tested
+
+Besides the jobs named above, nothing is proved of the C module's float comparison, which runs in a sandbox with no access to your files. test/reference.py compares a whole rejudging with Python's fractions and floats, down to the token behind each change, and test/borderline.py measures the written samples in the same way. test/large.sh tries the largest inputs.
 
 ## Speed
 

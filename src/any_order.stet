@@ -99,6 +99,7 @@ fn Comparison.checked_leftovers(
 
   var is_used = List.filled(got.size, false)
   for index, partner in partners {
+    // The pairs so far are sound, and `is_used` marks just their lines.
     invariant @is_pairing(expected[..index], got, partners[..index])
     invariant every line in 0..got.size {
       is_used[line] == any done in partners[..index] { done is some(used) and used == line }

@@ -144,6 +144,7 @@ pub fn samples(answer: Document, tolerance: Tolerance) -> List<Sample> {
   var integers = List<(Size, Number)>()
   var last_number: Size? = none
   for at in 0..answer.token_count() {
+    // Each number so far is in the list for its kind.
     invariant are_values(decimals, answer, false) and are_values(integers, answer, true)
 
     // No decimal is passed over.

@@ -70,6 +70,8 @@ fn rank_values(values: [Value], expected_count: Size, tolerance: Tolerance) -> R
   sorted = Sorted { values, order, tolerance }
   runs = List.filled_by(expected_count, id => sorted.run_around(position_of[id]))
   ranks = ranks_between_edges(runs, order.size)
+
+  // A run is just what its value matches, and ranks keep positions inside or outside it.
   prove every i, run in runs {
     every j in 0..values.size {
       (ranks[run.low] <= ranks[position_of[j]] <= ranks[run.high])

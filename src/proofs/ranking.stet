@@ -60,6 +60,7 @@ proof fn run_is_whole(values: [Value], order: [Int], at: Int, run: Range, tolera
   claim every position, id in order {
     run.has(position) == expected.accepts(values[id], tolerance)
   } by {
+    // The run may end at the expected value itself.
     accepts_itself(expected, tolerance)
 
     // A position in the run lies between two matches. And a match outside it would make one of the

@@ -86,18 +86,18 @@ These hold for every run that finishes. That it finishes, without running out of
 **Rejudging**
 
 - Each submission that's found has one trial for each test of its problem, and so at least one. Listing the folders and their saved outputs, the files' paths, and reading rules.txt are only tested.
-- A trial's outcome is the new verdict and the C module's on that test's answer and output, under that problem's rules. A submission is accepted exactly when all its trials pass, and one with no saved output doesn't.
-- The report has one entry for each submission whose verdict changes, and no other. That submission's causes are the tests that changed, and there's always one.
+- A trial's outcome is the new verdict and the C module's on that test's answer and output, under that problem's rules. A submission is accepted exactly when all its trials pass, and a test with no saved output doesn't pass.
+- The list of changed verdicts has one entry for each submission whose verdict changes, and no other. That submission's causes are the tests that changed, and there's always one.
 - A submission has tests to rerun exactly when it's rejected though every saved output passes, and they're the ones with no output.
 - Under each checker, a member's count is how many different problems they have an accepted submission for, and a problem's is how many different members have one. Members are ranked by the new count.
-- Putting causes, reruns and counts into lines and tables is only tested.
+- Putting causes, reruns and counts into lines and tables, and those into the report, is only tested.
 
 **Borderline outputs**
 
 - If `borderline` doesn't refuse an answer that has a decimal, it makes a sample at each limit and one past it. When it refuses is only tested.
 - A sample at a limit replaces every decimal with a value that's accepted, when none farther out on that side would be.
 - A sample past a limit replaces one decimal with a value that isn't accepted, and is beyond the limit by 1 in the 20th place after its last digit.
-- A sample of integers has the same values with `.0`, or one integer that's off by one.
+- A sample of integers has the same values to one decimal place, or one integer that's off by one.
 - Splicing those numbers into the answer's bytes, and naming and writing the files, are only tested.
 
 **Files**

@@ -5,6 +5,16 @@ import ./submission { Submission }
 pub type Checker = old_floats | exact_decimals
 
 pub fn Checker.accepts(self, submission: Submission) -> Bool {
+  // The claims below call this too, so they wouldn't notice if the two checkers were swapped.
+  claim result == every trial in submission.trials {
+    trial.outcome is :passes_both
+      or if self is :old_floats {
+        trial.outcome is :now_fails(_)
+      } else {
+        trial.outcome is :now_passes(_)
+      }
+  }
+
   match self {
     :old_floats => submission.was_accepted()
     :exact_decimals => submission.is_accepted()

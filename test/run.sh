@@ -42,7 +42,18 @@ expect_text out '\xb9\xce/A/1: rejected -> accepted'
 ln -sf ../../../../problems/A/1.ans "contest/submissions/$member/A/1/1.out"
 expect_exit 2 "$PROGRAM" rejudge contest
 expect_text err denied
+rm "contest/submissions/$member/A/1/1.out"
 
 expect_exit 0 "$PROGRAM" borderline --absolute 0.1 answer new/samples
 expect_exit 0 "$PROGRAM" check answer new/samples/at-lower-limit.out --absolute 0.1
 expect_exit 1 "$PROGRAM" check answer new/samples/past-lower-limit.out --absolute 0.1
+
+# No command has done its job if what it prints is lost, whatever the verdict was.
+to_full_disk() { "$PROGRAM" "$@" > /dev/full; }
+
+if [ -c /dev/full ]; then
+  for command in 'check answer answer' 'check answer output' 'rejudge contest' 'borderline answer more'; do
+    expect_exit 2 to_full_disk $command
+    expect_text err 'the disk is full'
+  done
+fi

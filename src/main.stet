@@ -58,11 +58,11 @@ fn check(answer_file: Path, output_file: Path?, rules: Rules) -> u8 {
   answer = Document(io.read(answer_file))
   output = Document(io.reader_or_stdin(output_file).read_all())
   if rules.new_verdict(answer, output) is some(difference) {
-    Console.print("rejected: {explain.difference(answer, output, difference)}")
+    io.write_stdout("rejected: {explain.difference(answer, output, difference)}\n")
     return 1
   }
 
-  Console.print("accepted")
+  io.write_stdout("accepted\n")
   0
 }
 

@@ -30,3 +30,7 @@ test "the old module gets both tolerances, and knows nothing of line order" {
   expect old_verdict("absolute 1e-100", "0.0 0.0", "1e-101 1e-99") == 1
   expect old_verdict("any-order", "1\n2", "2\n1") == 0
 }
+
+test "a comment ends at a carriage return" {
+  expect "{parse("# 오차\rabsolute 0.1\r")}" == "absolute 0.1"
+}

@@ -34,3 +34,22 @@ test "the old module gets both tolerances, and knows nothing of line order" {
 test "a comment ends at a carriage return" {
   expect "{parse("# 오차\rabsolute 0.1\r")}" == "absolute 0.1"
 }
+
+table Ending | text: Str {
+  unix       | "\n"
+  windows    | "\r\n"
+  old_mac    | "\r"
+}
+
+test "every rule is read, and every line counted, however the lines end" (
+  endings: [Ending; 4],
+  is_commented: [Bool; 4],
+) {
+  var file = ""
+  for at, line in [" ", "absolute 1", "relative 2", "any-order"] {
+    file.add("{line}{if is_commented[at] { "# 설명" } else { "" }}{endings[at].text}")
+  }
+
+  expect "{parse(file)}" == "absolute 1, relative 2, any order"
+  expect parse("{file}typo") fails BadRule { line_number: 5, mistake: :unknown }
+}

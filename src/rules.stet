@@ -62,7 +62,7 @@ pub table Mistake | message: Str {
 pub fn parse(file: [u8]) -> Rules {
   var rules = Rules {}, seen = Set<Text>()
   text = (file.strip_prefix("\u{feff}") else file).utf8_lossy()
-  for index, line in text.lines() {
+  for index, line in text.replace("\r\n", "\n").replace("\r", "\n").lines() {
     line_number = index + 1
     words = line.cut('#').0.words().list()
     match words {

@@ -90,6 +90,11 @@ test "an output at the wrong depth is refused" {
     == "c/submissions/민수/A/2.out: expected a folder here, with this file inside it"
 }
 
+test "an answer or an output in a folder of its own is refused" {
+  path = each("problems/A/secret/3.ans", "submissions/민수/A/2/outputs/2.out")
+  expect refusal_with(path) == "c/{path}: this file is too deep to be judged"
+}
+
 test "a problem with no tests is refused" {
   expect refusal_with("problems/C/rules.txt") == "c/problems/C: this problem has no .ans files"
 }

@@ -95,6 +95,23 @@ test "an answer or an output in a folder of its own is refused" {
   expect refusal_with(path) == "c/{path}: this file is too deep to be judged"
 }
 
+type Depth = Int where 0 <= it <= 6
+
+test "wherever an answer or an output is put, it's judged or refused" (
+  is_answer: Bool,
+  depth: Depth,
+) {
+  before = summary()
+  folders: List<Text> = if is_answer {
+    ["problems", "A", "p", "q", "r", "s", "t"]
+  } else {
+    ["submissions", "민수", "A", "2", "r", "s", "t"]
+  }
+
+  path = "{folders[..depth + 1].join("/")}/{if is_answer { "3.ans" } else { "2.out" }}"
+  expect refusal_with(path).starts_with("c/{path}: ") or summary() != before
+}
+
 test "a problem with no tests is refused" {
   expect refusal_with("problems/C/rules.txt") == "c/problems/C: this problem has no .ans files"
 }

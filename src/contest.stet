@@ -228,17 +228,23 @@ fn folders_in(folder: Path) -> List<Text> {
   folders
 }
 
-// The names that have this ending, without it.
+// The names that have this ending, without it. Such a file in a folder below would go unjudged.
 fn names_ending(folder: Path, ending: Str) -> List<Text> {
+  for entry in io.walk(folder, enter: below => not is_hidden(below)) {
+    if entry.name.has('/') and entry.name.ends_with(ending) and not is_hidden(entry.name) {
+      fail misplaced(entry.path, "this file is too deep to be judged")
+    }
+  }
+
   visible_names(folder).filter_map(name => name.strip_suffix(ending).map(stem => copy stem))
 }
 
 // Shorter numbers sort first, so that test 2 comes before test 10.
 fn visible_names(folder: Path) -> List<Text> {
-  io.list_names(folder)
-    .filter(name => not name.starts_with("."))
-    .sorted_by(name => digit_count(name))
+  io.list_names(folder).filter(name => not is_hidden(name)).sorted_by(name => digit_count(name))
 }
+
+fn is_hidden(path: Str) -> Bool { path.split('/').any(name => name.starts_with(".")) }
 
 fn digit_count(name: Str) -> Int { name.bytes.count(byte => byte.is_digit()) }
 

@@ -64,6 +64,10 @@ test "other files are passed over" {
     "submissions/민수/A/1/a.c",
     "problems/A/._2.ans",
     "submissions/.git/x/y",
+    "problems/A/inputs/2.in",
+    "problems/A/inputs/._2.ans",
+    "problems/A/.old/2.ans",
+    "submissions/민수/A/1/src/.build/a.out",
   )
   Fs.files["c/{stray}"] = []
   expect summary() == before

@@ -19,6 +19,21 @@ test "what the old module let through now fails" {
   expect outcome("any-order", "1 2", "1\n2") is :now_fails(_)
 }
 
+test "with lines in any order, a change isn't blamed on a token that's right" {
+  expect outcome("any-order", "0.0 0.0 1.0\n0.0 1.0 1.0", "nan nan nan\n0.0 1.0 nan")
+    == :now_fails(`line 1, token 1: got "nan", expected "0.0": not a finite number`)
+  expect outcome("any-order", "1 2 3", "1\n2\n3") == :now_fails(
+    `line 2, token 1: got "2", expected "2" (the answer's line 1, token 2): the lines break in another place`
+  )
+}
+
+test "lines that only floats confuse may swap without taking the blame" {
+  even = "9007199254740992"
+  odd = "9007199254740993"
+  expect outcome("any-order", "{even}\n{odd}\n5", "{odd}\n{even}\nnan")
+    == :now_fails(`line 3, token 1: got "nan", expected "5": not a finite number`)
+}
+
 test "what the old module wrongly rejected now passes" {
   expect outcome("absolute 0.1\n{each("", "any-order")}", "1.0", "1.1") == :now_passes(
     `line 1, token 1: got "1.1", expected "1.0": within the tolerance, but not as floats`

@@ -34,6 +34,32 @@ test "lines that only floats confuse may swap without taking the blame" {
     == :now_fails(`line 3, token 1: got "nan", expected "5": not a finite number`)
 }
 
+// One token of an answer, and the ways to print it that the old module didn't mind.
+data Printed { is_one: Bool, starts_line: Bool, is_nan: Bool, has_break_moved: Bool }
+
+test "a change is blamed on a place where the output differs" (tokens: [Printed; 6]) {
+  var answer = "0.5", output = "0.5", faults = List<Text>(), line = 1, column = 1
+  for token in tokens {
+    value = if token.is_one { "1.0" } else { "0.0" }
+    answer.add("{if token.starts_line { "\n" } else { " " }}{value}")
+    if token.starts_line != token.has_break_moved {
+      output.add("\n")
+      line += 1
+      column = 0
+    }
+
+    column += 1
+    output.add(" {if token.is_nan { "nan" } else { value }}")
+    if token.is_nan or token.has_break_moved { faults.push("line {line}, token {column}:") }
+  }
+
+  if outcome(each("", "any-order"), answer, output) is :now_fails(cause) {
+    expect faults.any(place => cause.starts_with(place))
+  } else {
+    expect not tokens.any(token => token.is_nan)
+  }
+}
+
 test "what the old module wrongly rejected now passes" {
   expect outcome("absolute 0.1\n{each("", "any-order")}", "1.0", "1.1") == :now_passes(
     `line 1, token 1: got "1.1", expected "1.0": within the tolerance, but not as floats`

@@ -82,23 +82,24 @@ def save(path, lines):
 
 
 def check_cause(message, test, answer, output, limits, match):
-    """The message names tokens that are where it says, and that the rejecting checker can't match."""
+    """The message names a token of the output and its counterpart in the answer. The rejecting
+    checker can't match them, or just one of them starts a line."""
     def token_at(lines, place):
         line, column = map(int, re.findall(r"\d+", place))
-        return lines[line - 1][column - 1]
+        return lines[line - 1][column - 1], sum(map(len, lines[:line - 1])) + column, column == 1
 
     def is_shown(token, quoted):
         return quoted == token if len(token) <= 48 else quoted.strip("…") in token
 
     place = r"(line \d+, token \d+)"
-    if found := re.fullmatch(rf'  test {test}: missing "(.*)".*, from the answer\'s {place}', message):
-        assert is_shown(token_at(answer, found[2]), found[1]), message
-    elif found := re.fullmatch(rf'  test {test}: {place}: got "(.*)".*, expected nothing more', message):
-        assert is_shown(token_at(output, found[1]), found[2]), message
+    found = re.fullmatch(rf'  test {test}: {place}: got "(.*)".*, expected "(.*)"(?: \(the answer\'s {place}\))?: (.*)', message)
+    assert found, message
+    got, got_index, got_is_first = token_at(output, found[1])
+    want, want_index, want_is_first = token_at(answer, found[4] or found[1])
+    assert got_index == want_index and is_shown(got, found[2]) and is_shown(want, found[3]), message
+    if found[5] == "the lines break in another place":
+        assert got_is_first != want_is_first and passes(new_match, answer, output, limits), message
     else:
-        found = re.fullmatch(rf'  test {test}: {place}: got "(.*)".*, expected "(.*)"(?: \(the answer\'s {place}\))?: .*', message)
-        got, want = token_at(output, found[1]), token_at(answer, found[4] or found[1])
-        assert is_shown(got, found[2]) and is_shown(want, found[3]), message
         assert not match(want, got, *limits), message
 
 

@@ -22,7 +22,7 @@
 - An expected `nan` or `inf` is a word, so only the same bytes match it.
 - Files are compared as bytes, so an output has to be in its answer's encoding, and a byte-order mark is part of the first token, as it was for the old module. Messages show a byte that's invisible or isn't UTF-8 as `\xNN`.
 - A message shows 48 bytes of a long token, around where it differs.
-- With lines in any order, blank lines don't count. A rejection points to the leftover line that's most like the first expected line with no partner.
+- With lines in any order, blank lines don't count. `check` points to the leftover line that's most like the first expected line with no partner. `rejudge` points to a token that doesn't match the one in the same position of the answer, or if there's none, to the first line break that differs.
 - A submission is accepted if it passes every test of its problem. A test with no saved output fails under both checkers. If that's all that keeps a submission rejected, the report lists it, since only a rerun can settle it.
 - A test whose verdict changes isn't listed if the submission's verdict doesn't.
 - `rejudge` stops with no report at a problem with no rules.txt or no tests, a wrong or repeated rule, an output for an unknown problem or test, an answer or output where a folder belongs or in a folder too deep, or a link that leads out of its folder. It passes over hidden files and folders, and files with other endings.

@@ -26,6 +26,38 @@ pub fn old_rejection(answer: Document, output: Document, at: Size, tolerance: To
   "{pair(answer, at, output, at)}: {reason}"
 }
 
+// Explains the new rejection of an output that the old module accepted. Such an output has a token
+// for each of the answer's, in the same order, so it's compared in that order whatever the rules.
+pub fn new_rejection(
+  answer: Document,
+  output: Document,
+  found: Difference,
+  tolerance: Tolerance,
+) -> Text {
+  // The token that was found is preferred, since an earlier one may be on a line that's only moved.
+  if found is :wrong(_, at, _)
+      and tokens.mismatch(answer.token(at), output.token(at), tolerance) is some(reason) {
+    return difference(answer, output, :wrong(at, at, reason))
+  }
+
+  if judge.in_order(answer, output, tolerance) is some(first) {
+    return difference(answer, output, first)
+  }
+
+  at = first_moved_break(answer, output)
+  "{pair(answer, at, output, at)}: the lines break in another place"
+}
+
+// The first token that starts a line in just one of the files.
+fn first_moved_break(answer: Document, output: Document) -> Size {
+  got = output.lines()
+  for at, line in answer.lines() {
+    if got[at].size != line.size { return line.first + min(line.size, got[at].size) }
+  }
+
+  panic("an output with the answer's tokens and lines was rejected")
+}
+
 fn pair(answer: Document, expected: Size, output: Document, got: Size) -> Text {
   want = answer.token(expected)
   have = output.token(got)

@@ -21,16 +21,17 @@ pub fn Outcome.of(rules: Rules, answer: Document, output: Document) -> Outcome {
       }
   }
 
-  // As above, a change is explained by the token that the rejecting checker named.
+  // As above, a change is explained from what the rejecting checker found.
   claim if result is :now_fails(cause) {
     rules.new_verdict(answer, output) is some(difference)
-      and cause == explain.difference(answer, output, difference)
+      and cause == explain.new_rejection(answer, output, difference, rules.tolerance)
   }
 
   match (rules.old_verdict(answer, output), rules.new_verdict(answer, output)) {
     (none, none) => :passes_both
     (some(_), some(_)) => :fails_both
-    (none, some(difference)) => :now_fails(explain.difference(answer, output, difference))
+    (none, some(difference)) =>
+      :now_fails(explain.new_rejection(answer, output, difference, rules.tolerance))
     (some(at), none) => :now_passes(explain.old_rejection(answer, output, at, rules.tolerance))
   }
 }

@@ -19,6 +19,10 @@ test "long tokens are shown where they differ" {
   expect quoted("a{"한".repeat(100)}") == "\"a{"한".repeat(15)}…\" (301 bytes)"
 }
 
+test "a long token that's shown from its start has no dots before it" {
+  expect quoted("한".repeat(100), focus: 26) == "\"{"한".repeat(16)}…\" (300 bytes)"
+}
+
 test "bytes that can't be seen are spelled out" {
   expect quoted("\u{1b}[2J") == `"\x1b[2J"`
   expect quoted("\u{feff}1\u{3000}") == `"\xef\xbb\xbf1\xe3\x80\x80"`

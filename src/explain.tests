@@ -23,6 +23,15 @@ test "a long token that's shown from its start has no dots before it" {
   expect quoted("한".repeat(100), focus: 26) == "\"{"한".repeat(16)}…\" (300 bytes)"
 }
 
+test "dots stand just where part of a token is left out" {
+  (first, middle, last) =
+    each(("<", "a", ">"), ("à", "é", "ü"), ("앞", "한", "뒤"), ("🌱", "😀", "🌳"))
+  token = "{first}{middle.repeat(60)}{last}"
+  text = quoted(token, focus: each(0..token.size))
+  expect text.starts_with("\"…") != text.contains(first)
+  expect text.contains("…\"") != text.contains(last)
+}
+
 test "bytes that can't be seen are spelled out" {
   expect quoted("\u{1b}[2J") == `"\x1b[2J"`
   expect quoted("\u{feff}1\u{3000}") == `"\xef\xbb\xbf1\xe3\x80\x80"`

@@ -79,12 +79,12 @@ const max_shown_bytes = 48
 // Quotes a token, or if it's long, the part around the byte at `focus`.
 pub fn quoted(token: [u8], focus: Size = 0) -> Text {
   if token.size <= max_shown_bytes { return "\"{escaped(token)}\"" }
-  start = (focus - max_shown_bytes / 2).clamp(0, token.size - max_shown_bytes)
-  end = start + max_shown_bytes
+  window = (focus - max_shown_bytes / 2).clamp(0, token.size - max_shown_bytes)
+  start = char_start(token, window)
+  end = char_start(token, window + max_shown_bytes)
   before = if start > 0 { "…" } else { "" }
   after = if end < token.size { "…" } else { "" }
-  shown = token[char_start(token, start)..char_start(token, end)]
-  "\"{before}{escaped(shown)}{after}\" ({token.size.with_commas()} bytes)"
+  "\"{before}{escaped(token[start..end])}{after}\" ({token.size.with_commas()} bytes)"
 }
 
 // Moves back to the start of the UTF-8 character that `at` is inside, if there is one.

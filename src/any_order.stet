@@ -7,7 +7,7 @@ import ./judge { Difference }
 import ./pairing { Shortage }
 import ./pool { Range }
 import ./ranking
-import ./token
+import ./token { Value }
 import ./tolerance { Tolerance }
 
 type Comparison { answer: read Document, output: read Document, tolerance: read Tolerance }
@@ -245,15 +245,18 @@ fn Comparison.blame(self, expected: Line, leftovers: [Line]) -> Difference {
   proved require every line in leftovers { line.end() <= @output.token_count() }
   claim judge.is_real(result, @answer, @output, @tolerance)
 
+  // The expected line is read just once, since it may be long and the leftovers many.
+  values = List.filled_by(expected.size, column => Value.of(@answer.token(expected.first + column)))
   closest =
-    leftovers.min_by(got => @wrong_token_count(expected, got)) else return :missing(expected.first)
+    leftovers.min_by(got => @wrong_token_count(values, got)) else return :missing(expected.first)
   @line_difference(expected, closest) else panic("two lines that match were both left unpaired")
 }
 
-fn Comparison.wrong_token_count(self, expected: Line, got: Line) -> Int {
+fn Comparison.wrong_token_count(self, expected: [Value], got: Line) -> Int {
   var count = (expected.size - got.size).abs()
   for column in 0..min(expected.size, got.size) {
-    if @token_difference(expected.first + column, got.first + column) is not none { count += 1 }
+    value = Value.of(@output.token(got.first + column))
+    if expected[column].mismatch(value, @tolerance) is not none { count += 1 }
   }
 
   count

@@ -84,7 +84,7 @@ fn sign_of_ordered_sum(high: Number, middle: Number, low: Number) -> Int {
 }
 
 // Returns `n` × 10^`gap`, or `n` × 10^`reach` if that's less.
-fn shifted(n: Integer, gap: Integer, reach: Size) -> Integer {
+pub fn shifted(n: Integer, gap: Integer, reach: Size) -> Integer {
   proved require gap.value() >= 0
   claim result.value() == n.value() * big.power(10, min(gap.value(), reach))
 
@@ -126,7 +126,7 @@ proof fn narrowed_is_same_or_large(n: Int, gap: Int, reach: Int) {
   claim exact == narrowed or min(exact, narrowed) >= large or max(exact, narrowed) <= -large
 }
 
-proof fn ten_outgrows_two(n: Int) { claim big.power(2, n) <= big.power(10, n) }
+pub proof fn ten_outgrows_two(n: Int) { claim big.power(2, n) <= big.power(10, n) }
 
 // A finer unit multiplies each count by the same power of ten.
 pub proof fn in_finer_units(number: Number, unit: Int, finer: Int) {

@@ -5,10 +5,14 @@ part proofs/ranking
 
 import ./distance
 import ./pool { Range }
+import ./scale
 import ./token { Value }
 import ./tolerance { Tolerance }
 
 pub data Ranking { ranges: List<Range>, ranks: List<Int> }
+
+// One token may be compared with all the others, so a longer one than this is worth shortening.
+const long_token_bytes = 100
 
 pub fn rank(expected: [[u8]], outputs: [[u8]], tolerance: Tolerance) -> Ranking {
   // An output's token matches an expected one exactly if its rank is in that one's range.
@@ -25,7 +29,11 @@ pub fn rank(expected: [[u8]], outputs: [[u8]], tolerance: Tolerance) -> Ranking 
   output_ids = ids_of(edit ids, outputs)
 
   spellings = ids.keys()
-  values = spellings.map(bytes => Value.of(bytes))
+  var values = spellings.map(bytes => Value.of(bytes))
+  if spellings.any(bytes => bytes.size > long_token_bytes) {
+    scale.shorten(edit values, expected_count, tolerance)
+  }
+
   ranked = rank_values(values, expected_count, tolerance)
 
   Ranking {

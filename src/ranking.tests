@@ -7,6 +7,22 @@ const samples: List<Text> = [
   "1.5", "2", "2.0", "3.0", "1e30", "nan", "inf", "a", "b", "예",
 ]
 
+// Each is at one of the samples' limits, or a hair from it, or far past them all.
+fn long_samples() -> List<Text> {
+  zeros = "0".repeat(long_token_bytes)
+  nines = "9".repeat(long_token_bytes)
+  positive = [
+    "0.{zeros}",
+    "0.{zeros}1",
+    "1.{zeros}",
+    "1.{zeros}1",
+    "0.{nines}",
+    "0.5151{zeros}1",
+    nines,
+  ]
+  positive + positive.map(text => "-{text}") + ["0e{nines}", "1e{nines}", "1e-{nines}"]
+}
+
 const limits: List<Text> = ["0", "0.01", "0.5", "1", "3"]
 
 fn draw(edit rng: random.Rng, choices: [Text]) -> Text { choices[rng.below(choices.size)] }
@@ -19,7 +35,9 @@ test "a rank is in a range exactly if the tokens match" (seed: Int) {
   }
 
   expected = List.filled_by(1 + rng.below(8), _ => draw(edit rng, samples))
-  outputs = List.filled_by(1 + rng.below(20), _ => draw(edit rng, samples))
+  var outputs = List.filled_by(1 + rng.below(20), _ => draw(edit rng, samples))
+  for _ in 0..rng.below(4) { outputs.push(draw(edit rng, long_samples())) }
+
   ranking = rank(expected.map(text => text.bytes), outputs.map(text => text.bytes), allowed)
   for i, range in ranking.ranges {
     for j, output in outputs {

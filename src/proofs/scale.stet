@@ -1,0 +1,139 @@
+// Why no answer can tell a number from the one that stands in for it.
+
+part of scale
+
+proof fn Scale.alike_match_alike(
+  self,
+  expected: Value,
+  a: Number,
+  b: Number,
+  tolerance: Tolerance,
+) {
+  require @suits(expected, tolerance), @are_alike(a, b)
+  claim expected.accepts(:decimal(a), tolerance) == expected.accepts(:decimal(b), tolerance)
+
+  if expected is :integer(want) | :decimal(want) {
+    @edges_are_in_bound(want, tolerance)
+    sides_decide(want, a, tolerance, @unit())
+    sides_decide(want, b, tolerance, @unit())
+  }
+}
+
+// A match depends only on where the output is beside the answer and its two limits.
+proof fn sides_decide(want: Number, got: Number, tolerance: Tolerance, unit: Int) {
+  require unit <= tolerance.unit(want, want)
+
+  spec middle = in_units(want, unit)
+  spec slack = tolerance.slack(want, unit)
+  claim (distance.order(want, got) == 0) == (side(got, Edge { count: middle }, unit) == 0)
+  claim tolerance.covers(want, got)
+    == (side(got, Edge { count: middle - slack }, unit) >= 0
+      and side(got, Edge { count: middle + slack }, unit) <= 0)
+
+  spec finer = min(got.exponent.value(), unit)
+  distance.order_in(want, got, finer)
+  distance.in_finer_units(want, unit, finer)
+  tolerance.any_unit_will_do(want, got, finer)
+  tolerance.slack_in_finer_units(want, unit, finer)
+}
+
+proof fn Scale.edges_are_in_bound(self, want: Number, tolerance: Tolerance) {
+  require @holds(want), @holds(tolerance.absolute.amount), @holds(tolerance.relative.amount)
+
+  spec middle = in_units(want, @unit())
+  claim max(middle, -middle) + tolerance.slack(want, @unit()) < @bound()
+
+  spec width = @top.value() - @finest.value()
+  @is_below_top(want, @unit(), 2 * width)
+  @is_below_top(tolerance.absolute.amount, @unit(), 2 * width)
+  @product_is_below_top(tolerance.relative.amount, want)
+  prove @bound() == 10 * big.power(10, 2 * width)
+}
+
+proof fn Scale.product_is_below_top(self, a: Number, b: Number) {
+  require @holds(a), @holds(b), a.coefficient.value() >= 0
+
+  spec width = @top.value() - @finest.value()
+  spec size = max(b.coefficient.value(), -b.coefficient.value())
+  spec shift = big.power(10, a.exponent.value() + b.exponent.value() - @unit())
+  claim a.coefficient.value() * size * shift < big.power(10, 2 * width)
+
+  spec a_shift = a.exponent.value() - @finest.value()
+  spec b_shift = b.exponent.value() - @finest.value()
+  @is_below_top(a, @finest.value(), width)
+  @is_below_top(b, @finest.value(), width)
+  big.exponents_add(10, width, width)
+  big.exponents_add(10, a_shift, b_shift)
+  spec x = a.coefficient.value() * big.power(10, a_shift)
+  spec y = size * big.power(10, b_shift)
+  prove 0 <= x < big.power(10, width) and 0 <= y < big.power(10, width)
+  prove x * y < big.power(10, width) * big.power(10, width)
+  prove a.coefficient.value() * size * shift == x * y
+}
+
+proof fn Scale.is_below_top(self, number: Number, unit: Int, places: Int) {
+  require @holds(number), unit <= @finest.value(), @top.value() - unit <= places
+  claim -big.power(10, places) < in_units(number, unit) < big.power(10, places)
+
+  spec digits = places - (number.exponent.value() - unit)
+  spec size = number.coefficient.magnitude.value()
+  big.bit_size_upper_bound(size)
+  big.power_of_two_is_monotonic(big.bit_size(size), digits)
+  distance.ten_outgrows_two(digits)
+  big.exponents_add(10, digits, number.exponent.value() - unit)
+}
+
+// Once a number is past every edge, one that's farther out is no different.
+proof fn Scale.too_large_is_alike(self, too_large: Number, got: Number) {
+  require too_large.exponent.value() == 2 * @top.value() + 1
+  require too_large.coefficient.value() == 1 and distance.order(got, too_large) >= 0
+    or too_large.coefficient.value() == -1 and distance.order(got, too_large) <= 0
+  claim @are_alike(too_large, got)
+
+  spec finer = min(got.exponent.value(), @unit())
+  distance.order_in(got, too_large, finer)
+  distance.in_finer_units(too_large, @unit(), finer)
+}
+
+// `short` is `long` cut off below 10^`unit`, with the sign of what's dropped as one more digit.
+proof fn cut_keeps_sides(short: Number, long: Number, unit: Int, quotient: Int, remainder: Int) {
+  spec divisor = big.power(10, unit - long.exponent.value())
+
+  require long.exponent.value() < unit, short.exponent.value() == unit - 1
+  require long.coefficient.value() == quotient * divisor + remainder, -divisor < remainder < divisor
+  require short.coefficient.value() == 10 * quotient + sign_of(remainder)
+
+  claim every edge: Edge { side(short, edge, unit) == side(long, edge, unit) } by {
+    prove side(short, edge, unit) == sign_of(short.coefficient.value() - 10 * edge.count)
+    prove side(long, edge, unit) == sign_of(long.coefficient.value() - edge.count * divisor)
+    remainder_counts_by_sign(quotient, remainder, divisor, edge.count)
+  }
+}
+
+// Of the digits below `divisor`, only whether there are any can matter beside a multiple of it.
+proof fn remainder_counts_by_sign(quotient: Int, remainder: Int, divisor: Int, edge: Int) {
+  require -divisor < remainder < divisor
+  claim sign_of(quotient * divisor + remainder - edge * divisor)
+    == sign_of(10 * quotient + sign_of(remainder) - 10 * edge)
+
+  if quotient > edge { prove (quotient - edge) * divisor >= divisor }
+  if quotient < edge { prove (edge - quotient) * divisor >= divisor }
+}
+
+// A divisor that's larger than the number can be narrowed to any other that is.
+proof fn narrowing_keeps_division(n: Int, quotient: Int, remainder: Int, gap: Int, reach: Int) {
+  require gap >= 0, reach >= 0, max(n, -n) < big.power(2, reach)
+
+  spec divisor = big.power(10, min(gap, reach))
+
+  require n == quotient * divisor + remainder, -divisor < remainder < divisor, remainder * n >= 0
+
+  claim n == quotient * big.power(10, gap) + remainder
+  claim -big.power(10, gap) < remainder < big.power(10, gap)
+
+  if gap > reach {
+    distance.ten_outgrows_two(reach)
+    big.exponents_add(10, reach, gap - reach)
+    prove quotient == 0
+  }
+}

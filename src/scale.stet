@@ -117,6 +117,7 @@ fn Scale.stand_in(self, got: Number) -> Number {
 
   too_low = too_large.negated()
   if distance.compare(got, too_low) <= 0 {
+    // As above, on the other side of zero.
     proof @too_large_is_alike(too_low, got)
     return too_low
   }

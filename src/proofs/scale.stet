@@ -47,7 +47,6 @@ proof fn Scale.edges_are_in_bound(self, want: Number, tolerance: Tolerance) {
   @is_below_top(want, @unit(), 2 * width)
   @is_below_top(tolerance.absolute.amount, @unit(), 2 * width)
   @product_is_below_top(tolerance.relative.amount, want)
-  prove @bound() == 10 * big.power(10, 2 * width)
 }
 
 proof fn Scale.product_is_below_top(self, a: Number, b: Number) {
@@ -68,7 +67,6 @@ proof fn Scale.product_is_below_top(self, a: Number, b: Number) {
   spec y = size * big.power(10, b_shift)
   prove 0 <= x < big.power(10, width) and 0 <= y < big.power(10, width)
   prove x * y < big.power(10, width) * big.power(10, width)
-  prove a.coefficient.value() * size * shift == x * y
 }
 
 proof fn Scale.is_below_top(self, number: Number, unit: Int, places: Int) {
@@ -106,18 +104,7 @@ proof fn cut_keeps_sides(short: Number, long: Number, unit: Int, quotient: Int, 
   claim every edge: Edge { side(short, edge, unit) == side(long, edge, unit) } by {
     prove side(short, edge, unit) == sign_of(short.coefficient.value() - 10 * edge.count)
     prove side(long, edge, unit) == sign_of(long.coefficient.value() - edge.count * divisor)
-    remainder_counts_by_sign(quotient, remainder, divisor, edge.count)
   }
-}
-
-// Of the digits below `divisor`, only whether there are any can matter beside a multiple of it.
-proof fn remainder_counts_by_sign(quotient: Int, remainder: Int, divisor: Int, edge: Int) {
-  require -divisor < remainder < divisor
-  claim sign_of(quotient * divisor + remainder - edge * divisor)
-    == sign_of(10 * quotient + sign_of(remainder) - 10 * edge)
-
-  if quotient > edge { prove (quotient - edge) * divisor >= divisor }
-  if quotient < edge { prove (edge - quotient) * divisor >= divisor }
 }
 
 // A divisor that's larger than the number can be narrowed to any other that is.
@@ -131,9 +118,5 @@ proof fn narrowing_keeps_division(n: Int, quotient: Int, remainder: Int, gap: In
   claim n == quotient * big.power(10, gap) + remainder
   claim -big.power(10, gap) < remainder < big.power(10, gap)
 
-  if gap > reach {
-    distance.ten_outgrows_two(reach)
-    big.exponents_add(10, reach, gap - reach)
-    prove quotient == 0
-  }
+  if gap > reach { distance.ten_outgrows_two(reach) }
 }

@@ -1,8 +1,10 @@
 #!/usr/bin/env python3
 """Has the built program, $PROGRAM, judge many lines in any order with one long token among them.
-The token should cost about what it does alone, and not that much again for each line."""
+The token should cost about what it does alone, and not that much again for each line.
+With --all, as slow/long_tokens.sh passes, it tries every kind of token in every place."""
 import os
 import subprocess
+import sys
 import time
 from functools import cache
 from pathlib import Path
@@ -67,10 +69,16 @@ decimals = [
     f"{sevens}.{sevens}", f"{sevens}e-{DIGITS}", f"1e{sevens}", f"-1e{sevens}", f"1e-{sevens}", f"0e{sevens}",
 ]
 
-for files_with in [first_in_output, beside_close_answers]:
+if "--all" in sys.argv:
     for token in words_and_integers + decimals:
-        expect_quick(files_with, token)
+        expect_quick(first_in_output, token)
+        expect_quick(beside_close_answers, token)
 
-for files_with in [alone_in_answer, among_answers]:
-    for token in words_and_integers:
-        expect_quick(files_with, token)
+# These reach each way of shortening a number.
+expect_quick(first_in_output, f"12345.{sevens}")
+for token in [sevens, "-" + sevens, f"0.000002{zeros}"]:
+    expect_quick(beside_close_answers, token)
+
+for token in words_and_integers:
+    expect_quick(alone_in_answer, token)
+    expect_quick(among_answers, token)

@@ -51,6 +51,11 @@ pub fn rejudge(folder: Path) -> Results {
     }
   }
 
+  // Each problem is judged as it's reported, and so by its own rules.
+  claim if succeeds {
+    every judge_problem(_, problem, at, _) returned _ { result.problems.get(at) == some(problem) }
+  }
+
   // Each submission that's found is in the results.
   claim if succeeds {
     every find_submissions returned found {
@@ -132,10 +137,14 @@ fn judge_problem(folder: Path, problem: Problem, problem_at: Size, edit queue: [
 
 fn answer_file(folder: Path, test_name: Str) -> Path { "{folder}/{test_name}.ans" }
 
-// It's the same submission as `earlier`, after being tried on these tests.
+// It's the same submission as `earlier`, after being tried on these tests. Its earlier trials and
+// its saved outputs are as they were.
 spec fn Pending.follows(self, earlier: Pending, tests: [Text]) -> Bool {
   @problem_at == earlier.problem_at
+    and identical(@folder, earlier.folder)
+    and identical(@saved, earlier.saved)
     and is_same_attempt(@submission, earlier.submission)
+    and earlier.submission.trials.is_prefix_of(@submission.trials)
     and tests_tried(@submission) == tests_tried(earlier.submission) + tests
 }
 

@@ -113,7 +113,9 @@ spec fn Sample.is_as_named(self, answer: Document, tolerance: Tolerance) -> Bool
       :at_limit(_) => every at in 0..answer.token_count() {
         if is_decimal(answer.token(at)) { @replacements.any(each => each.0 == at) }
       }
-      :integers_with_point => true
+      :integers_with_point => every at in 0..answer.token_count() {
+        if number.is_integer(answer.token(at)) { @replacements.any(each => each.0 == at) }
+      }
       :past_limit(_) | :integer_off_by_one(_) | :nan | :inf => @replacements.size == 1
     }
 }
@@ -147,9 +149,13 @@ pub fn samples(answer: Document, tolerance: Tolerance) -> List<Sample> {
     // Each number so far is in the list for its kind.
     invariant are_values(decimals, answer, false) and are_values(integers, answer, true)
 
-    // No decimal is passed over.
+    // No number is passed over.
     invariant every done in 0..at {
       if is_decimal(answer.token(done)) { decimals.any(each => each.0 == done) }
+    }
+
+    invariant every done in 0..at {
+      if number.is_integer(answer.token(done)) { integers.any(each => each.0 == done) }
     }
 
     invariant if last_number is some(last) {
@@ -220,6 +226,10 @@ fn past_limit_text(expected: Number, tolerance: Tolerance, side: Side) -> Text {
 
 fn integer_samples(answer: ProofOnly<Document>, integers: [(Size, Number)]) -> List<Sample> {
   proved require are_values(integers, answer, true)
+  proved require every at in 0..answer.token_count() {
+    if number.is_integer(answer.token(at)) { integers.any(each => each.0 == at) }
+  }
+
   claim every tolerance: Tolerance {
     every sample in result { sample.is_as_named(answer, tolerance) }
   }

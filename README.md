@@ -19,7 +19,7 @@ Build it with `stet build -o tmp/checker`, which needs a C compiler. Keep the fo
 
 White space only separates tokens. With `--any-order`, lines may come in any order, but each has to match a whole line of the answer.
 
-The exit code is 1 if `check` rejects the output, 2 if a command can't do its job, 101 if the program catches a fault of its own, and otherwise 0.
+The exit code is 1 if `check` rejects the output, 2 if a command can't do its job or print its result, 101 if the program catches a fault of its own, 101 or 102 if memory runs out, and otherwise 0.
 
 ## Rejudging a contest
 
@@ -77,7 +77,7 @@ These hold for every run that finishes. That it finishes, without running out of
 
 **Outputs**
 
-- With lines in order, an output is accepted exactly when every token matches and none is missing or extra.
+- With lines in order, an output is accepted exactly when every token matches and none is missing or extra. Cutting a token's bytes out of the file, where the split says it is, is only tested.
 - With lines in any order, it's accepted exactly when its lines can be paired off with the answer's, so that each pair matches and no line of either file is left over or used twice. The lines hold every token once. This rests on the second and third checks below.
 - Either way, an accepted output has as many tokens as the answer, and no word that the answer doesn't have.
 - A rejection names tokens that exist, and a pair that it calls wrong doesn't match. Which leftover line is blamed, and the message's wording, line and token numbers, are only tested.
@@ -86,18 +86,19 @@ These hold for every run that finishes. That it finishes, without running out of
 **Rejudging**
 
 - Each submission that's found has one trial for each test of its problem, and so at least one. Listing the folders and their saved outputs, the files' paths, and reading rules.txt are only tested.
-- A trial's outcome is the new verdict and the C module's on that test's answer and output, under that problem's rules. A submission is accepted exactly when all its trials pass, and a test with no saved output doesn't pass.
+- A trial's outcome is the new verdict and the C module's on that test's answer and output, under that problem's rules, and judging a later test doesn't change it. Copying the finished trials into the results is only tested.
+- A submission is accepted exactly when all its trials pass, and a test with no saved output doesn't pass.
 - The list of changed verdicts has one entry for each submission whose verdict changes, and no other. That submission's causes are the tests that changed, and there's always one.
 - A submission has tests to rerun exactly when it's rejected though every saved output passes, and they're the ones with no output.
 - Under each checker, a member's count is how many different problems they have an accepted submission for, and a problem's is how many different members have one. Members are ranked by the new count.
-- Putting causes, reruns and counts into lines and tables, and those into the report, is only tested.
+- Choosing the token that a cause names is only tested. So is putting causes, reruns and counts into lines and tables, and those into the report.
 
 **Borderline outputs**
 
 - If `borderline` doesn't refuse an answer that has a decimal, it makes a sample at each limit and one past it. When it refuses is only tested.
 - A sample at a limit replaces every decimal with a value that's accepted, when none farther out on that side would be.
 - A sample past a limit replaces one decimal with a value that isn't accepted, and is beyond the limit by 1 in the 20th place after its last digit.
-- A sample of integers has the same values to one decimal place, or one integer that's off by one.
+- A sample of integers has every integer at the same value to one decimal place, or one integer that's off by one. That these samples, and those with NaN and infinity, are made at all is only tested.
 - Splicing those numbers into the answer's bytes, and naming and writing the files, are only tested.
 
 **Files**
@@ -114,8 +115,10 @@ If one of these fails, the program stops with exit code 101 and gives no verdict
 
 ## What's only tested
 
-Besides the jobs named above, nothing is proved of the C module's float comparison, which runs in a sandbox with no access to your files. test/reference.py compares a whole rejudging with Python's fractions and floats, down to the token behind each change, and test/borderline.py measures the written samples in the same way. test/large.sh tries the largest inputs.
+Besides the jobs named above, nothing is proved of the C module's float comparison, which runs in a sandbox with no access to your files. test/reference.py compares a whole rejudging with Python's fractions and floats, down to the token behind each change, and test/borderline.py measures the written samples in the same way. test/large.sh tries the largest inputs, and test/long_tokens.py one long token among many lines. slow/long_tokens.sh runs more of those cases than the gate does.
 
 ## Speed
 
-On one core, a million decimals take about a second, and 120,000 saved outputs of 100 numbers take 20 s. 200,000 lines in any order take about 5 s, or up to 45 s if each is within the tolerance of many others. An output is held in memory, at about 50 bytes for each token.
+On one core, a million decimals take about a second, and 120,000 saved outputs of 100 numbers take 20 s. 200,000 lines in any order take about 5 s, or up to 45 s if each is within the tolerance of many others. An output is held in memory, at about 50 bytes for each token, or 125 with lines in any order.
+
+With lines in any order, a long number in an output is paid for once. A long decimal in the answer may be paid for again with each line, so one of 100,000 places against 20,000 wrong lines takes 30 s.

@@ -4,8 +4,13 @@
 - **Does an answer written as `2` get the tolerance?** Here it doesn't: an expected token of digits alone is an integer answer, even in a problem that has a tolerance. A setter who means a real number has to write `2.0`.
 - **Is `5.0` a right output for the integer answer `5`?** Here it is, as are `+5`, `005` and `0.5e1`, since the spec asks for a match "in value".
 - **How do the two tolerances combine?** Here meeting either is enough, and the relative one is a share of the expected answer, never of the output.
-- **Where do past verdicts come from?** The spec names no record of them, so they're worked out again by the old C module, with the problem's tolerances. A verdict that a judge changed by hand isn't seen.
+- **Where do past verdicts come from?** The spec names no record of them, so they're worked out again by the old C module, with the problem's tolerances. A verdict that a judge changed by hand isn't seen, nor is a crash or a timeout after the right output was printed.
+- **Could an accepted submission have lost one of its outputs?** Here it's taken to have been rejected. So if another of its outputs is `nan`, the member would really lose the problem, but the report shows nothing. The alternative is to list such submissions too.
 - **What is "optional line ordering"?** Here a problem may let its lines come in any order. The old module never allowed that, so such a problem's past verdicts are always in order.
+- **Should `any-order` reject an output that has the right tokens in the right order, but breaks its lines elsewhere?** Here it does, so turning it on can take away a solved problem. The alternative is to accept whatever passes in order as well.
+- **Should an answer that starts with a byte-order mark be refused?** Here the mark is part of its first token, so ordinary outputs fail under both checkers, and `rejudge` shows no change and no warning.
+- **When are two folders one member, or one attempt?** Here never. 민수 as a Mac spells it (NFD) and as Windows does (NFC) are two members, and a link such as `latest` to another attempt is one more submission.
+- **Is there a limit on an output's size?** Here there's none, so one runaway output can use up the memory and end a whole rejudging. 200 MB of one-digit lines takes about 5 GB.
 
 ## Rules that must always hold
 1. An answer exactly at the tolerance passes, and one beyond it fails by however little.

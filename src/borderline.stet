@@ -149,11 +149,12 @@ pub fn samples(answer: Document, tolerance: Tolerance) -> List<Sample> {
     // Each number so far is in the list for its kind.
     invariant are_values(decimals, answer, false) and are_values(integers, answer, true)
 
-    // No number is passed over.
+    // No decimal is passed over.
     invariant every done in 0..at {
       if is_decimal(answer.token(done)) { decimals.any(each => each.0 == done) }
     }
 
+    // Nor is any integer.
     invariant every done in 0..at {
       if number.is_integer(answer.token(done)) { integers.any(each => each.0 == done) }
     }

@@ -62,6 +62,15 @@ test "check takes lines in any order only when it's asked to" with scenarios {
   })
 }
 
+test "any order accepts what passes in order, wherever its lines break" with scenarios {
+  with_tool(() => {
+    write_file("answer", "2\n3\n5\n")
+    expect run_command("check answer - --any-order", input: "2 3 5\n") == accepted
+    expect run_command("check answer - --any-order", input: "3 2 5\n")
+      == rejected(`line 1, token 1: got "3", expected "2": a different integer`)
+  })
+}
+
 fn write_files(files: [(Str, Str)]) {
   for (path, text) in files { write_file("c/{path}", text) }
 }
@@ -127,6 +136,37 @@ test "rejudge shows no change where only a test's verdict changes" with scenario
 
         Problem  Solvers  Would be  Change  Rules
         A              1         1          exact
+
+        """,
+    }
+  })
+}
+
+test "any order takes no solve from an output that only breaks its lines elsewhere" with scenarios {
+  with_tool(() => {
+    write_files([
+      ("problems/A/rules.txt", "any-order\nabsolute 1e-6\n"),
+      ("problems/A/1.ans", "0.500000\n1.5\n"),
+      ("submissions/ann/A/1/1.out", "0.5 1.5\n"),
+      ("submissions/bob/A/1/1.out", "0.5 nan\n"),
+      ("submissions/cho/A/1/1.out", "0.500001 1.5\n"),
+    ])
+
+    expect run_command("rejudge c") == CommandResult {
+      stdout: """
+        Verdicts that would change: 2 of 3
+        bob/A/1: accepted -> rejected
+          test 1: line 1, token 2: got "nan", expected "1.5" (the answer's line 2, token 1): not a finite number
+        cho/A/1: rejected -> accepted
+          test 1: line 1, token 1: got "0.500001", expected "0.500000": within the tolerance, but not as floats
+
+        Member  Solved  Would be  Change
+        ann          1         1
+        cho          0         1      +1
+        bob          1         0      -1
+
+        Problem  Solvers  Would be  Change  Rules
+        A              2         2          absolute 0.000001, any order
 
         """,
     }

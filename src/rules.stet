@@ -22,6 +22,9 @@ pub fn Rules.new_verdict(self, answer: Document, output: Document) -> Difference
   claim (result is none) == @are_met(answer, output)
   claim if result is some(difference) { judge.is_real(difference, answer, output, @tolerance) }
 
+  // Allowing any order only permits more.
+  claim if judge.match_in_order(answer, output, @tolerance) { result is none }
+
   // Whatever the rules, nobody passes with too few tokens, too many, or a NaN that wasn't expected.
   claim if result is none {
     answer.token_count() == output.token_count() and judge.has_no_stray_word(answer, output)

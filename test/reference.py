@@ -41,7 +41,7 @@ def passes(match, answer, output, limits):
 
 
 def passes_in_any_order(answer, output, limits):
-    return any(
+    return passes(new_match, answer, output, limits) or any(
         list(map(len, order)) == list(map(len, answer)) and passes(new_match, answer, order, limits)
         for order in itertools.permutations(output)
     )
@@ -83,24 +83,21 @@ def save(path, lines):
 
 def check_cause(message, test, answer, output, limits, match):
     """The message names a token of the output and its counterpart in the answer. The rejecting
-    checker can't match them, or just one of them starts a line."""
+    checker can't match them."""
     def token_at(lines, place):
         line, column = map(int, re.findall(r"\d+", place))
-        return lines[line - 1][column - 1], sum(map(len, lines[:line - 1])) + column, column == 1
+        return lines[line - 1][column - 1], sum(map(len, lines[:line - 1])) + column
 
     def is_shown(token, quoted):
         return quoted == token if len(token) <= 48 else quoted.strip("…") in token
 
     place = r"(line \d+, token \d+)"
-    found = re.fullmatch(rf'  test {test}: {place}: got "(.*)".*, expected "(.*)"(?: \(the answer\'s {place}\))?: (.*)', message)
+    found = re.fullmatch(rf'  test {test}: {place}: got "(.*)".*, expected "(.*)"(?: \(the answer\'s {place}\))?: .*', message)
     assert found, message
-    got, got_index, got_is_first = token_at(output, found[1])
-    want, want_index, want_is_first = token_at(answer, found[4] or found[1])
+    got, got_index = token_at(output, found[1])
+    want, want_index = token_at(answer, found[4] or found[1])
     assert got_index == want_index and is_shown(got, found[2]) and is_shown(want, found[3]), message
-    if found[5] == "the lines break in another place":
-        assert got_is_first != want_is_first and passes(new_match, answer, output, limits), message
-    else:
-        assert not match(want, got, *limits), message
+    assert not match(want, got, *limits), message
 
 
 members = [f"회원{n}" for n in range(12)]

@@ -7,7 +7,6 @@
 - **Where do past verdicts come from?** The spec names no record of them, so they're worked out again by the old C module, with the problem's tolerances. A verdict that a judge changed by hand isn't seen, nor is a crash or a timeout after the right output was printed.
 - **Could an accepted submission have lost one of its outputs?** Here it's taken to have been rejected. So if another of its outputs is `nan`, the member would really lose the problem, but the report shows nothing. The alternative is to list such submissions too.
 - **What is "optional line ordering"?** Here a problem may let its lines come in any order. The old module never allowed that, so such a problem's past verdicts are always in order.
-- **Should `any-order` reject an output that has the right tokens in the right order, but breaks its lines elsewhere?** Here it does, so turning it on can take away a solved problem. The alternative is to accept whatever passes in order as well.
 - **Should an answer that starts with a byte-order mark be refused?** Here the mark is part of its first token, so ordinary outputs fail under both checkers, and `rejudge` shows no change and no warning.
 - **When are two folders one member, or one attempt?** Here never. 민수 as a Mac spells it (NFD) and as Windows does (NFC) are two members, and a link such as `latest` to another attempt is one more submission.
 - **Is there a limit on an output's size?** Here there's none, so one runaway output can use up the memory and end a whole rejudging. 200 MB of one-digit lines takes about 5 GB.
@@ -16,7 +15,7 @@
 1. An answer exactly at the tolerance passes, and one beyond it fails by however little.
 2. An integer answer must match in value, at any length.
 3. A token that isn't a finite number never matches a numeric answer.
-4. An output passes only if it has everything that was expected and nothing more. Where lines may come in any order, no order of right lines fails, and no line counts twice.
+4. An output passes only if it has everything that was expected and nothing more. Where lines may come in any order, nothing that passes in order fails, nor does any order of right lines, and no line counts twice.
 5. Every verdict that would change is shown, with the token behind it, and no other is.
 6. A problem counts once for a member who solved it, however many times they submitted.
 7. The club's answers and saved outputs are never changed.
@@ -27,7 +26,7 @@
 - An expected `nan` or `inf` is a word, so only the same bytes match it.
 - Files are compared as bytes, so an output has to be in its answer's encoding, and a byte-order mark is part of the first token, as it was for the old module. Messages show a byte that's invisible or isn't UTF-8 as `\xNN`.
 - A message shows 48 bytes of a long token, around where it differs.
-- With lines in any order, blank lines don't count. `check` points to the leftover line that's most like the first expected line with no partner. `rejudge` points to a token that doesn't match the one in the same position of the answer, or if there's none, to the first line break that differs.
+- With lines in any order, blank lines don't count. `check` points to the leftover line that's most like the first expected line with no partner. `rejudge` points to a token that doesn't match the one in the same position of the answer.
 - A submission is accepted if it passes every test of its problem. A test with no saved output fails under both checkers. If that's all that keeps a submission rejected, the report lists it, since only a rerun can settle it.
 - A test whose verdict changes isn't listed if the submission's verdict doesn't.
 - `rejudge` stops with no report at a problem with no rules.txt or no tests, a wrong or repeated rule, an output for an unknown problem or test, an answer or output where a folder belongs or in a folder too deep, or a link that leads out of its folder. It passes over hidden files and folders, and files with other endings.

@@ -17,7 +17,7 @@ Build it with `stet build -o tmp/checker`, which needs a C compiler. Keep the fo
 | A decimal, such as `12.0` or `1.2e1` | A number that's off by at most `--absolute`, or by at most `--relative` times the answer's size. Both are 0 by default |
 | Anything else | The same bytes |
 
-White space only separates tokens. With `--any-order`, lines may come in any order, but each has to match a whole line of the answer.
+White space only separates tokens. With `--any-order`, an output also passes if its lines are in another order, so long as each matches a whole line of the answer.
 
 The exit code is 1 if `check` rejects the output, 2 if a command can't do its job or print its result, 101 if the program catches a fault of its own, 101 or 102 if memory runs out, and otherwise 0.
 
@@ -78,7 +78,7 @@ These hold for every run that finishes. That it finishes, without running out of
 **Outputs**
 
 - With lines in order, an output is accepted exactly when every token matches and none is missing or extra. Cutting a token's bytes out of the file, where the split says it is, is only tested.
-- With lines in any order, it's accepted exactly when its lines can be paired off with the answer's, so that each pair matches and no line of either file is left over or used twice. The lines hold every token once. This rests on the second and third checks below.
+- With lines in any order, it's accepted exactly when it passes in order, or its lines can be paired off with the answer's, so that each pair matches and no line of either file is left over or used twice. The lines hold every token once. This rests on the second and third checks below.
 - Either way, an accepted output has as many tokens as the answer, and no word that the answer doesn't have.
 - A rejection names tokens that exist, and a pair that it calls wrong doesn't match. Which leftover line is blamed, and the message's wording, line and token numbers, are only tested.
 - When `check` gives a verdict, its exit code is that verdict on the bytes that it read. Reading the options is only tested.

@@ -40,22 +40,8 @@ pub fn new_rejection(
     return difference(answer, output, :wrong(at, at, reason))
   }
 
-  if judge.in_order(answer, output, tolerance) is some(first) {
-    return difference(answer, output, first)
-  }
-
-  at = first_moved_break(answer, output)
-  "{pair(answer, at, output, at)}: the lines break in another place"
-}
-
-// The first token that starts a line in just one of the files.
-fn first_moved_break(answer: Document, output: Document) -> Size {
-  got = output.lines()
-  for at, line in answer.lines() {
-    if got[at].size != line.size { return line.first + min(line.size, got[at].size) }
-  }
-
-  panic("an output with the answer's tokens and lines was rejected")
+  first = judge.in_order(answer, output, tolerance) else panic("what passes in order is accepted")
+  difference(answer, output, first)
 }
 
 fn pair(answer: Document, expected: Size, output: Document, got: Size) -> Text {

@@ -10,11 +10,8 @@ pub data Rules { tolerance: Tolerance = Tolerance {}, allows_any_order: Bool = f
 
 // Whether the output deserves to be accepted.
 pub spec fn Rules.are_met(self, answer: Document, output: Document) -> Bool {
-  if @allows_any_order {
-    any_order.can_be_paired(answer, output, @tolerance)
-  } else {
-    judge.match_in_order(answer, output, @tolerance)
-  }
+  judge.match_in_order(answer, output, @tolerance)
+    or (@allows_any_order and any_order.can_be_paired(answer, output, @tolerance))
 }
 
 // The exact verdict, which is none if the output is accepted.
@@ -30,8 +27,8 @@ pub fn Rules.new_verdict(self, answer: Document, output: Document) -> Difference
     answer.token_count() == output.token_count() and judge.has_no_stray_word(answer, output)
   }
 
-  if @allows_any_order { return any_order.compare(answer, output, @tolerance) }
-  judge.in_order(answer, output, @tolerance)
+  in_order = judge.in_order(answer, output, @tolerance) else return none
+  if @allows_any_order { any_order.compare(answer, output, @tolerance) } else { in_order }
 }
 
 // The old C module's verdict: the index of the token that it rejects, or none if it accepts.

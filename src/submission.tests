@@ -7,6 +7,8 @@ fn outcome(rules: Str, answer: Str, output: Str) -> Outcome {
 test "the checkers agree on ordinary outputs" {
   expect outcome("absolute 0.1", "예 1.0", "예 1.05") == :passes_both
   expect outcome("absolute 0.1", "예 1.0", each("예 1.2", "예", "예 inf")) == :fails_both
+  expect outcome("any-order", "1 2", "1\n2") == :passes_both
+  expect outcome("any-order", "1 2 3", "1\n2\n3") == :passes_both
 }
 
 test "what the old module let through now fails" {
@@ -16,15 +18,11 @@ test "what the old module let through now fails" {
   expect outcome("", "16", "0x10") is :now_fails(_)
   expect outcome("relative 1e-6", "1.0e999", "inf") is :now_fails(_)
   expect outcome("absolute 0.5", "1.0", "1.50000000000000000001") is :now_fails(_)
-  expect outcome("any-order", "1 2", "1\n2") is :now_fails(_)
 }
 
 test "with lines in any order, a change isn't blamed on a token that's right" {
   expect outcome("any-order", "0.0 0.0 1.0\n0.0 1.0 1.0", "nan nan nan\n0.0 1.0 nan")
     == :now_fails(`line 1, token 1: got "nan", expected "0.0": not a finite number`)
-  expect outcome("any-order", "1 2 3", "1\n2\n3") == :now_fails(
-    `line 2, token 1: got "2", expected "2" (the answer's line 1, token 2): the lines break in another place`
-  )
 }
 
 test "lines that only floats confuse may swap without taking the blame" {
@@ -50,7 +48,7 @@ test "a change is blamed on a place where the output differs" (tokens: [Printed;
 
     column += 1
     output.add(" {if token.is_nan { "nan" } else { value }}")
-    if token.is_nan or token.has_break_moved { faults.push("line {line}, token {column}:") }
+    if token.is_nan { faults.push("line {line}, token {column}:") }
   }
 
   if outcome(each("", "any-order"), answer, output) is :now_fails(cause) {

@@ -9,7 +9,6 @@
 - **What is "optional line ordering"?** Here a problem may let its lines come in any order. The old module never allowed that, so such a problem's past verdicts are always in order.
 - **Should an answer that starts with a byte-order mark be refused?** Here the mark is part of its first token, so ordinary outputs fail under both checkers, and `rejudge` shows no change and no warning.
 - **When are two folders one member, or one attempt?** Here never. 민수 as a Mac spells it (NFD) and as Windows does (NFC) are two members, and a link such as `latest` to another attempt is one more submission.
-- **Is there a limit on an output's size?** Here there's none, so one runaway output can use up the memory and end a whole rejudging. 200 MB of one-digit lines takes about 5 GB.
 
 ## Rules that must always hold
 1. An answer exactly at the tolerance passes, and one beyond it fails by however little.
@@ -20,6 +19,7 @@
 6. A problem counts once for a member who solved it, however many times they submitted.
 7. The club's answers and saved outputs are never changed.
 8. A borderline output is exactly at its limit, or past it, as its name says.
+9. However many surplus tokens an output has, it's rejected, and everyone else is still judged.
 
 ## Other rules
 - A number is ASCII digits with an optional sign, point and exponent. Hexadecimal, `1,000` and full-width digits are words.
@@ -27,6 +27,7 @@
 - Files are compared as bytes, so an output has to be in its answer's encoding, and a byte-order mark is part of the first token, as it was for the old module. Messages show a byte that's invisible or isn't UTF-8 as `\xNN`.
 - A message shows 48 bytes of a long token, around where it differs.
 - With lines in any order, blank lines don't count. `check` points to the leftover line that's most like the first expected line with no partner. `rejudge` points to a token that doesn't match the one in the same position of the answer.
+- There's no limit on an output's size. One with over a million more tokens than its answer isn't read to its end, so a program that pipes it to `check` finds the pipe closed. With lines in any order it's blamed on its first token past the answer's count.
 - A submission is accepted if it passes every test of its problem. A test with no saved output fails under both checkers. If that's all that keeps a submission rejected, the report lists it, since only a rerun can settle it.
 - A test whose verdict changes isn't listed if the submission's verdict doesn't.
 - `rejudge` stops with no report at a problem with no rules.txt or no tests, a wrong or repeated rule, an output for an unknown problem or test, an answer or output where a folder belongs or in a folder too deep, or a link that leads out of its folder. It passes over hidden files and folders, and files with other endings.

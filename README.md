@@ -81,6 +81,7 @@ These hold for every run that finishes. That it finishes, without running out of
 - With lines in any order, it's accepted exactly when it passes in order, or its lines can be paired off with the answer's, so that each pair matches and no line of either file is left over or used twice. The lines hold every token once. This rests on the second and third checks below.
 - Either way, an accepted output has as many tokens as the answer, and no word that the answer doesn't have.
 - A rejection names tokens that exist, and a pair that it calls wrong doesn't match. Which leftover line is blamed, and the message's wording, line and token numbers, are only tested.
+- An output is read to its end, unless the part that was read, and so the whole file, has over a million more tokens than the answer. This assumes that the file doesn't change meanwhile. That reading does stop there, and that the C module rejects that part as it would the whole, are only tested.
 - When `check` gives a verdict, its exit code is that verdict on the bytes that it read. Reading the options is only tested.
 
 **Rejudging**
@@ -115,10 +116,10 @@ If one of these fails, the program stops with exit code 101 and gives no verdict
 
 ## What's only tested
 
-Besides the jobs named above, nothing is proved of the C module's float comparison, which runs in a sandbox with no access to your files. test/reference.py compares a whole rejudging with Python's fractions and floats, down to the token behind each change, and test/borderline.py measures the written samples in the same way. test/large.sh tries the largest inputs, and test/long_tokens.py one long token among many lines. slow/long_tokens.sh runs more of those cases than the gate does.
+Besides the jobs named above, nothing is proved of the C module's float comparison, which runs in a sandbox with no access to your files. test/reference.py compares a whole rejudging with Python's fractions and floats, down to the token behind each change, and test/borderline.py measures the written samples in the same way. test/large.sh tries the largest inputs, test/runaway.py huge and endless outputs, and test/long_tokens.py one long token among many lines. slow/long_tokens.sh runs more of those cases than the gate does.
 
 ## Speed
 
-On one core, a million decimals take about a second, and 120,000 saved outputs of 100 numbers take 20 s. 200,000 lines in any order take about 5 s, or up to 45 s if each is within the tolerance of many others. An output is held in memory, at about 50 bytes for each token, or 125 with lines in any order.
+On one core, a million decimals take about a second, and 120,000 saved outputs of 100 numbers take 20 s. 200,000 lines in any order take about 5 s, or up to 45 s if each is within the tolerance of many others. An output is held in memory, at about 50 bytes for each token, or 125 with lines in any order. Reading stops about a million tokens past the answer's count, so any number of lines that say `1` are rejected in a moment, and in under 150 MB.
 
 With lines in any order, a long number in an output is paid for once. A long decimal in the answer may be paid for again with each line, so one of 100,000 places against 20,000 wrong lines takes 30 s.

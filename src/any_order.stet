@@ -53,6 +53,14 @@ pub spec fn can_be_paired(answer: Document, output: Document, tolerance: Toleran
   Comparison { answer, output, tolerance }.can_pair(answer.lines(), output.lines())
 }
 
+// An output with more surplus tokens than this isn't worth pairing, just to choose a token to
+// blame.
+const max_paired_surplus = 1_000_000
+
+pub fn is_runaway(token_count: Size, answer: Document) -> Bool {
+  token_count - answer.token_count() > max_paired_surplus
+}
+
 // Returns none if each line of the answer can have a matching line of the output to itself, with
 // none left over.
 pub fn compare(answer: Document, output: Document, tolerance: Tolerance) -> Difference? {
@@ -62,6 +70,11 @@ pub fn compare(answer: Document, output: Document, tolerance: Tolerance) -> Diff
   claim if result is some(difference) { judge.is_real(difference, answer, output, tolerance) }
 
   comparison = Comparison { answer, output, tolerance }
+  if is_runaway(output.token_count(), answer) {
+    proof comparison.surplus_cannot_pair(answer.lines(), output.lines())
+    return :extra(answer.token_count())
+  }
+
   expected = answer.lines()
   got = output.lines()
   partners = comparison.pair_lines(expected, got)

@@ -7,6 +7,7 @@
 import io
 import system
 import ./document { Document }
+import ./inputs
 import ./rules { Rules }
 import ./submission { Outcome, Submission, Trial }
 
@@ -155,10 +156,11 @@ fn Pending.judge(edit self, test_name: Str, rules: Rules, answer: Document) {
   claim if succeeds {
     @submission.trials.last() is some(trial)
       and if @saved.has(test_name) {
-        any io.read(path, _) returned bytes {
+        any inputs.read_output(path, against) returned saved {
           any Outcome.of(used, expected, output) returned outcome {
-            identical(path, @output_file(test_name))
-              and output.bytes == bytes
+            identical(path, some(@output_file(test_name)))
+              and against == answer
+              and output == saved
               and used == rules
               and expected == answer
               and trial.outcome == outcome
@@ -170,7 +172,7 @@ fn Pending.judge(edit self, test_name: Str, rules: Rules, answer: Document) {
   }
 
   outcome: Outcome = if @saved.has(test_name) {
-    Outcome.of(rules, answer, Document(io.read(@output_file(test_name))))
+    Outcome.of(rules, answer, inputs.read_output(@output_file(test_name), answer))
   } else {
     :unsaved
   }

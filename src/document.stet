@@ -7,6 +7,7 @@ pub type Document { pub readonly bytes: List<u8>, spans: List<Span> }
 
 pub fn Document.new(take bytes: List<u8>) -> Document {
   claim result.bytes == old bytes and legacy.is_split(result.bytes, result.spans)
+  claim result.token_count() == legacy.token_count(result.bytes)
 
   spans = Legacy.split(bytes)
   Document { bytes, spans }

@@ -1,5 +1,7 @@
 // The club's older checker, which is in legacy/. legacy.c answers the port.
 
+part proofs/legacy
+
 // Where a token is in its file: the bytes `start..end`, on a line that's counted from 1.
 pub data Span { start: Size, end: Size, line: Size } where start < end
 
@@ -27,8 +29,12 @@ pub fn is_split(text: [u8], spans: [Span]) -> Bool {
     }
   }
 
+  claim if result { spans.size == token_count(text) }
+
   var end = 0, line = 1
   for index, span in spans {
+    invariant token_count(text[..end]) == index
+
     if span.end > text.size or (index > 0 and span.start <= end) { return false }
     gap = text[end..span.start]
     line += gap.count(byte => byte == '\n')
@@ -36,10 +42,36 @@ pub fn is_split(text: [u8], spans: [Span]) -> Bool {
       return false
     }
 
+    proof spaces_add_no_token(text, end, span.start)
+    proof word_adds_a_token(text, span.start, span.end)
     end = span.end
   }
 
+  proof spaces_add_no_token(text, end, text.size)
   text[end..].all(is_space)
+}
+
+// How many tokens a text has.
+pub spec fn token_count(text: [u8]) -> Int {
+  if text.is_empty() { return 0 }
+  last = text.size - 1
+  is_start = not is_space(text[last]) and (last == 0 or is_space(text[last - 1]))
+  token_count(text[..last]) + if is_start { 1 } else { 0 }
+}
+
+// Counts the tokens that start at `from` or later, without the memory that a split takes.
+pub fn count_starts(text: [u8], from: Size) -> Size {
+  proved require from <= text.size
+  claim token_count(text) == token_count(text[..from]) + result
+
+  var count = 0
+  for at in from..text.size {
+    invariant token_count(text[..at]) == token_count(text[..from]) + count
+
+    if not is_space(text[at]) and (at == 0 or is_space(text[at - 1])) { count += 1 }
+  }
+
+  count
 }
 
 fn is_space(byte: u8) -> Bool { byte is ' ' | '\t'..='\r' }

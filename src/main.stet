@@ -7,6 +7,7 @@ import ./borderline
 import ./contest
 import ./document { Document }
 import ./explain
+import ./inputs
 import ./report
 import ./rules { Rules }
 import ./tolerance { Limit, Tolerance }
@@ -41,14 +42,15 @@ fn RuleOptions.rules(self) -> Rules {
 
 fn check(answer_file: Path, output_file: Path?, rules: Rules) -> u8 {
   // The exit code says whether what the two files hold meets the rules.
-  claim before io.reader_or_stdin(path) { identical(path, output_file) }
+  claim before inputs.read_output(path, _) { identical(path, output_file) }
   claim if succeeds {
     any io.read(path, _) returned expected {
-      any io.Reader.read_all returned got {
+      any inputs.read_output(_, against) returned got {
         any Rules.new_verdict(_, answer, output) returned _ {
           path == answer_file
             and answer.bytes == expected
-            and output.bytes == got
+            and against == answer
+            and output == got
             and result == if rules.are_met(answer, output) { 0 } else { 1 }
         }
       }
@@ -56,7 +58,7 @@ fn check(answer_file: Path, output_file: Path?, rules: Rules) -> u8 {
   }
 
   answer = Document(io.read(answer_file))
-  output = Document(io.reader_or_stdin(output_file).read_all())
+  output = inputs.read_output(output_file, answer)
   if rules.new_verdict(answer, output) is some(difference) {
     io.write_stdout("rejected: {explain.difference(answer, output, difference)}\n")
     return 1

@@ -20,7 +20,8 @@ def save(path, text, times=1):
 
 def expect(args, code, printed):
     run = subprocess.run([PROGRAM, *args], capture_output=True, text=True)
-    assert (run.returncode, run.stdout, run.stderr) == (code, printed, ""), run
+    errors = [line for line in run.stderr.splitlines() if "this development build" not in line]
+    assert (run.returncode, run.stdout, errors) == (code, printed, []), run
 
     # This is the peak of the largest process, and the C module has one of its own.
     peak = resource.getrusage(resource.RUSAGE_CHILDREN).ru_maxrss * 1024

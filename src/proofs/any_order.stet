@@ -21,6 +21,19 @@ proof fn same_items_are_permuted(a: [Int], b: [Int]) {
   claim is_permutation(a, b)
 }
 
+proof fn Comparison.surplus_cannot_pair(self, expected: [Line], got: [Line]) {
+  require expected.sum(line => line.size) < got.sum(line => line.size)
+  claim not @can_pair(expected, got)
+
+  prove every partners: List<Size?> {
+    if @is_full_pairing(expected, got, partners) {
+      expected.sum(line => line.size) == got.sum(line => line.size)
+    }
+  } by {
+    @sizes_agree(expected, got, partners)
+  }
+}
+
 // If every expected line has a partner and a line is still left, the output has too many.
 proof fn Comparison.leftover_is_surplus(self, expected: [Line], got: [Line], partners: [Size?]) {
   require @is_pairing(expected, got, partners), not partners.has(none)

@@ -1,0 +1,51 @@
+// Reads the files that are judged.
+
+import io
+import system
+import ./any_order
+import ./document { Document }
+import ./legacy
+
+// Reads an output, or standard input if there's no path. A runaway may be larger than memory, so
+// it's only read until the rest could change neither its verdict nor the token that's blamed.
+pub fn read_output(path: Path?, answer: Document) -> Document {
+  claim never uses files except [files.read]
+  claim before io.reader_or_stdin(opened) { identical(opened, path) }
+
+  // It's all of the file, unless the file and the part that was read both have too many tokens.
+  claim if succeeds {
+    any io.reader_or_stdin returned input {
+      every contents: List<u8> {
+        if io.holds(input.name, contents) {
+          result.bytes == contents
+            or (result.bytes.is_prefix_of(contents)
+              and any_order.is_runaway(result.token_count(), answer)
+              and legacy.token_count(contents) >= result.token_count())
+        }
+      }
+    }
+  }
+
+  var input = io.reader_or_stdin(path), bytes = List<u8>(), count = 0
+  spec name = input.name
+  while not any_order.is_runaway(count, answer) and input.fill(1) > 0 {
+    invariant input.name == name and input.end == system.no_limit
+    invariant input.position() == bytes.size and count == legacy.token_count(bytes)
+    invariant every contents: List<u8> {
+      if io.holds(name, contents) { bytes.is_prefix_of(contents) }
+    }
+
+    from = bytes.size
+    bytes.extend(input.buffered())
+    input.skip(input.buffered().size)
+    count += legacy.count_starts(bytes, from)
+  }
+
+  prove every contents: List<u8> {
+    if bytes.is_prefix_of(contents) { count <= legacy.token_count(contents) }
+  } by {
+    legacy.more_text_loses_no_token(contents, bytes.size)
+  }
+
+  Document(bytes)
+}

@@ -186,6 +186,27 @@ test "rejudge prints no report if part of the contest can't be judged" with scen
   })
 }
 
+fn refused_for_mark(path: Str) -> CommandResult {
+  refused("\"{path}\": this answer starts with a byte-order mark, so save it without one")
+}
+
+test "an answer with a byte-order mark gives no verdict and no report" with scenarios {
+  with_tool(() => {
+    write_file("answer", "\u{feff}0.5\n")
+    expect run_command("check answer - --absolute 1e-6", input: "0.5\n")
+      == refused_for_mark("answer")
+    write_files([
+      ("problems/A/rules.txt", ""),
+      ("problems/A/1.ans", "7\n"),
+      ("problems/A/2.ans", "\u{feff}8\n"),
+      ("submissions/ann/A/1/1.out", "7\n"),
+      ("submissions/ann/A/1/2.out", "8\n"),
+    ])
+
+    expect run_command("rejudge c") == refused_for_mark("c/problems/A/2.ans")
+  })
+}
+
 test "a member's name can't forge a line of the report" with scenarios {
   with_tool(() => {
     write_files([

@@ -17,6 +17,11 @@ pub fn Document.token_count(self) -> Size { @spans.size }
 
 pub fn Document.token(self, index: Size) -> [u8] { @bytes[@spans[index].start..@spans[index].end] }
 
+// The marks are UTF-8's, and UTF-16's in either order of bytes.
+pub fn Document.has_byte_order_mark(self) -> Bool {
+  @bytes[..] is [0xef, 0xbb, 0xbf, ..] | [0xff, 0xfe, ..] | [0xfe, 0xff, ..]
+}
+
 // Says where a token is, as in "line 3, token 2", where both are counted from 1.
 pub fn Document.place(self, index: Size) -> Text {
   line = @spans[index].line

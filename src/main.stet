@@ -15,6 +15,10 @@ import ./tolerance { Limit, Tolerance }
 // No file is ever replaced or removed: the program only reads, makes folders and adds new files.
 claim never uses files except [files.read, io.make_folders, io.lock, io.save_new]
 
+// Nothing is judged against, or made from, an answer that starts with a byte-order mark.
+claim before Rules.new_verdict(_, answer, _) { not answer.has_byte_order_mark() }
+claim before borderline.samples(answer, _) { not answer.has_byte_order_mark() }
+
 // Judges contest outputs with exact decimals.
 type Command =
   | check(answer: cli.File, output: cli.FileOrDash, RuleOptions)  // judge one output

@@ -207,6 +207,39 @@ test "an answer with a byte-order mark gives no verdict and no report" with scen
   })
 }
 
+const marks: List<List<u8>> = [[0xef, 0xbb, 0xbf], [0xff, 0xfe], [0xfe, 0xff]]
+
+test "every command refuses every mark, even if nobody has tried the problem" with scenarios {
+  mark = marks[each(0..marks.size)]
+  rest = each("", "0.5 1.5\n")
+  with_tool(() => {
+    path = "c/problems/A/1.ans"
+    write_file(path, concat([mark, rest]))
+    write_files([("problems/A/rules.txt", ""), ("submissions/README", "")])
+    for command in ["check {path} {path}", "rejudge c", "borderline {path} made"] {
+      expect run_command(command) == refused_for_mark(path)
+    }
+
+    expect run_command("check made made") == refused(`"made": no such file or folder`)
+  })
+}
+
+test "a mark is ordinary bytes in an output, later in an answer, or cut short" with scenarios {
+  mark = marks[each(0..marks.size)]
+  with_tool(() => {
+    for answer in [concat([" ", mark]), concat([mark[..mark.size - 1], "1"])] {
+      write_file("answer", answer)
+      expect run_command("check answer answer") == accepted
+    }
+
+    write_file("answer", "0.5")
+    write_file("output", concat([mark, "0.5"]))
+    shown = mark.map(byte => "\\x{Int(byte).hex(2)}").join("")
+    expect run_command("check answer output")
+      == rejected("line 1, token 1: got \"{shown}0.5\", expected \"0.5\": not a finite number")
+  })
+}
+
 test "a member's name can't forge a line of the report" with scenarios {
   with_tool(() => {
     write_files([

@@ -7,7 +7,6 @@
 - **Where do past verdicts come from?** The spec names no record of them, so they're worked out again by the old C module, with the problem's tolerances. A verdict that a judge changed by hand isn't seen, nor is a crash or a timeout after the right output was printed.
 - **Could an accepted submission have lost one of its outputs?** Here it's taken to have been rejected. So if another of its outputs is `nan`, the member would really lose the problem, but the report shows nothing. The alternative is to list such submissions too.
 - **What is "optional line ordering"?** Here a problem may let its lines come in any order. The old module never allowed that, so such a problem's past verdicts are always in order.
-- **Should an answer that starts with a byte-order mark be refused?** Here the mark is part of its first token, so ordinary outputs fail under both checkers, and `rejudge` shows no change and no warning.
 - **When are two folders one member, or one attempt?** Here never. 민수 as a Mac spells it (NFD) and as Windows does (NFC) are two members, and a link such as `latest` to another attempt is one more submission.
 
 ## Rules that must always hold
@@ -20,11 +19,12 @@
 7. The club's answers and saved outputs are never changed.
 8. A borderline output is exactly at its limit, or past it, as its name says.
 9. However many surplus tokens an output has, it's rejected, and everyone else is still judged.
+10. An answer with a byte-order mark never yields a report.
 
 ## Other rules
 - A number is ASCII digits with an optional sign, point and exponent. Hexadecimal, `1,000` and full-width digits are words.
 - An expected `nan` or `inf` is a word, so only the same bytes match it.
-- Files are compared as bytes, so an output has to be in its answer's encoding, and a byte-order mark is part of the first token, as it was for the old module. Messages show a byte that's invisible or isn't UTF-8 as `\xNN`.
+- Files are compared as bytes, so an output has to be in its answer's encoding, and an output's byte-order mark is part of its first token, as it was for the old module. Messages show a byte that's invisible or isn't UTF-8 as `\xNN`.
 - A message shows 48 bytes of a long token, around where it differs.
 - With lines in any order, blank lines don't count. `check` points to the leftover line that's most like the first expected line with no partner. `rejudge` points to a token that doesn't match the one in the same position of the answer.
 - There's no limit on an output's size. One with over a million more tokens than its answer isn't read to its end, so a program that pipes it to `check` finds the pipe closed. With lines in any order it's blamed on its first token past the answer's count.

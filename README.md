@@ -19,6 +19,8 @@ Build it with `stet build -o tmp/checker`, which needs a C compiler. Keep the fo
 
 White space only separates tokens. With `--any-order`, an output also passes if its lines are in another order, so long as each matches a whole line of the answer.
 
+All three commands refuse an answer that starts with a byte-order mark, which is the bytes EF BB BF, FF FE or FE FF.
+
 The exit code is 1 if `check` rejects the output, 2 if a command can't do its job or print its result, 101 if the program catches a fault of its own, 101 or 102 if memory runs out, and otherwise 0.
 
 ## Rejudging a contest
@@ -104,6 +106,7 @@ These hold for every run that finishes. That it finishes, without running out of
 
 **Files**
 
+- No output gets a new verdict against an answer that starts with a byte-order mark, and no sample is made from one. That the command then stops with an error is only tested.
 - The only things done to files are reading, making and locking a folder, and adding files under names that are free. Reading a contest only reads.
 
 ## What's checked on every run

@@ -119,7 +119,7 @@ fn judge_problem(folder: Path, problem: Problem, problem_at: Size, edit queue: [
   }
 
   for test_name in problem.tests {
-    answer = Document(io.read(answer_file(folder, test_name)))
+    answer = inputs.read_answer(answer_file(folder, test_name))
     spec before = queue
     for index in 0..queue.size {
       invariant every at, pending in queue {

@@ -6,6 +6,23 @@ import ./any_order
 import ./document { Document }
 import ./legacy
 
+// A mark would be part of the first token, so no ordinary output could pass.
+pub data MarkedAnswer { path: Text }
+
+pub MarkedAnswer is Shown {
+  fn text(self) -> LogLine {
+    "{@path}: this answer starts with a byte-order mark, so save it without one"
+  }
+}
+
+pub fn read_answer(path: Path) -> Document {
+  claim if succeeds { not result.has_byte_order_mark() }
+
+  answer = Document(io.read(path))
+  if answer.has_byte_order_mark() { fail MarkedAnswer { path: path.display() } }
+  answer
+}
+
 // Reads an output, or standard input if there's no path. A runaway may be larger than memory, so
 // it's only read until the rest could change neither its verdict nor the token that's blamed.
 pub fn read_output(path: Path?, answer: Document) -> Document {

@@ -5,7 +5,6 @@ import cli
 import io
 import ./borderline
 import ./contest
-import ./document { Document }
 import ./explain
 import ./inputs
 import ./report
@@ -61,7 +60,7 @@ fn check(answer_file: Path, output_file: Path?, rules: Rules) -> u8 {
     }
   }
 
-  answer = Document(io.read(answer_file))
+  answer = inputs.read_answer(answer_file)
   output = inputs.read_output(output_file, answer)
   if rules.new_verdict(answer, output) is some(difference) {
     io.write_stdout("rejected: {explain.difference(answer, output, difference)}\n")
@@ -79,7 +78,7 @@ fn rejudge(folder: Path) -> u8 {
 
 // The folder has to be new or empty, so that no answer is replaced and no stale sample is left.
 fn write_borderline(answer_file: Path, folder: Path, rules: Rules) -> u8 {
-  answer = Document(io.read(answer_file))
+  answer = inputs.read_answer(answer_file)
   samples = borderline.samples(answer, rules.tolerance)
   io.make_folders(folder)
   _lock = io.lock("{folder}/")

@@ -240,6 +240,20 @@ test "a mark is ordinary bytes in an output, later in an answer, or cut short" w
   })
 }
 
+test "a member whose name is spelled in two ways gives no report" with scenarios {
+  with_tool(() => {
+    write_files([
+      ("problems/A/rules.txt", ""),
+      ("problems/A/1.ans", "7\n"),
+      ("submissions/민수/A/1/1.out", "7\n"),
+      ("submissions/\u{1106}\u{1175}\u{11ab}\u{1109}\u{116e}/A/2/1.out", "7\n"),
+    ])
+
+    expect run_command("rejudge c")
+      == refused(`"c/submissions/민수": this member's name is spelled in two ways`)
+  })
+}
+
 test "a member's name can't forge a line of the report" with scenarios {
   with_tool(() => {
     write_files([

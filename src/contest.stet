@@ -6,6 +6,7 @@
 
 import io
 import system
+import unicode
 import ./document { Document }
 import ./inputs
 import ./rules { Rules }
@@ -40,6 +41,13 @@ spec fn is_same_attempt(a: Submission, b: Submission) -> Bool {
 
 spec fn tests_tried(entry: Submission) -> [Text] { entry.trials.map(trial => trial.test_name) }
 
+// A Mac spells 민수 in five characters (NFD), and Windows in two (NFC).
+spec fn is_same_person(a: Str, b: Str) -> Bool {
+  is_utf8(a) and is_utf8(b) and unicode.nfc(a) == unicode.nfc(b)
+}
+
+fn is_utf8(name: Str) -> Bool { system.raw_name_bytes(name).utf8() is not none }
+
 pub fn rejudge(folder: Path) -> Results {
   claim never uses files except [files.read]
 
@@ -55,6 +63,13 @@ pub fn rejudge(folder: Path) -> Results {
   // Each problem is judged as it's reported, and so by its own rules.
   claim if succeeds {
     every judge_problem(_, problem, at, _) returned _ { result.problems.get(at) == some(problem) }
+  }
+
+  // Nobody is listed as two members.
+  claim if succeeds {
+    every at, member in result.members {
+      every earlier in result.members[..at] { not is_same_person(earlier, member) }
+    }
   }
 
   // Each submission that's found is in the results.

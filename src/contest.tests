@@ -129,3 +129,33 @@ test "a problem's rules can't be missing" {
   Fs.files["c/problems/C/1.ans"] = []
   expect rejudge("c") fails io.Error { reason: :missing, .. }
 }
+
+// The spellings of one person have the same `in_nfc`. A name that isn't UTF-8 has none.
+table Spelling     | folder: Str                                | in_nfc: Str? {
+  composed         | "서연"                                     | "서연"
+  decomposed       | "\u{1109}\u{1165}\u{110b}\u{1167}\u{11ab}" | "서연"
+  half_composed    | "서여\u{11ab}"                             | "서연"
+  shorter          | "서여"                                     | "서여"
+  accent           | "Ren\u{e9}"                                | "Ren\u{e9}"
+  combining_accent | "Rene\u{301}"                              | "Ren\u{e9}"
+  no_accent        | "Rene"                                     | "Rene"
+  lower_case       | "rene"                                     | "rene"
+  full_width       | "Ｒene"                                    | "Ｒene"
+  cp949            | "\u{10feb9}\u{10fece}"                     | none
+  other_cp949      | "\u{10febc}\u{10fef6}"                     | none
+  cut_composed     | "서\u{10feec}"                             | none
+  cut_decomposed   | "\u{1109}\u{1165}\u{10feec}"               | none
+}
+
+test "two members are refused exactly if they're spellings of one name" {
+  first = each(Spelling.all)
+  second = each(Spelling.all)
+  Fs.files["c/submissions/{first.folder}/B/1/2.out"] = []
+  expected = if first != second and first.in_nfc is some(name) and second.in_nfc == name {
+    "c/submissions/{name}: this member's name is spelled in two ways"
+  } else {
+    "nothing"
+  }
+
+  expect refusal_with("submissions/{second.folder}/A/1/2.out") == expected
+}

@@ -7,7 +7,7 @@
 - **Where do past verdicts come from?** The spec names no record of them, so they're worked out again by the old C module, with the problem's tolerances. A verdict that a judge changed by hand isn't seen, nor is a crash or a timeout after the right output was printed.
 - **Could an accepted submission have lost one of its outputs?** Here it's taken to have been rejected. So if another of its outputs is `nan`, the member would really lose the problem, but the report shows nothing. The alternative is to list such submissions too.
 - **What is "optional line ordering"?** Here a problem may let its lines come in any order. The old module never allowed that, so such a problem's past verdicts are always in order.
-- **When are two folders one member, or one attempt?** Here never. 민수 as a Mac spells it (NFD) and as Windows does (NFC) are two members, and a link such as `latest` to another attempt is one more submission.
+- **When are two folders one attempt?** Here never, so a link such as `latest` to another attempt is one more submission.
 
 ## Rules that must always hold
 1. An answer exactly at the tolerance passes, and one beyond it fails by however little.
@@ -19,7 +19,7 @@
 7. The club's answers and saved outputs are never changed.
 8. A borderline output is exactly at its limit, or past it, as its name says.
 9. However many surplus tokens an output has, it's rejected, and everyone else is still judged.
-10. An answer with a byte-order mark never yields a report.
+10. An answer with a byte-order mark, or a member spelled in two ways, never yields a report.
 
 ## Other rules
 - A number is ASCII digits with an optional sign, point and exponent. Hexadecimal, `1,000` and full-width digits are words.

@@ -33,6 +33,8 @@ A contest is a folder like example/:
 
 rules.txt may have the lines `absolute NUMBER`, `relative NUMBER` and `any-order`, and comments after `#`. An empty one means no tolerance.
 
+`rejudge` stops with no report if two members' folders have the same name in Unicode's NFC, as 민수 does from a Mac and from Windows. Move their attempts into one folder.
+
     $ tmp/checker rejudge example
     Verdicts that would change: 4 of 5
     민수/area/1: accepted -> rejected
@@ -89,6 +91,7 @@ These hold for every run that finishes. That it finishes, without running out of
 **Rejudging**
 
 - Each submission that's found has one trial for each test of its problem, and so at least one. Listing the folders and their saved outputs, the files' paths, and reading rules.txt are only tested.
+- No two members in the results have UTF-8 names that are the same in NFC. That other names aren't refused is only tested.
 - A trial's outcome is the new verdict and the C module's on that test's answer and output, under that problem's rules, and judging a later test doesn't change it. Copying the finished trials into the results is only tested.
 - A submission is accepted exactly when all its trials pass, and a test with no saved output doesn't pass.
 - The list of changed verdicts has one entry for each submission whose verdict changes, and no other. That submission's causes are the tests that changed, and there's always one.

@@ -46,6 +46,12 @@ spec fn is_same_person(a: Str, b: Str) -> Bool {
   is_utf8(a) and is_utf8(b) and unicode.nfc(a) == unicode.nfc(b)
 }
 
+spec fn are_different_people(names: [Text]) -> Bool {
+  every at, name in names {
+    every earlier in names[..at] { not is_same_person(earlier, name) }
+  }
+}
+
 fn is_utf8(name: Str) -> Bool { system.raw_name_bytes(name).utf8() is not none }
 
 pub fn rejudge(folder: Path) -> Results {
@@ -66,11 +72,7 @@ pub fn rejudge(folder: Path) -> Results {
   }
 
   // Nobody is listed as two members.
-  claim if succeeds {
-    every at, member in result.members {
-      every earlier in result.members[..at] { not is_same_person(earlier, member) }
-    }
-  }
+  claim if succeeds { are_different_people(result.members) }
 
   // Each submission that's found is in the results.
   claim if succeeds {
@@ -83,7 +85,7 @@ pub fn rejudge(folder: Path) -> Results {
 
   problems =
     folders_in("{folder}/problems").map(name => read_problem("{folder}/problems/{name}", name))
-  members = folders_in("{folder}/submissions")
+  members = members_in("{folder}/submissions")
   var queue = List<Pending>()
   for member in members {
     invariant every find_submissions returned found {
@@ -209,6 +211,27 @@ fn read_problem(folder: Path, name: Str) -> Problem {
   }
 
   Problem { name, rules: problem_rules, tests }
+}
+
+fn members_in(folder: Path) -> List<Text> {
+  claim if succeeds { are_different_people(result) }
+
+  members = folders_in(folder)
+  var seen = Set<Text>()
+  for at, member in members {
+    invariant are_different_people(members[..at])
+    invariant every done in members[..at] { not is_utf8(done) or seen.has(unicode.nfc(done)) }
+
+    if not is_utf8(member) { continue }
+    name = unicode.nfc(member)
+    if seen.has(name) {
+      fail misplaced("{folder}/{name}", "this member's name is spelled in two ways")
+    }
+
+    seen.add(name)
+  }
+
+  members
 }
 
 fn find_submissions(member_folder: Path, member: Str, problems: [Problem]) -> List<Pending> {

@@ -254,6 +254,31 @@ test "a member whose name is spelled in two ways gives no report" with scenarios
   })
 }
 
+test "a compiled program doesn't stop a rejudging" with scenarios {
+  with_tool(() => {
+    write_files([
+      ("problems/A/rules.txt", ""),
+      ("problems/A/1.ans", "7\n"),
+      ("submissions/ann/A/1/1.out", "7\n"),
+      ("submissions/ann/A/1/a.out", "program\n"),
+      ("submissions/ann/A/1/build/a.out", "program\n"),
+    ])
+
+    expect run_command("rejudge c") == CommandResult {
+      stdout: """
+        Verdicts that would change: 0 of 1
+
+        Member  Solved  Would be  Change
+        ann          1         1
+
+        Problem  Solvers  Would be  Change  Rules
+        A              1         1          exact
+
+        """,
+    }
+  })
+}
+
 test "a member's name can't forge a line of the report" with scenarios {
   with_tool(() => {
     write_files([

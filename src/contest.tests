@@ -116,6 +116,36 @@ test "wherever an answer or an output is put, it's judged or refused" (
   expect refusal_with(path).starts_with("c/{path}: ") or summary() != before
 }
 
+fn add_test_named_a(problem: Str) { Fs.files["c/problems/{problem}/a.ans"] = copy "5".bytes }
+
+test "in or below an attempt, a.out is passed over, and no other stray output is" {
+  add_test_named_a("B")
+  before = summary()
+  folder = "submissions/민수/A/1/{each("", "build/", "a.out.dSYM/Contents/DWARF/", "a/")}"
+  expect refusal_with("{folder}a.out") == "nothing" and summary() == before
+
+  stray = "{folder}{each("b.out", "A.out", "aa.out", "a.out.out", "1.a.out")}"
+  expect refusal_with(stray).starts_with("c/{stray}: ")
+}
+
+test "a.out is an output if the problem has a test named a" {
+  add_test_named_a("A")
+  expect refusal_with("submissions/민수/A/2/a.out", "5") == "nothing"
+  expect summary()[1] == "민수 A 2: a=passes 2=unsaved 10=passes"
+  expect refusal_with("submissions/민수/A/1/build/a.out")
+    == "c/submissions/민수/A/1/build/a.out: this file is too deep to be judged"
+}
+
+test "a.out is refused above an attempt" {
+  path = "submissions/{each("", "민수/", "민수/A/")}a.out"
+  expect refusal_with(path) == "c/{path}: expected a folder here, with this file inside it"
+}
+
+test "a folder named a.out isn't a compiled program" {
+  expect refusal_with("submissions/민수/A/1/a.out/notes")
+    == "c/submissions/민수/A/1/a.out: the problem has no test of this name"
+}
+
 test "a problem with no tests is refused" {
   expect refusal_with("problems/C/rules.txt") == "c/problems/C: this problem has no .ans files"
 }

@@ -30,7 +30,7 @@
 - There's no limit on an output's size. One with over a million more tokens than its answer isn't read to its end, so a program that pipes it to `check` finds the pipe closed. With lines in any order it's blamed on its first token past the answer's count.
 - A submission is accepted if it passes every test of its problem. A test with no saved output fails under both checkers. If that's all that keeps a submission rejected, the report lists it, since only a rerun can settle it.
 - A test whose verdict changes isn't listed if the submission's verdict doesn't.
-- `rejudge` stops with no report at a problem with no rules.txt or no tests, a wrong or repeated rule, an output for an unknown problem or test, an answer or output where a folder belongs or in a folder too deep, or a link that leads out of its folder. It passes over hidden files and folders, and files with other endings.
+- `rejudge` stops with no report at a problem with no rules.txt or no tests, a wrong or repeated rule, an output for an unknown problem or test, an answer or output where a folder belongs or in a folder too deep, or a link that leads out of its folder. It passes over hidden files and folders, and files with other endings. An a.out above an attempt, or a folder of that name in one, isn't a compiled program, so it's refused.
 - A line of rules.txt may end in LF, CR LF or CR. In answers and outputs only LF ends a line, as it did for the old module.
 - Members are listed by their new solved count, highest first.
 - `borderline` changes one token in each output that's meant to fail: the last decimal, the longest integer, or for NaN and infinity the last number. With lines in any order such an output may still pass, and the table says so.

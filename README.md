@@ -33,6 +33,8 @@ A contest is a folder like example/:
 
 rules.txt may have the lines `absolute NUMBER`, `relative NUMBER` and `any-order`, and comments after `#`. An empty one means no tolerance.
 
+A file named exactly a.out, in or below an attempt, is taken for a compiled program and passed over, unless the problem has a test named `a`.
+
 `rejudge` stops with no report if two members' folders have the same name in Unicode's NFC, as 민수 does from a Mac and from Windows. Move their attempts into one folder.
 
     $ tmp/checker rejudge example

@@ -200,7 +200,7 @@ fn Pending.judge(edit self, test_name: Str, rules: Rules, answer: Document) {
 fn Pending.output_file(self, test_name: Str) -> Path { "{@folder}/{test_name}.out" }
 
 fn read_problem(folder: Path, name: Str) -> Problem {
-  tests = names_ending(folder, ".ans")
+  tests = names_ending(folder, ".ans", _ => false)
 
   // With no tests, every submission would be accepted.
   if tests.is_empty() { fail misplaced(folder, "this problem has no .ans files") }
@@ -248,7 +248,7 @@ fn find_submissions(member_folder: Path, member: Str, problems: [Problem]) -> Li
 
     for name in folders_in(problem_folder) {
       folder: Path = "{problem_folder}/{name}"
-      saved = names_ending(folder, ".out")
+      saved = names_ending(folder, ".out", entry => is_compiled_program(entry, problem))
       if saved.first_where(test_name => not problem.tests.has(test_name)) is some(stray) {
         fail misplaced("{folder}/{stray}.out", "the problem has no test of this name")
       }
@@ -259,6 +259,13 @@ fn find_submissions(member_folder: Path, member: Str, problems: [Problem]) -> Li
   }
 
   found
+}
+
+// A compiler calls its program a.out, which would otherwise be taken for an output.
+fn is_compiled_program(entry: io.WalkEntry, problem: Problem) -> Bool {
+  entry.name.split('/').last() == "a.out"
+    and entry.stat.kind is not :folder
+    and not problem.tests.has("a")
 }
 
 // Files such as a README are passed over, but an answer or an output here is at the wrong depth.
@@ -278,20 +285,27 @@ fn folders_in(folder: Path) -> List<Text> {
 }
 
 // The names that have this ending, without it. Such a file in a folder below would go unjudged.
-fn names_ending(folder: Path, ending: Str) -> List<Text> {
+fn names_ending(folder: Path, ending: Str, is_passed_over: fn(io.WalkEntry) -> Bool) -> List<Text> {
+  var stems = List<Text>()
   for entry in io.walk(folder, enter: below => not is_hidden(below)) {
-    if entry.name.has('/') and entry.name.ends_with(ending) and not is_hidden(entry.name) {
+    stem = entry.name.strip_suffix(ending) else continue
+    if is_hidden(entry.name) or is_passed_over(entry) { continue }
+    if stem.has('/') {
       fail misplaced(entry.path, "this file is too deep to be judged")
     }
+
+    stems.push(stem)
   }
 
-  visible_names(folder).filter_map(name => name.strip_suffix(ending).map(stem => copy stem))
+  in_number_order(stems)
+}
+
+fn visible_names(folder: Path) -> List<Text> {
+  in_number_order(io.list_names(folder).filter(name => not is_hidden(name)))
 }
 
 // Shorter numbers sort first, so that test 2 comes before test 10.
-fn visible_names(folder: Path) -> List<Text> {
-  io.list_names(folder).filter(name => not is_hidden(name)).sorted_by(name => digit_count(name))
-}
+fn in_number_order(names: [Text]) -> List<Text> { names.sorted_by(name => digit_count(name)) }
 
 fn is_hidden(path: Str) -> Bool { path.split('/').any(name => name.starts_with(".")) }
 

@@ -71,6 +71,17 @@ test "any order accepts what passes in order, wherever its lines break" with sce
   })
 }
 
+test "a token that spells an escape isn't shown like the byte" with scenarios {
+  with_tool(() => {
+    write_file("answer", `\xb9`)
+    write_file("output", [0xb9])
+    expect run_command("check answer output")
+      == rejected(`line 1, token 1: got "\xb9", expected "\\xb9": a different word`)
+    expect run_command("check answer -", input: "b9\n")
+      == rejected(`line 1, token 1: got "b9", expected "\\xb9": a different word`)
+  })
+}
+
 fn write_files(files: [(Str, Str)]) {
   for (path, text) in files { write_file("c/{path}", text) }
 }

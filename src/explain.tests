@@ -41,3 +41,34 @@ test "bytes that can't be seen are spelled out" {
 test "no token puts a control character in a message" (token: List<u8>, focus: u8) {
   expect quoted(token + token + token, focus).char_list().all(char => not char.is_unsafe_to_print())
 }
+
+// Reads shown text as a person would. A backslash that starts no escape makes it unreadable.
+fn read_back(shown: [u8]) -> List<u8>? {
+  match shown {
+    [] => some([])
+    ['\\', '\\', ..] => concat([`\`, try read_back(shown[2..])])
+    ['\\', 'x', _, _, ..] =>
+      concat([[u8(try shown[2..4].parse_digits(16))], try read_back(shown[4..])])
+    ['\\', ..] => none
+    else => concat([shown[..1], try read_back(shown[1..])])
+  }
+}
+
+type Piece = backslash | x | hex_digits | hangul | byte(u8)
+
+test "what's shown reads back as its bytes, so no two tokens are shown alike" (
+  pieces: List<Piece>,
+) {
+  var token = List<u8>()
+  for piece in pieces {
+    match piece {
+      :backslash => token.push('\\')
+      :x => token.push('x')
+      :hex_digits => token.extend("b9")
+      :hangul => token.extend("한")
+      :byte(byte) => token.push(byte)
+    }
+  }
+
+  expect read_back(escaped(token)) == token
+}

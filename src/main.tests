@@ -302,6 +302,47 @@ test "a member's name can't forge a line of the report" with scenarios {
   })
 }
 
+test "a backslash in any name is doubled in the report" with scenarios {
+  with_tool(() => {
+    write_files([
+      (`problems/p\1/rules.txt`, ""),
+      (`problems/p\1/t\2.ans`, "1"),
+      (`submissions/m\3/p\1/a\4/t\2.out`, "nan"),
+      (`submissions/m\3/p\1/a\5/notes`, ""),
+    ])
+
+    expect run_command("rejudge c") == CommandResult {
+      stdout: [
+        `Verdicts that would change: 1 of 2`,
+        `m\\3/p\\1/a\\4: accepted -> rejected`,
+        `  test t\\2: line 1, token 1: got "nan", expected "1": not a finite number`,
+        "",
+        `Rejected only for outputs that weren't saved:`,
+        `m\\3/p\\1/a\\5: no output for test t\\2`,
+        "",
+        `Member  Solved  Would be  Change`,
+        `m\\3         1         0      -1`,
+        "",
+        `Problem  Solvers  Would be  Change  Rules`,
+        `p\\1           1         0      -1  exact`,
+        "",
+      ].join("\n"),
+    }
+  })
+}
+
+test "a backslash in a name is doubled in an error" with scenarios {
+  (name, shown) = each((`\x0a`, `\\x0a`), ("\n", `\x0a`), (`\x5c\`, `\\x5c\\`))
+  with_tool(() => {
+    write_files([("problems/{name}/1.ans", ""), ("submissions/x/B/1/1.out", "")])
+    expect run_command("rejudge c")
+      == refused("\"c/problems/{shown}/rules.txt\": no such file or folder")
+    write_files([("problems/{name}/rules.txt", "typo")])
+    expect run_command("rejudge c").stderr
+      .starts_with("checker: \"c/problems/{shown}/rules.txt\": line 1")
+  })
+}
+
 test "borderline writes its samples, and shows both verdicts on each" with scenarios {
   with_tool(() => {
     write_file("answer", "9007199254740992\n1.0\n")

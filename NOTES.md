@@ -24,7 +24,7 @@
 ## Other rules
 - A number is ASCII digits with an optional sign, point and exponent. Hexadecimal, `1,000` and full-width digits are words.
 - An expected `nan` or `inf` is a word, so only the same bytes match it.
-- Files are compared as bytes, so an output has to be in its answer's encoding, and an output's byte-order mark is part of its first token, as it was for the old module. Messages show a byte that's invisible or isn't UTF-8 as `\xNN`.
+- Files are compared as bytes, so an output has to be in its answer's encoding, and an output's byte-order mark is part of its first token, as it was for the old module. Messages show a byte that's invisible or isn't UTF-8 as `\xNN`, and a backslash in a token or a name as `\\`. In an error's path, a byte that isn't UTF-8 is `\x{NN}`.
 - A message shows 48 bytes of a long token, around where it differs.
 - With lines in any order, blank lines don't count. `check` points to the leftover line that's most like the first expected line with no partner. `rejudge` points to a token that doesn't match the one in the same position of the answer.
 - There's no limit on an output's size. One with over a million more tokens than its answer isn't read to its end, so a program that pipes it to `check` finds the pipe closed. With lines in any order it's blamed on its first token past the answer's count.

@@ -83,11 +83,13 @@ fn char_start(bytes: [u8], at: Size) -> Size {
 }
 
 // Writes each byte that wouldn't be seen, or isn't UTF-8, as \xNN. Outputs come from contestants,
-// so none of their control characters may reach the terminal.
+// so none of their control characters may reach the terminal. A backslash is doubled, so that no
+// text can pass for an escape.
 pub fn escaped(bytes: [u8]) -> Text {
   var text = "", at = 0
   while at < bytes.size {
     if bytes.decode_char(at) is some((char, size)) and is_visible(char) {
+      if char == '\\' { text.push('\\') }
       text.push_char(char)
       at += size
     } else {

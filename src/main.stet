@@ -3,6 +3,7 @@
 
 import cli
 import io
+import system
 import ./borderline
 import ./contest
 import ./explain
@@ -102,5 +103,9 @@ fn run(command: Command) -> u8 {
 
 fn main() -> u8 {
   command = cli.read<Command>("checker") catch e { return cli.report(e) }
-  run(command) catch e { io.report(2, "checker: {e}") }
+  run(command) catch e {
+    // A quoted path has each backslash as \x5c, and they're shown doubled everywhere else.
+    message = "{e}".replace(`\x5c`, `\\`)
+    io.report(2, "checker: {system.unquoted_line(message)}")
+  }
 }

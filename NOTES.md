@@ -1,19 +1,13 @@
 # Notes
 
 ## Open questions about the spec
-- **Does an answer written as `2` get the tolerance?** Here it doesn't: an expected token of digits alone is an integer answer, even in a problem that has a tolerance. A setter who means a real number has to write `2.0`.
-- **Is `5.0` a right output for the integer answer `5`?** Here it is, as are `+5`, `005` and `0.5e1`, since the spec asks for a match "in value".
-- **How do the two tolerances combine?** Here meeting either is enough, and the relative one is a share of the expected answer, never of the output.
-- **Where do past verdicts come from?** The spec names no record of them, so they're worked out again by the old C module, with the problem's tolerances. A verdict that a judge changed by hand isn't seen, nor is a crash or a timeout after the right output was printed.
-- **Could an accepted submission have lost one of its outputs?** Here it's taken to have been rejected. So if another of its outputs is `nan`, the member would really lose the problem, but the report shows nothing. The alternative is to list such submissions too.
-- **What is "optional line ordering"?** Here a problem may let its lines come in any order. The old module never allowed that, so such a problem's past verdicts are always in order.
-- **When are two folders one attempt?** Here never, so a link such as `latest` to another attempt is one more submission.
+None.
 
 ## Rules that must always hold
 1. An answer exactly at the tolerance passes, and one beyond it fails by however little.
 2. An integer answer must match in value, at any length.
 3. A token that isn't a finite number never matches a numeric answer.
-4. An output passes only if it has everything that was expected and nothing more. Where lines may come in any order, nothing that passes in order fails, nor does any order of right lines, and no line counts twice.
+4. An output passes only if it has everything that was expected and nothing more. Allowing any order never rejects an output that passes in order, or any order of right lines. It never lets a missing, extra or wrong token through, and no line counts twice.
 5. Every verdict that would change is shown, with the token behind it, and no other is.
 6. A problem counts once for a member who solved it, however many times they submitted.
 7. The club's answers and saved outputs are never changed.
@@ -22,6 +16,11 @@
 10. An answer with a byte-order mark, or a member spelled in two ways, never yields a report.
 
 ## Other rules
+- An answer of digits alone is an integer, and gets no tolerance, so a setter who means a real number has to write `2.0`. `5.0`, `+5`, `005` and `0.5e1` all match `5`.
+- Meeting either tolerance is enough. The relative one is a share of the answer, never of the output.
+- Past verdicts are worked out by the old C module, with the problem's tolerances, and always in order. A verdict that a judge changed by hand isn't seen, nor is a crash or a timeout after the right output was printed.
+- A submission that lacks an output counts as rejected before.
+- A link to another attempt, such as `latest`, is one more submission.
 - A number is ASCII digits with an optional sign, point and exponent. Hexadecimal, `1,000` and full-width digits are words.
 - An expected `nan` or `inf` is a word, so only the same bytes match it.
 - Files are compared as bytes, so an output has to be in its answer's encoding, and an output's byte-order mark is part of its first token, as it was for the old module. Messages show a byte that's invisible or isn't UTF-8 as `\xNN`, and a backslash in a token or a name as `\\`. In an error's path, a byte that isn't UTF-8 is `\x{NN}`.

@@ -70,6 +70,12 @@ This writes outputs at and just past an answer's limits into a new or empty fold
     nan.out               accepted  rejected  line 1, token 1
     inf.out               rejected  rejected  line 1, token 1
 
+## Limits
+
+- A submission that lost an output counts as rejected before, so it's never shown as losing its verdict, even if another of its outputs is `nan`.
+- With lines in any order, `check` guesses which line was meant, so it may name a token that's right.
+- A very long decimal in an answer can be slow, as the last section says.
+
 ## What's proved
 
 These hold for every run that finishes. That it finishes, without running out of memory or failing one of the checks below, is only tested.

@@ -38,6 +38,13 @@ cp output "contest/submissions/$member/A/1/1.out"
 expect_exit 0 "$PROGRAM" rejudge contest
 expect_text out '\xb9\xce/A/1: rejected -> accepted'
 
+# A link to another attempt is one more submission.
+ln -s 1 "contest/submissions/$member/A/latest"
+expect_exit 0 "$PROGRAM" rejudge contest
+expect_text out 'Verdicts that would change: 2 of 2'
+expect_text out '\xb9\xce/A/latest: rejected -> accepted'
+rm "contest/submissions/$member/A/latest"
+
 # An output can't be a link to the answer.
 ln -sf ../../../../problems/A/1.ans "contest/submissions/$member/A/1/1.out"
 expect_exit 2 "$PROGRAM" rejudge contest

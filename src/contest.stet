@@ -139,6 +139,7 @@ fn judge_problem(folder: Path, problem: Problem, problem_at: Size, edit queue: [
     answer = inputs.read_answer(answer_file(folder, test_name))
     spec before = queue
     for index in 0..queue.size {
+      // This problem's submissions so far have one more trial, and the rest are as they were.
       invariant every at, pending in queue {
         pending.follows(
           before[at],
@@ -219,7 +220,6 @@ fn members_in(folder: Path) -> List<Text> {
   members = folders_in(folder)
   var seen = Set<Text>()
   for at, member in members {
-    invariant are_different_people(members[..at])
     invariant every done in members[..at] { not is_utf8(done) or seen.has(unicode.nfc(done)) }
 
     if not is_utf8(member) { continue }

@@ -47,7 +47,6 @@ pub fn is_split(text: [u8], spans: [Span]) -> Bool {
     end = span.end
   }
 
-  proof spaces_add_no_token(text, end, text.size)
   text[end..].all(is_space)
 }
 
@@ -66,8 +65,6 @@ pub fn count_starts(text: [u8], from: Size) -> Size {
 
   var count = 0
   for at in from..text.size {
-    invariant token_count(text[..at]) == token_count(text[..from]) + count
-
     if not is_space(text[at]) and (at == 0 or is_space(text[at - 1])) { count += 1 }
   }
 

@@ -75,6 +75,7 @@ This writes outputs at and just past an answer's limits into a new or empty fold
 - A submission that lost an output counts as rejected before, so it's never shown as losing its verdict, even if another of its outputs is `nan`.
 - With lines in any order, `check` guesses which line was meant, so it may name a token that's right.
 - A very long decimal in an answer can be slow, as the last section says.
+- Only surplus tokens stop the reading of an output. One that's huge with white space or with very long tokens is held whole, at twice its size or more.
 
 ## What's proved
 
@@ -99,7 +100,7 @@ These hold for every run that finishes. That it finishes, without running out of
 **Rejudging**
 
 - Each submission that's found has one trial for each test of its problem, and so at least one. Listing the folders and their saved outputs, the files' paths, and reading rules.txt are only tested.
-- No two members in the results have UTF-8 names that are the same in NFC. That other names aren't refused is only tested.
+- No two members in the results have UTF-8 names that are the same in NFC. Telling which names are UTF-8, and that other names aren't refused, are only tested.
 - A trial's outcome is the new verdict and the C module's on that test's answer and output, under that problem's rules, and judging a later test doesn't change it. Copying the finished trials into the results is only tested.
 - A submission is accepted exactly when all its trials pass, and a test with no saved output doesn't pass.
 - The list of changed verdicts has one entry for each submission whose verdict changes, and no other. That submission's causes are the tests that changed, and there's always one.
@@ -117,7 +118,7 @@ These hold for every run that finishes. That it finishes, without running out of
 
 **Files**
 
-- No output gets a new verdict against an answer that starts with a byte-order mark, and no sample is made from one. That the command then stops with an error is only tested.
+- No output gets a new verdict against an answer that starts with a byte-order mark, and no sample is made from one. Recognizing the three marks, and that the command then stops with an error, are only tested.
 - The only things done to files are reading, making and locking a folder, and adding files under names that are free. Reading a contest only reads.
 
 ## What's checked on every run

@@ -36,7 +36,7 @@ pub fn read_output(path: Path?, answer: Document) -> Document {
         if io.holds(input.name, contents) {
           result.bytes == contents
             or (result.bytes.is_prefix_of(contents)
-              and any_order.is_runaway(result.token_count(), answer)
+              and result.token_count() > answer.token_count() + 1_000_000
               and legacy.token_count(contents) >= result.token_count())
         }
       }

@@ -42,13 +42,13 @@ spec fn is_same_attempt(a: Submission, b: Submission) -> Bool {
 spec fn tests_tried(entry: Submission) -> [Text] { entry.trials.map(trial => trial.test_name) }
 
 // A Mac spells 민수 in five characters (NFD), and Windows in two (NFC).
-spec fn is_same_person(a: Str, b: Str) -> Bool {
+spec fn is_same_name(a: Str, b: Str) -> Bool {
   is_utf8(a) and is_utf8(b) and unicode.nfc(a) == unicode.nfc(b)
 }
 
-spec fn are_different_people(names: [Text]) -> Bool {
+spec fn are_different_names(names: [Text]) -> Bool {
   every at, name in names {
-    every earlier in names[..at] { not is_same_person(earlier, name) }
+    every earlier in names[..at] { not is_same_name(earlier, name) }
   }
 }
 
@@ -71,8 +71,11 @@ pub fn rejudge(folder: Path) -> Results {
     every judge_problem(_, problem, at, _) returned _ { result.problems.get(at) == some(problem) }
   }
 
-  // Nobody is listed as two members.
-  claim if succeeds { are_different_people(result.members) }
+  // Nobody is listed as two members, and no problem as two problems.
+  claim if succeeds { are_different_names(result.members) }
+  claim if succeeds {
+    are_different_names(result.problems.map(problem => problem.name))
+  }
 
   // Each submission that's found is in the results.
   claim if succeeds {
@@ -83,9 +86,9 @@ pub fn rejudge(folder: Path) -> Results {
     }
   }
 
-  problems =
-    folders_in("{folder}/problems").map(name => read_problem("{folder}/problems/{name}", name))
-  members = members_in("{folder}/submissions")
+  problems = distinct_folders_in("{folder}/problems", "problem")
+    .map(name => read_problem("{folder}/problems/{name}", name))
+  members = distinct_folders_in("{folder}/submissions", "member")
   var queue = List<Pending>()
   for member in members {
     invariant every find_submissions returned found {
@@ -214,24 +217,25 @@ fn read_problem(folder: Path, name: Str) -> Problem {
   Problem { name, rules: problem_rules, tests }
 }
 
-fn members_in(folder: Path) -> List<Text> {
-  claim if succeeds { are_different_people(result) }
+// The noun says what each folder stands for.
+fn distinct_folders_in(folder: Path, noun: Str) -> List<Text> {
+  claim if succeeds { are_different_names(result) }
 
-  members = folders_in(folder)
+  spellings = folders_in(folder)
   var seen = Set<Text>()
-  for at, member in members {
-    invariant every done in members[..at] { not is_utf8(done) or seen.has(unicode.nfc(done)) }
+  for at, spelling in spellings {
+    invariant every done in spellings[..at] { not is_utf8(done) or seen.has(unicode.nfc(done)) }
 
-    if not is_utf8(member) { continue }
-    name = unicode.nfc(member)
+    if not is_utf8(spelling) { continue }
+    name = unicode.nfc(spelling)
     if seen.has(name) {
-      fail misplaced("{folder}/{name}", "this member's name is spelled in two ways")
+      fail misplaced("{folder}/{name}", "this {noun}'s name is spelled in two ways")
     }
 
     seen.add(name)
   }
 
-  members
+  spellings
 }
 
 fn find_submissions(member_folder: Path, member: Str, problems: [Problem]) -> List<Pending> {

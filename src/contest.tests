@@ -189,3 +189,18 @@ test "two members are refused exactly if they're spellings of one name" {
 
   expect refusal_with("submissions/{second.folder}/A/1/2.out") == expected
 }
+
+test "two problems are refused exactly if they're spellings of one name" {
+  first = each(Spelling.all)
+  second = each(Spelling.all)
+  for spelling in [first, second] { Fs.files["c/problems/{spelling.folder}/1.ans"] = [] }
+
+  Fs.files["c/problems/{first.folder}/rules.txt"] = []
+  expected = if first != second and first.in_nfc is some(name) and second.in_nfc == name {
+    "c/problems/{name}: this problem's name is spelled in two ways"
+  } else {
+    "nothing"
+  }
+
+  expect refusal_with("problems/{second.folder}/rules.txt") == expected
+}

@@ -21,6 +21,7 @@ spec fn Comparison.lines_match(self, expected: Line, got: Line) -> Bool {
       token.is_match(
         @answer.token(expected.first + column),
         @output.token(got.first + column),
+        :auto,
         @tolerance,
       )
     }
@@ -196,6 +197,7 @@ fn Comparison.pair_group(
     ranked = ranking.rank(
       wanted.map(index => @answer.token(expected[index].first + column)),
       offered.map(index => @output.token(got[index].first + column)),
+      :auto,
       @tolerance,
     )
 
@@ -259,7 +261,8 @@ fn Comparison.blame(self, expected: Line, leftovers: [Line]) -> Difference {
   claim judge.is_real(result, @answer, @output, @tolerance)
 
   // The expected line is read just once, since it may be long and the leftovers many.
-  values = List.filled_by(expected.size, column => Value.of(@answer.token(expected.first + column)))
+  values =
+    List.filled_by(expected.size, column => Value.of(@answer.token(expected.first + column), :auto))
   closest =
     leftovers.min_by(got => @wrong_token_count(values, got)) else return :missing(expected.first)
   @line_difference(expected, closest) else panic("two lines that match were both left unpaired")
@@ -268,7 +271,7 @@ fn Comparison.blame(self, expected: Line, leftovers: [Line]) -> Difference {
 fn Comparison.wrong_token_count(self, expected: [Value], got: Line) -> Int {
   var count = (expected.size - got.size).abs()
   for column in 0..min(expected.size, got.size) {
-    value = Value.of(@output.token(got.first + column))
+    value = Value.of(@output.token(got.first + column), :auto)
     if expected[column].mismatch(value, @tolerance) is not none { count += 1 }
   }
 
@@ -291,5 +294,9 @@ fn Comparison.line_difference(self, expected: Line, got: Line) -> Difference? {
 }
 
 fn Comparison.token_difference(self, expected: Size, got: Size) -> Difference? {
-  :wrong(expected, got, try token.mismatch(@answer.token(expected), @output.token(got), @tolerance))
+  :wrong(
+    expected,
+    got,
+    try token.mismatch(@answer.token(expected), @output.token(got), :auto, @tolerance),
+  )
 }

@@ -163,7 +163,7 @@ pub fn samples(answer: Document, tolerance: Tolerance) -> List<Sample> {
       last < at and number.parse(answer.token(last)) is not none
     }
 
-    match Value.of(answer.token(at)) {
+    match Value.of(answer.token(at), :auto) {
       :word(_) => continue
       :integer(value) => integers.push((at, value))
       :decimal(value) => decimals.push((at, value))

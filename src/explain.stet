@@ -17,7 +17,7 @@ pub fn difference(answer: Document, output: Document, cause: Difference) -> Text
 // Explains why the old module rejected the token at `at`, in an output that's now accepted. Such an
 // output has as many tokens as the answer, so both have that one.
 pub fn old_rejection(answer: Document, output: Document, at: Size, tolerance: Tolerance) -> Text {
-  reason = if tokens.mismatch(answer.token(at), output.token(at), tolerance) is none {
+  reason = if tokens.mismatch(answer.token(at), output.token(at), :auto, tolerance) is none {
     "within the tolerance, but not as floats"
   } else {
     "the lines are in another order"
@@ -36,7 +36,7 @@ pub fn new_rejection(
 ) -> Text {
   // The token that was found is preferred, since an earlier one may be on a line that's only moved.
   if found is :wrong(_, at, _)
-      and tokens.mismatch(answer.token(at), output.token(at), tolerance) is some(reason) {
+      and tokens.mismatch(answer.token(at), output.token(at), :auto, tolerance) is some(reason) {
     return difference(answer, output, :wrong(at, at, reason))
   }
 

@@ -21,7 +21,7 @@ pub spec fn is_real(
   match difference {
     :wrong(i, j, reason) => i < answer.token_count()
       and j < output.token_count()
-      and token.mismatch(answer.token(i), output.token(j), tolerance) == some(reason)
+      and token.mismatch(answer.token(i), output.token(j), :auto, tolerance) == some(reason)
     :missing(i) => i < answer.token_count()
     :extra(j) => j < output.token_count()
   }
@@ -29,7 +29,7 @@ pub spec fn is_real(
 
 pub spec fn match_in_order(answer: Document, output: Document, tolerance: Tolerance) -> Bool {
   answer.token_count() == output.token_count() and every i in 0..answer.token_count() {
-    token.is_match(answer.token(i), output.token(i), tolerance)
+    token.is_match(answer.token(i), output.token(i), :auto, tolerance)
   }
 }
 
@@ -52,14 +52,14 @@ pub fn in_order(answer: Document, output: Document, tolerance: Tolerance) -> Dif
   claim match result {
     none => true
     some(:wrong(i, j, reason)) =>
-      i == j and token.mismatch(answer.token(i), output.token(j), tolerance) == some(reason)
+      i == j and token.mismatch(answer.token(i), output.token(j), :auto, tolerance) == some(reason)
     some(:missing(i)) => i == output.token_count() and i < answer.token_count()
     some(:extra(i)) => i == answer.token_count() and i < output.token_count()
   }
 
   shared = min(answer.token_count(), output.token_count())
   for i in 0..shared {
-    if token.mismatch(answer.token(i), output.token(i), tolerance) is some(reason) {
+    if token.mismatch(answer.token(i), output.token(i), :auto, tolerance) is some(reason) {
       return :wrong(i, i, reason)
     }
   }

@@ -6,7 +6,7 @@ part proofs/ranking
 import ./distance
 import ./pool { Range }
 import ./scale
-import ./token { Value }
+import ./token { Kind, Value }
 import ./tolerance { Tolerance }
 
 pub data Ranking { ranges: List<Range>, ranks: List<Int> }
@@ -14,12 +14,12 @@ pub data Ranking { ranges: List<Range>, ranks: List<Int> }
 // One token may be compared with all the others, so a longer one than this is worth shortening.
 const long_token_bytes = 100
 
-pub fn rank(expected: [[u8]], outputs: [[u8]], tolerance: Tolerance) -> Ranking {
+pub fn rank(expected: [[u8]], outputs: [[u8]], kind: Kind, tolerance: Tolerance) -> Ranking {
   // An output's token matches an expected one exactly if its rank is in that one's range.
   claim result.ranges.size == expected.size and result.ranks.size == outputs.size
   claim every i, range in result.ranges {
     every j, rank in result.ranks {
-      range.has(rank) == token.is_match(expected[i], outputs[j], tolerance)
+      range.has(rank) == token.is_match(expected[i], outputs[j], kind, tolerance)
     }
   }
 
@@ -29,7 +29,7 @@ pub fn rank(expected: [[u8]], outputs: [[u8]], tolerance: Tolerance) -> Ranking 
   output_ids = ids_of(edit ids, outputs)
 
   spellings = ids.keys()
-  var values = spellings.map(bytes => Value.of(bytes))
+  var values = spellings.map(bytes => Value.of(bytes, kind))
   if spellings.any(bytes => bytes.size > long_token_bytes) {
     scale.shorten(edit values, expected_count, tolerance)
   }

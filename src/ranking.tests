@@ -27,7 +27,7 @@ const limits: List<Text> = ["0", "0.01", "0.5", "1", "3"]
 
 fn draw(edit rng: random.Rng, choices: [Text]) -> Text { choices[rng.below(choices.size)] }
 
-test "a rank is in a range exactly if the tokens match" (seed: Int) {
+test "a rank is in a range exactly if the tokens match" (seed: Int, kind: Kind) {
   var rng = random.new(seed)
   allowed = Tolerance {
     absolute: try Limit.read(draw(edit rng, limits)),
@@ -38,11 +38,11 @@ test "a rank is in a range exactly if the tokens match" (seed: Int) {
   var outputs = List.filled_by(1 + rng.below(20), _ => draw(edit rng, samples))
   for _ in 0..rng.below(4) { outputs.push(draw(edit rng, long_samples())) }
 
-  ranking = rank(expected.map(text => text.bytes), outputs.map(text => text.bytes), allowed)
+  ranking = rank(expected.map(text => text.bytes), outputs.map(text => text.bytes), kind, allowed)
   for i, range in ranking.ranges {
     for j, output in outputs {
       expect (range.low <= ranking.ranks[j] <= range.high)
-        == (token.mismatch(expected[i], output, allowed) is none)
+        == (token.mismatch(expected[i], output, kind, allowed) is none)
     }
   }
 }

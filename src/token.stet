@@ -4,22 +4,38 @@ import ./distance
 import ./number { Number }
 import ./tolerance { Tolerance }
 
-// An integer is written with digits alone, and a decimal has a point or an exponent.
+// What a problem says that a place in its answer holds. Under `auto` the spelling decides: an
+// integer is written with digits alone, and a decimal has a point or an exponent.
+pub type Kind = real | integer | text | auto
+
+// Whether the token is a number that has to match in value.
+pub spec fn Kind.makes_integer(self, token: [u8]) -> Bool {
+  number.is_number(token) and (self is :integer or (self is :auto and number.is_integer(token)))
+}
+
+// Whether the token is a number that gets the tolerances.
+pub spec fn Kind.makes_decimal(self, token: [u8]) -> Bool {
+  number.is_number(token) and (self is :real or (self is :auto and not number.is_integer(token)))
+}
+
 pub type Value = word([u8]) | integer(Number) | decimal(Number)
 
-pub spec fn Value.is_of(self, token: [u8]) -> Bool {
+pub spec fn Value.is_of(self, token: [u8], kind: Kind) -> Bool {
   match self {
-    :word(word) => word == token and number.parse(token) is none
-    :integer(integer) => number.is_integer(token) and number.parse(token) == some(integer)
-    :decimal(decimal) => not number.is_integer(token) and number.parse(token) == some(decimal)
+    :word(word) => word == token and (kind is :text or number.parse(token) is none)
+    :integer(integer) => kind.makes_integer(token) and number.parse(token) == some(integer)
+    :decimal(decimal) => kind.makes_decimal(token) and number.parse(token) == some(decimal)
   }
 }
 
-pub fn Value.of(token: [u8]) -> Value {
-  claim result.is_of(token)
+// An output's token is read by the kind of the answer's token that it's compared with.
+pub fn Value.of(token: [u8], kind: Kind) -> Value {
+  claim result.is_of(token, kind)
 
+  if kind is :text { return :word(token) }
   value = number.parse(token) else return :word(token)
-  if number.is_written_as_integer(token) { :integer(value) } else { :decimal(value) }
+  is_integer = kind is :integer or (kind is :auto and number.is_written_as_integer(token))
+  if is_integer { :integer(value) } else { :decimal(value) }
 }
 
 pub table Mismatch  | message: Str {
@@ -59,14 +75,15 @@ pub fn Value.mismatch(self, output: Value, tolerance: Tolerance) -> Mismatch? {
 }
 
 // The whole rule for one token. The claims about lines and outputs are stated with it.
-pub spec fn is_match(expected: [u8], output: [u8], tolerance: Tolerance) -> Bool {
+pub spec fn is_match(expected: [u8], output: [u8], kind: Kind, tolerance: Tolerance) -> Bool {
   opaque
 
   claim if result { number.is_number(output) or output == expected }
 
+  if kind is :text { return expected == output }
   want = number.parse(expected) else return expected == output
   got = number.parse(output) else return false
-  if number.is_integer(expected) {
+  if kind.makes_integer(expected) {
     distance.order(want, got) == 0
   } else {
     tolerance.covers(want, got)
@@ -74,11 +91,11 @@ pub spec fn is_match(expected: [u8], output: [u8], tolerance: Tolerance) -> Bool
 }
 
 // Returns why the output's token doesn't match, or none if it does.
-pub fn mismatch(expected: [u8], output: [u8], tolerance: Tolerance) -> Mismatch? {
-  claim (result is none) == is_match(expected, output, tolerance)
+pub fn mismatch(expected: [u8], output: [u8], kind: Kind, tolerance: Tolerance) -> Mismatch? {
+  claim (result is none) == is_match(expected, output, kind, tolerance)
 
   // A decimal answer is matched up to and at the tolerance, and never beyond it.
-  claim if not number.is_integer(expected)
+  claim if kind.makes_decimal(expected)
       and number.parse(expected) is some(want)
       and number.parse(output) is some(got)
       and tolerance.allows(want, got) returns is_allowed {
@@ -86,16 +103,21 @@ pub fn mismatch(expected: [u8], output: [u8], tolerance: Tolerance) -> Mismatch?
   }
 
   // Integers match in value at any length, whatever the tolerance.
-  claim if number.is_integer(expected) and number.is_integer(output) {
+  claim if kind is :integer | :auto and number.is_integer(expected) and number.is_integer(output) {
     (result is none) == (number.integer_value(expected) == number.integer_value(output))
   }
 
-  // The same goes for an integer answer whose output has a point or an exponent.
-  claim if number.is_integer(expected)
+  // The same goes for an integer whose answer or output has a point or an exponent.
+  claim if kind.makes_integer(expected)
       and number.parse(expected) is some(want)
       and number.parse(output) is some(got)
       and distance.compare(want, got) returns order {
     (result is none) == (order == 0)
+  }
+
+  // Text is matched by its bytes, whatever number they may spell.
+  claim if kind is :text {
+    result == if expected == output { none } else { some(:different_word) }
   }
 
   // What isn't a finite number never matches a numeric answer, and a word matches only itself.
@@ -104,16 +126,18 @@ pub fn mismatch(expected: [u8], output: [u8], tolerance: Tolerance) -> Mismatch?
   }
 
   // That includes a malformed number, such as 1.2.3, -, e5 or 1e+.
-  claim if number.is_number(expected) and not number.is_number(output) { result == :not_a_number }
+  claim if kind is not :text and number.is_number(expected) and not number.is_number(output) {
+    result == :not_a_number
+  }
 
   // Nobody passes by printing "nan" or "inf", in any spelling.
   claim if number.parse(expected) is not none and (output.has('n') or output.has('N')) {
-    result == :not_a_number
+    result == if kind is :text { Mismatch.different_word } else { Mismatch.not_a_number }
   }
 
   // Most tokens are the same as the answer's, and then needn't be read as numbers.
   if expected == output { return none }
-  Value.of(expected).mismatch(Value.of(output), tolerance)
+  Value.of(expected, kind).mismatch(Value.of(output, kind), tolerance)
 }
 
 pub proof fn values_match_as_tokens(
@@ -121,8 +145,9 @@ pub proof fn values_match_as_tokens(
   want: Value,
   output: [u8],
   got: Value,
+  kind: Kind,
   tolerance: Tolerance,
 ) {
-  require want.is_of(expected), got.is_of(output)
-  claim want.accepts(got, tolerance) == is_match(expected, output, tolerance)
+  require want.is_of(expected, kind), got.is_of(output, kind)
+  claim want.accepts(got, tolerance) == is_match(expected, output, kind, tolerance)
 }

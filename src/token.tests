@@ -1,12 +1,18 @@
 import ./tolerance { Limit }
 
-fn judge(expected: Str, output: Str, absolute: Str = "0", relative: Str = "0") -> Mismatch? {
+fn judge(
+  expected: Str,
+  output: Str,
+  absolute: Str = "0",
+  relative: Str = "0",
+  kind: Kind = :auto,
+) -> Mismatch? {
   limits = Tolerance {
     absolute: Limit.read(absolute) else panic("a test's tolerance is misspelled"),
     relative: Limit.read(relative) else panic("a test's tolerance is misspelled"),
   }
 
-  mismatch(expected, output, limits)
+  mismatch(expected, output, kind, limits)
 }
 
 const hair = "000000000000000000000000000000000000001"
@@ -49,6 +55,31 @@ test "what isn't a finite number never matches a number" {
 test "a word matches only itself" {
   expect judge("예", "예") is none and judge("nan", "nan") is none
   expect judge(each("YES", "nan"), each("yes", "NaN", "1")) == :different_word
+}
+
+test "under real, a number of any spelling gets the tolerances" {
+  answer = each("29", "29.0", "2.9e1")
+  expect judge(answer, each("29.1", "28.9", "029"), absolute: "0.1", kind: :real) is none
+  expect judge(answer, "58", relative: "1", kind: :real) is none
+  expect judge(answer, "29.1{hair}", absolute: "0.1", kind: :real) == :too_far
+}
+
+test "under integer, a number of any spelling gets none" {
+  answer = each("1000", "1000.0", "1e3")
+  expect judge(answer, each("1000", "+1e3", "1000.00"), kind: :integer) is none
+  expect judge(answer, each("1001", "1000.{hair}"), "1", "1", :integer) == :different_integer
+}
+
+test "under text, only the same bytes match" {
+  expect judge("0101", "0101", kind: :text) is none
+  expect judge("0101", each("101", "0101.0", "nan"), "1", "1", :text) == :different_word
+}
+
+test "under real or integer, words and numbers still never match each other" {
+  kind = each(Kind.real, Kind.integer)
+  expect judge("IMPOSSIBLE", "IMPOSSIBLE", kind: kind) is none
+  expect judge("IMPOSSIBLE", each("impossible", "0"), kind: kind) == :different_word
+  expect judge("0", each("IMPOSSIBLE", "nan"), kind: kind) == :not_a_number
 }
 
 test "a tolerance can't be negative, or anything but a number" {

@@ -4,13 +4,27 @@ part proofs/any_order
 
 import ./document { Document, Line }
 import ./judge { Difference }
+import ./layout { Layout }
 import ./pairing { Shortage }
 import ./pool { Range }
 import ./ranking
-import ./token { Value }
+import ./token { Kind, Value }
 import ./tolerance { Tolerance }
 
-type Comparison { answer: read Document, output: read Document, tolerance: read Tolerance }
+type Comparison {
+  answer: read Document,
+  output: read Document,
+  layout: read Layout,
+  kinds: [Kind],
+  tolerance: read Tolerance,
+}
+  claim @kinds.size == @answer.token_count()
+
+// The line is one of the answer's, and its tokens have the kinds that the layout gives its columns.
+spec fn Comparison.is_in_columns(self, line: Line) -> Bool {
+  line.end() <= @answer.token_count()
+    and every column in 0..line.size { @kinds[line.first + column] == @layout.column_kind(column) }
+}
 
 // Two lines have as many tokens, and each matches the one in its column.
 spec fn Comparison.lines_match(self, expected: Line, got: Line) -> Bool {
@@ -21,7 +35,7 @@ spec fn Comparison.lines_match(self, expected: Line, got: Line) -> Bool {
       token.is_match(
         @answer.token(expected.first + column),
         @output.token(got.first + column),
-        :auto,
+        @kinds[expected.first + column],
         @tolerance,
       )
     }
@@ -50,8 +64,16 @@ spec fn Comparison.can_pair(self, expected: [Line], got: [Line]) -> Bool {
 }
 
 // The lines of the two files can be paired off, so that each pair matches.
-pub spec fn can_be_paired(answer: Document, output: Document, tolerance: Tolerance) -> Bool {
-  Comparison { answer, output, tolerance }.can_pair(answer.lines(), output.lines())
+pub spec fn can_be_paired(
+  answer: Document,
+  output: Document,
+  layout: Layout,
+  tolerance: Tolerance,
+) -> Bool {
+  Comparison { answer, output, layout, kinds: layout.kinds(answer), tolerance }.can_pair(
+    answer.lines(),
+    output.lines(),
+  )
 }
 
 // An output with more surplus tokens than this isn't worth pairing, just to choose a token to
@@ -64,13 +86,21 @@ pub fn is_runaway(token_count: Size, answer: Document) -> Bool {
 
 // Returns none if each line of the answer can have a matching line of the output to itself, with
 // none left over.
-pub fn compare(answer: Document, output: Document, tolerance: Tolerance) -> Difference? {
-  claim (result is none) == can_be_paired(answer, output, tolerance)
+pub fn compare(
+  answer: Document,
+  output: Document,
+  layout: Layout,
+  tolerance: Tolerance,
+) -> Difference? {
+  claim (result is none) == can_be_paired(answer, output, layout, tolerance)
   claim if result is none { answer.token_count() == output.token_count() }
   claim if result is none { judge.has_no_stray_word(answer, output) }
-  claim if result is some(difference) { judge.is_real(difference, answer, output, tolerance) }
+  claim if result is some(difference) {
+    judge.is_real(difference, answer, output, layout.kinds(answer), tolerance)
+  }
 
-  comparison = Comparison { answer, output, tolerance }
+  kinds = layout.kinds(answer)
+  comparison = Comparison { answer, output, layout, kinds, tolerance }
   if is_runaway(output.token_count(), answer) {
     proof comparison.surplus_cannot_pair(answer.lines(), output.lines())
     return :extra(answer.token_count())
@@ -137,7 +167,7 @@ fn Comparison.checked_leftovers(
 
 // Returns the index in `got` of each expected line's partner, for as many as can have one.
 fn Comparison.pair_lines(self, expected: [Line], got: [Line]) -> List<Size?> {
-  proved require document.tile(expected, @answer.token_count())
+  proved require every line in expected { @is_in_columns(line) }
   proved require document.tile(got, @output.token_count())
   claim result.size == expected.size
   claim if result.has(none) { not @can_pair(expected, got) }
@@ -176,7 +206,7 @@ fn Comparison.pair_group(
   size: Size,
 ) -> List<Size?> {
   proved require is_group(wanted, expected, size), is_group(offered, got, size)
-  proved require document.tile(expected, @answer.token_count())
+  proved require every line in expected { @is_in_columns(line) }
   proved require document.tile(got, @output.token_count())
   claim result.size == wanted.size
   claim if result.has(none) { not @can_pair(expected, got) }
@@ -197,7 +227,7 @@ fn Comparison.pair_group(
     ranked = ranking.rank(
       wanted.map(index => @answer.token(expected[index].first + column)),
       offered.map(index => @output.token(got[index].first + column)),
-      :auto,
+      @layout.column_kind(column),
       @tolerance,
     )
 
@@ -258,11 +288,13 @@ fn indexes_by_size(lines: [Line]) -> Map<Size, List<Size>> {
 fn Comparison.blame(self, expected: Line, leftovers: [Line]) -> Difference {
   proved require expected.size > 0, expected.end() <= @answer.token_count()
   proved require every line in leftovers { line.end() <= @output.token_count() }
-  claim judge.is_real(result, @answer, @output, @tolerance)
+  claim judge.is_real(result, @answer, @output, @kinds, @tolerance)
 
   // The expected line is read just once, since it may be long and the leftovers many.
-  values =
-    List.filled_by(expected.size, column => Value.of(@answer.token(expected.first + column), :auto))
+  values = List.filled_by(
+    expected.size,
+    column => Value.of(@answer.token(expected.first + column), @layout.column_kind(column)),
+  )
   closest =
     leftovers.min_by(got => @wrong_token_count(values, got)) else return :missing(expected.first)
   @line_difference(expected, closest) else panic("two lines that match were both left unpaired")
@@ -271,7 +303,7 @@ fn Comparison.blame(self, expected: Line, leftovers: [Line]) -> Difference {
 fn Comparison.wrong_token_count(self, expected: [Value], got: Line) -> Int {
   var count = (expected.size - got.size).abs()
   for column in 0..min(expected.size, got.size) {
-    value = Value.of(@output.token(got.first + column), :auto)
+    value = Value.of(@output.token(got.first + column), @layout.column_kind(column))
     if expected[column].mismatch(value, @tolerance) is not none { count += 1 }
   }
 
@@ -281,7 +313,9 @@ fn Comparison.wrong_token_count(self, expected: [Value], got: Line) -> Int {
 fn Comparison.line_difference(self, expected: Line, got: Line) -> Difference? {
   proved require expected.end() <= @answer.token_count(), got.end() <= @output.token_count()
   claim (result is none) == @lines_match(expected, got)
-  claim if result is some(difference) { judge.is_real(difference, @answer, @output, @tolerance) }
+  claim if result is some(difference) {
+    judge.is_real(difference, @answer, @output, @kinds, @tolerance)
+  }
 
   for column in 0..min(expected.size, got.size) {
     difference = @token_difference(expected.first + column, got.first + column)
@@ -297,6 +331,6 @@ fn Comparison.token_difference(self, expected: Size, got: Size) -> Difference? {
   :wrong(
     expected,
     got,
-    try token.mismatch(@answer.token(expected), @output.token(got), :auto, @tolerance),
+    try token.mismatch(@answer.token(expected), @output.token(got), @kinds[expected], @tolerance),
   )
 }

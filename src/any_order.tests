@@ -1,9 +1,10 @@
 import random
+import ./layout { Columns }
 import ./tolerance { Limit }
 
-fn unordered(answer: Str, output: Str) -> Difference? {
+fn unordered(answer: Str, output: Str, layout: Layout = Layout {}) -> Difference? {
   tenth = Tolerance { absolute: Limit.read("0.1") else panic("0.1 is a limit") }
-  compare(Document(copy answer.bytes), Document(copy output.bytes), tenth)
+  compare(Document(copy answer.bytes), Document(copy output.bytes), layout, tenth)
 }
 
 test "lines may move, and blank ones don't count" {
@@ -31,6 +32,15 @@ test "right lines pass where sorting them, or taking the first that fits, would 
 
 test "the blame falls on the leftover line that's most alike" {
   expect unordered("a 1 1.0\nb 2 2.0", "b 2 nan\na 1 1.2") == :wrong(2, 5, :too_far)
+}
+
+fn columns(names: Str) -> Layout { Layout { columns: Columns.read(names) } }
+
+test "each column is paired and blamed by its own kind" {
+  expect unordered("01 5\n1 7", "1 6.9\n01 5.1", columns("text,real")) is none
+  expect unordered("1.0\n2.0", "2\n1.1", columns("integer")) == :wrong(0, 1, :different_integer)
+  expect unordered("01 02 5\n3 4 6", "1 2 5\n01 02 7", columns("text,text,real"))
+    == :wrong(2, 5, :too_far)
 }
 
 // The model knows each token as hundredths, and tries every order of the lines.

@@ -1,4 +1,3 @@
-import ./judge
 import ./rules
 
 fn made(answer: Str, rule_lines: Str) -> List<Text> {
@@ -34,10 +33,9 @@ test "samples at a limit pass, and all that are past one fail" (
   relative: (u8, i8),
 ) {
   answer = Document(copy "{decimal.0}e{decimal.1} {integer}".bytes)
-  allowed =
-    rules.parse("absolute {absolute.0}e{absolute.1}\nrelative {relative.0}e{relative.1}").tolerance
-  passing = samples(answer, allowed)
-    .filter(sample => judge.in_order(answer, Document(sample.output(answer)), allowed) is none)
+  allowed = rules.parse("absolute {absolute.0}e{absolute.1}\nrelative {relative.0}e{relative.1}")
+  passing = samples(answer, allowed.tolerance)
+    .filter(sample => allowed.new_verdict(answer, Document(sample.output(answer))) is none)
   expect passing.map(sample => sample.name())
     == ["at-upper-limit", "at-lower-limit", "integers-with-point"]
 }

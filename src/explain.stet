@@ -3,6 +3,7 @@
 import unicode
 import ./document { Document }
 import ./judge { Difference }
+import ./layout { Layout }
 import ./token as tokens
 import ./tolerance { Tolerance }
 
@@ -16,8 +17,15 @@ pub fn difference(answer: Document, output: Document, cause: Difference) -> Text
 
 // Explains why the old module rejected the token at `at`, in an output that's now accepted. Such an
 // output has as many tokens as the answer, so both have that one.
-pub fn old_rejection(answer: Document, output: Document, at: Size, tolerance: Tolerance) -> Text {
-  reason = if tokens.mismatch(answer.token(at), output.token(at), :auto, tolerance) is none {
+pub fn old_rejection(
+  answer: Document,
+  output: Document,
+  at: Size,
+  layout: Layout,
+  tolerance: Tolerance,
+) -> Text {
+  kind = layout.kinds(answer)[at]
+  reason = if tokens.mismatch(answer.token(at), output.token(at), kind, tolerance) is none {
     "within the tolerance, but not as floats"
   } else {
     "the lines are in another order"
@@ -32,15 +40,20 @@ pub fn new_rejection(
   answer: Document,
   output: Document,
   found: Difference,
+  layout: Layout,
   tolerance: Tolerance,
 ) -> Text {
+  kinds = layout.kinds(answer)
+
   // The token that was found is preferred, since an earlier one may be on a line that's only moved.
   if found is :wrong(_, at, _)
-      and tokens.mismatch(answer.token(at), output.token(at), :auto, tolerance) is some(reason) {
+      and tokens.mismatch(answer.token(at), output.token(at), kinds[at], tolerance)
+        is some(reason) {
     return difference(answer, output, :wrong(at, at, reason))
   }
 
-  first = judge.in_order(answer, output, tolerance) else panic("what passes in order is accepted")
+  first =
+    judge.in_order(answer, output, kinds, tolerance) else panic("what passes in order is accepted")
   difference(answer, output, first)
 }
 

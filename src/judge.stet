@@ -1,8 +1,8 @@
-// The new verdict on a whole output.
+// The new verdict on a whole output. `kinds` has the kind of each of the answer's tokens.
 
 import ./document { Document }
 import ./number
-import ./token { Mismatch }
+import ./token { Kind, Mismatch }
 import ./tolerance { Tolerance }
 
 // Why an output is rejected. The numbers are indexes of tokens.
@@ -16,21 +16,30 @@ pub spec fn is_real(
   difference: Difference,
   answer: Document,
   output: Document,
+  kinds: [Kind],
   tolerance: Tolerance,
 ) -> Bool {
   match difference {
     :wrong(i, j, reason) => i < answer.token_count()
+      and i < kinds.size
       and j < output.token_count()
-      and token.mismatch(answer.token(i), output.token(j), :auto, tolerance) == some(reason)
+      and token.mismatch(answer.token(i), output.token(j), kinds[i], tolerance) == some(reason)
     :missing(i) => i < answer.token_count()
     :extra(j) => j < output.token_count()
   }
 }
 
-pub spec fn match_in_order(answer: Document, output: Document, tolerance: Tolerance) -> Bool {
-  answer.token_count() == output.token_count() and every i in 0..answer.token_count() {
-    token.is_match(answer.token(i), output.token(i), :auto, tolerance)
-  }
+pub spec fn match_in_order(
+  answer: Document,
+  output: Document,
+  kinds: [Kind],
+  tolerance: Tolerance,
+) -> Bool {
+  answer.token_count() == output.token_count()
+    and kinds.size == answer.token_count()
+    and every i in 0..answer.token_count() {
+      token.is_match(answer.token(i), output.token(i), kinds[i], tolerance)
+    }
 }
 
 // Each token of the output is a finite number, or else a word that the answer has too.
@@ -42,24 +51,31 @@ pub spec fn has_no_stray_word(answer: Document, output: Document) -> Bool {
 }
 
 // Compares token by token, wherever the lines break. Returns none if the output is accepted.
-pub fn in_order(answer: Document, output: Document, tolerance: Tolerance) -> Difference? {
+pub fn in_order(
+  answer: Document,
+  output: Document,
+  kinds: [Kind],
+  tolerance: Tolerance,
+) -> Difference? {
+  proved require kinds.size == answer.token_count()
+
   // An output is accepted exactly if it has a match for each token, and nothing more.
-  claim (result is none) == match_in_order(answer, output, tolerance)
+  claim (result is none) == match_in_order(answer, output, kinds, tolerance)
   claim if result is none { has_no_stray_word(answer, output) }
 
   // Each rejection has a real cause.
-  claim if result is some(difference) { is_real(difference, answer, output, tolerance) }
+  claim if result is some(difference) { is_real(difference, answer, output, kinds, tolerance) }
   claim match result {
     none => true
-    some(:wrong(i, j, reason)) =>
-      i == j and token.mismatch(answer.token(i), output.token(j), :auto, tolerance) == some(reason)
+    some(:wrong(i, j, reason)) => i == j
+      and token.mismatch(answer.token(i), output.token(j), kinds[i], tolerance) == some(reason)
     some(:missing(i)) => i == output.token_count() and i < answer.token_count()
     some(:extra(i)) => i == answer.token_count() and i < output.token_count()
   }
 
   shared = min(answer.token_count(), output.token_count())
   for i in 0..shared {
-    if token.mismatch(answer.token(i), output.token(i), :auto, tolerance) is some(reason) {
+    if token.mismatch(answer.token(i), output.token(i), kinds[i], tolerance) is some(reason) {
       return :wrong(i, i, reason)
     }
   }

@@ -1,3 +1,4 @@
+import ./layout { Layout }
 import ./tolerance { Limit }
 
 fn tenth() -> Tolerance {
@@ -5,7 +6,8 @@ fn tenth() -> Tolerance {
 }
 
 fn ordered(answer: Str, output: Str) -> Difference? {
-  in_order(Document(copy answer.bytes), Document(copy output.bytes), tenth())
+  expected = Document(copy answer.bytes)
+  in_order(expected, Document(copy output.bytes), Layout {}.kinds(expected), tenth())
 }
 
 test "white space doesn't matter" {

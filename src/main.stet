@@ -8,6 +8,7 @@ import ./borderline
 import ./contest
 import ./explain
 import ./inputs
+import ./layout { Columns, Layout }
 import ./report
 import ./rules { Rules }
 import ./tolerance { Limit, Tolerance }
@@ -30,18 +31,29 @@ data RuleOptions {
   absolute: Limit?,  // how far a decimal may be from the answer, such as 1e-6
   relative: Limit?,  // the same, as a share of the answer. Meeting either is enough
   any_order: Bool,   // let the lines come in any order
+  // one list for all lines, such as text,real. A kind is real, integer, text or auto
+  columns: GivenOnce,
 }
+
+// An option that isn't a list would quietly take its last value.
+type GivenOnce = List<Columns> where it.size <= 1, "this rule was already given"
 
 Command is cli.Cli
 
 RuleOptions is cli.Cli {
-  absolute as "-a --absolute NUMBER", relative as "-r --relative NUMBER"
+  absolute as "-a --absolute NUMBER",
+  relative as "-r --relative NUMBER",
+  columns as "--columns KINDS"
 }
 
 fn RuleOptions.rules(self) -> Rules {
   absolute = @absolute else Limit.zero()
   relative = @relative else Limit.zero()
-  Rules { tolerance: Tolerance { absolute, relative }, allows_any_order: @any_order }
+  Rules {
+    tolerance: Tolerance { absolute, relative },
+    allows_any_order: @any_order,
+    layout: Layout { columns: @columns.first() },
+  }
 }
 
 fn check(answer_file: Path, output_file: Path?, rules: Rules) -> u8 {

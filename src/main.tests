@@ -71,6 +71,41 @@ test "any order accepts what passes in order, wherever its lines break" with sce
   })
 }
 
+test "a token is judged by its place in the answer, wherever the output's lines break"
+    with scenarios {
+  with_tool(() => {
+    write_file("ans", "007 29 1e3\n012 0.5 IMPOSSIBLE\n")
+    expect run_command(
+      "check ans - --absolute 1e-6 --columns text,real,integer",
+      input: "007 29.000001\n1000 012 0.499999 IMPOSSIBLE\n",
+    ) == accepted
+
+    write_file("ans", "1 29 30\n")
+    expect run_command(
+      "check ans - --absolute 1e-6 --columns integer,real",
+      input: "1 29.000001 30.0000010000000000000001\n",
+    )
+      == rejected(
+        `line 1, token 3: got "30.0000010000000000000001", expected "30": beyond the tolerance`
+      )
+  })
+}
+
+test "an unknown or missing kind, or a second --columns, is refused" with scenarios {
+  command = each("check ans ans", "borderline ans made")
+  with_tool(() => {
+    write_file("ans", "1\n")
+    for kinds in ["float", "Real", "", ",", "text,", "text,,real"] {
+      expect run_command("{command} --columns={kinds}") == refused(
+        "--columns must be real, integer, text or auto, or several of them with commas between (see --help)"
+      )
+    }
+
+    expect run_command("{command} --columns real --columns real")
+      == refused("--columns: this rule was already given (see --help)")
+  })
+}
+
 test "a token that spells an escape isn't shown like the byte" with scenarios {
   with_tool(() => {
     write_file("answer", `\xb9`)

@@ -3,32 +3,41 @@
 import ./any_order
 import ./document { Document }
 import ./judge { Difference }
+import ./layout { Columns, Layout }
 import ./legacy { Legacy }
 import ./tolerance { Limit, Tolerance }
 
-pub data Rules { tolerance: Tolerance = Tolerance {}, allows_any_order: Bool = false }
+pub data Rules {
+  tolerance: Tolerance = Tolerance {},
+  allows_any_order: Bool = false,
+  layout: Layout = Layout {},
+}
 
 // Whether the output deserves to be accepted.
 pub spec fn Rules.are_met(self, answer: Document, output: Document) -> Bool {
-  judge.match_in_order(answer, output, @tolerance)
-    or (@allows_any_order and any_order.can_be_paired(answer, output, @tolerance))
+  judge.match_in_order(answer, output, @layout.kinds(answer), @tolerance)
+    or (@allows_any_order and any_order.can_be_paired(answer, output, @layout, @tolerance))
 }
 
 // The exact verdict, which is none if the output is accepted.
 pub fn Rules.new_verdict(self, answer: Document, output: Document) -> Difference? {
   claim (result is none) == @are_met(answer, output)
-  claim if result is some(difference) { judge.is_real(difference, answer, output, @tolerance) }
+  claim if result is some(difference) {
+    judge.is_real(difference, answer, output, @layout.kinds(answer), @tolerance)
+  }
 
   // Allowing any order only permits more.
-  claim if judge.match_in_order(answer, output, @tolerance) { result is none }
+  claim if judge.match_in_order(answer, output, @layout.kinds(answer), @tolerance) {
+    result is none
+  }
 
   // Whatever the rules, nobody passes with too few tokens, too many, or a NaN that wasn't expected.
   claim if result is none {
     answer.token_count() == output.token_count() and judge.has_no_stray_word(answer, output)
   }
 
-  in_order = judge.in_order(answer, output, @tolerance) else return none
-  if @allows_any_order { any_order.compare(answer, output, @tolerance) } else { in_order }
+  in_order = judge.in_order(answer, output, @layout.kinds(answer), @tolerance) else return none
+  if @allows_any_order { any_order.compare(answer, output, @layout, @tolerance) } else { in_order }
 }
 
 // The old C module's verdict: the index of the token that it rejects, or none if it accepts.
@@ -53,8 +62,9 @@ pub fn Rules.old_verdict(self, answer: Document, output: Document) -> Size? {
 pub data BadRule { line_number: Int, mistake: Mistake }
 
 pub table Mistake | message: Str {
-  unknown         | "expected `absolute NUMBER`, `relative NUMBER` or `any-order`"
+  unknown         | "expected `absolute NUMBER`, `relative NUMBER` or `any-order`, or kinds after `columns`"
   bad_limit       | "a tolerance must be a number that isn't negative, such as 0.001 or 1e-6"
+  bad_kinds       | "expected one or more of real, integer, text and auto, with spaces between"
   repeated        | "this rule was already given"
 }
 
@@ -70,6 +80,7 @@ pub fn parse(file: [u8]) -> Rules {
       ["absolute", limit] => rules.tolerance.absolute = parse_limit(limit, line_number)
       ["relative", limit] => rules.tolerance.relative = parse_limit(limit, line_number)
       ["any-order"] => rules.allows_any_order = true
+      ["columns", ..] => rules.layout.columns = parse_columns(words[1..], line_number)
       else => fail BadRule { line_number, mistake: :unknown }
     }
 
@@ -84,6 +95,10 @@ fn parse_limit(text: Str, line_number: Int) -> Limit {
   Limit.read(text) else fail BadRule { line_number, mistake: :bad_limit }
 }
 
+fn parse_columns(names: [Str], line_number: Int) -> Columns {
+  Columns.from_names(names) else fail BadRule { line_number, mistake: :bad_kinds }
+}
+
 pub Rules is Shown {
   fn text(self) -> Text {
     var parts = List<Text>()
@@ -91,6 +106,7 @@ pub Rules is Shown {
     if not @tolerance.relative.is_zero() { parts.push("relative {@tolerance.relative}") }
     if parts.is_empty() { parts.push("exact") }
     if @allows_any_order { parts.push("any order") }
+    if @layout.columns is some(columns) { parts.push("columns {columns.names()}") }
     parts.join(", ")
   }
 }

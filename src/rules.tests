@@ -20,6 +20,19 @@ test "a mistake in the rules is refused, with its line" {
   expect parse("absolute 1\nabsolute 2") fails BadRule { line_number: 2, mistake: :repeated }
 }
 
+test "columns are read, and shown last" {
+  expect "{parse("columns\ttext  real integer auto # 설명\nany-order")}"
+    == "exact, any order, columns text real integer auto"
+}
+
+test "an unknown or missing kind, or a second columns, is refused" {
+  expect parse(
+    "columns {each("", "# real", "float", "Real", "text,real", "text word")}"
+  ) fails BadRule { line_number: 1, mistake: :bad_kinds }
+
+  expect parse("columns real\ncolumns real") fails BadRule { line_number: 2, mistake: :repeated }
+}
+
 fn old_verdict(rules: Str, answer: Str, output: Str) -> Size? {
   parse(rules).old_verdict(Document(copy answer.bytes), Document(copy output.bytes))
 }

@@ -17,22 +17,24 @@ pub fn Outcome.of(rules: Rules, answer: Document, output: Document) -> Outcome {
       and got == output
       and result.passed_before() == (verdict is none)
       and if result is :now_passes(cause) {
-        verdict is some(at) and cause == explain.old_rejection(answer, output, at, rules.tolerance)
+        verdict is some(at)
+          and cause == explain.old_rejection(answer, output, at, rules.layout, rules.tolerance)
       }
   }
 
   // As above, a change is explained from what the rejecting checker found.
   claim if result is :now_fails(cause) {
     rules.new_verdict(answer, output) is some(difference)
-      and cause == explain.new_rejection(answer, output, difference, rules.tolerance)
+      and cause == explain.new_rejection(answer, output, difference, rules.layout, rules.tolerance)
   }
 
   match (rules.old_verdict(answer, output), rules.new_verdict(answer, output)) {
     (none, none) => :passes_both
     (some(_), some(_)) => :fails_both
     (none, some(difference)) =>
-      :now_fails(explain.new_rejection(answer, output, difference, rules.tolerance))
-    (some(at), none) => :now_passes(explain.old_rejection(answer, output, at, rules.tolerance))
+      :now_fails(explain.new_rejection(answer, output, difference, rules.layout, rules.tolerance))
+    (some(at), none) =>
+      :now_passes(explain.old_rejection(answer, output, at, rules.layout, rules.tolerance))
   }
 }
 

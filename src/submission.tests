@@ -66,6 +66,17 @@ test "what the old module wrongly rejected now passes" {
     == :now_passes(`line 2, token 1: got "2", expected "1": the lines are in another order`)
 }
 
+test "a change is explained by the kind of the answer's token" {
+  order = each("", "any-order")
+  expect outcome("columns text\n{order}", "0101", "101")
+    == :now_fails(`line 1, token 1: got "101", expected "0101": a different word`)
+  expect outcome("absolute 0.1\ncolumns text integer\n{order}", "a 4.0", "a 4.01")
+    == :now_fails(`line 1, token 2: got "4.01", expected "4.0": a different integer`)
+  expect outcome("absolute 0.1\ncolumns text real\n{order}", "a 1", "a 1.1") == :now_passes(
+    `line 1, token 2: got "1.1", expected "1": within the tolerance, but not as floats`
+  )
+}
+
 fn with_outcomes(outcomes: [Outcome]) -> Submission {
   trials =
     List.filled_by(outcomes.size, at => Trial { test_name: "{at + 1}", outcome: outcomes[at] })

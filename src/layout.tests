@@ -1,0 +1,11 @@
+import ./rules
+
+fn kinds_of(answer: Str, rule_lines: Str) -> Text {
+  rules.parse(rule_lines).layout.kinds(Document(copy answer.bytes)).map(kind => kind.name).join(" ")
+}
+
+test "the last kind covers the rest of its line, and spare kinds are unused" {
+  expect kinds_of("a\n\nb c d e\n", "columns text real integer") == "text text real integer integer"
+}
+
+test "with no rule, every token is auto" { expect kinds_of("a 1\n2.0", "") == "auto auto auto" }

@@ -1,4 +1,4 @@
-// The new verdict on an output whose lines may come in any order.
+// The new verdict on an output whose lines may come in any order, below any heads.
 
 part proofs/any_order
 
@@ -63,17 +63,54 @@ spec fn Comparison.can_pair(self, expected: [Line], got: [Line]) -> Bool {
   any partners: List<Size?> { @is_full_pairing(expected, got, partners) }
 }
 
-// The lines of the two files can be paired off, so that each pair matches.
+spec fn Comparison.match_line_for_line(self, expected: [Line], got: [Line], count: Int) -> Bool {
+  0 <= count <= min(expected.size, got.size)
+    and every row in 0..count { @lines_match(expected[row], got[row]) }
+}
+
+// The output's first lines match the answer's heads, line for line.
+pub spec fn heads_match(
+  answer: Document,
+  output: Document,
+  layout: Layout,
+  tolerance: Tolerance,
+) -> Bool {
+  comparison = Comparison { answer, output, layout, kinds: layout.kinds(answer), tolerance }
+  comparison.match_line_for_line(answer.lines(), output.lines(), layout.head_count(answer.lines()))
+}
+
+// Below the heads, the lines of the two files can be paired off, so that each pair matches.
 pub spec fn can_be_paired(
   answer: Document,
   output: Document,
   layout: Layout,
   tolerance: Tolerance,
 ) -> Bool {
-  Comparison { answer, output, layout, kinds: layout.kinds(answer), tolerance }.can_pair(
-    answer.lines(),
-    output.lines(),
-  )
+  comparison = Comparison { answer, output, layout, kinds: layout.kinds(answer), tolerance }
+  top = layout.head_count(answer.lines())
+  top <= output.lines().size and comparison.can_pair(answer.lines()[top..], output.lines()[top..])
+}
+
+pub fn starts_with_heads(
+  answer: Document,
+  output: Document,
+  layout: Layout,
+  tolerance: Tolerance,
+) -> Bool {
+  claim result == heads_match(answer, output, layout, tolerance)
+
+  if layout.heads.is_empty() { return true }
+  kinds = layout.kinds(answer)
+  comparison = Comparison { answer, output, layout, kinds, tolerance }
+  expected = answer.lines()
+  got = output.lines()
+  for row in 0..layout.head_count(expected) {
+    if row >= got.size or comparison.line_difference(expected[row], got[row]) is not none {
+      return false
+    }
+  }
+
+  true
 }
 
 // An output with more surplus tokens than this isn't worth pairing, just to choose a token to
@@ -84,14 +121,15 @@ pub fn is_runaway(token_count: Size, answer: Document) -> Bool {
   token_count - answer.token_count() > max_paired_surplus
 }
 
-// Returns none if each line of the answer can have a matching line of the output to itself, with
-// none left over.
+// Returns none if each line of the answer below its heads can have a matching line of the output to
+// itself, with none left over.
 pub fn compare(
   answer: Document,
   output: Document,
   layout: Layout,
   tolerance: Tolerance,
 ) -> Difference? {
+  proved require heads_match(answer, output, layout, tolerance)
   claim (result is none) == can_be_paired(answer, output, layout, tolerance)
   claim if result is none { answer.token_count() == output.token_count() }
   claim if result is none { judge.has_no_stray_word(answer, output) }
@@ -106,8 +144,11 @@ pub fn compare(
     return :extra(answer.token_count())
   }
 
-  expected = answer.lines()
-  got = output.lines()
+  answer_lines = answer.lines()
+  output_lines = output.lines()
+  top = layout.head_count(answer_lines)
+  expected = answer_lines[top..]
+  got = output_lines[top..]
   partners = comparison.pair_lines(expected, got)
   leftovers = comparison.checked_leftovers(expected, got, partners)
   if partners.find_where(partner => partner is none) is some(unpaired) {
@@ -133,8 +174,8 @@ fn Comparison.checked_leftovers(
   partners: [Size?],
 ) -> List<Line> {
   proved require partners.size == expected.size
-  proved require document.tile(expected, @answer.token_count()),
-    document.tile(got, @output.token_count())
+  proved require every line in expected { line.end() <= @answer.token_count() }
+  proved require every line in got { line.end() <= @output.token_count() }
   claim @is_pairing(expected, got, partners)
   claim every line in result { got.has(line) }
   claim result.is_empty() == every line in 0..got.size {
@@ -168,7 +209,7 @@ fn Comparison.checked_leftovers(
 // Returns the index in `got` of each expected line's partner, for as many as can have one.
 fn Comparison.pair_lines(self, expected: [Line], got: [Line]) -> List<Size?> {
   proved require every line in expected { @is_in_columns(line) }
-  proved require document.tile(got, @output.token_count())
+  proved require every line in got { line.end() <= @output.token_count() }
   claim result.size == expected.size
   claim if result.has(none) { not @can_pair(expected, got) }
 
@@ -207,7 +248,7 @@ fn Comparison.pair_group(
 ) -> List<Size?> {
   proved require is_group(wanted, expected, size), is_group(offered, got, size)
   proved require every line in expected { @is_in_columns(line) }
-  proved require document.tile(got, @output.token_count())
+  proved require every line in got { line.end() <= @output.token_count() }
   claim result.size == wanted.size
   claim if result.has(none) { not @can_pair(expected, got) }
 

@@ -1,6 +1,6 @@
 // What a problem says that the places in its answers hold.
 
-import ./document { Document }
+import ./document { Document, Line }
 import ./token { Kind }
 
 // The kinds of the tokens on a line.
@@ -36,22 +36,32 @@ pub Columns is FromText {
   fn read(text: Str) -> Columns? { Columns.from_names(text.split(',').list()) }
 }
 
-pub data Layout { columns: Columns? = none }
+// Each head is for one line at the top of an answer, and `columns` is for all the lines below them.
+pub data Layout { heads: List<Columns> = [], columns: Columns? = none }
 
+// How many of an answer's lines are heads.
+pub fn Layout.head_count(self, lines: [Line]) -> Size { min(@heads.size, lines.size) }
+
+// The kind of a column below the heads.
 pub fn Layout.column_kind(self, column: Size) -> Kind {
   if @columns is some(columns) { columns.kind(column) } else { :auto }
+}
+
+// Rows are the lines that aren't blank, counted from 0.
+pub fn Layout.kind_at(self, row: Size, column: Size) -> Kind {
+  if @heads.get(row) is some(head) { head.kind(column) } else { @column_kind(column) }
 }
 
 // The kind of each of the answer's tokens.
 pub fn Layout.kinds(self, answer: Document) -> List<Kind> {
   claim result.size == answer.token_count()
-  claim every line in answer.lines() {
-    every column in 0..line.size { result[line.first + column] == @column_kind(column) }
+  claim every row, line in answer.lines() {
+    every column in 0..line.size { result[line.first + column] == @kind_at(row, column) }
   }
 
   var kinds = List<Kind>()
-  for line in answer.lines() {
-    for column in 0..line.size { kinds.push(@column_kind(column)) }
+  for row, line in answer.lines() {
+    for column in 0..line.size { kinds.push(@kind_at(row, column)) }
   }
 
   kinds

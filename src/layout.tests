@@ -9,3 +9,10 @@ test "the last kind covers the rest of its line, and spare kinds are unused" {
 }
 
 test "with no rule, every token is auto" { expect kinds_of("a 1\n2.0", "") == "auto auto auto" }
+
+test "each head takes the place of columns for one line that isn't blank" {
+  expect kinds_of("\na b\n\nc d e\nf\ng", "head integer\ncolumns text\nhead auto real")
+    == "integer integer auto real real text text"
+  expect kinds_of("a\nb", "head text") == "text auto"
+  expect kinds_of("a", "head text\nhead real") == "text"
+}

@@ -28,10 +28,11 @@ type Command =
   | borderline(answer: cli.File, folder: cli.File, RuleOptions)
 
 data RuleOptions {
-  absolute: Limit?,  // how far a decimal may be from the answer, such as 1e-6
-  relative: Limit?,  // the same, as a share of the answer. Meeting either is enough
-  any_order: Bool,   // let the lines come in any order
-  // one list for all lines, such as text,real. A kind is real, integer, text or auto
+  absolute: Limit?,     // how far a decimal may be from the answer, such as 1e-6
+  relative: Limit?,     // the same, as a share of the answer. Meeting either is enough
+  any_order: Bool,      // let the lines come in any order
+  head: List<Columns>,  // what one line at the top holds, in place of --columns
+  // one list for all other lines, such as text,real. A kind is real, integer, text or auto
   columns: GivenOnce,
 }
 
@@ -43,6 +44,7 @@ Command is cli.Cli
 RuleOptions is cli.Cli {
   absolute as "-a --absolute NUMBER",
   relative as "-r --relative NUMBER",
+  head as "--head KINDS",
   columns as "--columns KINDS"
 }
 
@@ -52,7 +54,7 @@ fn RuleOptions.rules(self) -> Rules {
   Rules {
     tolerance: Tolerance { absolute, relative },
     allows_any_order: @any_order,
-    layout: Layout { columns: @columns.first() },
+    layout: Layout { heads: @head, columns: @columns.first() },
   }
 }
 

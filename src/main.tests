@@ -91,13 +91,30 @@ test "a token is judged by its place in the answer, wherever the output's lines 
   })
 }
 
+test "in any order, an output has to begin with the heads" with scenarios {
+  with_tool(() => {
+    write_file("ans", "3\n1 2\n2 3\n")
+    expect run_command("check ans - --any-order --head integer", input: "1 2\n3\n2 3\n")
+      == rejected(`line 1, token 1: got "1", expected "3": a different integer`)
+
+    write_file("ans", "2\n\n10\n01 5\n1 7\n")
+    command =
+      "check ans - --absolute 0.5 --any-order --head integer --head real --columns text,real"
+    expect run_command(command, input: "2\n10.5\n1 6.5\n01 5.5\n") == accepted
+    expect run_command(command, input: "2\n10.5\n1 6.4\n01 5.5\n") == rejected(
+      `line 3, token 2: got "6.4", expected "7" (the answer's line 5, token 2): beyond the tolerance`
+    )
+  })
+}
+
 test "an unknown or missing kind, or a second --columns, is refused" with scenarios {
   command = each("check ans ans", "borderline ans made")
+  option = each("--columns", "--head")
   with_tool(() => {
     write_file("ans", "1\n")
     for kinds in ["float", "Real", "", ",", "text,", "text,,real"] {
-      expect run_command("{command} --columns={kinds}") == refused(
-        "--columns must be real, integer, text or auto, or several of them with commas between (see --help)"
+      expect run_command("{command} {option}={kinds}") == refused(
+        "{option} must be real, integer, text or auto, or several of them with commas between (see --help)"
       )
     }
 
@@ -213,6 +230,45 @@ test "any order takes no solve from an output that only breaks its lines elsewhe
 
         Problem  Solvers  Would be  Change  Rules
         A              2         2          absolute 0.000001, any order
+
+        """,
+    }
+  })
+}
+
+test "rejudge goes by kinds and heads, which the old checker knows nothing of" with scenarios {
+  with_tool(() => {
+    write_files([
+      ("problems/bits/rules.txt", "any-order\ncolumns text\nhead integer\n"),
+      ("problems/bits/1.ans", "2\n0101\n0110\n"),
+      ("problems/dist/rules.txt", "absolute 1e-6\ncolumns real integer\n"),
+      ("problems/dist/1.ans", "29 4.0\n"),
+      ("submissions/ann/bits/1/1.out", "2\n0110\n0101\n"),
+      ("submissions/ann/dist/1/1.out", "29.0000004 4\n"),
+      ("submissions/bob/bits/1/1.out", "2\n101\n110\n"),
+      ("submissions/bob/dist/1/1.out", "29 4.0000001\n"),
+      ("submissions/cho/bits/1/1.out", "0101\n0110\n2\n"),
+      ("submissions/cho/dist/1/1.out", "28.9999996 4\n"),
+    ])
+
+    expect run_command("rejudge c") == CommandResult {
+      stdout: """
+        Verdicts that would change: 3 of 6
+        ann/bits/1: rejected -> accepted
+          test 1: line 2, token 1: got "0110", expected "0101": the lines are in another order
+        bob/bits/1: accepted -> rejected
+          test 1: line 2, token 1: got "101", expected "0101": a different word
+        bob/dist/1: accepted -> rejected
+          test 1: line 1, token 2: got "4.0000001", expected "4.0": a different integer
+
+        Member  Solved  Would be  Change
+        ann          1         2      +1
+        cho          1         1
+        bob          2         0      -2
+
+        Problem  Solvers  Would be  Change  Rules
+        bits           1         1          exact, any order, head integer, columns text
+        dist           3         2      -1  absolute 0.000001, columns real integer
 
         """,
     }

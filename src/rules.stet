@@ -5,6 +5,7 @@ import ./document { Document }
 import ./judge { Difference }
 import ./layout { Columns, Layout }
 import ./legacy { Legacy }
+import ./token
 import ./tolerance { Limit, Tolerance }
 
 pub data Rules {
@@ -16,7 +17,9 @@ pub data Rules {
 // Whether the output deserves to be accepted.
 pub spec fn Rules.are_met(self, answer: Document, output: Document) -> Bool {
   judge.match_in_order(answer, output, @layout.kinds(answer), @tolerance)
-    or (@allows_any_order and any_order.can_be_paired(answer, output, @layout, @tolerance))
+    or (@allows_any_order
+      and any_order.heads_match(answer, output, @layout, @tolerance)
+      and any_order.can_be_paired(answer, output, @layout, @tolerance))
 }
 
 // The exact verdict, which is none if the output is accepted.
@@ -36,8 +39,33 @@ pub fn Rules.new_verdict(self, answer: Document, output: Document) -> Difference
     answer.token_count() == output.token_count() and judge.has_no_stray_word(answer, output)
   }
 
+  // Nor does anybody pass without beginning as the heads do, token for token.
+  claim if result is none {
+    every row, line in answer.lines() {
+      if row < @layout.heads.size {
+        every at in line.first..line.end() {
+          token.is_match(
+            answer.token(at),
+            output.token(at),
+            @layout.kind_at(row, at - line.first),
+            @tolerance,
+          )
+        }
+      }
+    }
+  }
+
+  // Unless its first lines match the heads, an output is blamed as it would be in order.
+  claim if not any_order.heads_match(answer, output, @layout, @tolerance) {
+    result == judge.in_order(answer, output, @layout.kinds(answer), @tolerance)
+  }
+
   in_order = judge.in_order(answer, output, @layout.kinds(answer), @tolerance) else return none
-  if @allows_any_order { any_order.compare(answer, output, @layout, @tolerance) } else { in_order }
+  if @allows_any_order and any_order.starts_with_heads(answer, output, @layout, @tolerance) {
+    any_order.compare(answer, output, @layout, @tolerance)
+  } else {
+    in_order
+  }
 }
 
 // The old C module's verdict: the index of the token that it rejects, or none if it accepts.
@@ -62,7 +90,7 @@ pub fn Rules.old_verdict(self, answer: Document, output: Document) -> Size? {
 pub data BadRule { line_number: Int, mistake: Mistake }
 
 pub table Mistake | message: Str {
-  unknown         | "expected `absolute NUMBER`, `relative NUMBER` or `any-order`, or kinds after `columns`"
+  unknown         | "expected `absolute NUMBER`, `relative NUMBER` or `any-order`, or kinds after `head` or `columns`"
   bad_limit       | "a tolerance must be a number that isn't negative, such as 0.001 or 1e-6"
   bad_kinds       | "expected one or more of real, integer, text and auto, with spaces between"
   repeated        | "this rule was already given"
@@ -80,11 +108,15 @@ pub fn parse(file: [u8]) -> Rules {
       ["absolute", limit] => rules.tolerance.absolute = parse_limit(limit, line_number)
       ["relative", limit] => rules.tolerance.relative = parse_limit(limit, line_number)
       ["any-order"] => rules.allows_any_order = true
+      ["head", ..] => rules.layout.heads.push(parse_columns(words[1..], line_number))
       ["columns", ..] => rules.layout.columns = parse_columns(words[1..], line_number)
       else => fail BadRule { line_number, mistake: :unknown }
     }
 
-    if seen.has(words[0]) { fail BadRule { line_number, mistake: :repeated } }
+    if words[0] != "head" and seen.has(words[0]) {
+      fail BadRule { line_number, mistake: :repeated }
+    }
+
     seen.add(words[0])
   }
 
@@ -106,6 +138,7 @@ pub Rules is Shown {
     if not @tolerance.relative.is_zero() { parts.push("relative {@tolerance.relative}") }
     if parts.is_empty() { parts.push("exact") }
     if @allows_any_order { parts.push("any order") }
+    for head in @layout.heads { parts.push("head {head.names()}") }
     if @layout.columns is some(columns) { parts.push("columns {columns.names()}") }
     parts.join(", ")
   }

@@ -25,9 +25,14 @@ test "columns are read, and shown last" {
     == "exact, any order, columns text real integer auto"
 }
 
+test "heads are shown in their order, before the columns" {
+  expect "{parse("head integer\ncolumns text real\nhead real auto\nhead integer")}"
+    == "exact, head integer, head real auto, head integer, columns text real"
+}
+
 test "an unknown or missing kind, or a second columns, is refused" {
   expect parse(
-    "columns {each("", "# real", "float", "Real", "text,real", "text word")}"
+    "{each("columns", "head")} {each("", "# real", "float", "Real", "text,real", "text word")}"
   ) fails BadRule { line_number: 1, mistake: :bad_kinds }
 
   expect parse("columns real\ncolumns real") fails BadRule { line_number: 2, mistake: :repeated }
@@ -65,4 +70,33 @@ test "every rule is read, and every line counted, however the lines end" (
 
   expect "{parse(file)}" == "absolute 1, relative 2, any order"
   expect parse("{file}typo") fails BadRule { line_number: 5, mistake: :unknown }
+}
+
+fn verdict(rules: Str, answer: Str, output: Str) -> Difference? {
+  parse(rules).new_verdict(Document(copy answer.bytes), Document(copy output.bytes))
+}
+
+const one_head = "any-order\nhead integer"
+
+test "in any order, the heads stay on top and the other lines may move" {
+  expect verdict(one_head, "2\n1 2\n3", each("\n2.0\n\n3\n1 2", "2 1 2 3")) is none
+  expect verdict("{one_head}\nhead auto", "1\n2\n3", "2\n1\n3") == :wrong(0, 0, :different_integer)
+}
+
+test "an output that doesn't match the heads line for line is blamed as in order" {
+  expect verdict(one_head, "2\n4\n5", "2 5\n4") == :wrong(1, 1, :different_integer)
+  expect verdict(one_head, "2 2\n4\n5", "2\n2\n5\n4") == :wrong(2, 2, :different_integer)
+  expect verdict(one_head, "2\n4", "") == :missing(0)
+}
+
+test "otherwise the blame falls below the heads, whose lines are nobody's partners" {
+  expect verdict(one_head, "2\n4\n5", "2\n5\n6") == :wrong(1, 2, :different_integer)
+  expect verdict(one_head, "2\n2\n5", "2\n5") == :missing(1)
+  expect verdict(one_head, "2\n5", "2\n2\n5") == :extra(1)
+}
+
+test "heads beyond the answer's last line are unused" {
+  expect verdict("{one_head}\nhead text", "2", "2\n3") == :extra(1)
+  expect verdict(one_head, "", "1") == :extra(0)
+  expect verdict(one_head, "", "") is none
 }

@@ -139,7 +139,7 @@ fn judge_problem(folder: Path, problem: Problem, problem_at: Size, edit queue: [
   }
 
   for test_name in problem.tests {
-    answer = inputs.read_answer(answer_file(folder, test_name))
+    answer = inputs.read_answer(answer_file(folder, test_name), problem.rules.layout)
     spec before = queue
     for index in 0..queue.size {
       // This problem's submissions so far have one more trial, and the rest are as they were.

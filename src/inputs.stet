@@ -4,6 +4,8 @@ import io
 import system
 import ./any_order
 import ./document { Document }
+import ./explain
+import ./layout { Layout }
 import ./legacy
 
 // A mark would be part of the first token, so no ordinary output could pass.
@@ -15,11 +17,27 @@ pub MarkedAnswer is Shown {
   }
 }
 
-pub fn read_answer(path: Path) -> Document {
-  claim if succeeds { not result.has_byte_order_mark() }
+// The place and the token are as a message shows them.
+pub data MisfitAnswer { path: Text, place: Text, token: Text }
+
+pub MisfitAnswer is Shown {
+  fn text(self) -> LogLine {
+    "{@path}: {system.unquoted_line(@place)}: {system.unquoted_line(@token)} does not fit its column"
+  }
+}
+
+pub fn read_answer(path: Path, layout: Layout) -> Document {
+  claim if succeeds {
+    not result.has_byte_order_mark() and layout.is_fitted_by(result)
+  }
 
   answer = Document(io.read(path))
   if answer.has_byte_order_mark() { fail MarkedAnswer { path: path.display() } }
+  if layout.first_misfit(answer) is some(at) {
+    token = explain.quoted(answer.token(at))
+    fail MisfitAnswer { path: path.display(), place: answer.place(at), token }
+  }
+
   answer
 }
 

@@ -20,6 +20,9 @@ claim never uses files except [files.read, io.make_folders, io.lock, io.save_new
 claim before Rules.new_verdict(_, answer, _) { not answer.has_byte_order_mark() }
 claim before borderline.samples(answer, _) { not answer.has_byte_order_mark() }
 
+// Nor is anything judged against an answer with a token that doesn't fit its column.
+claim before Rules.new_verdict(rules, answer, _) { rules.layout.is_fitted_by(answer) }
+
 // Judges contest outputs with exact decimals.
 type Command =
   | check(answer: cli.File, output: cli.FileOrDash, RuleOptions)  // judge one output
@@ -75,7 +78,7 @@ fn check(answer_file: Path, output_file: Path?, rules: Rules) -> u8 {
     }
   }
 
-  answer = inputs.read_answer(answer_file)
+  answer = inputs.read_answer(answer_file, rules.layout)
   output = inputs.read_output(output_file, answer)
   if rules.new_verdict(answer, output) is some(difference) {
     io.write_stdout("rejected: {explain.difference(answer, output, difference)}\n")
@@ -93,7 +96,7 @@ fn rejudge(folder: Path) -> u8 {
 
 // The folder has to be new or empty, so that no answer is replaced and no stale sample is left.
 fn write_borderline(answer_file: Path, folder: Path, rules: Rules) -> u8 {
-  answer = inputs.read_answer(answer_file)
+  answer = inputs.read_answer(answer_file, rules.layout)
   samples = borderline.samples(answer, rules.tolerance)
   io.make_folders(folder)
   _lock = io.lock("{folder}/")

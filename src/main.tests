@@ -342,6 +342,48 @@ test "a mark is ordinary bytes in an output, later in an answer, or cut short" w
   })
 }
 
+fn refused_for_misfit(path: Str, place: Str, token: Str) -> CommandResult {
+  refused("\"{path}\": {place}: \"{token}\" does not fit its column")
+}
+
+test "an answer that doesn't fit its columns gives no verdict and no report" with scenarios {
+  with_tool(() => {
+    write_file("ans", "0.5\n-nan\n")
+    expect run_command("check ans - --columns real", input: "0.5\n-nan\n")
+      == refused_for_misfit("ans", "line 2, token 1", "-nan")
+    write_files([
+      ("problems/A/rules.txt", "columns integer\n"),
+      ("problems/A/1.ans", "7\n"),
+      ("problems/B/rules.txt", "columns integer\n"),
+      ("problems/B/1.ans", "4 2.5\n"),
+      ("submissions/ann/A/1/1.out", "7\n"),
+    ])
+
+    expect run_command("rejudge c")
+      == refused_for_misfit("c/problems/B/1.ans", "line 1, token 2", "2.5")
+  })
+}
+
+test "every command refuses a misfit under either rule, and writes nothing" with scenarios {
+  rule = each("head", "columns")
+  (kind, token) = each(("real", "+Infinity"), ("integer", "NAN"), ("integer", "1e-1"))
+  with_tool(() => {
+    path = "c/problems/A/1.ans"
+    write_file(path, "\nnan {token} {token}\n")
+    write_files([("problems/A/rules.txt", "{rule} text {kind}"), ("submissions/README", "")])
+    option = "--{rule} text,{kind}"
+    for command in [
+      "check {path} {path} {option}",
+      "rejudge c",
+      "borderline {path} made {option}",
+    ] {
+      expect run_command(command) == refused_for_misfit(path, "line 2, token 2", token)
+    }
+
+    expect run_command("check made made") == refused(`"made": no such file or folder`)
+  })
+}
+
 test "a member whose name is spelled in two ways gives no report" with scenarios {
   with_tool(() => {
     write_files([

@@ -3,6 +3,7 @@
 import ./distance
 import ./number { Number }
 import ./tolerance { Tolerance }
+import ./whole
 
 // What a problem says that a place in its answer holds. Under `auto` the spelling decides: an
 // integer is written with digits alone, and a decimal has a point or an exponent.
@@ -16,6 +17,30 @@ pub spec fn Kind.makes_integer(self, token: [u8]) -> Bool {
 // Whether the token is a number that gets the tolerances.
 pub spec fn Kind.makes_decimal(self, token: [u8]) -> Bool {
   number.is_number(token) and (self is :real or (self is :auto and not number.is_integer(token)))
+}
+
+// Whether an answer may have this token in a place of this kind.
+pub spec fn Kind.may_hold(self, token: [u8]) -> Bool {
+  opaque
+  (self is :text | :auto or not is_nan_or_infinity(token))
+    and if self is :integer and number.parse(token) is some(value) { whole.is_whole(value) }
+}
+
+pub fn Kind.admits(self, token: [u8]) -> Bool {
+  claim result == @may_hold(token)
+
+  if self is :text | :auto { return true }
+  if is_nan_or_infinity(token) { return false }
+  if self is :real or number.is_written_as_integer(token) { return true }
+  value = number.parse(token) else return true
+  whole.without_fraction(value) is not none
+}
+
+fn is_nan_or_infinity(token: [u8]) -> Bool {
+  word = if token is ['+' | '-', ..] { token[1..] } else { token }
+  word.equals_no_case_ascii("nan")
+    or word.equals_no_case_ascii("inf")
+    or word.equals_no_case_ascii("infinity")
 }
 
 pub type Value = word([u8]) | integer(Number) | decimal(Number)

@@ -82,6 +82,22 @@ test "under real or integer, words and numbers still never match each other" {
   expect judge("0", each("IMPOSSIBLE", "nan"), kind: kind) == :not_a_number
 }
 
+test "NaN and infinity don't fit real or integer, and other words do" {
+  kind = each(Kind.all)
+  sign = each("", "+", "-")
+  expect kind.admits("{sign}{each("nan", "NaN", "inf", "INF", "Infinity")}")
+    == (kind is :text | :auto)
+  for word in ["IMPOSSIBLE", "info", "infinit", "nano", "nan(1)", "--inf", "1.2.3", "-"] {
+    expect kind.admits("{sign}{word}")
+  }
+}
+
+test "only a whole number fits integer" {
+  kind = each(Kind.all)
+  expect kind.admits(each("-7", "29.0", "1e3", "2.5e1", "1e999999999999"))
+  expect kind.admits(each("2.5", "1e-1", "1.{hair}")) == (kind is not :integer)
+}
+
 test "a tolerance can't be negative, or anything but a number" {
   expect Limit.read(each("-1e-9", "nan", "inf", "", "1%")) is none
 }

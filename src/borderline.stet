@@ -5,9 +5,11 @@ part proofs/borderline
 import big { Integer }
 import ./distance { in_units }
 import ./document { Document }
+import ./layout { Layout }
 import ./number { Number }
 import ./token { Value }
 import ./tolerance { Tolerance }
+import ./whole
 
 // The answer with some of its numbers replaced, each by its token's index and the text for it.
 pub data Sample { kind: Kind, replacements: List<(Size, Text)> }
@@ -47,6 +49,7 @@ pub fn Sample.output(self, answer: Document) -> List<u8> { answer.replacing(@rep
 pub table Refusal | message: LogLine {
   no_numbers      | "the answer has no numbers, so nothing is borderline"
   too_long        | "an answer and its tolerance are over ten million decimal places apart"
+  too_large       | "an integer with an exponent over ten million is too long to write out"
 }
 
 pub Refusal is Shown {
@@ -64,18 +67,28 @@ pub table Side | sign: Int | label: Str {
   lower        | -1        | "minus"
 }
 
-// Whether a sample of this kind may have `text` in place of the answer's token `expected`.
-spec fn Kind.fits(self, expected: [u8], text: [u8], tolerance: Tolerance) -> Bool {
+// Whether a sample of this kind may have `text` in place of the answer's token `expected`, which is
+// in a `column` of some kind.
+spec fn Kind.fits(
+  self,
+  expected: [u8],
+  column: token.Kind,
+  text: [u8],
+  tolerance: Tolerance,
+) -> Bool {
   opaque
   want = number.parse(expected) else return false
-  is_integer = number.is_integer(expected)
+  if column is :text { return false }
+  is_integer = column.makes_integer(expected)
   match self {
     :at_limit(side) => not is_integer and spells_limit(text, want, tolerance, side)
     :past_limit(side) => not is_integer and spells_past_limit(text, want, tolerance, side)
-    :integers_with_point => is_integer and spells_with_point(text, number.integer_value(expected))
+    :integers_with_point =>
+      is_integer and whole.is_whole(want) and spells_with_point(text, whole.value(want))
     :integer_off_by_one(side) => is_integer
+      and whole.is_whole(want)
       and number.is_integer(text)
-      and number.integer_value(text) == number.integer_value(expected) + side.sign
+      and number.integer_value(text) == whole.value(want) + side.sign
     :nan => text == "nan"
     :inf => text == "inf"
   }
@@ -102,68 +115,92 @@ spec fn spells_with_point(text: [u8], integer: Int) -> Bool {
     }
 }
 
-spec fn is_decimal(token: [u8]) -> Bool { number.is_number(token) and not number.is_integer(token) }
+spec fn is_decimal_at(at: Int, answer: Document, kinds: [token.Kind]) -> Bool {
+  0 <= at < min(answer.token_count(), kinds.size) and kinds[at].makes_decimal(answer.token(at))
+}
 
-spec fn Sample.is_as_named(self, answer: Document, tolerance: Tolerance) -> Bool {
+spec fn is_integer_at(at: Int, answer: Document, kinds: [token.Kind]) -> Bool {
+  0 <= at < min(answer.token_count(), kinds.size) and kinds[at].makes_integer(answer.token(at))
+}
+
+spec fn Sample.is_as_named(
+  self,
+  answer: Document,
+  kinds: [token.Kind],
+  tolerance: Tolerance,
+) -> Bool {
   opaque
   (every (at, text) in @replacements {
-    at < answer.token_count() and @kind.fits(answer.token(at), text, tolerance)
+    at < min(answer.token_count(), kinds.size)
+      and @kind.fits(answer.token(at), kinds[at], text, tolerance)
   })
     and match @kind {
       :at_limit(_) => every at in 0..answer.token_count() {
-        if is_decimal(answer.token(at)) { @replacements.any(each => each.0 == at) }
+        if is_decimal_at(at, answer, kinds) { @replacements.any(each => each.0 == at) }
       }
       :integers_with_point => every at in 0..answer.token_count() {
-        if number.is_integer(answer.token(at)) { @replacements.any(each => each.0 == at) }
+        if is_integer_at(at, answer, kinds) { @replacements.any(each => each.0 == at) }
       }
       :past_limit(_) | :integer_off_by_one(_) | :nan | :inf => @replacements.size == 1
     }
 }
 
 // Each entry is a token's index and its value.
-spec fn are_values(entries: [(Size, Number)], answer: Document, is_integer: Bool) -> Bool {
+spec fn are_values(
+  entries: [(Size, Number)],
+  answer: Document,
+  kinds: [token.Kind],
+  is_integer: Bool,
+) -> Bool {
   every (at, value) in entries {
     at < answer.token_count()
       and number.parse(answer.token(at)) == some(value)
-      and number.is_integer(answer.token(at)) == is_integer
+      and if is_integer {
+        is_integer_at(at, answer, kinds)
+      } else {
+        is_decimal_at(at, answer, kinds)
+      }
   }
 }
 
 // A sample that's meant to fail has one wrong token, so a checker can't reject it for another.
-pub fn samples(answer: Document, tolerance: Tolerance) -> List<Sample> {
+pub fn samples(answer: Document, layout: Layout, tolerance: Tolerance) -> List<Sample> {
   claim if succeeds {
-    every sample in result { sample.is_as_named(answer, tolerance) }
+    every sample in result { sample.is_as_named(answer, layout.kinds(answer), tolerance) }
   }
 
-  claim if succeeds and any at in 0..answer.token_count() { is_decimal(answer.token(at)) } {
+  claim if succeeds
+      and any at in 0..answer.token_count() { is_decimal_at(at, answer, layout.kinds(answer)) } {
     every side: Side {
       result.any(sample => sample.kind == :at_limit(side))
         and result.any(sample => sample.kind == :past_limit(side))
     }
   }
 
+  kinds = layout.kinds(answer)
   var decimals = List<(Size, Number)>()
   var integers = List<(Size, Number)>()
   var last_number: Size? = none
   for at in 0..answer.token_count() {
     // Each number so far is in the list for its kind.
-    invariant are_values(decimals, answer, false) and are_values(integers, answer, true)
+    invariant are_values(decimals, answer, kinds, false)
+      and are_values(integers, answer, kinds, true)
 
     // No decimal is passed over.
     invariant every done in 0..at {
-      if is_decimal(answer.token(done)) { decimals.any(each => each.0 == done) }
+      if is_decimal_at(done, answer, kinds) { decimals.any(each => each.0 == done) }
     }
 
     // Nor is any integer.
     invariant every done in 0..at {
-      if number.is_integer(answer.token(done)) { integers.any(each => each.0 == done) }
+      if is_integer_at(done, answer, kinds) { integers.any(each => each.0 == done) }
     }
 
     invariant if last_number is some(last) {
-      last < at and number.parse(answer.token(last)) is not none
+      last < at and kinds[last] is not :text and number.parse(answer.token(last)) is not none
     }
 
-    match Value.of(answer.token(at), :auto) {
+    match Value.of(answer.token(at), kinds[at]) {
       :word(_) => continue
       :integer(value) => integers.push((at, value))
       :decimal(value) => decimals.push((at, value))
@@ -173,26 +210,27 @@ pub fn samples(answer: Document, tolerance: Tolerance) -> List<Sample> {
   }
 
   number_at = last_number else fail Refusal.no_numbers
-  upper = decimal_samples(proof_only(answer), decimals, tolerance, :upper)
-  lower = decimal_samples(proof_only(answer), decimals, tolerance, :lower)
-  whole = integer_samples(proof_only(answer), integers)
+  upper = decimal_samples(proof_only(answer), proof_only(kinds), decimals, tolerance, :upper)
+  lower = decimal_samples(proof_only(answer), proof_only(kinds), decimals, tolerance, :lower)
+  exact = integer_samples(proof_only(answer), proof_only(kinds), integers)
   words = [with_one(:nan, number_at, "nan"), with_one(:inf, number_at, "inf")]
-  upper + lower + whole + words
+  upper + lower + exact + words
 }
 
 fn decimal_samples(
   answer: ProofOnly<Document>,
+  kinds: ProofOnly<List<token.Kind>>,
   decimals: [(Size, Number)],
   tolerance: Tolerance,
   side: Side,
 ) -> List<Sample> {
-  proved require are_values(decimals, answer, false)
+  proved require are_values(decimals, answer, kinds, false)
   proved require every at in 0..answer.token_count() {
-    if is_decimal(answer.token(at)) { decimals.any(each => each.0 == at) }
+    if is_decimal_at(at, answer, kinds) { decimals.any(each => each.0 == at) }
   }
 
   claim if succeeds {
-    every sample in result { sample.is_as_named(answer, tolerance) }
+    every sample in result { sample.is_as_named(answer, kinds, tolerance) }
   }
 
   claim if succeeds and decimals.size > 0 {
@@ -203,13 +241,14 @@ fn decimal_samples(
   limits = decimals.map(((at, value)) => (at, limit_text(value, tolerance, side)))
   prove every i in 0..decimals.size {
     limits[i].0 == decimals[i].0
-      and Kind.at_limit(side).fits(answer.token(limits[i].0), limits[i].1, tolerance)
+      and Kind.at_limit(side)
+        .fits(answer.token(limits[i].0), kinds[limits[i].0], limits[i].1, tolerance)
   }
 
   at_limit = Sample { kind: :at_limit(side), replacements: limits }
-  prove at_limit.is_as_named(answer, tolerance)
+  prove at_limit.is_as_named(answer, kinds, tolerance)
   past_limit = with_one(:past_limit(side), last_at, past_limit_text(last, tolerance, side))
-  prove past_limit.is_as_named(answer, tolerance)
+  prove past_limit.is_as_named(answer, kinds, tolerance)
   [at_limit, past_limit]
 }
 
@@ -225,28 +264,49 @@ fn past_limit_text(expected: Number, tolerance: Tolerance, side: Side) -> Text {
   just_past(limit_of(expected, tolerance, side), side).text()
 }
 
-fn integer_samples(answer: ProofOnly<Document>, integers: [(Size, Number)]) -> List<Sample> {
-  proved require are_values(integers, answer, true)
+fn integer_samples(
+  answer: ProofOnly<Document>,
+  kinds: ProofOnly<List<token.Kind>>,
+  integers: [(Size, Number)],
+) -> List<Sample> {
+  proved require are_values(integers, answer, kinds, true)
   proved require every at in 0..answer.token_count() {
-    if number.is_integer(answer.token(at)) { integers.any(each => each.0 == at) }
+    if is_integer_at(at, answer, kinds) { integers.any(each => each.0 == at) }
   }
 
-  claim every tolerance: Tolerance {
-    every sample in result { sample.is_as_named(answer, tolerance) }
+  claim if succeeds {
+    every tolerance: Tolerance {
+      every sample in result { sample.is_as_named(answer, kinds, tolerance) }
+    }
   }
+
+  in_full = integers.map(((at, value)) => (at, written_out(value)))
 
   // The longest integer is the one that floats are likeliest to confuse with its neighbors.
   (longest_at, longest) =
-    integers.max_by(((_, value)) => value.coefficient.magnitude.bit_length()) else return []
+    in_full.max_by(((_, value)) => value.magnitude.bit_length()) else return []
   respelled = Sample {
     kind: :integers_with_point,
-    replacements: integers.map(((at, value)) => (at, with_point(value.coefficient))),
+    replacements: in_full.map(((at, value)) => (at, with_point(value))),
   }
 
   [respelled] + Side.all.map(side => {
-    neighbor = longest.coefficient.add_int(side.sign)
+    neighbor = longest.add_int(side.sign)
     with_one(:integer_off_by_one(side), longest_at, number.integer_text(neighbor))
   })
+}
+
+fn written_out(integer: Number) -> Integer {
+  claim if succeeds {
+    whole.is_whole(integer) and result.value() == whole.value(integer)
+  }
+
+  Number { coefficient, exponent } =
+    whole.without_fraction(integer) else panic("an answer fits its columns")
+  if exponent.is_zero() { return coefficient }
+  zeros = exponent.to_int() else fail Refusal.too_large
+  if zeros > max_gap { fail Refusal.too_large }
+  coefficient.mul(Integer.from_int(10).pow(zeros))
 }
 
 fn with_point(integer: Integer) -> Text {

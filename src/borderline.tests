@@ -2,7 +2,8 @@ import ./rules
 
 fn made(answer: Str, rule_lines: Str) -> List<Text> {
   document = Document(copy answer.bytes)
-  samples(document, rules.parse(rule_lines).tolerance)
+  given = rules.parse(rule_lines)
+  samples(document, given.layout, given.tolerance)
     .map(sample => "{sample.name()}: {sample.output(document).utf8_lossy()}")
 }
 
@@ -26,6 +27,32 @@ test "an answer with no border, or one that can't be written, is refused" {
   expect made("1e999999999999", "relative 0.1")[0] == "at-upper-limit: 11e999999999998"
 }
 
+test "each number is changed as its kind says, and text never is" {
+  expect made("1e3 999.0\n007 29 123456", "absolute 0.1\nhead integer\ncolumns text real text") == [
+    "at-upper-limit: 1e3 999.0\n007 29.1 123456",
+    "past-upper-limit: 1e3 999.0\n007 29.100000000000000000001 123456",
+    "at-lower-limit: 1e3 999.0\n007 28.9 123456",
+    "past-lower-limit: 1e3 999.0\n007 28.899999999999999999999 123456",
+    "integers-with-point: 1000.0 999.0\n007 29 123456",
+    "integer-plus-one: 1001 999.0\n007 29 123456",
+    "integer-minus-one: 999 999.0\n007 29 123456",
+    "nan: 1e3 999.0\n007 nan 123456",
+    "inf: 1e3 999.0\n007 inf 123456",
+  ]
+}
+
+test "an integer is written out in full, unless that's too long" {
+  expect made("1e50", "columns integer")[0] == "integers-with-point: 1{"0".repeat(50)}.0"
+  expect made("-2500e-2", "columns integer")[1] == "integer-plus-one: -24"
+  expect made("0e{each("", "-")}99999999999999999999", "columns integer")[2]
+    == "integer-minus-one: -1"
+  expect made(each("1e10000001", "1e99999999999999999999"), "columns integer") fails :too_large
+}
+
+test "an answer whose numbers are all text has no border" {
+  expect made("0101 1.5 YES", "columns text text real") fails :no_numbers
+}
+
 test "samples at a limit pass, and all that are past one fail" (
   decimal: (Int, i8),
   integer: Int,
@@ -34,7 +61,7 @@ test "samples at a limit pass, and all that are past one fail" (
 ) {
   answer = Document(copy "{decimal.0}e{decimal.1} {integer}".bytes)
   allowed = rules.parse("absolute {absolute.0}e{absolute.1}\nrelative {relative.0}e{relative.1}")
-  passing = samples(answer, allowed.tolerance)
+  passing = samples(answer, allowed.layout, allowed.tolerance)
     .filter(sample => allowed.new_verdict(answer, Document(sample.output(answer))) is none)
   expect passing.map(sample => sample.name())
     == ["at-upper-limit", "at-lower-limit", "integers-with-point"]
@@ -51,7 +78,7 @@ table Piece | text: Str {
 // The claims stop at a sample's replacements, so this follows them into the bytes.
 test "an output is the answer with just its sample's tokens replaced" (pieces: List<Piece>) {
   answer = Document(copy "{pieces.map(piece => piece.text).join("")}9".bytes)
-  for sample in samples(answer, rules.parse("absolute 0.1").tolerance) {
+  for sample in samples(answer, Layout {}, rules.parse("absolute 0.1").tolerance) {
     var expected = List.filled_by(answer.token_count(), at => copy answer.token(at))
     for (at, text) in sample.replacements { expected[at] = copy text.bytes }
 

@@ -18,10 +18,11 @@ claim never uses files except [files.read, io.make_folders, io.lock, io.save_new
 
 // Nothing is judged against, or made from, an answer that starts with a byte-order mark.
 claim before Rules.new_verdict(_, answer, _) { not answer.has_byte_order_mark() }
-claim before borderline.samples(answer, _) { not answer.has_byte_order_mark() }
+claim before borderline.samples(answer, _, _) { not answer.has_byte_order_mark() }
 
-// Nor is anything judged against an answer with a token that doesn't fit its column.
+// The same goes for an answer with a token that doesn't fit its column.
 claim before Rules.new_verdict(rules, answer, _) { rules.layout.is_fitted_by(answer) }
+claim before borderline.samples(answer, layout, _) { layout.is_fitted_by(answer) }
 
 // Judges contest outputs with exact decimals.
 type Command =
@@ -97,7 +98,7 @@ fn rejudge(folder: Path) -> u8 {
 // The folder has to be new or empty, so that no answer is replaced and no stale sample is left.
 fn write_borderline(answer_file: Path, folder: Path, rules: Rules) -> u8 {
   answer = inputs.read_answer(answer_file, rules.layout)
-  samples = borderline.samples(answer, rules.tolerance)
+  samples = borderline.samples(answer, rules.layout, rules.tolerance)
   io.make_folders(folder)
   _lock = io.lock("{folder}/")
   if not io.list_names(folder).is_empty() { fail io.error(folder, :not_empty) }

@@ -500,6 +500,30 @@ test "borderline writes its samples, and shows both verdicts on each" with scena
   })
 }
 
+test "borderline goes by the kinds" with scenarios {
+  with_tool(() => {
+    write_file("ans", "007 29 1e3 123456\n")
+    command = "borderline ans samples --absolute 1e-6 --columns text,real,integer,text"
+    expect run_command(command) == CommandResult {
+      stdout: """
+        File                     Old       New       What's changed
+        at-upper-limit.out       rejected  accepted  every decimal at its upper limit
+        past-upper-limit.out     rejected  rejected  line 1, token 2
+        at-lower-limit.out       rejected  accepted  every decimal at its lower limit
+        past-lower-limit.out     rejected  rejected  line 1, token 2
+        integers-with-point.out  accepted  accepted  every integer with .0 after it
+        integer-plus-one.out     rejected  rejected  line 1, token 3
+        integer-minus-one.out    rejected  rejected  line 1, token 3
+        nan.out                  accepted  rejected  line 1, token 3
+        inf.out                  rejected  rejected  line 1, token 3
+
+        """,
+    }
+
+    expect read_file("samples/integer-minus-one.out") == "007 29 999 123456\n"
+  })
+}
+
 test "borderline leaves a folder alone if it has files" with scenarios {
   with_tool(() => {
     write_file("kept/nan.out", "1.0")

@@ -20,13 +20,18 @@ def read(folder, name):
     return Path(folder, f"{name}.out").read_text(encoding="utf-8").split()
 
 
-for case in range(60):
+# The first 60 answers go by their spellings. In the rest, each number is spelled like another kind.
+for case in range(90):
     absolute, relative = rng.choice(["0", "0.1", "1e-6", "5e3"]), rng.choice(["0", "0.25", "1e-9", "3"])
     integer = str(rng.randrange(-10**30, 10**30))
     answer = [draw_decimal(), "예", integer, draw_decimal()]
+    options = []
+    if case >= 60:
+        answer[:3] = [str(rng.randrange(-999, 999)), draw_decimal(), rng.choice([f"{integer}.00", f"{integer}e45"])]
+        integer, options = int(Fraction(answer[2])), ["--columns", "real,text,integer,real"]
     Path("answer").write_text(" ".join(answer), encoding="utf-8")
     folder = f"samples{case}"
-    command = ["borderline", "answer", folder, "--absolute", absolute, "--relative", relative]
+    command = ["borderline", "answer", folder, "--absolute", absolute, "--relative", relative, *options]
     table = subprocess.check_output([os.environ["PROGRAM"], *command], encoding="utf-8")
 
     for side, label, sign in [("upper", "plus", 1), ("lower", "minus", -1)]:

@@ -50,3 +50,19 @@ expect_verdict accepted --any-order
 awk 'BEGIN { for (i = 0; i < 50000; i++) print (i * 7919 % 50000) "e-9" }' > answer
 awk 'BEGIN { for (i = 0; i < 50000; i++) print (i + 1000) "e-9" }' > output
 expect_verdict accepted --any-order
+
+# A million numbers that are each spelled like another kind, in order and then in any order.
+kinds='--head integer --columns text,real,integer'
+awk 'BEGIN { print 333333; for (i = 0; i < 333333; i++) print "0" i, i, i ".0" }' > answer
+awk 'BEGIN { print 333333; for (i = 0; i < 333333; i++) print "0" i, i ".000001", i }' > output
+expect_verdict accepted $kinds
+
+head -n 50001 answer > fewer && mv fewer answer
+{ echo 333333; sed -n 2,50001p output | sort -r; } > fewer && mv fewer output
+expect_verdict accepted $kinds --any-order
+expect_verdict rejected --head integer --columns text,integer --any-order
+
+# Whether a number is whole is found without writing it out.
+echo "1e$digits $digits.000 0e-$digits" > answer
+cp answer output
+expect_verdict accepted --columns integer

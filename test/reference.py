@@ -18,16 +18,16 @@ def is_number(token):
     return re.fullmatch(r"[+-]?(\d+\.?\d*|\.\d+)([eE][+-]?\d+)?", token)
 
 
-def new_match(want, got, absolute, relative):
-    if not is_number(want) or not is_number(got):
+def new_match(want, got, kind, absolute, relative):
+    if kind == "text" or not is_number(want) or not is_number(got):
         return want == got
     error = abs(Fraction(want) - Fraction(got))
-    if re.fullmatch(r"[+-]?\d+", want):
+    if kind == "integer" or kind == "auto" and re.fullmatch(r"[+-]?\d+", want):
         return error == 0
     return error <= max(Fraction(absolute), Fraction(relative) * abs(Fraction(want)))
 
 
-def old_match(want, got, absolute, relative):
+def old_match(want, got, _kind, absolute, relative):
     try:
         error = abs(float(want) - float(got))
     except ValueError:
@@ -35,20 +35,42 @@ def old_match(want, got, absolute, relative):
     return not (error > float(absolute) and error > float(relative) * abs(float(want)))
 
 
-def passes(match, answer, output, limits):
+def kind_at(row, column, heads, columns):
+    kinds = heads[row] if row < len(heads) else columns or ["auto"]
+    return kinds[column] if column < len(kinds) else kinds[-1]
+
+
+def kinds_of(answer, layout):
+    return [kind_at(row, column, *layout) for row, line in enumerate(answer) for column in range(len(line))]
+
+
+def passes(match, answer, output, layout, limits):
     wanted, given = sum(answer, []), sum(output, [])
-    return len(wanted) == len(given) and all(match(*pair, *limits) for pair in zip(wanted, given))
-
-
-def passes_in_any_order(answer, output, limits):
-    return passes(new_match, answer, output, limits) or any(
-        list(map(len, order)) == list(map(len, answer)) and passes(new_match, answer, order, limits)
-        for order in itertools.permutations(output)
+    return len(wanted) == len(given) and all(
+        match(*place, *limits) for place in zip(wanted, given, kinds_of(answer, layout))
     )
 
 
-def draw_token():
+def pairs_off(answer, output, layout, limits):
+    lines, top = [line for line in output if line], len(layout[0])
+    orders = (lines[:top] + list(rest) for rest in itertools.permutations(lines[top:]))
+    return any(
+        list(map(len, order)) == list(map(len, answer)) and passes(new_match, answer, order, layout, limits)
+        for order in orders
+    )
+
+
+def draw_layout():
+    def draw_kinds():
+        return rng.choices(["real", "integer", "text", "auto"], k=rng.randint(1, 3))
+
+    return [draw_kinds() for _ in range(rng.randrange(3))], rng.choice([None, draw_kinds(), draw_kinds()])
+
+
+def draw_token(kind):
     integer = str(rng.randrange(-10**25, 10**25) // 10 ** rng.randrange(25))
+    if kind == "integer":
+        return rng.choice(["예", integer, f"{integer}.0", f"{integer}e2", f"{integer}0e-1"])
     return rng.choice(["예", integer, f"{rng.uniform(-9, 9):.2f}", f"{rng.uniform(-9, 9):.3e}"])
 
 
@@ -81,7 +103,7 @@ def save(path, lines):
     Path(path).write_text("".join(" ".join(line) + "\n" for line in lines), encoding="utf-8")
 
 
-def check_cause(message, test, answer, output, limits, match):
+def check_cause(message, test, answer, output, layout, limits, match):
     """The message names a token of the output and its counterpart in the answer. The rejecting
     checker can't match them."""
     def token_at(lines, place):
@@ -97,18 +119,24 @@ def check_cause(message, test, answer, output, limits, match):
     got, got_index = token_at(output, found[1])
     want, want_index = token_at(answer, found[4] or found[1])
     assert got_index == want_index and is_shown(got, found[2]) and is_shown(want, found[3]), message
-    assert not match(want, got, *limits), message
+    assert not match(want, got, kinds_of(answer, layout)[want_index - 1], *limits), message
 
 
 members = [f"회원{n}" for n in range(12)]
 changes, solved_before, solved_now = set(), set(), set()
 causes, reruns = {}, {}
-for problem in "ABCDEFGHIJKLMNOPQRST":
+plain_problems, problems_with_kinds = "ABCDEFGHIJKLMNOPQRST", [f"K{n}" for n in range(40)]
+for problem in [*plain_problems, *problems_with_kinds]:
     limits = rng.choice(["0", "0.1", "1e-6"]), rng.choice(["0", "0.25", "1e-9"])
     any_order = rng.random() < 0.4
     rules = [["absolute", limits[0]], ["relative", limits[1]], ["any-order"] * any_order]
+    heads, columns = layout = draw_layout() if problem in problems_with_kinds else ([], None)
+    rules += [["head", *kinds] for kinds in heads] + ([["columns", *columns]] if columns else [])
     save(f"c/problems/{problem}/rules.txt", rules)
-    answers = [[[draw_token(), draw_token()] for _ in range(size)] for size in (1, 3)]
+    answers = [
+        [[draw_token(kind_at(row, column, *layout)) for column in (0, 1)] for row in range(size)]
+        for size in (1, 3 + len(heads))
+    ]
     for test, answer in enumerate(answers):
         save(f"c/problems/{problem}/{test}.ans", answer)
 
@@ -125,10 +153,13 @@ for problem in "ABCDEFGHIJKLMNOPQRST":
                 damage(output)
             if rng.random() < 0.2:
                 rng.shuffle(output)
+            if heads and rng.random() < 0.4:
+                rest = output[len(heads):]
+                output[len(heads):] = rng.sample(rest, len(rest))
             save(f"c/submissions/{title}/{test}.out", output)
-            old = passes(old_match, answer, output, limits)
-            new = passes_in_any_order(answer, output, limits) if any_order else passes(new_match, answer, output, limits)
-            trials.append((old, new, (str(test), answer, output, limits)))
+            old = passes(old_match, answer, output, layout, limits)
+            new = passes(new_match, answer, output, layout, limits) or any_order and pairs_off(answer, output, layout, limits)
+            trials.append((old, new, (str(test), answer, output, layout, limits)))
 
         before = not unsaved and all(old for old, _, _ in trials)
         now = not unsaved and all(new for _, new, _ in trials)
@@ -154,7 +185,7 @@ for title, verdict, lines in entries:
 assert reruns and dict(re.findall(r"^(\S+): no output for test (.*)", report, re.M)) == reruns
 
 rows = {name: (int(a), int(b)) for name, a, b in re.findall(r"^(\w+) +(\d+) +(\d+)", report, re.M)}
-assert len(rows) == len(members) + 20
+assert len(rows) == len(members) + len(plain_problems) + len(problems_with_kinds)
 for name, counts in rows.items():
     assert counts == tuple(sum(name in solve for solve in solved) for solved in (solved_before, solved_now)), name
 print(f"{len(changes)} changed verdicts agree")

@@ -71,6 +71,11 @@ for start, token, space in itertools.product(["1\n", "1\n" + " " * 5 * MB], ["1"
         verdict = verdict_on_endless(start, token + space, options)
         assert verdict == (1, SURPLUS.replace('"1"', f'"{token}"')), verdict
 
+# A head changes none of that, even if the runaway never leaves the head's line.
+for start in "1\n", "1 ":
+    verdict = verdict_on_endless(start, "1 ", ["--any-order", "--head", "integer"])
+    assert verdict == (1, SURPLUS if start == "1\n" else SURPLUS.replace("line 2, token 1", "line 1, token 2")), verdict
+
 expect(["check", answer, runaway], 1, SURPLUS)
 expect(["check", answer, runaway, "--any-order"], 1, SURPLUS)
 expect_others_judged("")
@@ -94,4 +99,5 @@ save("output", "7\n" + "8\n" * 999_999 + "1\n")
 expect(["check", answer, "output", "--any-order"], 1, 'rejected: line 1, token 1: got "7", expected nothing more\n')
 save("output", "7\n" + "8\n" * 1_000_000 + "1\n")
 expect(["check", answer, "output", "--any-order"], 1, SURPLUS.replace('"1"', '"8"'))
-expect(["check", answer, "output"], 1, 'rejected: line 1, token 1: got "7", expected "1": a different integer\n')
+for options in [], ["--any-order", "--head", "integer"]:
+    expect(["check", answer, "output", *options], 1, 'rejected: line 1, token 1: got "7", expected "1": a different integer\n')

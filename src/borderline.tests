@@ -61,8 +61,9 @@ test "samples at a limit pass, and all that are past one fail" (
 ) {
   answer = Document(copy "{decimal.0}e{decimal.1} {integer}".bytes)
   allowed = rules.parse("absolute {absolute.0}e{absolute.1}\nrelative {relative.0}e{relative.1}")
+  kinds = allowed.layout.kinds(answer)
   passing = samples(answer, allowed.layout, allowed.tolerance)
-    .filter(sample => allowed.new_verdict(answer, Document(sample.output(answer))) is none)
+    .filter(sample => allowed.new_verdict(answer, kinds, Document(sample.output(answer))) is none)
   expect passing.map(sample => sample.name())
     == ["at-upper-limit", "at-lower-limit", "integers-with-point"]
 }

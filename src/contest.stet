@@ -11,6 +11,7 @@ import ./document { Document }
 import ./inputs
 import ./rules { Rules }
 import ./submission { Outcome, Submission, Trial }
+import ./token { Kind }
 
 pub data Problem { name: Text, rules: Rules, tests: List<Text> } where tests.size > 0
 
@@ -130,7 +131,7 @@ fn judge_problem(folder: Path, problem: Problem, problem_at: Size, edit queue: [
   }
 
   // A submission is judged by its own problem's rules, against the answer to the test in hand.
-  claim before Pending.judge(pending, test_name, used, answer) {
+  claim before Pending.judge(pending, test_name, used, answer, _) {
     pending.problem_at == problem_at
       and used == problem.rules
       and any io.read(path, _) returned bytes {
@@ -140,6 +141,7 @@ fn judge_problem(folder: Path, problem: Problem, problem_at: Size, edit queue: [
 
   for test_name in problem.tests {
     answer = inputs.read_answer(answer_file(folder, test_name), problem.rules.layout)
+    kinds = problem.rules.layout.kinds(answer)
     spec before = queue
     for index in 0..queue.size {
       // This problem's submissions so far have one more trial, and the rest are as they were.
@@ -151,7 +153,7 @@ fn judge_problem(folder: Path, problem: Problem, problem_at: Size, edit queue: [
       }
 
       if queue[index].problem_at == problem_at {
-        queue[index].judge(test_name, problem.rules, answer)
+        queue[index].judge(test_name, problem.rules, answer, kinds)
       }
     }
   }
@@ -170,7 +172,8 @@ spec fn Pending.follows(self, earlier: Pending, tests: [Text]) -> Bool {
     and tests_tried(@submission) == tests_tried(earlier.submission) + tests
 }
 
-fn Pending.judge(edit self, test_name: Str, rules: Rules, answer: Document) {
+fn Pending.judge(edit self, test_name: Str, rules: Rules, answer: Document, kinds: [Kind]) {
+  proved require kinds == rules.layout.kinds(answer)
   claim if succeeds { @follows(old self, [test_name]) }
 
   // The trial is the outcome for the output that was saved, if there is one.
@@ -178,7 +181,7 @@ fn Pending.judge(edit self, test_name: Str, rules: Rules, answer: Document) {
     @submission.trials.last() is some(trial)
       and if @saved.has(test_name) {
         any inputs.read_output(path, against) returned saved {
-          any Outcome.of(used, expected, output) returned outcome {
+          any Outcome.of(used, expected, _, output) returned outcome {
             identical(path, some(@output_file(test_name)))
               and against == answer
               and output == saved
@@ -193,7 +196,7 @@ fn Pending.judge(edit self, test_name: Str, rules: Rules, answer: Document) {
   }
 
   outcome: Outcome = if @saved.has(test_name) {
-    Outcome.of(rules, answer, inputs.read_output(@output_file(test_name), answer))
+    Outcome.of(rules, answer, kinds, inputs.read_output(@output_file(test_name), answer))
   } else {
     :unsaved
   }

@@ -17,11 +17,11 @@ import ./tolerance { Limit, Tolerance }
 claim never uses files except [files.read, io.make_folders, io.lock, io.save_new]
 
 // Nothing is judged against, or made from, an answer that starts with a byte-order mark.
-claim before Rules.new_verdict(_, answer, _) { not answer.has_byte_order_mark() }
+claim before Rules.new_verdict(_, answer, _, _) { not answer.has_byte_order_mark() }
 claim before borderline.samples(answer, _, _) { not answer.has_byte_order_mark() }
 
 // The same goes for an answer with a token that doesn't fit its column.
-claim before Rules.new_verdict(rules, answer, _) { rules.layout.is_fitted_by(answer) }
+claim before Rules.new_verdict(rules, answer, _, _) { rules.layout.is_fitted_by(answer) }
 claim before borderline.samples(answer, layout, _) { layout.is_fitted_by(answer) }
 
 // Judges contest outputs with exact decimals.
@@ -68,7 +68,7 @@ fn check(answer_file: Path, output_file: Path?, rules: Rules) -> u8 {
   claim if succeeds {
     any io.read(path, _) returned expected {
       any inputs.read_output(_, against) returned got {
-        any Rules.new_verdict(_, answer, output) returned _ {
+        any Rules.new_verdict(_, answer, _, output) returned _ {
           path == answer_file
             and answer.bytes == expected
             and against == answer
@@ -81,7 +81,7 @@ fn check(answer_file: Path, output_file: Path?, rules: Rules) -> u8 {
 
   answer = inputs.read_answer(answer_file, rules.layout)
   output = inputs.read_output(output_file, answer)
-  if rules.new_verdict(answer, output) is some(difference) {
+  if rules.new_verdict(answer, rules.layout.kinds(answer), output) is some(difference) {
     io.write_stdout("rejected: {explain.difference(answer, output, difference)}\n")
     return 1
   }

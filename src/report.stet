@@ -105,12 +105,13 @@ fn cells(tally: Tally) -> List<Text> {
 // still pass, by taking another line's place.
 pub fn sample_table(answer: Document, samples: [Sample], rules: Rules) -> Text {
   var rows: List<List<Text>> = [["File", "Old", "New", "What's changed"]]
+  kinds = rules.layout.kinds(answer)
   for sample in samples {
     output = Document(sample.output(answer))
     rows.push([
       sample.file_name(),
       verdict(rules.old_verdict(answer, output) is none),
-      verdict(rules.new_verdict(answer, output) is none),
+      verdict(rules.new_verdict(answer, kinds, output) is none),
       sample.change(answer),
     ])
   }

@@ -5,7 +5,7 @@ import ./document { Document }
 import ./judge { Difference }
 import ./layout { Columns, Layout }
 import ./legacy { Legacy }
-import ./token
+import ./token { Kind }
 import ./tolerance { Limit, Tolerance }
 
 pub data Rules {
@@ -22,17 +22,17 @@ pub spec fn Rules.are_met(self, answer: Document, output: Document) -> Bool {
       and any_order.can_be_paired(answer, output, @layout, @tolerance))
 }
 
-// The exact verdict, which is none if the output is accepted.
-pub fn Rules.new_verdict(self, answer: Document, output: Document) -> Difference? {
+// The exact verdict, which is none if the output is accepted. The caller finds the answer's kinds,
+// so that a large answer isn't gone through again for each short output.
+pub fn Rules.new_verdict(self, answer: Document, kinds: [Kind], output: Document) -> Difference? {
+  proved require kinds == @layout.kinds(answer)
   claim (result is none) == @are_met(answer, output)
   claim if result is some(difference) {
-    judge.is_real(difference, answer, output, @layout.kinds(answer), @tolerance)
+    judge.is_real(difference, answer, output, kinds, @tolerance)
   }
 
   // Allowing any order only permits more.
-  claim if judge.match_in_order(answer, output, @layout.kinds(answer), @tolerance) {
-    result is none
-  }
+  claim if judge.match_in_order(answer, output, kinds, @tolerance) { result is none }
 
   // Whatever the rules, nobody passes with too few tokens, too many, or a NaN that wasn't expected.
   claim if result is none {
@@ -57,10 +57,10 @@ pub fn Rules.new_verdict(self, answer: Document, output: Document) -> Difference
 
   // Unless its first lines match the heads, an output is blamed as it would be in order.
   claim if not any_order.heads_match(answer, output, @layout, @tolerance) {
-    result == judge.in_order(answer, output, @layout.kinds(answer), @tolerance)
+    result == judge.in_order(answer, output, kinds, @tolerance)
   }
 
-  in_order = judge.in_order(answer, output, @layout.kinds(answer), @tolerance) else return none
+  in_order = judge.in_order(answer, output, kinds, @tolerance) else return none
   if @allows_any_order and any_order.starts_with_heads(answer, output, @layout, @tolerance) {
     any_order.compare(answer, output, @layout, @tolerance)
   } else {

@@ -73,7 +73,9 @@ test "every rule is read, and every line counted, however the lines end" (
 }
 
 fn verdict(rules: Str, answer: Str, output: Str) -> Difference? {
-  parse(rules).new_verdict(Document(copy answer.bytes), Document(copy output.bytes))
+  given = parse(rules)
+  expected = Document(copy answer.bytes)
+  given.new_verdict(expected, given.layout.kinds(expected), Document(copy output.bytes))
 }
 
 const one_head = "any-order\nhead integer"

@@ -3,11 +3,14 @@
 import ./document { Document }
 import ./explain
 import ./rules { Rules }
+import ./token { Kind }
 
 // What the two checkers make of one test. A change holds the token behind it, in words.
 pub type Outcome = unsaved | passes_both | fails_both | now_fails(Text) | now_passes(Text)
 
-pub fn Outcome.of(rules: Rules, answer: Document, output: Document) -> Outcome {
+pub fn Outcome.of(rules: Rules, answer: Document, kinds: [Kind], output: Document) -> Outcome {
+  proved require kinds == rules.layout.kinds(answer)
+
   // The outcome is what the two checkers said of these files, under these rules.
   claim result is not :unsaved
   claim result.passes_now() == rules.are_met(answer, output)
@@ -24,11 +27,11 @@ pub fn Outcome.of(rules: Rules, answer: Document, output: Document) -> Outcome {
 
   // As above, a change is explained from what the rejecting checker found.
   claim if result is :now_fails(cause) {
-    rules.new_verdict(answer, output) is some(difference)
+    rules.new_verdict(answer, kinds, output) is some(difference)
       and cause == explain.new_rejection(answer, output, difference, rules.layout, rules.tolerance)
   }
 
-  match (rules.old_verdict(answer, output), rules.new_verdict(answer, output)) {
+  match (rules.old_verdict(answer, output), rules.new_verdict(answer, kinds, output)) {
     (none, none) => :passes_both
     (some(_), some(_)) => :fails_both
     (none, some(difference)) =>

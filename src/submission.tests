@@ -1,7 +1,9 @@
 import ./rules as rule_files
 
 fn outcome(rules: Str, answer: Str, output: Str) -> Outcome {
-  Outcome.of(rule_files.parse(rules), Document(copy answer.bytes), Document(copy output.bytes))
+  given = rule_files.parse(rules)
+  expected = Document(copy answer.bytes)
+  Outcome.of(given, expected, given.layout.kinds(expected), Document(copy output.bytes))
 }
 
 test "the checkers agree on ordinary outputs" {

@@ -146,20 +146,18 @@ spec fn Sample.is_as_named(
 }
 
 // Each entry is a token's index and its value.
-spec fn are_values(
-  entries: [(Size, Number)],
-  answer: Document,
-  kinds: [token.Kind],
-  is_integer: Bool,
-) -> Bool {
+spec fn are_decimals(entries: [(Size, Number)], answer: Document, kinds: [token.Kind]) -> Bool {
   every (at, value) in entries {
-    at < answer.token_count()
-      and number.parse(answer.token(at)) == some(value)
-      and if is_integer {
-        is_integer_at(at, answer, kinds)
-      } else {
-        is_decimal_at(at, answer, kinds)
-      }
+    is_decimal_at(at, answer, kinds) and number.parse(answer.token(at)) == some(value)
+  }
+}
+
+spec fn are_integers(entries: [(Size, Integer)], answer: Document, kinds: [token.Kind]) -> Bool {
+  every (at, integer) in entries {
+    is_integer_at(at, answer, kinds)
+      and number.parse(answer.token(at)) is some(spelled)
+      and whole.is_whole(spelled)
+      and whole.value(spelled) == integer.value()
   }
 }
 
@@ -179,12 +177,11 @@ pub fn samples(answer: Document, layout: Layout, tolerance: Tolerance) -> List<S
 
   kinds = layout.kinds(answer)
   var decimals = List<(Size, Number)>()
-  var integers = List<(Size, Number)>()
+  var integers = List<(Size, Integer)>()
   var last_number: Size? = none
   for at in 0..answer.token_count() {
     // Each number so far is in the list for its kind.
-    invariant are_values(decimals, answer, kinds, false)
-      and are_values(integers, answer, kinds, true)
+    invariant are_decimals(decimals, answer, kinds) and are_integers(integers, answer, kinds)
 
     // No decimal is passed over.
     invariant every done in 0..at {
@@ -202,7 +199,7 @@ pub fn samples(answer: Document, layout: Layout, tolerance: Tolerance) -> List<S
 
     match Value.of(answer.token(at), kinds[at]) {
       :word(_) => continue
-      :integer(value) => integers.push((at, value))
+      :integer(value) => integers.push((at, written_out(value)))
       :decimal(value) => decimals.push((at, value))
     }
 
@@ -224,7 +221,7 @@ fn decimal_samples(
   tolerance: Tolerance,
   side: Side,
 ) -> List<Sample> {
-  proved require are_values(decimals, answer, kinds, false)
+  proved require are_decimals(decimals, answer, kinds)
   proved require every at in 0..answer.token_count() {
     if is_decimal_at(at, answer, kinds) { decimals.any(each => each.0 == at) }
   }
@@ -267,27 +264,23 @@ fn past_limit_text(expected: Number, tolerance: Tolerance, side: Side) -> Text {
 fn integer_samples(
   answer: ProofOnly<Document>,
   kinds: ProofOnly<List<token.Kind>>,
-  integers: [(Size, Number)],
+  integers: [(Size, Integer)],
 ) -> List<Sample> {
-  proved require are_values(integers, answer, kinds, true)
+  proved require are_integers(integers, answer, kinds)
   proved require every at in 0..answer.token_count() {
     if is_integer_at(at, answer, kinds) { integers.any(each => each.0 == at) }
   }
 
-  claim if succeeds {
-    every tolerance: Tolerance {
-      every sample in result { sample.is_as_named(answer, kinds, tolerance) }
-    }
+  claim every tolerance: Tolerance {
+    every sample in result { sample.is_as_named(answer, kinds, tolerance) }
   }
-
-  in_full = integers.map(((at, value)) => (at, written_out(value)))
 
   // The longest integer is the one that floats are likeliest to confuse with its neighbors.
   (longest_at, longest) =
-    in_full.max_by(((_, value)) => value.magnitude.bit_length()) else return []
+    integers.max_by(((_, value)) => value.magnitude.bit_length()) else return []
   respelled = Sample {
     kind: :integers_with_point,
-    replacements: in_full.map(((at, value)) => (at, with_point(value))),
+    replacements: integers.map(((at, value)) => (at, with_point(value))),
   }
 
   [respelled] + Side.all.map(side => {

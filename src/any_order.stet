@@ -5,6 +5,7 @@ part proofs/any_order
 import ./document { Document, Line }
 import ./judge { Difference }
 import ./layout { Layout }
+import ./number
 import ./pairing { Shortage }
 import ./pool { Range }
 import ./ranking
@@ -98,6 +99,7 @@ pub fn starts_with_heads(
   tolerance: Tolerance,
 ) -> Bool {
   claim result == heads_match(answer, output, layout, tolerance)
+  claim if result { judge.begins_with_heads(answer, output, layout, tolerance) }
 
   if layout.heads.is_empty() { return true }
   kinds = layout.kinds(answer)
@@ -110,6 +112,7 @@ pub fn starts_with_heads(
     }
   }
 
+  proof comparison.heads_line_up(expected, got, layout.head_count(expected))
   true
 }
 
@@ -140,7 +143,9 @@ pub fn compare(
   kinds = layout.kinds(answer)
   comparison = Comparison { answer, output, layout, kinds, tolerance }
   if is_runaway(output.token_count(), answer) {
-    proof comparison.surplus_cannot_pair(answer.lines(), output.lines())
+    spec skipped = layout.head_count(answer.lines())
+    proof comparison.surplus_is_below(answer.lines(), output.lines(), skipped)
+    proof comparison.surplus_cannot_pair(answer.lines()[skipped..], output.lines()[skipped..])
     return :extra(answer.token_count())
   }
 
@@ -161,7 +166,8 @@ pub fn compare(
   }
 
   proof comparison.sizes_agree(expected, got, partners)
-  proof comparison.every_token_is_matched(expected, got, partners)
+  proof comparison.surplus_is_below(answer_lines, output_lines, top)
+  proof comparison.every_token_is_matched(answer_lines, output_lines, top, partners)
   none
 }
 

@@ -87,8 +87,7 @@ pub fn rejudge(folder: Path) -> Results {
     }
   }
 
-  problems = distinct_folders_in("{folder}/problems", "problem")
-    .map(name => read_problem("{folder}/problems/{name}", name))
+  problems = read_problems("{folder}/problems")
   members = distinct_folders_in("{folder}/submissions", "member")
   var queue = List<Pending>()
   for member in members {
@@ -173,7 +172,7 @@ spec fn Pending.follows(self, earlier: Pending, tests: [Text]) -> Bool {
 }
 
 fn Pending.judge(edit self, test_name: Str, rules: Rules, answer: Document, kinds: [Kind]) {
-  proved require kinds == rules.layout.kinds(answer)
+  proved require rules.layout.gives(kinds, answer)
   claim if succeeds { @follows(old self, [test_name]) }
 
   // The trial is the outcome for the output that was saved, if there is one.
@@ -206,7 +205,23 @@ fn Pending.judge(edit self, test_name: Str, rules: Rules, answer: Document, kind
 
 fn Pending.output_file(self, test_name: Str) -> Path { "{@folder}/{test_name}.out" }
 
+fn read_problems(folder: Path) -> List<Problem> {
+  claim if succeeds { are_different_names(result.map(problem => problem.name)) }
+
+  names = distinct_folders_in(folder, "problem")
+  var problems = List<Problem>()
+  for at, name in names {
+    invariant problems.map(problem => problem.name) == names[..at]
+
+    problems.push(read_problem("{folder}/{name}", name))
+  }
+
+  problems
+}
+
 fn read_problem(folder: Path, name: Str) -> Problem {
+  claim if succeeds { result.name == name }
+
   tests = names_ending(folder, ".ans", _ => false)
 
   // With no tests, every submission would be accepted.

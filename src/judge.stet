@@ -1,6 +1,7 @@
 // The new verdict on a whole output. `kinds` has the kind of each of the answer's tokens.
 
 import ./document { Document }
+import ./layout { Layout }
 import ./number
 import ./token { Kind, Mismatch }
 import ./tolerance { Tolerance }
@@ -47,6 +48,27 @@ pub spec fn has_no_stray_word(answer: Document, output: Document) -> Bool {
   every j in 0..output.token_count() {
     number.is_number(output.token(j))
       or any i in 0..answer.token_count() { answer.token(i) == output.token(j) }
+  }
+}
+
+// Each token of the heads is matched, by its head's kind, at the same index in the output.
+pub spec fn begins_with_heads(
+  answer: Document,
+  output: Document,
+  layout: Layout,
+  tolerance: Tolerance,
+) -> Bool {
+  every row, line in answer.lines() {
+    if layout.heads.get(row) is some(head) {
+      line.end() <= output.token_count() and every column in 0..line.size {
+        token.is_match(
+          answer.token(line.first + column),
+          output.token(line.first + column),
+          head.kind(column),
+          tolerance,
+        )
+      }
+    }
   }
 }
 

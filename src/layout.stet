@@ -60,11 +60,29 @@ pub fn Layout.kinds(self, answer: Document) -> List<Kind> {
   }
 
   var kinds = List<Kind>()
-  for row, line in answer.lines() {
-    for column in 0..line.size { kinds.push(@kind_at(row, column)) }
+  lines = answer.lines()
+  for row, line in lines {
+    invariant kinds.size == if row == 0 { 0 } else { lines[row - 1].end() }
+    invariant every done, earlier in lines[..row] {
+      earlier.end() <= kinds.size and every column in 0..earlier.size {
+        kinds[earlier.first + column] == @kind_at(done, column)
+      }
+    }
+
+    spec before = kinds
+    for column in 0..line.size {
+      invariant kinds.size == line.first + column and before.is_prefix_of(kinds)
+      invariant every done in 0..column { kinds[line.first + done] == @kind_at(row, done) }
+
+      kinds.push(@kind_at(row, column))
+    }
   }
 
   kinds
+}
+
+pub spec fn Layout.gives(self, kinds: [Kind], answer: Document) -> Bool {
+  @kinds(answer) returns _ and kinds == @kinds(answer)
 }
 
 pub spec fn Layout.is_fitted_by(self, answer: Document) -> Bool {

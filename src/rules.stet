@@ -25,7 +25,7 @@ pub spec fn Rules.are_met(self, answer: Document, output: Document) -> Bool {
 // The exact verdict, which is none if the output is accepted. The caller finds the answer's kinds,
 // so that a large answer isn't gone through again for each short output.
 pub fn Rules.new_verdict(self, answer: Document, kinds: [Kind], output: Document) -> Difference? {
-  proved require kinds == @layout.kinds(answer)
+  proved require @layout.gives(kinds, answer)
   claim (result is none) == @are_met(answer, output)
   claim if result is some(difference) {
     judge.is_real(difference, answer, output, kinds, @tolerance)
@@ -40,20 +40,7 @@ pub fn Rules.new_verdict(self, answer: Document, kinds: [Kind], output: Document
   }
 
   // Nor does anybody pass without beginning as the heads do, token for token.
-  claim if result is none {
-    every row, line in answer.lines() {
-      if row < @layout.heads.size {
-        every at in line.first..line.end() {
-          token.is_match(
-            answer.token(at),
-            output.token(at),
-            @layout.kind_at(row, at - line.first),
-            @tolerance,
-          )
-        }
-      }
-    }
-  }
+  claim if result is none { judge.begins_with_heads(answer, output, @layout, @tolerance) }
 
   // Unless its first lines match the heads, an output is blamed as it would be in order.
   claim if not any_order.heads_match(answer, output, @layout, @tolerance) {

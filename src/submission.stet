@@ -9,7 +9,7 @@ import ./token { Kind }
 pub type Outcome = unsaved | passes_both | fails_both | now_fails(Text) | now_passes(Text)
 
 pub fn Outcome.of(rules: Rules, answer: Document, kinds: [Kind], output: Document) -> Outcome {
-  proved require kinds == rules.layout.kinds(answer)
+  proved require rules.layout.gives(kinds, answer)
 
   // The outcome is what the two checkers said of these files, under these rules.
   claim result is not :unsaved

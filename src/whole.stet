@@ -3,6 +3,7 @@
 import big { Integer }
 import ./distance
 import ./number { Number }
+import ./scale
 
 pub spec fn is_whole(number: Number) -> Bool {
   number.exponent.value() >= 0
@@ -29,6 +30,26 @@ pub fn without_fraction(number: Number) -> Number? {
   reach = number.coefficient.magnitude.bit_length()
   divisor = distance.shifted(Integer.from_int(1), number.exponent.neg(), reach)
   division = number.coefficient.div_rem_truncated(divisor) else panic("a power of ten isn't zero")
+  proof narrowing_keeps_remainder(
+    number.coefficient.value(),
+    division.quotient.value(),
+    division.remainder.value(),
+    -number.exponent.value(),
+    reach,
+  )
   if not division.remainder.is_zero() { return none }
   Number { coefficient: division.quotient, exponent: Integer.from_int(0) }
+}
+
+proof fn narrowing_keeps_remainder(n: Int, quotient: Int, remainder: Int, places: Int, reach: Int) {
+  require places >= 0, reach >= 0, max(n, -n) < big.power(2, reach)
+
+  spec narrowed = big.power(10, min(places, reach))
+  spec divisor = big.power(10, places)
+
+  require n == quotient * narrowed + remainder, -narrowed < remainder < narrowed, remainder * n >= 0
+
+  claim divisor > 0 and n % divisor == remainder and n / divisor == quotient
+
+  scale.narrowing_keeps_division(n, quotient, remainder, places, reach)
 }

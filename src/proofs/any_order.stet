@@ -80,11 +80,79 @@ proof fn Comparison.shortage_leaves_a_line(
   }
 }
 
-proof fn Comparison.every_token_is_matched(self, expected: [Line], got: [Line], partners: [Size?]) {
-  require @is_full_pairing(expected, got, partners)
+proof fn Comparison.every_token_is_matched(
+  self,
+  expected: [Line],
+  got: [Line],
+  top: Int,
+  partners: [Size?],
+) {
+  require @match_line_for_line(expected, got, top),
+    @is_full_pairing(expected[top..], got[top..], partners)
   require every j in 0..@output.token_count() {
     any line in got { line.has(j) }
   }
 
   claim judge.has_no_stray_word(@answer, @output)
+
+  prove every row, line in got { @has_no_stray_word(line) } by {
+    if row < top {
+      @matched_line_has_no_stray_word(expected[row], line)
+    } else {
+      @paired_lines_have_no_stray_word(expected[top..], got[top..], partners)
+      prove got[top..][row - top] == line
+    }
+  }
+}
+
+spec fn Comparison.has_no_stray_word(self, line: Line) -> Bool {
+  line.end() <= @output.token_count() and every j in line.first..line.end() {
+    number.is_number(@output.token(j))
+      or any i in 0..@answer.token_count() { @answer.token(i) == @output.token(j) }
+  }
+}
+
+proof fn Comparison.matched_line_has_no_stray_word(self, expected: Line, got: Line) {
+  require @lines_match(expected, got)
+  claim @has_no_stray_word(got)
+}
+
+proof fn Comparison.paired_lines_have_no_stray_word(
+  self,
+  expected: [Line],
+  got: [Line],
+  partners: [Size?],
+) {
+  require @is_full_pairing(expected, got, partners)
+  claim every line in got { @has_no_stray_word(line) }
+}
+
+// Lines that match one for one hold the same places in their files.
+proof fn Comparison.heads_line_up(self, expected: [Line], got: [Line], top: Int) {
+  require document.tile(expected, @answer.token_count()), document.tile(got, @output.token_count())
+  require @match_line_for_line(expected, got, top)
+  claim expected[..top] == got[..top]
+  decreases top
+
+  if top > 0 { @heads_line_up(expected, got, top - 1) }
+}
+
+proof fn sizes_add_up(lines: [Line], top: Int) {
+  require 0 <= top <= lines.size
+  claim lines.sum(line => line.size)
+    == lines[..top].sum(line => line.size) + lines[top..].sum(line => line.size)
+
+  prove lines == lines[..top] + lines[top..]
+}
+
+// Once the heads match, the files' counts of tokens differ only by what's below them.
+proof fn Comparison.surplus_is_below(self, expected: [Line], got: [Line], top: Int) {
+  require document.tile(expected, @answer.token_count()), document.tile(got, @output.token_count())
+  require @match_line_for_line(expected, got, top)
+  claim got.sum(line => line.size) - expected.sum(line => line.size)
+    == got[top..].sum(line => line.size) - expected[top..].sum(line => line.size)
+
+  @heads_line_up(expected, got, top)
+  sizes_add_up(expected, top)
+  sizes_add_up(got, top)
 }

@@ -108,7 +108,7 @@ proof fn cut_keeps_sides(short: Number, long: Number, unit: Int, quotient: Int, 
 }
 
 // A divisor that's larger than the number can be narrowed to any other that is.
-proof fn narrowing_keeps_division(n: Int, quotient: Int, remainder: Int, gap: Int, reach: Int) {
+pub proof fn narrowing_keeps_division(n: Int, quotient: Int, remainder: Int, gap: Int, reach: Int) {
   require gap >= 0, reach >= 0, max(n, -n) < big.power(2, reach)
 
   spec divisor = big.power(10, min(gap, reach))

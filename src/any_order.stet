@@ -278,6 +278,7 @@ fn Comparison.pair_group(
       @tolerance,
     )
 
+    // Every expected line has the same kind in this column, so one ranking serves them all.
     prove every i, range in ranked.ranges {
       every j, rank in ranked.ranks {
         if @lines_match(expected[wanted[i]], got[offered[j]]) { range.has(rank) }

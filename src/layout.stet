@@ -72,7 +72,6 @@ pub fn Layout.kinds(self, answer: Document) -> List<Kind> {
     spec before = kinds
     for column in 0..line.size {
       invariant kinds.size == line.first + column and before.is_prefix_of(kinds)
-      invariant every done in 0..column { kinds[line.first + done] == @kind_at(row, done) }
 
       kinds.push(@kind_at(row, column))
     }

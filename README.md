@@ -11,6 +11,8 @@ Build it with `stet build -o tmp/checker`, which needs a C compiler. Keep the fo
     $ echo nan | tmp/checker check example/problems/area/1.ans - --absolute 1e-6
     rejected: line 1, token 1: got "nan", expected "0.500000": not a finite number
 
+Unless the problem says what its columns hold, a token's spelling decides what matches it.
+
 | The answer's token | What matches it |
 |-|-|
 | An integer, such as `12` | A number of the same value. Tolerances don't apply |
@@ -23,6 +25,37 @@ All three commands refuse an answer that starts with a byte-order mark, which is
 
 The exit code is 1 if `check` rejects the output, 2 if a command can't do its job or print its result, 101 if the program catches a fault of its own, 101 or 102 if memory runs out, and otherwise 0.
 
+## Saying what the columns hold
+
+Suppose that an answer has a count, and then a code and a distance on each line:
+
+    $ printf '2\n0101 29\n0110 7.5\n' > tmp/routes.ans
+    $ rules='--absolute 1e-6 --any-order --head integer --columns text,real'
+    $ printf '2\n0110 7.5\n0101 29.000001\n' | tmp/checker check tmp/routes.ans - $rules
+    accepted
+    $ printf '2\n0110 7.5\n101 29\n' | tmp/checker check tmp/routes.ans - $rules
+    rejected: line 3, token 1: got "101", expected "0101" (the answer's line 2, token 1): a different word
+
+In rules.txt, the kinds have spaces between them:
+
+    absolute 1e-6
+    any-order
+    head integer
+    columns text real
+
+`columns` gives the kinds of the tokens on each line of the answer, and may be given once. `head` does so for one line at the top, and may be repeated for the second line and so on. The last kind covers the rest of its line. Blank lines don't count, and spare kinds and heads are unused. A kind belongs to a place in the answer, so in order an output's line breaks still don't matter.
+
+| Kind | A number in the answer |
+|-|-|
+| `real` | Is a decimal, with the tolerances, even `29` |
+| `integer` | Is an integer, with no tolerance, even `29.0` or `1e3` |
+| `text` | Is a word, so only the same bytes match it |
+| `auto` | Goes by its spelling, as do lines that no rule covers |
+
+A word such as `IMPOSSIBLE` matches only itself under every kind. But all three commands refuse an answer with `nan`, `inf` or `infinity` (in any case, signed or not) under `real` or `integer`, or with a number that isn't whole under `integer`.
+
+In any order, the heads stay on top. An output passes if it passes in order, or if its first lines match the heads line for line and the rest pair off.
+
 ## Rejudging a contest
 
 A contest is a folder like example/:
@@ -31,11 +64,11 @@ A contest is a folder like example/:
     problems/PROBLEM/TEST.ans
     submissions/MEMBER/PROBLEM/ATTEMPT/TEST.out
 
-rules.txt may have the lines `absolute NUMBER`, `relative NUMBER` and `any-order`, and comments after `#`. An empty one means no tolerance.
+rules.txt may have the lines `absolute NUMBER`, `relative NUMBER`, `any-order`, `head KIND...` and `columns KIND...`, and comments after `#`. An empty one means no tolerance.
 
 A file named exactly a.out, in or below an attempt, is taken for a compiled program and passed over, unless the problem has a test named `a`.
 
-`rejudge` stops with no report if two members' folders have the same name in Unicode's NFC, as 민수 does from a Mac and from Windows. Move their attempts into one folder.
+`rejudge` stops with no report if two members' folders, or two problems', have the same name in Unicode's NFC, as 민수 does from a Mac and from Windows. Move what they hold into one folder.
 
     $ tmp/checker rejudge example
     Verdicts that would change: 4 of 5
@@ -59,7 +92,7 @@ A file named exactly a.out, in or below an attempt, is taken for a compiled prog
 
 ## Making borderline outputs
 
-This writes outputs at and just past an answer's limits into a new or empty folder, and shows what each checker makes of them. It takes the same options as `check`.
+This writes outputs at and just past an answer's limits into a new or empty folder, and shows what each checker makes of them. It takes the same options as `check`, and treats each number as its kind says. It never changes `text`, and writes a changed integer out in full.
 
     $ tmp/checker borderline example/problems/area/1.ans tmp/samples --absolute 1e-6
     File                  Old       New       What's changed
@@ -74,7 +107,7 @@ This writes outputs at and just past an answer's limits into a new or empty fold
 
 - A submission that lost an output counts as rejected before, so it's never shown as losing its verdict, even if another of its outputs is `nan`.
 - With lines in any order, `check` guesses which line was meant, so it may name a token that's right.
-- A very long decimal in an answer can be slow, as the last section says.
+- A very long decimal in an answer can be slow, as the last section says. So can a very long integer under `real`.
 - Only surplus tokens stop the reading of an output. One that's huge with white space or with very long tokens is held whole, at twice its size or more.
 
 ## What's proved
@@ -87,12 +120,15 @@ These hold for every run that finishes. That it finishes, without running out of
 - Every number, including `.5` and `-.5e3`, is read as its exact value, and a printed number reads back the same.
 - A number matches a decimal answer exactly when it's within a tolerance or at it, in exact arithmetic, for any digits and exponent.
 - A number matches an integer answer exactly when their values are equal, at any length. A word matches only itself.
+- Under `real` every number in an answer is a decimal, under `integer` it's an integer, and under `text` only the same bytes match.
+- In either order, each token is judged by the kind of its line and column in the answer, and the last kind covers the rest of a line. Choosing a line's head or the columns, and reading the kinds' names, are only tested.
 
 **Outputs**
 
 - With lines in order, an output is accepted exactly when every token matches and none is missing or extra. Cutting a token's bytes out of the file, where the split says it is, is only tested.
-- With lines in any order, it's accepted exactly when it passes in order, or its lines can be paired off with the answer's, so that each pair matches and no line of either file is left over or used twice. The lines hold every token once. This rests on the second and third checks below.
-- Either way, an accepted output has as many tokens as the answer, and no word that the answer doesn't have.
+- With lines in any order, it's accepted exactly when it passes in order, or its first lines match the heads line for line and the rest can be paired off with the answer's, so that each pair matches and no line of either file is left over or used twice. The lines hold every token once. This rests on the second and third checks below.
+- Either way, an accepted output has as many tokens as the answer, and no word that the answer doesn't have, and it begins by matching the heads' tokens in order.
+- An output whose first lines don't match the heads is blamed just as it would be in order.
 - A rejection names tokens that exist, and a pair that it calls wrong doesn't match. Which leftover line is blamed, and the message's wording, line and token numbers, are only tested.
 - An output is read to its end, unless the part that was read, and so the whole file, has over a million more tokens than the answer. This assumes that the file doesn't change meanwhile. That reading does stop there, and that the C module rejects that part as it would the whole, are only tested.
 - When `check` gives a verdict, its exit code is that verdict on the bytes that it read. Reading the options is only tested.
@@ -100,7 +136,7 @@ These hold for every run that finishes. That it finishes, without running out of
 **Rejudging**
 
 - Each submission that's found has one trial for each test of its problem, and so at least one. Listing the folders and their saved outputs, the files' paths, and reading rules.txt are only tested.
-- No two members in the results have UTF-8 names that are the same in NFC. Telling which names are UTF-8, and that other names aren't refused, are only tested.
+- No two members in the results, and no two problems, have UTF-8 names that are the same in NFC. Telling which names are UTF-8, and that other names aren't refused, are only tested.
 - A trial's outcome is the new verdict and the C module's on that test's answer and output, under that problem's rules, and judging a later test doesn't change it. Copying the finished trials into the results is only tested.
 - A submission is accepted exactly when all its trials pass, and a test with no saved output doesn't pass.
 - The list of changed verdicts has one entry for each submission whose verdict changes, and no other. That submission's causes are the tests that changed, and there's always one.
@@ -111,6 +147,7 @@ These hold for every run that finishes. That it finishes, without running out of
 **Borderline outputs**
 
 - If `borderline` doesn't refuse an answer that has a decimal, it makes a sample at each limit and one past it. When it refuses is only tested.
+- A sample replaces only numbers, and none that's `text`. Here, as in judging, a number's kind says whether it's a decimal or an integer.
 - A sample at a limit replaces every decimal with a value that's accepted, when none farther out on that side would be.
 - A sample past a limit replaces one decimal with a value that isn't accepted, and is beyond the limit by 1 in the 20th place after its last digit.
 - A sample of integers has every integer at the same value to one decimal place, or one integer that's off by one. That these samples, and those with NaN and infinity, are made at all is only tested.
@@ -119,6 +156,7 @@ These hold for every run that finishes. That it finishes, without running out of
 **Files**
 
 - No output gets a new verdict against an answer that starts with a byte-order mark, and no sample is made from one. Recognizing the three marks, and that the command then stops with an error, are only tested.
+- The same goes for an answer with a token that doesn't fit its column, and a misfit is found exactly when there is one. Whether a number is whole is decided exactly. Recognizing `nan`, `inf` and `infinity`, and the error, are only tested.
 - The only things done to files are reading, making and locking a folder, and adding files under names that are free. Reading a contest only reads.
 
 ## What's checked on every run
@@ -131,10 +169,10 @@ If one of these fails, the program stops with exit code 101 and gives no verdict
 
 ## What's only tested
 
-Besides the jobs named above, nothing is proved of the C module's float comparison, which runs in a sandbox with no access to your files. test/reference.py compares a whole rejudging with Python's fractions and floats, down to the token behind each change, and test/borderline.py measures the written samples in the same way. test/large.sh tries the largest inputs, test/runaway.py huge and endless outputs, and test/long_tokens.py one long token among many lines. slow/long_tokens.sh runs more of those cases than the gate does.
+Besides the jobs named above, nothing is proved of the C module's float comparison, which runs in a sandbox with no access to your files. test/reference.py compares a whole rejudging with Python's fractions and floats, with and without kinds and heads, down to the token behind each change, and test/borderline.py measures the written samples in the same way. test/large.sh tries the largest inputs, test/runaway.py huge and endless outputs, and test/long_tokens.py one long token among many lines. slow/long_tokens.sh runs more of those cases than the gate does.
 
 ## Speed
 
-On one core, a million decimals take about a second, and 120,000 saved outputs of 100 numbers take 20 s. 200,000 lines in any order take about 5 s, or up to 45 s if each is within the tolerance of many others. An output is held in memory, at about 50 bytes for each token, or 125 with lines in any order. Reading stops about a million tokens past the answer's count, so any number of lines that say `1` are rejected in a moment, and in under 150 MB.
+On one core, a million decimals take about a second, and 120,000 saved outputs of 100 numbers take 20 s. 200,000 lines in any order take about 5 s, or up to 45 s if each is within the tolerance of many others. Kinds and heads add little to that. An output is held in memory, at about 50 bytes for each token, or 125 with lines in any order. Reading stops about a million tokens past the answer's count, so any number of lines that say `1` are rejected in a moment, and in under 150 MB.
 
-With lines in any order, a long number in an output is paid for once. A long decimal in the answer may be paid for again with each line, so one of 100,000 places against 20,000 wrong lines takes 30 s.
+With lines in any order, a long number in an output is paid for once. A long decimal in the answer may be paid for again with each line, so one of 100,000 places against 20,000 wrong lines takes 30 s. `borderline` takes about 7 s to write out and judge the integer `1e10000000`.

@@ -1,7 +1,7 @@
 # Notes
 
 ## Open questions about the spec
-None.
+- Should `ignore-case` reach a `text` column? Its ticket speaks of any word and doesn't mention `text`, while rule 11 says that `text` matches only in bytes. Rule 11 is kept, so under `text`, `yes` doesn't match `YES`. Words whose case is free need another kind, such as `auto`.
 
 ## Rules that must always hold
 1. An answer exactly at the tolerance passes, and one beyond it fails by however little.
@@ -17,18 +17,21 @@ None.
 11. Every token is judged by the kind of its place in the answer, in all three commands: `real` passes at the tolerance and fails beyond it, `integer` matches only in value, and `text` only in bytes.
 12. Even in any order, an output passes only if it begins by matching the head's tokens, in order.
 13. A problem with no `columns` and no `head` is judged, explained and sampled by its tokens' spellings alone.
+14. `ignore-case` never rejects an output that passes without it, in either order.
+15. `ignore-case` never lets through a word that differs in more than the case of A to Z. It changes no number's match, no past verdict and no sample.
+16. Without `ignore-case`, a word's case counts in every verdict and explanation.
 
 ## Other rules
 - Under `auto`, an answer of digits alone is an integer, and gets no tolerance, so a setter who means a real number has to write `2.0` or say `real`. `5.0`, `+5`, `005` and `0.5e1` all match `5`.
 - Meeting either tolerance is enough. The relative one is a share of the answer, never of the output.
-- Past verdicts are worked out by the old C module, with the problem's tolerances, always in order, and with no kinds or heads. A verdict that a judge changed by hand isn't seen, nor is a crash or a timeout after the right output was printed.
+- Past verdicts are worked out by the old C module, with the problem's tolerances, always in order, and with no kinds, heads or `ignore-case`. A verdict that a judge changed by hand isn't seen, nor is a crash or a timeout after the right output was printed.
 - A submission that lacks an output counts as rejected before.
 - A link to another attempt, such as `latest`, is one more submission.
 - A number is ASCII digits with an optional sign, point and exponent. Hexadecimal, `1,000` and full-width digits are words.
-- Under `auto`, an expected `nan` or `inf` is a word, so only the same bytes match it. Other spellings, such as `nan(1)` and `1.#INF`, are words under `real` and `integer` too.
+- Under `auto`, an expected `nan` or `inf` is a word, so `NaN` or `INF` matches it only with `ignore-case`. Other spellings, such as `nan(1)` and `1.#INF`, are words under `real` and `integer` too.
 - Kinds are written in lower case. Only the first token that doesn't fit its column is reported.
 - Files are compared as bytes, so an output has to be in its answer's encoding, and an output's byte-order mark is part of its first token, as it was for the old module. Messages show a byte that's invisible or isn't UTF-8 as `\xNN`, and a backslash in a token or a name as `\\`. In an error's path, a byte that isn't UTF-8 is `\x{NN}`.
-- A message shows 48 bytes of a long token, around where it differs.
+- A message shows 48 bytes of a long token, around where it first differs. Where case is ignored, a word is shown around its first difference in more than case, if it has one.
 - With lines in any order, blank lines don't count. An output whose first lines don't match the heads, line for line, gets the message that it would get in order. Otherwise `check` points to the leftover line that's most like the first expected line with no partner. `rejudge` points to a token that doesn't match the one in the same position of the answer.
 - There's no limit on an output's size. One with over a million more tokens than its answer isn't read to its end, so a program that pipes it to `check` finds the pipe closed. With lines in any order, if it matches the heads, it's blamed on its first token past the answer's count.
 - A submission is accepted if it passes every test of its problem. A test with no saved output fails under both checkers. If that's all that keeps a submission rejected, the report lists it, since only a rerun can settle it.

@@ -135,7 +135,7 @@ pub fn compare(
   proved require heads_match(answer, output, layout, tolerance)
   claim (result is none) == can_be_paired(answer, output, layout, tolerance)
   claim if result is none { answer.token_count() == output.token_count() }
-  claim if result is none { judge.has_no_stray_word(answer, output) }
+  claim if result is none { judge.has_no_stray_word(answer, output, tolerance) }
   claim if result is some(difference) {
     judge.is_real(difference, answer, output, layout.kinds(answer), tolerance)
   }
@@ -341,7 +341,11 @@ fn Comparison.blame(self, expected: Line, leftovers: [Line]) -> Difference {
   // The expected line is read just once, since it may be long and the leftovers many.
   values = List.filled_by(
     expected.size,
-    column => Value.of(@answer.token(expected.first + column), @layout.column_kind(column)),
+    column => Value.of(
+      @answer.token(expected.first + column),
+      @layout.column_kind(column),
+      @tolerance,
+    ),
   )
   closest =
     leftovers.min_by(got => @wrong_token_count(values, got)) else return :missing(expected.first)
@@ -351,7 +355,7 @@ fn Comparison.blame(self, expected: Line, leftovers: [Line]) -> Difference {
 fn Comparison.wrong_token_count(self, expected: [Value], got: Line) -> Int {
   var count = (expected.size - got.size).abs()
   for column in 0..min(expected.size, got.size) {
-    value = Value.of(@output.token(got.first + column), @layout.column_kind(column))
+    value = Value.of(@output.token(got.first + column), @layout.column_kind(column), @tolerance)
     if expected[column].mismatch(value, @tolerance) is not none { count += 1 }
   }
 

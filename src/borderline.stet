@@ -197,8 +197,8 @@ pub fn samples(answer: Document, layout: Layout, tolerance: Tolerance) -> List<S
       last < at and kinds[last] is not :text and number.parse(answer.token(last)) is not none
     }
 
-    match Value.of(answer.token(at), kinds[at]) {
-      :word(_) => continue
+    match Value.of(answer.token(at), kinds[at], tolerance) {
+      :word(_) | :caseless(_) => continue
       :integer(value) => integers.push((at, written_out(value)))
       :decimal(value) => decimals.push((at, value))
     }

@@ -53,6 +53,12 @@ test "an answer whose numbers are all text has no border" {
   expect made("0101 1.5 YES", "columns text text real") fails :no_numbers
 }
 
+test "ignoring case changes no sample" {
+  answer = "Yes 1.5E3 7\n1E2 NO 0.5 Maybe"
+  given = "absolute 0.1\n{each("", "any-order", "columns text real")}"
+  expect made(answer, "{given}\nignore-case") == made(answer, given)
+}
+
 test "samples at a limit pass, and all that are past one fail" (
   decimal: (Int, i8),
   integer: Int,

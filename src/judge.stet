@@ -44,10 +44,11 @@ pub spec fn match_in_order(
 }
 
 // Each token of the output is a finite number, or else a word that the answer has too.
-pub spec fn has_no_stray_word(answer: Document, output: Document) -> Bool {
+pub spec fn has_no_stray_word(answer: Document, output: Document, tolerance: Tolerance) -> Bool {
   every j in 0..output.token_count() {
-    number.is_number(output.token(j))
-      or any i in 0..answer.token_count() { answer.token(i) == output.token(j) }
+    number.is_number(output.token(j)) or any i in 0..answer.token_count() {
+      tolerance.covers_word(answer.token(i), output.token(j))
+    }
   }
 }
 
@@ -83,7 +84,7 @@ pub fn in_order(
 
   // An output is accepted exactly if it has a match for each token, and nothing more.
   claim (result is none) == match_in_order(answer, output, kinds, tolerance)
-  claim if result is none { has_no_stray_word(answer, output) }
+  claim if result is none { has_no_stray_word(answer, output, tolerance) }
 
   // Each rejection has a real cause.
   claim if result is some(difference) { is_real(difference, answer, output, kinds, tolerance) }

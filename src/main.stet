@@ -35,6 +35,7 @@ data RuleOptions {
   absolute: Limit?,     // how far a decimal may be from the answer, such as 1e-6
   relative: Limit?,     // the same, as a share of the answer. Meeting either is enough
   any_order: Bool,      // let the lines come in any order
+  ignore_case: Bool,    // let a word's letters A to Z be in either case, unless its kind is text
   head: List<Columns>,  // what one line at the top holds, in place of --columns
   // one list for all other lines, such as text,real. A kind is real, integer, text or auto
   columns: GivenOnce,
@@ -56,7 +57,7 @@ fn RuleOptions.rules(self) -> Rules {
   absolute = @absolute else Limit.zero()
   relative = @relative else Limit.zero()
   Rules {
-    tolerance: Tolerance { absolute, relative },
+    tolerance: Tolerance { absolute, relative, ignores_case: @ignore_case },
     allows_any_order: @any_order,
     layout: Layout { heads: @head, columns: @columns.first() },
   }

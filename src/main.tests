@@ -123,6 +123,33 @@ test "an unknown or missing kind, or a second --columns, is refused" with scenar
   })
 }
 
+test "check ignores the case of A to Z only when it's asked to" with scenarios {
+  with_tool(() => {
+    write_file("ans", "YES\n3\nNO\n")
+    expect run_command("check ans - --ignore-case", input: "yes\n3.0\nNo\n") == accepted
+    expect run_command("check ans -", input: "YES\n3\nNo\n")
+      == rejected(`line 3, token 1: got "No", expected "NO": a different word`)
+
+    write_file("ans", "Case #1: 서울A CAFÉ\n")
+    expect run_command("check ans - --ignore-case", input: "CASE #1: 서울a Café\n")
+      == rejected(`line 1, token 4: got "Café", expected "CAFÉ": a different word`)
+
+    write_file("ans", "YES 0.5\n")
+    expect run_command("check ans - --ignore-case --absolute 1e-6", input: "yes 0.5000011\n")
+      == rejected(`line 1, token 2: got "0.5000011", expected "0.5": beyond the tolerance`)
+  })
+}
+
+test "case is ignored on the heads, and on lines in any order" with scenarios {
+  with_tool(() => {
+    write_file("ans", "Possible\nSeoul 29\nbusan 7.5\nSEOUL 3\nDaegu Impossible\n")
+    expect run_command(
+      "check ans - --ignore-case --any-order --absolute 1e-6 --head auto --columns auto,real",
+      input: "POSSIBLE\ndaegu impossible\nSeoul 3\nBusan 7.5\nSEOUL 29.000001\n",
+    ) == accepted
+  })
+}
+
 test "a token that spells an escape isn't shown like the byte" with scenarios {
   with_tool(() => {
     write_file("answer", `\xb9`)
@@ -285,6 +312,22 @@ test "rejudge prints no report if part of the contest can't be judged" with scen
     ])
     expect run_command("rejudge c")
       == refused(`"c/submissions/x/B": there's no problem of this name`)
+  })
+}
+
+test "a wrong ignore-case gives no report, and an unknown rule's error names it" with scenarios {
+  with_tool(() => {
+    write_files([
+      ("problems/A/rules.txt", "ignore-case\nignore-case\n"),
+      ("problems/A/1.ans", "YES\n"),
+      ("submissions/ann/A/1/1.out", "yes\n"),
+    ])
+    expect run_command("rejudge c")
+      == refused(`"c/problems/A/rules.txt": line 2: this rule was already given`)
+    write_files([("problems/A/rules.txt", "ignorecase\n")])
+    expect run_command("rejudge c") == refused(
+      "\"c/problems/A/rules.txt\": line 1: expected `absolute NUMBER`, `relative NUMBER`, `any-order` or `ignore-case`, or kinds after `head` or `columns`"
+    )
   })
 }
 
@@ -521,6 +564,25 @@ test "borderline goes by the kinds" with scenarios {
     }
 
     expect read_file("samples/integer-minus-one.out") == "007 29 999 123456\n"
+  })
+}
+
+test "borderline writes the same samples whether or not case is ignored" with scenarios {
+  with_tool(() => {
+    write_file("ans", "Yes 7\n")
+    expect run_command("borderline ans samples --ignore-case") == CommandResult {
+      stdout: """
+        File                     Old       New       What's changed
+        integers-with-point.out  accepted  accepted  every integer with .0 after it
+        integer-plus-one.out     rejected  rejected  line 1, token 2
+        integer-minus-one.out    rejected  rejected  line 1, token 2
+        nan.out                  accepted  rejected  line 1, token 2
+        inf.out                  rejected  rejected  line 1, token 2
+
+        """,
+    }
+
+    expect read_file("samples/nan.out") == "Yes nan\n"
   })
 }
 

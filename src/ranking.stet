@@ -29,7 +29,7 @@ pub fn rank(expected: [[u8]], outputs: [[u8]], kind: Kind, tolerance: Tolerance)
   output_ids = ids_of(edit ids, outputs)
 
   spellings = ids.keys()
-  var values = spellings.map(bytes => Value.of(bytes, kind))
+  var values = spellings.map(bytes => Value.of(bytes, kind, tolerance))
   if spellings.any(bytes => bytes.size > long_token_bytes) {
     scale.shorten(edit values, expected_count, tolerance)
   }
@@ -210,6 +210,9 @@ fn Sorted.run_end(self, at: Int, direction: Direction) -> Int {
 spec fn precedes(a: Value, b: Value) -> Bool {
   opaque
   match (a, b) {
+    (:caseless(x), :caseless(y)) => x < y
+    (:caseless(_), _) => false
+    (_, :caseless(_)) => true
     (:word(x), :word(y)) => x < y
     (:word(_), _) => false
     (_, :word(_)) => true
@@ -222,6 +225,9 @@ fn is_before(a: Value, b: Value) -> Bool {
   claim result == precedes(a, b)
 
   match (a, b) {
+    (:caseless(x), :caseless(y)) => x < y
+    (:caseless(_), _) => false
+    (_, :caseless(_)) => true
     (:word(x), :word(y)) => x < y
     (:word(_), _) => false
     (_, :word(_)) => true

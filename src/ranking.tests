@@ -4,7 +4,8 @@ import ./tolerance { Limit }
 
 const samples: List<Text> = [
   "-2", "-1.0", "-0.5", "-1e-30", "0", "-0.0", "1e-30", "0.5", "0.50", "0.51", "1", "1.0", "+1",
-  "1.5", "2", "2.0", "3.0", "1e30", "nan", "inf", "a", "b", "예",
+  "1.5", "2", "2.0", "3.0", "1e30", "nan", "inf", "a", "b", "예", "A", "B", "_", "aB", "Ab", "NaN",
+  "1E30",
 ]
 
 // Each is at one of the samples' limits, or a hair from it, or far past them all.
@@ -27,11 +28,16 @@ const limits: List<Text> = ["0", "0.01", "0.5", "1", "3"]
 
 fn draw(edit rng: random.Rng, choices: [Text]) -> Text { choices[rng.below(choices.size)] }
 
-test "a rank is in a range exactly if the tokens match" (seed: Int, kind: Kind) {
+test "a rank is in a range exactly if the tokens match" (
+  seed: Int,
+  kind: Kind,
+  ignores_case: Bool,
+) {
   var rng = random.new(seed)
   allowed = Tolerance {
     absolute: try Limit.read(draw(edit rng, limits)),
     relative: try Limit.read(draw(edit rng, limits)),
+    ignores_case,
   }
 
   expected = List.filled_by(1 + rng.below(8), _ => draw(edit rng, samples))

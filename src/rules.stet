@@ -36,7 +36,8 @@ pub fn Rules.new_verdict(self, answer: Document, kinds: [Kind], output: Document
 
   // Whatever the rules, nobody passes with too few tokens, too many, or a NaN that wasn't expected.
   claim if result is none {
-    answer.token_count() == output.token_count() and judge.has_no_stray_word(answer, output)
+    answer.token_count() == output.token_count()
+      and judge.has_no_stray_word(answer, output, @tolerance)
   }
 
   // Nor does anybody pass without beginning as the heads do, token for token.
@@ -77,7 +78,7 @@ pub fn Rules.old_verdict(self, answer: Document, output: Document) -> Size? {
 pub data BadRule { line_number: Int, mistake: Mistake }
 
 pub table Mistake | message: Str {
-  unknown         | "expected `absolute NUMBER`, `relative NUMBER` or `any-order`, or kinds after `head` or `columns`"
+  unknown         | "expected `absolute NUMBER`, `relative NUMBER`, `any-order` or `ignore-case`, or kinds after `head` or `columns`"
   bad_limit       | "a tolerance must be a number that isn't negative, such as 0.001 or 1e-6"
   bad_kinds       | "expected one or more of real, integer, text and auto, with spaces between"
   repeated        | "this rule was already given"
@@ -95,6 +96,7 @@ pub fn parse(file: [u8]) -> Rules {
       ["absolute", limit] => rules.tolerance.absolute = parse_limit(limit, line_number)
       ["relative", limit] => rules.tolerance.relative = parse_limit(limit, line_number)
       ["any-order"] => rules.allows_any_order = true
+      ["ignore-case"] => rules.tolerance.ignores_case = true
       ["head", ..] => rules.layout.heads.push(parse_columns(words[1..], line_number))
       ["columns", ..] => rules.layout.columns = parse_columns(words[1..], line_number)
       else => fail BadRule { line_number, mistake: :unknown }
@@ -125,6 +127,7 @@ pub Rules is Shown {
     if not @tolerance.relative.is_zero() { parts.push("relative {@tolerance.relative}") }
     if parts.is_empty() { parts.push("exact") }
     if @allows_any_order { parts.push("any order") }
+    if @tolerance.ignores_case { parts.push("ignore case") }
     for head in @layout.heads { parts.push("head {head.names()}") }
     if @layout.columns is some(columns) { parts.push("columns {columns.names()}") }
     parts.join(", ")

@@ -38,6 +38,17 @@ test "an unknown or missing kind, or a second columns, is refused" {
   expect parse("columns real\ncolumns real") fails BadRule { line_number: 2, mistake: :repeated }
 }
 
+test "ignore-case is shown after the order, and before the heads" {
+  expect "{parse("head integer\nignore-case # Yes\nany-order")}"
+    == "exact, any order, ignore case, head integer"
+  expect "{parse("ignore-case\nabsolute 1\nrelative 2")}" == "absolute 1, relative 2, ignore case"
+}
+
+test "a second ignore-case, or one with a word after it, is refused" {
+  expect parse("ignore-case\nignore-case") fails BadRule { line_number: 2, mistake: :repeated }
+  expect parse("ignore-case yes") fails BadRule { line_number: 1, mistake: :unknown }
+}
+
 fn old_verdict(rules: Str, answer: Str, output: Str) -> Size? {
   parse(rules).old_verdict(Document(copy answer.bytes), Document(copy output.bytes))
 }
@@ -101,4 +112,23 @@ test "heads beyond the answer's last line are unused" {
   expect verdict("{one_head}\nhead text", "2", "2\n3") == :extra(1)
   expect verdict(one_head, "", "1") == :extra(0)
   expect verdict(one_head, "", "") is none
+}
+
+const any_order_or_case = "any-order\nignore-case"
+
+test "in any order, lines that differ only in case stand in for each other, and count once" {
+  expect verdict(any_order_or_case, "a\nB\nA\n_", "b\n_\na\na") is none
+  expect verdict(any_order_or_case, "a 1\nA 2", "a 2\nA 1") is none
+  expect verdict(any_order_or_case, "a\nb", "a\nA") == :wrong(1, 1, :different_word)
+}
+
+test "case that's ignored doesn't count in choosing the line to blame" {
+  expect verdict(any_order_or_case, "a b 1\nc d 2", "C D 1\nA B 3")
+    == :wrong(2, 5, :different_integer)
+}
+
+test "a text column keeps its case beside one that doesn't" {
+  given = "ignore-case\n{each("head", "columns")} auto text\n{each("", "any-order")}"
+  expect verdict(given, "YES aB", "yes aB") is none
+  expect verdict(given, "YES aB", "yes ab") == :wrong(1, 1, :different_word)
 }

@@ -1,8 +1,9 @@
 import ./tolerance { Limit }
 
 fn shortened(answer: Str, output: Str) -> Text {
-  var values: List<Value> = [Value.of(answer, :auto), Value.of(output, :auto)]
-  shorten(edit values, 1, Tolerance { absolute: Limit.read("0.1") else panic("0.1 is a limit") })
+  tenth = Tolerance { absolute: Limit.read("0.1") else panic("0.1 is a limit") }
+  var values: List<Value> = [Value.of(answer, :auto, tenth), Value.of(output, :auto, tenth)]
+  shorten(edit values, 1, tenth)
   :decimal(short) = values[1] else panic("the output is a number")
   "{short}"
 }

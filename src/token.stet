@@ -2,7 +2,7 @@
 
 import ./distance
 import ./number { Number }
-import ./tolerance { Tolerance }
+import ./tolerance { Tolerance, is_same_but_for_case }
 import ./whole
 
 // What a problem says that a place in its answer holds. Under `auto` the spelling decides: an
@@ -43,22 +43,38 @@ fn is_nan_or_infinity(token: [u8]) -> Bool {
     or word.equals_no_case_ascii("infinity")
 }
 
-pub type Value = word([u8]) | integer(Number) | decimal(Number)
+// Whether a word in a place of this kind may be in any case. Text is always matched by its bytes.
+pub fn Kind.ignores_case(self, tolerance: Tolerance) -> Bool {
+  tolerance.ignores_case and self is not :text
+}
 
-pub spec fn Value.is_of(self, token: [u8], kind: Kind) -> Bool {
+pub type Value =
+  | word([u8])
+  | caseless(List<u8>)  // a word whose case is ignored, in lower case
+  | integer(Number)
+  | decimal(Number)
+
+pub spec fn Value.is_of(self, token: [u8], kind: Kind, tolerance: Tolerance) -> Bool {
   match self {
-    :word(word) => word == token and (kind is :text or number.parse(token) is none)
+    :word(word) => word == token
+      and not kind.ignores_case(tolerance)
+      and (kind is :text or number.parse(token) is none)
+    :caseless(word) =>
+      word == token.lower_ascii() and kind.ignores_case(tolerance) and number.parse(token) is none
     :integer(integer) => kind.makes_integer(token) and number.parse(token) == some(integer)
     :decimal(decimal) => kind.makes_decimal(token) and number.parse(token) == some(decimal)
   }
 }
 
 // An output's token is read by the kind of the answer's token that it's compared with.
-pub fn Value.of(token: [u8], kind: Kind) -> Value {
-  claim result.is_of(token, kind)
+pub fn Value.of(token: [u8], kind: Kind, tolerance: Tolerance) -> Value {
+  claim result.is_of(token, kind, tolerance)
 
   if kind is :text { return :word(token) }
-  value = number.parse(token) else return :word(token)
+  value = number.parse(token) else {
+    return if kind.ignores_case(tolerance) { :caseless(token.lower_ascii()) } else { :word(token) }
+  }
+
   is_integer = kind is :integer or (kind is :auto and number.is_written_as_integer(token))
   if is_integer { :integer(value) } else { :decimal(value) }
 }
@@ -73,6 +89,7 @@ pub table Mismatch  | message: Str {
 pub spec fn Value.accepts(self, output: Value, tolerance: Tolerance) -> Bool {
   match (self, output) {
     (:word(expected), :word(got)) => expected == got
+    (:caseless(expected), :caseless(got)) => expected == got
     (:integer(expected), :integer(got) | :decimal(got)) => distance.order(expected, got) == 0
     (:decimal(expected), :integer(got) | :decimal(got)) => tolerance.covers(expected, got)
     else => false
@@ -84,6 +101,11 @@ pub fn Value.mismatch(self, output: Value, tolerance: Tolerance) -> Mismatch? {
 
   match self {
     :word(expected) => if output is :word(word) and word == expected {
+      none
+    } else {
+      :different_word
+    }
+    :caseless(expected) => if output is :caseless(word) and word == expected {
       none
     } else {
       :different_word
@@ -103,10 +125,12 @@ pub fn Value.mismatch(self, output: Value, tolerance: Tolerance) -> Mismatch? {
 pub spec fn is_match(expected: [u8], output: [u8], kind: Kind, tolerance: Tolerance) -> Bool {
   opaque
 
-  claim if result { number.is_number(output) or output == expected }
+  claim if result {
+    number.is_number(output) or tolerance.covers_word(expected, output)
+  }
 
   if kind is :text { return expected == output }
-  want = number.parse(expected) else return expected == output
+  want = number.parse(expected) else return tolerance.covers_word(expected, output)
   got = number.parse(output) else return false
   if kind.makes_integer(expected) {
     distance.order(want, got) == 0
@@ -145,9 +169,15 @@ pub fn mismatch(expected: [u8], output: [u8], kind: Kind, tolerance: Tolerance) 
     result == if expected == output { none } else { some(:different_word) }
   }
 
-  // What isn't a finite number never matches a numeric answer, and a word matches only itself.
+  // What isn't a finite number never matches a numeric answer, and a word matches only itself,
+  // in any case if that's ignored.
   claim if number.parse(expected) is none or number.parse(output) is none {
-    (result is none) == (expected == output)
+    (result is none)
+      == if kind is not :text and tolerance.ignores_case and not number.is_number(expected) {
+        is_same_but_for_case(expected, output)
+      } else {
+        expected == output
+      }
   }
 
   // That includes a malformed number, such as 1.2.3, -, e5 or 1e+.
@@ -162,7 +192,7 @@ pub fn mismatch(expected: [u8], output: [u8], kind: Kind, tolerance: Tolerance) 
 
   // Most tokens are the same as the answer's, and then needn't be read as numbers.
   if expected == output { return none }
-  Value.of(expected, kind).mismatch(Value.of(output, kind), tolerance)
+  Value.of(expected, kind, tolerance).mismatch(Value.of(output, kind, tolerance), tolerance)
 }
 
 pub proof fn values_match_as_tokens(
@@ -173,6 +203,6 @@ pub proof fn values_match_as_tokens(
   kind: Kind,
   tolerance: Tolerance,
 ) {
-  require want.is_of(expected, kind), got.is_of(output, kind)
+  require want.is_of(expected, kind, tolerance), got.is_of(output, kind, tolerance)
   claim want.accepts(got, tolerance) == is_match(expected, output, kind, tolerance)
 }

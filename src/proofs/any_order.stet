@@ -93,7 +93,7 @@ proof fn Comparison.every_token_is_matched(
     any line in got { line.has(j) }
   }
 
-  claim judge.has_no_stray_word(@answer, @output)
+  claim judge.has_no_stray_word(@answer, @output, @tolerance)
 
   prove every row, line in got { @has_no_stray_word(line) } by {
     if row >= top {
@@ -104,8 +104,9 @@ proof fn Comparison.every_token_is_matched(
 
 spec fn Comparison.has_no_stray_word(self, line: Line) -> Bool {
   line.end() <= @output.token_count() and every j in line.first..line.end() {
-    number.is_number(@output.token(j))
-      or any i in 0..@answer.token_count() { @answer.token(i) == @output.token(j) }
+    number.is_number(@output.token(j)) or any i in 0..@answer.token_count() {
+      @tolerance.covers_word(@answer.token(i), @output.token(j))
+    }
   }
 }
 

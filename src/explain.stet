@@ -4,12 +4,23 @@ import unicode
 import ./document { Document }
 import ./judge { Difference }
 import ./layout { Layout }
-import ./token as tokens
+import ./number
+import ./token as tokens { Kind }
 import ./tolerance { Tolerance }
 
-pub fn difference(answer: Document, output: Document, cause: Difference) -> Text {
+pub fn difference(
+  answer: Document,
+  output: Document,
+  cause: Difference,
+  kinds: [Kind],
+  tolerance: Tolerance,
+) -> Text {
   match cause {
-    :wrong(expected, got, reason) => "{pair(answer, expected, output, got)}: {reason.message}"
+    :wrong(expected, got, reason) => {
+      focus =
+        first_difference(answer.token(expected), output.token(got), kinds[expected], tolerance)
+      "{pair(answer, expected, output, got, focus)}: {reason.message}"
+    }
     :missing(at) => "missing {quoted(answer.token(at))}, from the answer's {answer.place(at)}"
     :extra(at) => "{output.place(at)}: got {quoted(output.token(at))}, expected nothing more"
   }
@@ -25,13 +36,17 @@ pub fn old_rejection(
   tolerance: Tolerance,
 ) -> Text {
   kind = layout.kinds(answer)[at]
-  reason = if tokens.mismatch(answer.token(at), output.token(at), kind, tolerance) is none {
-    "within the tolerance, but not as floats"
-  } else {
+  want = answer.token(at)
+  have = output.token(at)
+  reason = if tokens.mismatch(want, have, kind, tolerance) is not none {
     "the lines are in another order"
+  } else if is_caseless_word(want, kind, tolerance) {
+    "the same word in another case"
+  } else {
+    "within the tolerance, but not as floats"
   }
 
-  "{pair(answer, at, output, at)}: {reason}"
+  "{pair(answer, at, output, at, first_difference(want, have, kind, tolerance))}: {reason}"
 }
 
 // Explains the new rejection of an output that the old module accepted. Such an output has a token
@@ -49,20 +64,38 @@ pub fn new_rejection(
   if found is :wrong(_, at, _)
       and tokens.mismatch(answer.token(at), output.token(at), kinds[at], tolerance)
         is some(reason) {
-    return difference(answer, output, :wrong(at, at, reason))
+    return difference(answer, output, :wrong(at, at, reason), kinds, tolerance)
   }
 
   first =
     judge.in_order(answer, output, kinds, tolerance) else panic("what passes in order is accepted")
-  difference(answer, output, first)
+  difference(answer, output, first, kinds, tolerance)
 }
 
-fn pair(answer: Document, expected: Size, output: Document, got: Size) -> Text {
+fn is_caseless_word(expected: [u8], kind: Kind, tolerance: Tolerance) -> Bool {
+  kind.ignores_case(tolerance) and number.parse(expected) is none
+}
+
+// Where two tokens first differ. Case that's ignored is passed over, unless nothing else differs,
+// since then it's what stopped the old module.
+fn first_difference(want: [u8], have: [u8], kind: Kind, tolerance: Tolerance) -> Size {
+  if is_caseless_word(want, kind, tolerance) and not want.equals_no_case_ascii(have) {
+    shared_prefix_size(want.lower_ascii(), have.lower_ascii())
+  } else {
+    shared_prefix_size(want, have)
+  }
+}
+
+fn shared_prefix_size(a: [u8], b: [u8]) -> Size {
+  var size = 0
+  while size < min(a.size, b.size) and a[size] == b[size] { size += 1 }
+
+  size
+}
+
+fn pair(answer: Document, expected: Size, output: Document, got: Size, focus: Size) -> Text {
   want = answer.token(expected)
   have = output.token(got)
-  var focus = 0
-  while focus < min(want.size, have.size) and want[focus] == have[focus] { focus += 1 }
-
   place = output.place(got)
   source = if answer.place(expected) == place {
     ""

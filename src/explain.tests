@@ -1,5 +1,10 @@
-fn explained(answer: Str, output: Str, cause: Difference) -> Text {
-  difference(Document(copy answer.bytes), Document(copy output.bytes), cause)
+import ./rules
+
+fn explained(answer: Str, output: Str, cause: Difference, rule_lines: Str = "") -> Text {
+  given = rules.parse(rule_lines)
+  expected = Document(copy answer.bytes)
+  kinds = given.layout.kinds(expected)
+  difference(expected, Document(copy output.bytes), cause, kinds, given.tolerance)
 }
 
 test "a difference says where it is" {
@@ -17,6 +22,25 @@ test "long tokens are shown where they differ" {
   expect text.contains("got \"…{side[..24]}3{side[..23]}…\" (2,001 bytes)")
   expect text.contains("expected \"…{side[..24]}2{side[..23]}…\" (2,001 bytes)")
   expect quoted("a{"한".repeat(100)}") == "\"a{"한".repeat(15)}…\" (301 bytes)"
+}
+
+test "a long word is shown as it was written, around the first difference that counts" {
+  (upper, lower) = ("A".repeat(100), "a".repeat(100))
+  (answer, output) = ("{upper}X{upper}", "{lower}y{lower}")
+  cause = Difference.wrong(0, 0, :different_word)
+  text = explained(answer, output, cause, "ignore-case")
+  expect text.contains("got \"…{lower[..24]}y{lower[..23]}…\"")
+  expect text.contains("expected \"…{upper[..24]}X{upper[..23]}…\"")
+  expect explained(answer, lower, cause, "ignore-case").contains("got \"…{lower[..48]}\"")
+  expect explained(answer, output, cause, each("", "ignore-case\ncolumns text"))
+    .contains("got \"{lower[..48]}…\"")
+}
+
+test "a long number is shown in the same way whether or not case is ignored" {
+  zeros = "0".repeat(100)
+  cause = Difference.wrong(0, 0, :too_far)
+  expect explained("1e{zeros}1", "1E{zeros}2", cause, "ignore-case")
+    == explained("1e{zeros}1", "1E{zeros}2", cause)
 }
 
 test "a long token that's shown from its start has no dots before it" {

@@ -82,8 +82,10 @@ fn check(answer_file: Path, output_file: Path?, rules: Rules) -> u8 {
 
   answer = inputs.read_answer(answer_file, rules.layout)
   output = inputs.read_output(output_file, answer)
-  if rules.new_verdict(answer, rules.layout.kinds(answer), output) is some(difference) {
-    io.write_stdout("rejected: {explain.difference(answer, output, difference)}\n")
+  kinds = rules.layout.kinds(answer)
+  if rules.new_verdict(answer, kinds, output) is some(difference) {
+    cause = explain.difference(answer, output, difference, kinds, rules.tolerance)
+    io.write_stdout("rejected: {cause}\n")
     return 1
   }
 

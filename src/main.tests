@@ -315,6 +315,44 @@ test "rejudge prints no report if part of the contest can't be judged" with scen
   })
 }
 
+test "rejudge ignores case where the rules say so, and the old checker never does" with scenarios {
+  with_tool(() => {
+    write_files([
+      ("problems/path/rules.txt", "ignore-case\nabsolute 1e-6\n"),
+      ("problems/path/1.ans", "YES\n0.500000\n"),
+      ("problems/towns/rules.txt", "head integer\nignore-case\nany-order\n"),
+      ("problems/towns/1.ans", "2\nSeoul\nBusan\n"),
+      ("problems/word/rules.txt", "# exact\n"),
+      ("problems/word/1.ans", "NO\n"),
+      ("submissions/ann/path/1/1.out", "Yes\n0.5\n"),
+      ("submissions/ann/towns/1/1.out", "2\nbusan\nseoul\n"),
+      ("submissions/ann/word/1/1.out", "no\n"),
+      ("submissions/bob/path/1/1.out", "yes\n0.6\n"),
+      ("submissions/bob/word/1/1.out", "NO\n"),
+    ])
+
+    expect run_command("rejudge c") == CommandResult {
+      stdout: """
+        Verdicts that would change: 2 of 5
+        ann/path/1: rejected -> accepted
+          test 1: line 1, token 1: got "Yes", expected "YES": the same word in another case
+        ann/towns/1: rejected -> accepted
+          test 1: line 2, token 1: got "busan", expected "Seoul": the lines are in another order
+
+        Member  Solved  Would be  Change
+        ann          0         2      +2
+        bob          1         1
+
+        Problem  Solvers  Would be  Change  Rules
+        path           0         1      +1  absolute 0.000001, ignore case
+        towns          0         1      +1  exact, any order, ignore case, head integer
+        word           1         1          exact
+
+        """,
+    }
+  })
+}
+
 test "a wrong ignore-case gives no report, and an unknown rule's error names it" with scenarios {
   with_tool(() => {
     write_files([

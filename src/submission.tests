@@ -79,6 +79,28 @@ test "a change is explained by the kind of the answer's token" {
   )
 }
 
+test "case is the reason only where the token needs it to be ignored" {
+  given = "ignore-case\nany-order\nabsolute 0.1"
+  (output, reason) = each(
+    ("yes 1.0\nNO", `got "yes", expected "YES": the same word in another case`),
+    ("no\nyes 1.0", `got "no", expected "YES": the lines are in another order`),
+    ("YES 1.1\nno", `got "1.1", expected "1.0": within the tolerance, but not as floats`),
+  )
+  expect outcome(given, "YES 1.0\nNO", output) is :now_passes(cause) and cause.ends_with(reason)
+}
+
+test "a long word that now passes is shown where it differs, in case if in nothing else" {
+  (upper, lower) = ("A".repeat(100), "a".repeat(100))
+  output = each("{upper}x\n{upper}Y", "{lower}y\n{lower}x")
+  expect outcome("ignore-case\nany-order", "{upper}X\n{upper}Y", output) is :now_passes(cause)
+    and cause.contains("expected \"…{upper[..47]}X\"")
+}
+
+test "a new rejection isn't blamed on case that's ignored" {
+  expect outcome("ignore-case\n{each("", "any-order")}", "INF 5", "inf nan")
+    == :now_fails(`line 1, token 2: got "nan", expected "5": not a finite number`)
+}
+
 fn with_outcomes(outcomes: [Outcome]) -> Submission {
   trials =
     List.filled_by(outcomes.size, at => Trial { test_name: "{at + 1}", outcome: outcomes[at] })

@@ -66,3 +66,28 @@ expect_verdict rejected --head integer --columns text,integer --any-order
 echo "1e$digits $digits.000 0e-$digits" > answer
 cp answer output
 expect_verdict accepted --columns integer
+
+# A million words in another case, in order and then in any order.
+awk 'BEGIN { for (i = 0; i < 500000; i++) print "Town" i, "YES" }' > answer
+tr A-Za-z a-zA-Z < answer > output
+expect_verdict accepted --ignore-case
+
+head -n 100000 answer > fewer && mv fewer answer
+tr A-Za-z a-zA-Z < answer | sort -r > output
+expect_verdict accepted --ignore-case --any-order
+expect_verdict rejected --any-order
+
+# One word in 100,000 cases, which all match each other.
+awk 'BEGIN {
+  for (i = 0; i < 100000; i++) {
+    for (bit = 1; bit < 100000; bit *= 2) printf "%s", int(i / bit) % 2 ? "A" : "a"
+    print ""
+  }
+  print "b"
+}' > answer
+sort -r answer > output
+expect_verdict accepted --ignore-case --any-order
+
+# A word of a million letters isn't paid for again with each of those lines.
+echo "$digits" | tr 7 A > answer
+expect_verdict rejected --ignore-case --any-order

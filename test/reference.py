@@ -18,7 +18,9 @@ def is_number(token):
     return re.fullmatch(r"[+-]?(\d+\.?\d*|\.\d+)([eE][+-]?\d+)?", token)
 
 
-def new_match(want, got, kind, absolute, relative):
+def new_match(want, got, kind, absolute, relative, ignores_case):
+    if ignores_case and kind != "text" and not is_number(want):
+        return want.encode().upper() == got.encode().upper()  # Bytes have a case only from A to Z.
     if kind == "text" or not is_number(want) or not is_number(got):
         return want == got
     error = abs(Fraction(want) - Fraction(got))
@@ -27,7 +29,7 @@ def new_match(want, got, kind, absolute, relative):
     return error <= max(Fraction(absolute), Fraction(relative) * abs(Fraction(want)))
 
 
-def old_match(want, got, _kind, absolute, relative):
+def old_match(want, got, _kind, absolute, relative, _ignores_case):
     try:
         error = abs(float(want) - float(got))
     except ValueError:
@@ -67,14 +69,18 @@ def draw_layout():
     return [draw_kinds() for _ in range(rng.randrange(3))], rng.choice([None, draw_kinds(), draw_kinds()])
 
 
-def draw_token(kind):
+def draw_token(kind, has_letters):
+    if has_letters and rng.random() < 0.5:
+        return rng.choice(["YES", "yes", "No", "서울A", "café", "1e+", "a_b"])
     integer = str(rng.randrange(-10**25, 10**25) // 10 ** rng.randrange(25))
     if kind == "integer":
         return rng.choice(["예", integer, f"{integer}.0", f"{integer}e2", f"{integer}0e-1"])
     return rng.choice(["예", integer, f"{rng.uniform(-9, 9):.2f}", f"{rng.uniform(-9, 9):.3e}"])
 
 
-def disturb(token, absolute, relative):
+def disturb(token, absolute, relative, _ignores_case):
+    if not is_number(token) and token != token.swapcase() and rng.random() < 0.3:
+        return "".join(rng.choice([letter, letter.swapcase()]) for letter in token)
     if not is_number(token) or rng.random() < 0.7:
         return token
     value, side = Decimal(token), rng.choice([-1, 1])
@@ -119,22 +125,28 @@ def check_cause(message, test, answer, output, layout, limits, match):
     got, got_index = token_at(output, found[1])
     want, want_index = token_at(answer, found[4] or found[1])
     assert got_index == want_index and is_shown(got, found[2]) and is_shown(want, found[3]), message
-    assert not match(want, got, kinds_of(answer, layout)[want_index - 1], *limits), message
+    kind = kinds_of(answer, layout)[want_index - 1]
+    assert not match(want, got, kind, *limits), message
+    needs_any_case = new_match(want, got, kind, *limits) and not new_match(want, got, kind, *limits[:2], False)
+    assert message.endswith(": the same word in another case") == needs_any_case, message
 
 
 members = [f"회원{n}" for n in range(12)]
 changes, solved_before, solved_now = set(), set(), set()
 causes, reruns = {}, {}
 plain_problems, problems_with_kinds = "ABCDEFGHIJKLMNOPQRST", [f"K{n}" for n in range(40)]
-for problem in [*plain_problems, *problems_with_kinds]:
-    limits = rng.choice(["0", "0.1", "1e-6"]), rng.choice(["0", "0.25", "1e-9"])
+problems_with_letters = [f"W{n}" for n in range(40)]
+for problem in [*plain_problems, *problems_with_kinds, *problems_with_letters]:
+    has_letters = problem in problems_with_letters
+    ignores_case = has_letters and rng.random() < 0.8
+    limits = rng.choice(["0", "0.1", "1e-6"]), rng.choice(["0", "0.25", "1e-9"]), ignores_case
     any_order = rng.random() < 0.4
-    rules = [["absolute", limits[0]], ["relative", limits[1]], ["any-order"] * any_order]
-    heads, columns = layout = draw_layout() if problem in problems_with_kinds else ([], None)
+    rules = [["absolute", limits[0]], ["relative", limits[1]], ["any-order"] * any_order, ["ignore-case"] * ignores_case]
+    heads, columns = layout = ([], None) if problem in plain_problems else draw_layout()
     rules += [["head", *kinds] for kinds in heads] + ([["columns", *columns]] if columns else [])
     save(f"c/problems/{problem}/rules.txt", rules)
     answers = [
-        [[draw_token(kind_at(row, column, *layout)) for column in (0, 1)] for row in range(size)]
+        [[draw_token(kind_at(row, column, *layout), has_letters) for column in (0, 1)] for row in range(size)]
         for size in (1, 3 + len(heads))
     ]
     for test, answer in enumerate(answers):
@@ -175,6 +187,7 @@ for problem in [*plain_problems, *problems_with_kinds]:
 
 report = subprocess.check_output([os.environ["PROGRAM"], "rejudge", "c"], encoding="utf-8")
 assert {verdict for _, verdict in changes} == {"accepted", "rejected"}
+assert "the same word in another case" in report
 entries = re.findall(r"^(\S+): \w+ -> (\w+)\n((?:  test .*\n)+)", report, re.M)
 assert sorted((title, verdict) for title, verdict, _ in entries) == sorted(changes)
 for title, verdict, lines in entries:
@@ -185,7 +198,7 @@ for title, verdict, lines in entries:
 assert reruns and dict(re.findall(r"^(\S+): no output for test (.*)", report, re.M)) == reruns
 
 rows = {name: (int(a), int(b)) for name, a, b in re.findall(r"^(\w+) +(\d+) +(\d+)", report, re.M)}
-assert len(rows) == len(members) + len(plain_problems) + len(problems_with_kinds)
+assert len(rows) == len(members) + len(plain_problems) + len(problems_with_kinds) + len(problems_with_letters)
 for name, counts in rows.items():
     assert counts == tuple(sum(name in solve for solve in solved) for solved in (solved_before, solved_now)), name
 print(f"{len(changes)} changed verdicts agree")

@@ -30,6 +30,14 @@ pub fn rank(expected: [[u8]], outputs: [[u8]], kind: Kind, tolerance: Tolerance)
 
   spellings = ids.keys()
   var values = spellings.map(bytes => Value.of(bytes, kind, tolerance))
+  prove every i, want in values {
+    every j, got in values {
+      want.accepts(got, tolerance) == token.is_match(spellings[i], spellings[j], kind, tolerance)
+    }
+  } by {
+    token.values_match_as_tokens(spellings[i], want, spellings[j], got, kind, tolerance)
+  }
+
   if spellings.any(bytes => bytes.size > long_token_bytes) {
     scale.shorten(edit values, expected_count, tolerance)
   }

@@ -22,6 +22,23 @@ pub spec fn Rules.are_met(self, answer: Document, output: Document) -> Bool {
       and any_order.can_be_paired(answer, output, @layout, @tolerance))
 }
 
+// Ignoring case never rejects an output that passes without it, in either order.
+pub proof fn ignoring_case_only_permits_more(
+  strict: Rules,
+  lenient: Rules,
+  answer: Document,
+  output: Document,
+) {
+  require lenient.tolerance.is_caseless_form_of(strict.tolerance)
+  require lenient.allows_any_order == strict.allows_any_order, lenient.layout == strict.layout
+  require strict.layout.kinds(answer) returns _
+  claim if strict.are_met(answer, output) { lenient.are_met(answer, output) }
+
+  any_order.ignoring_case_keeps_pairs(
+    answer, output, strict.layout, strict.tolerance, lenient.tolerance,
+  )
+}
+
 // The exact verdict, which is none if the output is accepted. The caller finds the answer's kinds,
 // so that a large answer isn't gone through again for each short output.
 pub fn Rules.new_verdict(self, answer: Document, kinds: [Kind], output: Document) -> Difference? {

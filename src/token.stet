@@ -206,3 +206,25 @@ pub proof fn values_match_as_tokens(
   require want.is_of(expected, kind, tolerance), got.is_of(output, kind, tolerance)
   claim want.accepts(got, tolerance) == is_match(expected, output, kind, tolerance)
 }
+
+pub proof fn ignoring_case_only_adds_words(
+  expected: [u8],
+  output: [u8],
+  kind: Kind,
+  strict: Tolerance,
+  lenient: Tolerance,
+) {
+  require lenient.is_caseless_form_of(strict)
+
+  spec matched = is_match(expected, output, kind, strict)
+  spec matches = is_match(expected, output, kind, lenient)
+  claim if matched { matches }
+
+  // A match that's gained is never of a number or of text, and only case sets its words apart.
+  claim if matches and not matched {
+    kind is not :text
+      and number.parse(expected) is none
+      and number.parse(output) is none
+      and is_same_but_for_case(expected, output)
+  }
+}

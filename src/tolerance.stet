@@ -36,6 +36,11 @@ pub spec fn Tolerance.covers_word(self, expected: [u8], output: [u8]) -> Bool {
   expected == output or (@ignores_case and is_same_but_for_case(expected, output))
 }
 
+// Whether this is `strict` with case ignored.
+pub spec fn Tolerance.is_caseless_form_of(self, strict: Tolerance) -> Bool {
+  @ignores_case and @absolute == strict.absolute and @relative == strict.relative
+}
+
 // Wherever the bytes differ, they're the two cases of a letter from A to Z.
 pub spec fn is_same_but_for_case(a: [u8], b: [u8]) -> Bool {
   a.size == b.size and every at in 0..a.size {

@@ -139,3 +139,47 @@ proof fn Comparison.surplus_is_below(self, expected: [Line], got: [Line], top: I
 
   @heads_line_up(expected, got, top)
 }
+
+// Lines that match still do once case is ignored, so the same pairing serves.
+pub proof fn ignoring_case_keeps_pairs(
+  answer: Document,
+  output: Document,
+  layout: Layout,
+  strict: Tolerance,
+  lenient: Tolerance,
+) {
+  require lenient.is_caseless_form_of(strict), layout.kinds(answer) returns _
+  claim if heads_match(answer, output, layout, strict) {
+    heads_match(answer, output, layout, lenient)
+  }
+
+  claim if can_be_paired(answer, output, layout, strict) {
+    can_be_paired(answer, output, layout, lenient)
+  }
+
+  spec before = Comparison {
+    answer,
+    output,
+    layout,
+    kinds: layout.kinds(answer),
+    tolerance: strict,
+  }
+
+  spec after = Comparison { ..before, tolerance: lenient }
+  prove every want: Line {
+    every have: Line {
+      if before.lines_match(want, have) { after.lines_match(want, have) }
+    }
+  }
+
+  spec top = layout.head_count(answer.lines())
+  if top <= output.lines().size {
+    spec expected = answer.lines()[top..]
+    spec got = output.lines()[top..]
+    prove every partners: List<Size?> {
+      if before.is_full_pairing(expected, got, partners) {
+        after.is_full_pairing(expected, got, partners)
+      }
+    }
+  }
+}

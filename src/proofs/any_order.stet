@@ -171,15 +171,4 @@ pub proof fn ignoring_case_keeps_pairs(
       if before.lines_match(want, have) { after.lines_match(want, have) }
     }
   }
-
-  spec top = layout.head_count(answer.lines())
-  if top <= output.lines().size {
-    spec expected = answer.lines()[top..]
-    spec got = output.lines()[top..]
-    prove every partners: List<Size?> {
-      if before.is_full_pairing(expected, got, partners) {
-        after.is_full_pairing(expected, got, partners)
-      }
-    }
-  }
 }

@@ -17,7 +17,7 @@ Unless the problem says what its columns hold, a token's spelling decides what m
 |-|-|
 | An integer, such as `12` | A number of the same value. Tolerances don't apply |
 | A decimal, such as `12.0` or `1.2e1` | A number that's off by at most `--absolute`, or by at most `--relative` times the answer's size. Both are 0 by default |
-| Anything else | The same bytes |
+| Anything else, which is a word | The same bytes, or with `--ignore-case` the same word in any case |
 
 White space only separates tokens. With `--any-order`, an output also passes if its lines are in another order, so long as each matches a whole line of the answer.
 
@@ -52,9 +52,23 @@ In rules.txt, the kinds have spaces between them:
 | `text` | Is a word, so only the same bytes match it |
 | `auto` | Goes by its spelling, as do lines that no rule covers |
 
-A word such as `IMPOSSIBLE` matches only itself under every kind. But all three commands refuse an answer with `nan`, `inf` or `infinity` (in any case, signed or not) under `real` or `integer`, or with a number that isn't whole under `integer`.
+A word such as `IMPOSSIBLE` is a word under every kind. But all three commands refuse an answer with `nan`, `inf` or `infinity` (in any case, signed or not) under `real` or `integer`, or with a number that isn't whole under `integer`.
 
 In any order, the heads stay on top. An output passes if it passes in order, or if its first lines match the heads line for line and the rest pair off.
+
+## Ignoring case
+
+If a statement says "print YES or NO, in any case", put `ignore-case` on a line of its own in rules.txt, or pass `--ignore-case`:
+
+    $ echo 'YES CAFÉ' > tmp/yes.ans
+    $ echo 'Yes cafÉ' | tmp/checker check tmp/yes.ans - --ignore-case
+    accepted
+    $ echo 'Yes café' | tmp/checker check tmp/yes.ans - --ignore-case
+    rejected: line 1, token 2: got "café", expected "CAFÉ": a different word
+
+Only the letters A to Z may differ in case. The rule works in either order and on the heads, and changes nothing for numbers. A `text` column still needs the same bytes, so use `auto` for words whose case is free.
+
+The old checker knows nothing of this rule. Where it stopped at such a word, `rejudge` gives the reason "the same word in another case". `borderline` writes the same samples with the option as without it.
 
 ## Rejudging a contest
 
@@ -64,7 +78,7 @@ A contest is a folder like example/:
     problems/PROBLEM/TEST.ans
     submissions/MEMBER/PROBLEM/ATTEMPT/TEST.out
 
-rules.txt may have the lines `absolute NUMBER`, `relative NUMBER`, `any-order`, `head KIND...` and `columns KIND...`, and comments after `#`. An empty one means no tolerance.
+rules.txt may have the lines `absolute NUMBER`, `relative NUMBER`, `any-order`, `ignore-case`, `head KIND...` and `columns KIND...`, and comments after `#`. An empty one means no tolerance.
 
 A file named exactly a.out, in or below an attempt, is taken for a compiled program and passed over, unless the problem has a test named `a`.
 
@@ -119,7 +133,8 @@ These hold for every run that finishes. That it finishes, without running out of
 - A token is a number exactly when it has an optional sign, digits with at most one point, and an optional exponent. So `1.2.3`, `-`, `e5`, `1e+`, NaN and infinity aren't numbers, and never match a numeric answer.
 - Every number, including `.5` and `-.5e3`, is read as its exact value, and a printed number reads back the same.
 - A number matches a decimal answer exactly when it's within a tolerance or at it, in exact arithmetic, for any digits and exponent.
-- A number matches an integer answer exactly when their values are equal, at any length. A word matches only itself.
+- A number matches an integer answer exactly when their values are equal, at any length.
+- Without `ignore-case`, a word matches only itself. With it, a word outside `text` is matched exactly by the tokens that differ from it in nothing but the case of A to Z, and what matches a number is unchanged.
 - Under `real` every number in an answer is a decimal, under `integer` it's an integer, and under `text` only the same bytes match.
 - In either order, each token is judged by the kind of its line and column in the answer, and the last kind covers the rest of a line. Choosing a line's head or the columns, and reading the kinds' names, are only tested.
 
@@ -127,9 +142,10 @@ These hold for every run that finishes. That it finishes, without running out of
 
 - With lines in order, an output is accepted exactly when every token matches and none is missing or extra. Cutting a token's bytes out of the file, where the split says it is, is only tested.
 - With lines in any order, it's accepted exactly when it passes in order, or its first lines match the heads line for line and the rest can be paired off with the answer's, so that each pair matches and no line of either file is left over or used twice. The lines hold every token once. This rests on the second and third checks below.
-- Either way, an accepted output has as many tokens as the answer, and no word that the answer doesn't have, and it begins by matching the heads' tokens in order.
+- Either way, an accepted output has as many tokens as the answer, and no word that the answer doesn't have (in some case, under `ignore-case`), and it begins by matching the heads' tokens in order.
+- In either order, `ignore-case` never rejects an output that passes without it.
 - An output whose first lines don't match the heads is blamed just as it would be in order.
-- A rejection names tokens that exist, and a pair that it calls wrong doesn't match. Which leftover line is blamed, and the message's wording, line and token numbers, are only tested.
+- A rejection names tokens that exist, and a pair that it calls wrong doesn't match. Which leftover line is blamed, and the message's wording, line and token numbers and the part of a long token that it shows, are only tested.
 - An output is read to its end, unless the part that was read, and so the whole file, has over a million more tokens than the answer. This assumes that the file doesn't change meanwhile. That reading does stop there, and that the C module rejects that part as it would the whole, are only tested.
 - When `check` gives a verdict, its exit code is that verdict on the bytes that it read. Reading the options is only tested.
 
@@ -142,7 +158,7 @@ These hold for every run that finishes. That it finishes, without running out of
 - The list of changed verdicts has one entry for each submission whose verdict changes, and no other. That submission's causes are the tests that changed, and there's always one.
 - A submission has tests to rerun exactly when it's rejected though every saved output passes, and they're the ones with no output.
 - Under each checker, a member's count is how many different problems they have an accepted submission for, and a problem's is how many different members have one. Members are ranked by the new count.
-- Choosing the token that a cause names is only tested. So is putting causes, reruns and counts into lines and tables, and those into the report.
+- Choosing the token that a cause names, and its reason, is only tested. So is putting causes, reruns and counts into lines and tables, and those into the report.
 
 **Borderline outputs**
 
@@ -151,7 +167,7 @@ These hold for every run that finishes. That it finishes, without running out of
 - A sample at a limit replaces every decimal with a value that's accepted, when none farther out on that side would be.
 - A sample past a limit replaces one decimal with a value that isn't accepted, and is beyond the limit by 1 in the 20th place after its last digit.
 - A sample of integers has every integer at the same value to one decimal place, or one integer that's off by one. That these samples, and those with NaN and infinity, are made at all is only tested.
-- Splicing those numbers into the answer's bytes, and naming and writing the files, are only tested.
+- Splicing those numbers into the answer's bytes, and naming and writing the files, are only tested. So is that `ignore-case` changes no sample.
 
 **Files**
 
@@ -169,10 +185,10 @@ If one of these fails, the program stops with exit code 101 and gives no verdict
 
 ## What's only tested
 
-Besides the jobs named above, nothing is proved of the C module's float comparison, which runs in a sandbox with no access to your files. test/reference.py compares a whole rejudging with Python's fractions and floats, with and without kinds and heads, down to the token behind each change, and test/borderline.py measures the written samples in the same way. test/large.sh tries the largest inputs, test/runaway.py huge and endless outputs, and test/long_tokens.py one long token among many lines. slow/long_tokens.sh runs more of those cases than the gate does.
+Besides the jobs named above, nothing is proved of the C module's float comparison, which runs in a sandbox with no access to your files. test/reference.py compares a whole rejudging with Python's fractions and floats, with and without kinds, heads and `ignore-case`, down to the token behind each change, and test/borderline.py measures the written samples in the same way. test/large.sh tries the largest inputs, test/runaway.py huge and endless outputs, and test/long_tokens.py one long token among many lines. slow/long_tokens.sh runs more of those cases than the gate does.
 
 ## Speed
 
-On one core, a million decimals take about a second, and 120,000 saved outputs of 100 numbers take 20 s. 200,000 lines in any order take about 5 s, or up to 45 s if each is within the tolerance of many others. Kinds and heads add little to that. An output is held in memory, at about 50 bytes for each token, or 125 with lines in any order. Reading stops about a million tokens past the answer's count, so any number of lines that say `1` are rejected in a moment, and in under 150 MB.
+On one core, a million decimals take about a second, and 120,000 saved outputs of 100 numbers take 20 s. 200,000 lines in any order take about 5 s, or up to 45 s if each is within the tolerance of many others. Kinds, heads and `ignore-case` add little to that. An output is held in memory, at about 50 bytes for each token, or 125 with lines in any order. Reading stops about a million tokens past the answer's count, so any number of lines that say `1` are rejected in a moment, and in under 150 MB.
 
 With lines in any order, a long number in an output is paid for once. A long decimal in the answer may be paid for again with each line, so one of 100,000 places against 20,000 wrong lines takes 30 s. `borderline` takes about 7 s to write out and judge the integer `1e10000000`.

@@ -128,13 +128,13 @@ This writes outputs at and just past an answer's limits into a new or empty fold
 
 These hold for every run that finishes. That it finishes, without running out of memory or failing one of the checks below, is only tested.
 
-**Numbers**
+**Numbers and words**
 
 - A token is a number exactly when it has an optional sign, digits with at most one point, and an optional exponent. So `1.2.3`, `-`, `e5`, `1e+`, NaN and infinity aren't numbers, and never match a numeric answer.
 - Every number, including `.5` and `-.5e3`, is read as its exact value, and a printed number reads back the same.
 - A number matches a decimal answer exactly when it's within a tolerance or at it, in exact arithmetic, for any digits and exponent.
 - A number matches an integer answer exactly when their values are equal, at any length.
-- Without `ignore-case`, a word matches only itself. With it, a word outside `text` is matched exactly by the tokens that differ from it in nothing but the case of A to Z, and what matches a number is unchanged.
+- Without `ignore-case`, a word matches only itself. With it, a token matches a word outside `text` exactly when they differ at most in the case of A to Z, and numbers match as before. This is proved of bytes, so it holds for letters in UTF-8. In CP949, some syllables end in a letter's byte, so 똂 matches 똠.
 - Under `real` every number in an answer is a decimal, under `integer` it's an integer, and under `text` only the same bytes match.
 - In either order, each token is judged by the kind of its line and column in the answer, and the last kind covers the rest of a line. Choosing a line's head or the columns, and reading the kinds' names, are only tested.
 
@@ -142,32 +142,32 @@ These hold for every run that finishes. That it finishes, without running out of
 
 - With lines in order, an output is accepted exactly when every token matches and none is missing or extra. Cutting a token's bytes out of the file, where the split says it is, is only tested.
 - With lines in any order, it's accepted exactly when it passes in order, or its first lines match the heads line for line and the rest can be paired off with the answer's, so that each pair matches and no line of either file is left over or used twice. The lines hold every token once. This rests on the second and third checks below.
-- Either way, an accepted output has as many tokens as the answer, and no word that the answer doesn't have (in some case, under `ignore-case`), and it begins by matching the heads' tokens in order.
+- Either way, an accepted output has as many tokens as the answer, and begins by matching the heads' tokens in order. Each of its words is one of the answer's, apart from case under `ignore-case`.
 - In either order, `ignore-case` never rejects an output that passes without it.
 - An output whose first lines don't match the heads is blamed just as it would be in order.
-- A rejection names tokens that exist, and a pair that it calls wrong doesn't match. Which leftover line is blamed, and the message's wording, line and token numbers and the part of a long token that it shows, are only tested.
+- A rejection by `check` names tokens that exist, and a pair that it calls wrong doesn't match. Which leftover line is blamed, and the message's wording, line and token numbers and the part of a long token that it shows, are only tested.
 - An output is read to its end, unless the part that was read, and so the whole file, has over a million more tokens than the answer. This assumes that the file doesn't change meanwhile. That reading does stop there, and that the C module rejects that part as it would the whole, are only tested.
-- When `check` gives a verdict, its exit code is that verdict on the bytes that it read. Reading the options is only tested.
+- When `check` gives a verdict, its exit code is that verdict on the bytes that it read. Reading the options and printing the verdict are only tested.
 
 **Rejudging**
 
-- Each submission that's found has one trial for each test of its problem, and so at least one. Listing the folders and their saved outputs, the files' paths, and reading rules.txt are only tested.
-- No two members in the results, and no two problems, have UTF-8 names that are the same in NFC. Telling which names are UTF-8, and that other names aren't refused, are only tested.
-- A trial's outcome is the new verdict and the C module's on that test's answer and output, under that problem's rules, and judging a later test doesn't change it. Copying the finished trials into the results is only tested.
-- A submission is accepted exactly when all its trials pass, and a test with no saved output doesn't pass.
-- The list of changed verdicts has one entry for each submission whose verdict changes, and no other. That submission's causes are the tests that changed, and there's always one.
+- Each submission that's found gets one result for each test that's found for its problem, and there's at least one. Finding all the tests, submissions and saved outputs is only tested, as are the files' paths and reading rules.txt.
+- No two members, and no two problems, have UTF-8 names that are the same in NFC. Telling which names are UTF-8, and that other names aren't refused, are only tested.
+- A test's result is two verdicts on its answer and output: the new one under the problem's rules, and the C module's under the problem's tolerances alone. Judging a later test doesn't change it. Handing the finished results to the report is only tested.
+- A submission is accepted exactly when it passes all those tests, and a test with no saved output doesn't pass.
+- The list of changed verdicts has one entry for each submission whose verdict changes, and no other. The tests that are blamed for it are just those whose verdicts changed, and there's always one.
 - A submission has tests to rerun exactly when it's rejected though every saved output passes, and they're the ones with no output.
 - Under each checker, a member's count is how many different problems they have an accepted submission for, and a problem's is how many different members have one. Members are ranked by the new count.
-- Choosing the token that a cause names, and its reason, is only tested. So is putting causes, reruns and counts into lines and tables, and those into the report.
+- Choosing the token and the reason that are given for a changed test is only tested. So is writing the changed tests, reruns and counts into the report.
 
 **Borderline outputs**
 
 - If `borderline` doesn't refuse an answer that has a decimal, it makes a sample at each limit and one past it. When it refuses is only tested.
 - A sample replaces only numbers, and none that's `text`. Here, as in judging, a number's kind says whether it's a decimal or an integer.
 - A sample at a limit replaces every decimal with a value that's accepted, when none farther out on that side would be.
-- A sample past a limit replaces one decimal with a value that isn't accepted, and is beyond the limit by 1 in the 20th place after its last digit.
+- A sample past a limit replaces one decimal with a value that doesn't match it, and is beyond the limit by 1 in the 20th place after the limit's last digit. In any order, the whole sample may still pass, if its lines pair off in another way.
 - A sample of integers has every integer at the same value to one decimal place, or one integer that's off by one. That these samples, and those with NaN and infinity, are made at all is only tested.
-- Splicing those numbers into the answer's bytes, and naming and writing the files, are only tested. So is that `ignore-case` changes no sample.
+- Splicing those numbers into the answer's bytes, naming and writing the files, and the table of old and new verdicts are only tested. So is that `ignore-case` changes no sample.
 
 **Files**
 

@@ -51,6 +51,16 @@ expect_exit 2 "$PROGRAM" rejudge contest
 expect_text err denied
 rm "contest/submissions/$member/A/1/1.out"
 
+# Tests in a linked folder can't be left out of a report.
+mkdir -p linked/problems/A linked/submissions/ann/A/1 elsewhere
+: > linked/problems/A/rules.txt
+echo 1 | tee linked/problems/A/1.ans > linked/submissions/ann/A/1/1.out
+echo 2 > elsewhere/2.ans
+ln -s ../../../elsewhere linked/problems/A/extra
+expect_exit 2 "$PROGRAM" rejudge linked
+expect_text err '"linked/problems/A/extra": this link'
+test ! -s out
+
 expect_exit 0 "$PROGRAM" borderline --absolute 0.1 answer new/samples
 expect_exit 0 "$PROGRAM" check answer new/samples/at-lower-limit.out --absolute 0.1
 expect_exit 1 "$PROGRAM" check answer new/samples/past-lower-limit.out --absolute 0.1

@@ -1,3 +1,4 @@
+import file_details
 import system { FakeDisk }
 
 fn small_contest() -> FakeDisk {
@@ -203,4 +204,91 @@ test "two problems are refused exactly if they're spellings of one name" {
   }
 
   expect refusal_with("problems/{second.folder}/rules.txt") == expected
+}
+
+// Where a link at the top of problem A leads, and whether that's to a file of the same problem.
+table Target     | path: Str              | is_own_file: Bool {
+  answer         | "2.ans"                | true
+  file_below     | "inputs/2.in"          | true
+  hidden_file    | ".old/3.ans"           | true
+  out_and_back   | "../A/2.ans"           | true
+  link_to_file   | ".answer"              | true
+  folder_below   | "inputs"               | false
+  hidden_folder  | ".old"                 | false
+  own_folder     | "../A"                 | false
+  other_problem  | "../B"                 | false
+  other_answer   | "../B/2.ans"           | false
+  longer_name    | "../AB/2.ans"          | false
+  contest        | "../.."                | false
+  outside_folder | "../../../extra"       | false
+  outside_file   | "../../../extra/3.ans" | false
+  link_to_folder | ".extra"               | false
+  through_link   | ".extra/3.ans"         | false
+  nothing        | "gone"                 | false
+  below_a_file   | "2.ans/3.ans"          | false
+  endless        | ".loop"                | false
+}
+
+fn add_link(path: Str, target: Str) {
+  file_details.make_symlink(system.any_path(target), system.any_path("c/{path}"))
+}
+
+fn add_link_targets() {
+  for path in ["A/inputs/2.in", "A/inputs/more/3.in", "A/.old/3.ans", "AB/2.ans", "AB/rules.txt"] {
+    Fs.files["c/problems/{path}"] = []
+  }
+
+  Fs.files["extra/3.ans"] = []
+  add_link("problems/A/.answer", "2.ans")
+  add_link("problems/A/.extra", "../../../extra")
+  add_link("problems/A/.loop", ".loop")
+}
+
+test "at any depth, a link that isn't hidden is refused unless it leads to a file of its problem" {
+  add_link_targets()
+  before = summary()
+  target = each(Target.all)
+  name = each("link", "\u{10feb9}", "inputs/link", "inputs/more/link", ".link", ".old/link")
+  add_link("problems/A/{name}", "../".repeat(name.count("/")) + target.path)
+  if target.is_own_file or name.starts_with(".") {
+    expect summary() == before
+  } else {
+    link = system.any_path("c/problems/A/{name}").display()
+    expect rejudge("c") fails LayoutError { path, .. } and path == link
+  }
+}
+
+test "a test that's a link is judged or refused, wherever it leads" {
+  add_link_targets()
+  target = each(Target.all)
+  add_link("problems/A/3.ans", target.path)
+  results = rejudge("c") catch e {
+    expect "{e}".contains("c/problems/A/3.ans")
+
+    // No file is read by a path that leaves its folder, even to come back.
+    expect not target.is_own_file or target is :out_and_back
+    return
+  }
+
+  expect target.is_own_file and results.problems[0].tests == ["2", "3", "10"]
+}
+
+test "a link is named even if all the tests are behind it" {
+  Fs.files["extra/1.ans"] = []
+  Fs.files["c/problems/C/rules.txt"] = []
+  add_link("problems/C/tests", "../../../extra")
+  expect rejudge("c") fails LayoutError { path: "c/problems/C/tests", .. }
+}
+
+test "a problem that's a link to another may use that one's links" {
+  add_link("problems/A/3.ans", "2.ans")
+  add_link("problems/C", "A")
+  expect rejudge("c").problems.map(problem => problem.tests.size) == [3, 1, 3]
+}
+
+test "among the submissions, a link that's no output is passed over" {
+  add_link_targets()
+  before = summary()
+  add_link("submissions/민수/A/1/link", "../../../../problems/A/{each(Target.all).path}")
+  expect summary() == before
 }

@@ -20,6 +20,7 @@
 14. `ignore-case` never rejects an output that passes without it, in either order.
 15. `ignore-case` never lets through a word that differs in more than the case of A to Z. It changes no number's match, no past verdict and no sample.
 16. Without `ignore-case`, a word's case counts in every verdict and explanation.
+17. A test that's behind a link is judged or refused, never dropped.
 
 ## Other rules
 - Under `auto`, an answer of digits alone is an integer, and gets no tolerance, so a setter who means a real number has to write `2.0` or say `real`. `5.0`, `+5`, `005` and `0.5e1` all match `5`.
@@ -36,7 +37,8 @@
 - There's no limit on an output's size. One with over a million more tokens than its answer isn't read to its end, so a program that pipes it to `check` finds the pipe closed. With lines in any order, if it matches the heads, it's blamed on its first token past the answer's count.
 - A submission is accepted if it passes every test of its problem. A test with no saved output fails under both checkers. If that's all that keeps a submission rejected, the report lists it, since only a rerun can settle it.
 - A test whose verdict changes isn't listed if the submission's verdict doesn't.
-- `rejudge` stops with no report at a problem with no rules.txt or no tests, a wrong or repeated rule, an output for an unknown problem or test, an answer or output where a folder belongs or in a folder too deep, or a link that leads out of its folder. It passes over hidden files and folders, and files with other endings. An a.out above an attempt, or a folder of that name in one, isn't a compiled program, so it's refused.
+- `rejudge` stops with no report at a problem with no rules.txt or no tests, a wrong or repeated rule, an output for an unknown problem or test, an answer or output where a folder belongs or in a folder too deep, or a link that has to be followed and leads out of its folder. It passes over hidden files and folders, and files with other endings. An a.out above an attempt, or a folder of that name in one, isn't a compiled program, so it's refused.
+- A link in a problem's folder is refused if it leaves the contest's folder, even to come back. A link that's an answer or rules.txt is refused if it leaves the problem's folder in that way.
 - A line of rules.txt may end in LF, CR LF or CR. In answers and outputs only LF ends a line, as it did for the old module.
 - Members are listed by their new solved count, highest first.
 - `borderline` changes one token in each output that's meant to fail: the last decimal, the integer that's longest when written out, or for NaN and infinity the last number that isn't `text`. With lines in any order such an output may still pass, and the table says so.

@@ -4,6 +4,7 @@
 //     problems/PROBLEM/TEST.ans
 //     submissions/MEMBER/PROBLEM/ATTEMPT/TEST.out
 
+import file_details
 import io
 import system
 import unicode
@@ -87,7 +88,7 @@ pub fn rejudge(folder: Path) -> Results {
     }
   }
 
-  problems = read_problems("{folder}/problems")
+  problems = read_problems(folder)
   members = distinct_folders_in("{folder}/submissions", "member")
   var queue = List<Pending>()
   for member in members {
@@ -205,14 +206,16 @@ fn Pending.judge(edit self, test_name: Str, rules: Rules, answer: Document, kind
 
 fn Pending.output_file(self, test_name: Str) -> Path { "{@folder}/{test_name}.out" }
 
-fn read_problems(folder: Path) -> List<Problem> {
+fn read_problems(contest: Path) -> List<Problem> {
   claim if succeeds { are_different_names(result.map(problem => problem.name)) }
 
+  folder: Path = "{contest}/problems"
   names = distinct_folders_in(folder, "problem")
   var problems = List<Problem>()
   for at, name in names {
     invariant problems.map(problem => problem.name) == names[..at]
 
+    refuse_stray_links(contest, name)
     problems.push(read_problem("{folder}/{name}", name))
   }
 
@@ -233,6 +236,28 @@ fn read_problem(folder: Path, name: Str) -> Problem {
   }
 
   Problem { name, rules: problem_rules, tests }
+}
+
+// Links aren't followed in the search for tests, so any tests behind one would go unjudged.
+fn refuse_stray_links(contest: Path, problem: Str) {
+  folder: Path = "{contest}/problems/{problem}"
+  for entry in visible_entries(folder) {
+    if entry.stat.kind is :link
+        and not leads_to_file_in(folder, contest, "problems/{problem}/{entry.name}") {
+      fail misplaced(entry.path, "this link doesn't lead to a file in its problem's folder")
+    }
+  }
+}
+
+// The link is followed from the contest's top, since it may leave the folder and come back.
+fn leads_to_file_in(folder: Path, contest: Path, link: Str) -> Bool {
+  target = file_details.resolve_inside(contest, link, :follow) catch e {
+    // It leads out of the contest, to the contest itself, to nothing or round in a loop.
+    if e.reason is :denied | :is_folder | :missing | :not_folder | :invalid { return false }
+    fail e
+  }
+
+  io.is_within(target, folder) and io.stat(target) is some(stat) and stat.kind is not :folder
 }
 
 // The noun says what each folder stands for.
@@ -309,9 +334,9 @@ fn folders_in(folder: Path) -> List<Text> {
 // The names that have this ending, without it. Such a file in a folder below would go unjudged.
 fn names_ending(folder: Path, ending: Str, is_passed_over: fn(io.WalkEntry) -> Bool) -> List<Text> {
   var stems = List<Text>()
-  for entry in io.walk(folder, enter: below => not is_hidden(below)) {
+  for entry in visible_entries(folder) {
     stem = entry.name.strip_suffix(ending) else continue
-    if is_hidden(entry.name) or is_passed_over(entry) { continue }
+    if is_passed_over(entry) { continue }
     if stem.has('/') {
       fail misplaced(entry.path, "this file is too deep to be judged")
     }
@@ -320,6 +345,11 @@ fn names_ending(folder: Path, ending: Str, is_passed_over: fn(io.WalkEntry) -> B
   }
 
   in_number_order(stems)
+}
+
+// All that's in the folder or below it, and isn't hidden.
+fn visible_entries(folder: Path) -> List<io.WalkEntry> {
+  io.walk(folder, enter: below => not is_hidden(below)).filter(entry => not is_hidden(entry.name))
 }
 
 fn visible_names(folder: Path) -> List<Text> {

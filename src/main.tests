@@ -479,6 +479,49 @@ test "a member whose name is spelled in two ways gives no report" with scenarios
   })
 }
 
+const area_from_mac = "\u{1102}\u{1165}\u{11b2}\u{110b}\u{1175}"
+
+test "a test whose name is spelled in two ways gives no report" with scenarios {
+  with_tool(() => {
+    write_files([
+      ("problems/A/rules.txt", ""),
+      ("problems/A/넓이.ans", "1\n"),
+      ("problems/A/{area_from_mac}.ans", "1\n"),
+      ("submissions/ann/A/1/넓이.out", "1\n"),
+    ])
+
+    expect run_command("rejudge c")
+      == refused(`"c/problems/A/넓이.ans": this test's name is spelled in two ways`)
+  })
+}
+
+test "two problems may each spell a test's name in their own way" with scenarios {
+  with_tool(() => {
+    write_files([
+      ("problems/A/rules.txt", ""),
+      ("problems/B/rules.txt", ""),
+      ("problems/A/넓이.ans", "1\n"),
+      ("problems/B/{area_from_mac}.ans", "2\n"),
+      ("submissions/ann/A/1/넓이.out", "1\n"),
+      ("submissions/ann/B/1/{area_from_mac}.out", "2\n"),
+    ])
+
+    expect run_command("rejudge c") == CommandResult {
+      stdout: """
+        Verdicts that would change: 0 of 2
+
+        Member  Solved  Would be  Change
+        ann          2         2
+
+        Problem  Solvers  Would be  Change  Rules
+        A              1         1          exact
+        B              1         1          exact
+
+        """,
+    }
+  })
+}
+
 test "a compiled program doesn't stop a rejudging" with scenarios {
   with_tool(() => {
     write_files([

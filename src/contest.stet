@@ -73,10 +73,14 @@ pub fn rejudge(folder: Path) -> Results {
     every judge_problem(_, problem, at, _) returned _ { result.problems.get(at) == some(problem) }
   }
 
-  // Nobody is listed as two members, and no problem as two problems.
+  // Nobody is listed as two members, no problem as two problems, and no test as two tests.
   claim if succeeds { are_different_names(result.members) }
   claim if succeeds {
     are_different_names(result.problems.map(problem => problem.name))
+  }
+
+  claim if succeeds {
+    every problem in result.problems { are_different_names(problem.tests) }
   }
 
   // Each submission that's found is in the results.

@@ -206,6 +206,19 @@ test "two problems are refused exactly if they're spellings of one name" {
   expect refusal_with("problems/{second.folder}/rules.txt") == expected
 }
 
+test "two tests of a problem are refused exactly if they're spellings of one name" {
+  first = each(Spelling.all)
+  second = each(Spelling.all)
+  Fs.files["c/problems/A/{first.folder}.ans"] = []
+  expected = if first != second and first.in_nfc is some(name) and second.in_nfc == name {
+    "c/problems/A/{name}.ans: this test's name is spelled in two ways"
+  } else {
+    "nothing"
+  }
+
+  expect refusal_with("problems/A/{second.folder}.ans") == expected
+}
+
 // Where a link at the top of problem A leads, and whether that's to a file of the same problem.
 table Target     | path: Str              | is_own_file: Bool {
   answer         | "2.ans"                | true

@@ -13,7 +13,7 @@
 7. The club's answers and saved outputs are never changed.
 8. A borderline output is exactly at its limit, or past it, as its name says.
 9. However many surplus tokens an output has, it's rejected, and everyone else is still judged.
-10. An answer with a byte-order mark or a token that doesn't fit its column, or a member or problem spelled in two ways, never yields a report.
+10. An answer with a byte-order mark or a token that doesn't fit its column, or a member, a problem or a problem's test spelled in two ways, never yields a report.
 11. Every token is judged by the kind of its place in the answer, in all three commands: `real` passes at the tolerance and fails beyond it, `integer` matches only in value, and `text` only in bytes.
 12. Even in any order, an output passes only if it begins by matching the head's tokens, in order.
 13. A problem with no `columns` and no `head` is judged, explained and sampled by its tokens' spellings alone.

@@ -84,7 +84,7 @@ A file named exactly a.out, in or below an attempt, is taken for a compiled prog
 
 Tests can't be in a linked folder. `rejudge` stops with no report at a link, at any depth in a problem's folder, that leads to a folder, out of the problem's folder or nowhere. Hidden links are passed over.
 
-`rejudge` stops with no report if two members' folders, or two problems', have the same name in Unicode's NFC, as 민수 does from a Mac and from Windows. Move what they hold into one folder.
+`rejudge` stops with no report if two members' folders, or two problems', have the same name in Unicode's NFC, as 민수 does from a Mac and from Windows. Move what they hold into one folder. The same goes for two tests of one problem, so keep just one of them.
 
     $ tmp/checker rejudge example
     Verdicts that would change: 4 of 5
@@ -154,7 +154,7 @@ These hold for every run that finishes. That it finishes, without running out of
 **Rejudging**
 
 - Each submission that's found gets one result for each test that's found for its problem, and there's at least one. Finding all the tests, submissions and saved outputs is only tested, as are refusing links, the files' paths and reading rules.txt.
-- No two members, and no two problems, have UTF-8 names that are the same in NFC. Telling which names are UTF-8, and that other names aren't refused, are only tested.
+- No two members, no two problems and no two tests of one problem have UTF-8 names that are the same in NFC. Telling which names are UTF-8, and that other names aren't refused, are only tested.
 - A test's result is two verdicts on its answer and output: the new one under the problem's rules, and the C module's under the problem's tolerances alone. Judging a later test doesn't change it. Handing the finished results to the report is only tested.
 - A submission is accepted exactly when it passes all those tests, and a test with no saved output doesn't pass.
 - The list of changed verdicts has one entry for each submission whose verdict changes, and no other. The tests that are blamed for it are just those whose verdicts changed, and there's always one.

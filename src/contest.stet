@@ -212,6 +212,9 @@ fn Pending.output_file(self, test_name: Str) -> Path { "{@folder}/{test_name}.ou
 
 fn read_problems(contest: Path) -> List<Problem> {
   claim if succeeds { are_different_names(result.map(problem => problem.name)) }
+  claim if succeeds {
+    every problem in result { are_different_names(problem.tests) }
+  }
 
   folder: Path = "{contest}/problems"
   names = distinct_folders_in(folder, "problem")
@@ -227,12 +230,16 @@ fn read_problems(contest: Path) -> List<Problem> {
 }
 
 fn read_problem(folder: Path, name: Str) -> Problem {
-  claim if succeeds { result.name == name }
+  claim if succeeds { result.name == name and are_different_names(result.tests) }
 
   tests = names_ending(folder, ".ans", _ => false)
 
   // With no tests, every submission would be accepted.
   if tests.is_empty() { fail misplaced(folder, "this problem has no .ans files") }
+
+  if name_spelled_twice(tests) is some(test_name) {
+    fail misplaced(answer_file(folder, test_name), "this test's name is spelled in two ways")
+  }
 
   rules_file: Path = "{folder}/rules.txt"
   problem_rules = rules.parse(io.read(rules_file)) catch rules.BadRule(bad) {
@@ -268,21 +275,29 @@ fn leads_to_file_in(folder: Path, contest: Path, link: Str) -> Bool {
 fn distinct_folders_in(folder: Path, noun: Str) -> List<Text> {
   claim if succeeds { are_different_names(result) }
 
-  spellings = folders_in(folder)
+  names = folders_in(folder)
+  if name_spelled_twice(names) is some(name) {
+    fail misplaced("{folder}/{name}", "this {noun}'s name is spelled in two ways")
+  }
+
+  names
+}
+
+// Returns the name in NFC.
+fn name_spelled_twice(spellings: [Text]) -> Text? {
+  claim if result is none { are_different_names(spellings) }
+
   var seen = Set<Text>()
   for at, spelling in spellings {
     invariant every done in spellings[..at] { not is_utf8(done) or seen.has(unicode.nfc(done)) }
 
     if not is_utf8(spelling) { continue }
     name = unicode.nfc(spelling)
-    if seen.has(name) {
-      fail misplaced("{folder}/{name}", "this {noun}'s name is spelled in two ways")
-    }
-
+    if seen.has(name) { return name }
     seen.add(name)
   }
 
-  spellings
+  none
 }
 
 fn find_submissions(member_folder: Path, member: Str, problems: [Problem]) -> List<Pending> {

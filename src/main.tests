@@ -62,6 +62,14 @@ test "check takes lines in any order only when it's asked to" with scenarios {
   })
 }
 
+test "in any order, check names what's missing from a short output" with scenarios {
+  with_tool(() => {
+    write_file("ans", "1.0 2.0\n3.0 4.0\n")
+    expect run_command("check ans - --any-order --absolute 1e-6", input: "3 4\n")
+      == rejected(`missing "1.0", from the answer's line 1, token 1`)
+  })
+}
+
 test "any order accepts what passes in order, wherever its lines break" with scenarios {
   with_tool(() => {
     write_file("answer", "2\n3\n5\n")

@@ -37,5 +37,18 @@ def zeros():
     return "0 0\n"
 
 
+def right_lines():
+    """None or some of the answer's lines, with or without its head, and perhaps cut short."""
+    text = "".join(lines[:rng.randrange(2)] + rng.sample(lines, rng.choice([0, 1, 2, 100])))
+    return rng.choice([text, text[:len(text) // 2], text.replace("\n", " ")])
+
+
+def words():
+    return rng.choice(["IMPOSSIBLE", "nan nan\n", "Segmentation fault\n"]) * rng.randrange(1, 100)
+
+
 save("c/problems/A/1.ans", "".join(lines))
 expect_quick("absolute 1e-6", zeros)
+for rules in "", "head real\nrelative 1e-6", "columns text auto\nignore-case":
+    expect_quick(rules, right_lines)
+    expect_quick(rules, words)

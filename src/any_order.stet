@@ -145,7 +145,7 @@ pub fn compare(
   if is_runaway(output.token_count(), answer) {
     spec skipped = layout.head_count(answer.lines())
     proof comparison.surplus_is_below(answer.lines(), output.lines(), skipped)
-    proof comparison.surplus_cannot_pair(answer.lines()[skipped..], output.lines()[skipped..])
+    proof comparison.other_counts_cannot_pair(answer.lines()[skipped..], output.lines()[skipped..])
     return :extra(answer.token_count())
   }
 

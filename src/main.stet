@@ -18,10 +18,12 @@ claim never uses files except [files.read, io.make_folders, io.lock, io.save_new
 
 // Nothing is judged against, or made from, an answer that starts with a byte-order mark.
 claim before Rules.new_verdict(_, answer, _, _) { not answer.has_byte_order_mark() }
+claim before Rules.accepts(_, answer, _, _) { not answer.has_byte_order_mark() }
 claim before borderline.samples(answer, _, _) { not answer.has_byte_order_mark() }
 
 // The same goes for an answer with a token that doesn't fit its column.
 claim before Rules.new_verdict(rules, answer, _, _) { rules.layout.is_fitted_by(answer) }
+claim before Rules.accepts(rules, answer, _, _) { rules.layout.is_fitted_by(answer) }
 claim before borderline.samples(answer, layout, _) { layout.is_fitted_by(answer) }
 
 // Judges contest outputs with exact decimals.

@@ -73,6 +73,15 @@ pub fn Rules.new_verdict(self, answer: Document, kinds: [Kind], output: Document
   }
 }
 
+// The exact verdict alone. With no token to blame, a wrong count settles it, and no line is paired.
+pub fn Rules.accepts(self, answer: Document, kinds: [Kind], output: Document) -> Bool {
+  proved require @layout.gives(kinds, answer)
+  claim result == @are_met(answer, output)
+
+  proof any_order.pairing_takes_as_many_tokens(answer, output, @layout, @tolerance)
+  output.token_count() == answer.token_count() and @new_verdict(answer, kinds, output) is none
+}
+
 // The old C module's verdict: the index of the token that it rejects, or none if it accepts.
 pub fn Rules.old_verdict(self, answer: Document, output: Document) -> Size? {
   // The module is asked about these two files, under these tolerances, and its word is final.

@@ -31,14 +31,13 @@ pub fn Outcome.of(rules: Rules, answer: Document, kinds: [Kind], output: Documen
       and cause == explain.new_rejection(answer, output, difference, rules.layout, rules.tolerance)
   }
 
-  match (rules.old_verdict(answer, output), rules.new_verdict(answer, kinds, output)) {
-    (none, none) => :passes_both
-    (some(_), some(_)) => :fails_both
-    (none, some(difference)) =>
-      :now_fails(explain.new_rejection(answer, output, difference, rules.layout, rules.tolerance))
-    (some(at), none) =>
-      :now_passes(explain.old_rejection(answer, output, at, rules.layout, rules.tolerance))
+  if rules.old_verdict(answer, output) is some(at) {
+    if not rules.accepts(answer, kinds, output) { return :fails_both }
+    return :now_passes(explain.old_rejection(answer, output, at, rules.layout, rules.tolerance))
   }
+
+  difference = rules.new_verdict(answer, kinds, output) else return :passes_both
+  :now_fails(explain.new_rejection(answer, output, difference, rules.layout, rules.tolerance))
 }
 
 pub fn Outcome.passed_before(self) -> Bool { self is :passes_both | :now_fails(_) }

@@ -21,8 +21,8 @@ proof fn same_items_are_permuted(a: [Int], b: [Int]) {
   claim is_permutation(a, b)
 }
 
-proof fn Comparison.surplus_cannot_pair(self, expected: [Line], got: [Line]) {
-  require expected.sum(line => line.size) < got.sum(line => line.size)
+proof fn Comparison.other_counts_cannot_pair(self, expected: [Line], got: [Line]) {
+  require expected.sum(line => line.size) != got.sum(line => line.size)
   claim not @can_pair(expected, got)
 
   prove every partners: List<Size?> {
@@ -138,6 +138,28 @@ proof fn Comparison.surplus_is_below(self, expected: [Line], got: [Line], top: I
     == got[top..].sum(line => line.size) - expected[top..].sum(line => line.size)
 
   @heads_line_up(expected, got, top)
+}
+
+pub proof fn pairing_takes_as_many_tokens(
+  answer: Document,
+  output: Document,
+  layout: Layout,
+  tolerance: Tolerance,
+) {
+  require layout.kinds(answer) returns _
+  claim if heads_match(answer, output, layout, tolerance)
+      and can_be_paired(answer, output, layout, tolerance) {
+    answer.token_count() == output.token_count()
+  }
+
+  spec comparison = Comparison { answer, output, layout, kinds: layout.kinds(answer), tolerance }
+  spec top = layout.head_count(answer.lines())
+  if heads_match(answer, output, layout, tolerance) {
+    comparison.surplus_is_below(answer.lines(), output.lines(), top)
+    if answer.token_count() != output.token_count() {
+      comparison.other_counts_cannot_pair(answer.lines()[top..], output.lines()[top..])
+    }
+  }
 }
 
 // Lines that match still do once case is ignored, so the same pairing serves.

@@ -34,6 +34,22 @@ test "lines that only floats confuse may swap without taking the blame" {
     == :now_fails(`line 3, token 1: got "nan", expected "5": not a finite number`)
 }
 
+test "a change isn't blamed on a line that's right and only moved" {
+  n = "100000000000000000"
+  expect outcome("any-order", "{n}1 {n}2\n{n}3 {n}4\n", "{n}3 {n}4\n{n}3 {n}2\n") == :now_fails(
+    "line 2, token 1: got \"{n}3\", expected \"{n}1\" (the answer's line 1, token 1): a different integer"
+  )
+  expect outcome("any-order\nhead integer\ncolumns text", "2\n01 02\n1 2\n", "2\n1 2\n1 02\n")
+    == :now_fails(
+      `line 3, token 1: got "1", expected "01" (the answer's line 2, token 1): a different word`
+    )
+}
+
+test "a line that matches none of the answer's is blamed, even if check guesses another" {
+  expect outcome("any-order", "1.0 2.0 3.0\n4.0 2.0 3.0\n", "nan nan nan\n4.0 nan 3.0\n")
+    == :now_fails(`line 1, token 1: got "nan", expected "1.0": not a finite number`)
+}
+
 // One token of an answer, and the ways to print it that the old module didn't mind.
 data Printed { is_one: Bool, starts_line: Bool, is_nan: Bool, has_break_moved: Bool }
 

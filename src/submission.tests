@@ -1,3 +1,4 @@
+import random
 import ./rules as rule_files
 
 fn outcome(rules: Str, answer: Str, output: Str) -> Outcome {
@@ -74,6 +75,54 @@ test "a change is blamed on a place where the output differs" (tokens: [Printed;
   } else {
     expect not tokens.any(token => token.is_nan)
   }
+}
+
+// Breaks the tokens into lines, with a break before each token that's marked.
+fn in_lines(tokens: [Text], breaks: [Bool]) -> List<List<Text>> {
+  var lines = List<List<Text>>()
+  for at, token in tokens {
+    if at == 0 or breaks[at] { lines.push([]) }
+    lines[lines.size - 1].push(token)
+  }
+
+  lines
+}
+
+fn written(lines: [List<Text>]) -> Text { lines.map(line => line.join(" ")).join("\n") }
+
+test "a line of the answer is blamed only where check blames it, and other blame stays in place" (
+  seed: Int,
+  has_head: Bool,
+) {
+  // As floats these are all alike, and as text they all differ.
+  spellings: List<Text> = ["1", "01", "1.0"]
+  var rng = random.new(seed)
+  wanted = List.filled_by(2 + rng.below(7), _ => spellings[rng.below(3)])
+  printed = wanted.map(token => if rng.below(2) == 0 { token } else { spellings[rng.below(3)] })
+  breaks = wanted.map(_ => rng.below(3) > 0)
+  expected = in_lines(wanted, breaks)
+  got = in_lines(printed, breaks.map(is_break => is_break != (rng.below(8) == 0)))
+
+  rule_lines = "any-order\ncolumns text\n{if has_head { "head text" } else { "" }}"
+  given = rule_files.parse(rule_lines)
+  answer = Document(written(expected).into_bytes())
+  output = Document(written(got).into_bytes())
+  kinds = given.layout.kinds(answer)
+  found = given.new_verdict(answer, kinds, output) else return
+
+  at = if found is :wrong(_, named, _) and wanted[named] != printed[named] {
+    named
+  } else {
+    List
+        .filled_by(wanted.size, index => index)
+        .first_where(index => wanted[index] != printed[index])
+      else panic("a rejected output differs somewhere")
+  }
+
+  line = got.flat_map(line => line.map(_ => line))[at]
+  cause = if expected[Int(has_head)..].has(line) { found } else { :wrong(at, at, :different_word) }
+  expect Outcome.of(given, answer, kinds, output)
+    == :now_fails(explain.difference(answer, output, cause, kinds, given.tolerance))
 }
 
 test "what the old module wrongly rejected now passes" {

@@ -33,7 +33,7 @@
 - Kinds are written in lower case. Only the first token that doesn't fit its column is reported.
 - Files are compared as bytes, so an output has to be in its answer's encoding, and an output's byte-order mark is part of its first token, as it was for the old module. Messages show a byte that's invisible or isn't UTF-8 as `\xNN`, and a backslash in a token or a name as `\\`. In an error's path, a byte that isn't UTF-8 is `\x{NN}`.
 - A message shows 48 bytes of a long token, around where it first differs. Where case is ignored, a word is shown around its first difference in more than case, if it has one.
-- With lines in any order, blank lines don't count. An output whose first lines don't match the heads, line for line, gets the message that it would get in order. Otherwise `check` points to the leftover line that's most like the first expected line with no partner. `rejudge` points to a token that doesn't match the one in the same position of the answer.
+- With lines in any order, blank lines don't count. An output whose first lines don't match the heads, line for line, gets the message that it would get in order. Otherwise `check` points to the leftover line that's most like the first expected line with no partner. For a lost verdict, `rejudge` points to a token that doesn't match the one in the same position of the answer. But if that token's line matches a whole line of the answer below the heads, it gives `check`'s message, even one that says a token is missing or extra.
 - There's no limit on an output's size. One with over a million more tokens than its answer isn't read to its end, so a program that pipes it to `check` finds the pipe closed. With lines in any order, if it matches the heads, it's blamed on its first token past the answer's count.
 - A submission is accepted if it passes every test of its problem. A test with no saved output fails under both checkers. If that's all that keeps a submission rejected, the report lists it, since only a rerun can settle it.
 - A test whose verdict changes isn't listed if the submission's verdict doesn't.

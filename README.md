@@ -122,7 +122,7 @@ This writes outputs at and just past an answer's limits into a new or empty fold
 ## Limits
 
 - A submission that lost an output counts as rejected before, so it's never shown as losing its verdict, even if another of its outputs is `nan`.
-- With lines in any order, `check` guesses which line was meant, so it may name a token that's right.
+- With lines in any order, `check` guesses which line was meant, so it may name a token that's right. The token that `rejudge` names for a lost verdict is a guess too. It's compared with the one in the same position of the answer, unless its line matches a whole line of the answer below the heads, and then `rejudge` gives `check`'s message.
 - A very long decimal in an answer can be slow, as the last section says. So can a very long integer under `real`.
 - Only surplus tokens stop the reading of an output. One that's huge with white space or with very long tokens is held whole, at twice its size or more.
 

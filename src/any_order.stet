@@ -116,6 +116,39 @@ pub fn starts_with_heads(
   true
 }
 
+// Whether the output's token at `at` is on a line that matches one of the answer's below the heads.
+pub fn is_on_expected_line(
+  answer: Document,
+  output: Document,
+  at: Size,
+  layout: Layout,
+  tolerance: Tolerance,
+) -> Bool {
+  got = output.lines().first_where(line => at < line.first + line.size)
+    else panic("every token is on a line")
+  lines = answer.lines()
+  var candidates = lines[layout.head_count(lines)..].filter(line => line.size == got.size)
+
+  // Ranking reads the output's token just once, and it may be long and the candidates many.
+  for column in 0..got.size {
+    ranked = ranking.rank(
+      candidates.map(line => answer.token(line.first + column)),
+      [output.token(got.first + column)],
+      layout.column_kind(column),
+      tolerance,
+    )
+
+    var matching = List<Line>()
+    for index, range in ranked.ranges {
+      if range.low <= ranked.ranks[0] <= range.high { matching.push(candidates[index]) }
+    }
+
+    candidates = matching
+  }
+
+  not candidates.is_empty()
+}
+
 // An output with more surplus tokens than this isn't worth pairing, just to choose a token to
 // blame.
 const max_paired_surplus = 1_000_000

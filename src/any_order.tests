@@ -91,3 +91,21 @@ test "an output passes exactly if some order of its lines does" (seed: Int) {
   if rng.below(8) == 0 { _ = got.pop() }
   expect (unordered(written(expected), written(got)) is none) == some_order_fits(expected, got)
 }
+
+test "a token's line is expected exactly if it fits one of the answer's below the heads" (
+  seed: Int,
+  has_head: Bool,
+) {
+  var rng = random.new(seed)
+  expected =
+    List.filled_by(1 + rng.below(6), _ => List.filled_by(1 + rng.below(2), _ => draw(edit rng)))
+  got = List.filled_by(1 + rng.below(3), _ => List.filled_by(1 + rng.below(2), _ => draw(edit rng)))
+  answer = Document(written(expected).into_bytes())
+  output = Document(written(got).into_bytes())
+  layout = Layout { heads: if has_head { [try Columns.read("auto")] } else { [] } }
+  tenth = Tolerance { absolute: try Limit.read("0.1") }
+  for at, line in got.flat_map(line => line.map(_ => line)) {
+    expect is_on_expected_line(answer, output, at, layout, tenth)
+      == expected[Int(has_head)..].any(wanted => line_fits(wanted, line))
+  }
+}

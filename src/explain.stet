@@ -1,6 +1,7 @@
 // Points to the token behind a verdict, in words.
 
 import unicode
+import ./any_order
 import ./document { Document }
 import ./judge { Difference }
 import ./layout { Layout }
@@ -49,8 +50,9 @@ pub fn old_rejection(
   "{pair(answer, at, output, at, first_difference(want, have, kind, tolerance))}: {reason}"
 }
 
-// Explains the new rejection of an output that the old module accepted. Such an output has a token
-// for each of the answer's, in the same order, so it's compared in that order whatever the rules.
+// Explains the new rejection of an output that the old module accepted. `found` is what `check`
+// would say, which in any order is a guess. So it's used only if comparing in place blames a line
+// that may be right, and just moved.
 pub fn new_rejection(
   answer: Document,
   output: Document,
@@ -59,17 +61,35 @@ pub fn new_rejection(
   tolerance: Tolerance,
 ) -> Text {
   kinds = layout.kinds(answer)
+  in_place = difference_in_place(answer, output, found, kinds, tolerance)
+  if in_place != found
+      and in_place is :wrong(_, at, _)
+      and any_order.is_on_expected_line(answer, output, at, layout, tolerance) {
+    return difference(answer, output, found, kinds, tolerance)
+  }
+
+  difference(answer, output, in_place, kinds, tolerance)
+}
+
+// An output that the old module accepted has a token for each of the answer's, in the same order,
+// so it can be compared in that order whatever the rules.
+fn difference_in_place(
+  answer: Document,
+  output: Document,
+  found: Difference,
+  kinds: [Kind],
+  tolerance: Tolerance,
+) -> Difference {
+  proved require kinds.size == answer.token_count()
 
   // The token that was found is preferred, since an earlier one may be on a line that's only moved.
   if found is :wrong(_, at, _)
       and tokens.mismatch(answer.token(at), output.token(at), kinds[at], tolerance)
         is some(reason) {
-    return difference(answer, output, :wrong(at, at, reason), kinds, tolerance)
+    return :wrong(at, at, reason)
   }
 
-  first =
-    judge.in_order(answer, output, kinds, tolerance) else panic("what passes in order is accepted")
-  difference(answer, output, first, kinds, tolerance)
+  judge.in_order(answer, output, kinds, tolerance) else panic("what passes in order is accepted")
 }
 
 fn is_caseless_word(expected: [u8], kind: Kind, tolerance: Tolerance) -> Bool {

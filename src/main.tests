@@ -29,6 +29,19 @@ test "check gives a verdict, and the token behind a rejection" with scenarios {
   })
 }
 
+test "a long number is judged by its value, and not by its length" with scenarios {
+  zeros = "0".repeat(300)
+  with_tool(() => {
+    write_file("ans", "1\n0.5\n")
+    expect run_command("check ans - --any-order", input: "5{zeros}e-301\n{zeros}1\n") == accepted
+
+    write_file("ans", "0.0 0.0\n")
+    (limit, past) = ("1{zeros[..40]}", "1{zeros[..39]}1")
+    expect run_command("check ans - --absolute 1e40", input: "{limit} {past}\n")
+      == rejected("line 1, token 2: got \"{past}\", expected \"0.0\": beyond the tolerance")
+  })
+}
+
 test "each option sets its own tolerance" with scenarios {
   with_tool(() => {
     write_file("answer", "100.0 0.0")

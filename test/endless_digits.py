@@ -48,3 +48,12 @@ answer.parent.mkdir(parents=True, exist_ok=True)
 output.parent.mkdir(parents=True, exist_ok=True)
 expect_quick("1", [], "1" * 200 * MB, "a different integer")
 expect_quick("0.5", ["absolute 1e-6"], "1" * 200 * MB, "beyond the tolerance")
+
+# The digits may be in any part of a number, and the answer may hold anything.
+ones, zeros = "1" * 40 * MB, "0" * 40 * MB
+for token in f"-{ones}.5", f"0.{ones}", f"0.4999989{ones}", f"0.{zeros}1", f"{zeros}2", f"1e{ones}", f"1e-{ones}":
+    expect_quick("0.5", ["absolute 1e-6"], token, "beyond the tolerance")
+expect_quick("1", [], f"1.{zeros}1", "a different integer")
+expect_quick("7" * 1000, ["relative 1e-9", "columns real"], ones, "beyond the tolerance")
+expect_quick("YES", ["ignore-case"], ones, "a different word")
+expect_quick("1", [], f"{ones}e", "not a finite number")

@@ -30,10 +30,58 @@ pub fn parse(token: [u8]) -> Number? {
       and number.exponent.value() == 0
   }
 
-  marker = token.find_where(byte => byte is 'e' | 'E') else return parse_plain(token)
-  plain = try parse_plain(token[..marker])
-  exponent = try parse_integer(token[marker + 1..])
-  Number { ..plain, exponent: plain.exponent.add(exponent) }
+  numeral = try Numeral.of(token)
+  numeral.number()
+}
+
+// A number's parts as they're written. Finding them is quick, while the time to turn digits into a
+// value grows faster than their count.
+pub type Numeral {
+  pub readonly is_negative: Bool,
+  pub readonly digits: List<u8>,  // those on both sides of the point
+  pub readonly places: Size,      // how many of them come after it
+  pub readonly exponent: [u8]?,   // what follows `e` or `E`
+}
+  claim is_digits(@digits)
+  claim if @exponent is some(exponent) { is_integer(exponent) }
+
+pub fn Numeral.of(token: [u8]) -> Numeral? {
+  claim (result is not none) == is_number(token)
+
+  marker = token.find_where(byte => byte is 'e' | 'E') else return plain_numeral(token)
+  exponent = token[marker + 1..]
+  if not is_written_as_integer(exponent) { return none }
+  Numeral { ..try plain_numeral(token[..marker]), exponent }
+}
+
+// Reads a number that has no exponent.
+fn plain_numeral(token: [u8]) -> Numeral? {
+  claim (result is not none) == is_plain(token)
+
+  (is_negative, unsigned) = cut_sign(token)
+  (whole, after_point) = unsigned.cut('.')
+  fraction = after_point else []
+  digits = concat([whole, fraction])
+  if not are_digits(digits) { return none }
+  Numeral { is_negative, digits, places: fraction.size, exponent: none }
+}
+
+pub spec fn Numeral.spells(self, number: Number) -> Bool {
+  number.coefficient.value() == signed_value(@is_negative, @digits)
+    and number.exponent.value() == @exponent_value() - @places
+}
+
+pub spec fn Numeral.exponent_value(self) -> Int {
+  if @exponent is some(exponent) { integer_value(exponent) } else { 0 }
+}
+
+pub fn Numeral.number(self) -> Number {
+  claim @spells(result)
+
+  coefficient = signed(@is_negative, @digits)
+  exponent = @exponent else return Number { coefficient, exponent: Integer.from_int(-@places) }
+  (is_negative, digits) = cut_sign(exponent)
+  Number { coefficient, exponent: signed(is_negative, digits).sub_int(@places) }
 }
 
 pub spec fn is_numeric(byte: u8) -> Bool { byte is '0'..='9' | '+' | '-' | '.' | 'e' | 'E' }
@@ -42,7 +90,7 @@ spec fn without_sign(token: [u8]) -> [u8] {
   if token.size > 0 and token[0] is '+' | '-' { token[1..] } else { token }
 }
 
-spec fn is_digits(bytes: [u8]) -> Bool {
+pub spec fn is_digits(bytes: [u8]) -> Bool {
   every byte in bytes { '0' <= byte <= '9' }
 }
 
@@ -90,40 +138,32 @@ pub proof fn exponent_is_read(token: [u8], plain: [u8], marker: u8, exponent: [u
   }
 }
 
-// Reads a number that has no exponent.
-fn parse_plain(token: [u8]) -> Number? {
-  claim (result is not none) == is_plain(token)
-
-  (is_negative, unsigned) = cut_sign(token)
-  (whole, after_point) = unsigned.cut('.')
-  fraction = after_point else []
-  magnitude = try parse_digits(concat([whole, fraction]))
-  Number {
-    coefficient: Integer.from_sign_and_magnitude(is_negative, magnitude),
-    exponent: Integer.from_int(-fraction.size),
-  }
+pub spec fn signed_value(is_negative: Bool, digits: [u8]) -> Int {
+  if is_negative { -value_of_digits(digits, 10) } else { value_of_digits(digits, 10) }
 }
 
-// Reads digits after an optional sign, with no point and no exponent.
-fn parse_integer(token: [u8]) -> Integer? {
-  claim (result is not none) == is_integer(token)
-  claim if result is some(integer) { integer.value() == integer_value(token) }
+// No digits at all make 0.
+pub fn signed(is_negative: Bool, digits: [u8]) -> Integer {
+  proved require is_digits(digits)
+  claim result.value() == signed_value(is_negative, digits)
 
-  (is_negative, digits) = cut_sign(token)
-  Integer.from_sign_and_magnitude(is_negative, try parse_digits(digits))
+  if digits.is_empty() { return Integer.from_int(0) }
+  magnitude = parse_digits(digits) else panic("these are digits")
+  Integer.from_sign_and_magnitude(is_negative, magnitude)
 }
 
 pub fn is_written_as_integer(token: [u8]) -> Bool {
   claim result == is_integer(token)
 
-  (_, digits) = cut_sign(token)
-  digits.size > 0 and digits.all(byte => byte.is_digit())
+  are_digits(cut_sign(token).1)
 }
+
+fn are_digits(bytes: [u8]) -> Bool { bytes.size > 0 and bytes.all(byte => byte.is_digit()) }
 
 fn parse_digits(digits: [u8]) -> Nat? { Nat.parse_decimal(try digits.utf8(), system.no_limit) }
 
 // Returns whether there's a minus sign, and what follows any sign.
-fn cut_sign(token: [u8]) -> (Bool, [u8]) {
+pub fn cut_sign(token: [u8]) -> (Bool, [u8]) {
   match token {
     ['-', ..] => (true, token[1..])
     ['+', ..] => (false, token[1..])

@@ -1,5 +1,7 @@
 // Exact decimal numbers, with no limit on their digits or their exponents.
 
+part proofs/number
+
 import big { Integer, Nat }
 import system
 
@@ -17,6 +19,12 @@ pub fn Number.negated(self) -> Number {
 // Reads a finite decimal, such as -12, 1.50, .5, 5. or 6.02E+23, and nothing else.
 pub fn parse(token: [u8]) -> Number? {
   claim (result is not none) == is_number(token)
+  claim result == value_of(token) by {
+    if result is some(read) and value_of(token) is some(value) {
+      read.coefficient.equals_by_value(value.coefficient)
+      read.exponent.equals_by_value(value.exponent)
+    }
+  }
 
   // No word is a number, so nor is any spelling of NaN or infinity, or one in hexadecimal.
   claim if result is not none {

@@ -58,11 +58,12 @@ pub spec fn Value.is_of(self, token: [u8], kind: Kind, tolerance: Tolerance) -> 
   match self {
     :word(word) => word == token
       and not kind.ignores_case(tolerance)
-      and (kind is :text or number.parse(token) is none)
-    :caseless(word) =>
-      word == token.lower_ascii() and kind.ignores_case(tolerance) and number.parse(token) is none
-    :integer(integer) => kind.makes_integer(token) and number.parse(token) == some(integer)
-    :decimal(decimal) => kind.makes_decimal(token) and number.parse(token) == some(decimal)
+      and (kind is :text or number.value_of(token) is none)
+    :caseless(word) => word == token.lower_ascii()
+      and kind.ignores_case(tolerance)
+      and number.value_of(token) is none
+    :integer(integer) => kind.makes_integer(token) and number.value_of(token) == some(integer)
+    :decimal(decimal) => kind.makes_decimal(token) and number.value_of(token) == some(decimal)
   }
 }
 
@@ -130,8 +131,8 @@ pub spec fn is_match(expected: [u8], output: [u8], kind: Kind, tolerance: Tolera
   }
 
   if kind is :text { return expected == output }
-  want = number.parse(expected) else return tolerance.covers_word(expected, output)
-  got = number.parse(output) else return false
+  want = number.value_of(expected) else return tolerance.covers_word(expected, output)
+  got = number.value_of(output) else return false
   if kind.makes_integer(expected) {
     distance.order(want, got) == 0
   } else {

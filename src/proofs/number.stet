@@ -1,0 +1,68 @@
+// What a run of digits is worth, and why every token that's a number has a value.
+
+part of number
+
+// What `parse` returns. Claims about code that doesn't parse all of a token need this, since a
+// proof can't suppose that a call which is never made would return.
+pub spec fn value_of(token: [u8]) -> Number? {
+  claim (result is not none) == is_number(token)
+
+  numeral = try Numeral.of(token)
+  numeral.value()
+}
+
+pub spec fn Numeral.value(self) -> Number {
+  opaque
+
+  claim @spells(result)
+
+  proof digits_are_bounded(@digits)
+  proof digits_are_bounded(without_sign(@exponent else []))
+
+  Number {
+    coefficient: integer_of(signed_value(@is_negative, @digits), @digits.size),
+    exponent: integer_of(@exponent_value() - @places, without_sign(@exponent else []).size),
+  }
+}
+
+// An Integer has room for `size` digits, give or take a count of places.
+spec fn integer_of(n: Int, size: Size) -> Integer {
+  opaque
+
+  require size <= 1 << 48, max(n, -n) < big.power(10, size) + (1 << 56)
+  claim result.value() == n
+
+  Integer { negative: n < 0, magnitude: Nat { limbs: limbs_of(max(n, -n), size) } }
+}
+
+spec fn limbs_of(n: Int, size: Int) -> [u64] {
+  require 0 <= n < big.power(10, size) + (1 << 56)
+  claim big.limbs_value(result) == n and result.last() != some(0)
+  claim result.is_empty() == (n == 0) and result.size <= max(size, 1)
+  decreases n
+
+  if n == 0 { [] } else { [u64(n % (1 << 64))] + limbs_of(n / (1 << 64), size - 1) }
+}
+
+pub proof fn digits_are_bounded(digits: [u8]) {
+  require is_digits(digits)
+  claim value_of_digits(digits, 10) < big.power(10, digits.size)
+  claim (value_of_digits(digits, 10) == 0) == every digit in digits { digit == '0' }
+  claim if digits.size > 0 and digits[0] != '0' {
+    value_of_digits(digits, 10) >= big.power(10, digits.size - 1)
+  }
+
+  decreases digits.size
+
+  if digits.size > 0 { digits_are_bounded(digits[..digits.size - 1]) }
+}
+
+pub proof fn digits_are_split(digits: [u8], at: Int) {
+  require 0 <= at <= digits.size
+  claim value_of_digits(digits, 10)
+    == value_of_digits(digits[..at], 10) * big.power(10, digits.size - at)
+      + value_of_digits(digits[at..], 10)
+  decreases digits.size
+
+  if at < digits.size { digits_are_split(digits[..digits.size - 1], at) }
+}

@@ -4,7 +4,7 @@
 - Should `ignore-case` reach a `text` column? Its ticket speaks of any word and doesn't mention `text`, while rule 11 says that `text` matches only in bytes. Rule 11 is kept, so under `text`, `yes` doesn't match `YES`. Words whose case is free need another kind, such as `auto`.
 
 ## Rules that must always hold
-1. An answer exactly at the tolerance passes, and one beyond it fails by however little.
+1. A number of any length passes exactly at the tolerance, and fails beyond it by however little.
 2. An integer answer must match in value, at any length. A number's kind says whether it's an integer.
 3. A token that isn't a finite number never matches a numeric answer.
 4. An output passes only if it has everything that was expected and nothing more. Allowing any order never rejects an output that passes in order, or any order of right lines below the heads. It never lets a missing, extra or wrong token through, and no line counts twice.

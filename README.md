@@ -123,7 +123,7 @@ This writes outputs at and just past an answer's limits into a new or empty fold
 
 - A submission that lost an output counts as rejected before, so it's never shown as losing its verdict, even if another of its outputs is `nan`.
 - With lines in any order, `check` guesses which line was meant, so it may name a token that's right. The token that `rejudge` names for a lost verdict is a guess too. It's compared with the one in the same position of the answer, unless its line matches a whole line of the answer below the heads, and then `rejudge` gives `check`'s message.
-- A very long decimal in an answer can be slow, as the last section says. So can a very long integer under `real`.
+- A very long decimal in an answer can be slow, as the last section says. So can a very long integer under `real`, and a very long number in an output if the answer or a tolerance is very long too, or has a huge exponent.
 - Only surplus tokens stop the reading of an output. One that's huge with white space or with very long tokens is held whole, at twice its size or more.
 
 ## What's proved
@@ -187,10 +187,12 @@ If one of these fails, the program stops with exit code 101 and gives no verdict
 
 ## What's only tested
 
-Besides the jobs named above, nothing is proved of the C module's float comparison, which runs in a sandbox with no access to your files. test/reference.py compares a whole rejudging with Python's fractions and floats, with and without kinds, heads and `ignore-case`, down to the token behind each change, and test/borderline.py measures the written samples in the same way. test/large.sh tries the largest inputs, test/runaway.py huge and endless outputs, test/short_outputs.py many short ones against a large answer, and test/long_tokens.py one long token among many lines. slow/long_tokens.sh runs more of those cases than the gate does.
+Besides the jobs named above, nothing is proved of the C module's float comparison, which runs in a sandbox with no access to your files. test/reference.py compares a whole rejudging with Python's fractions and floats, with and without kinds, heads and `ignore-case`, down to the token behind each change, and test/borderline.py measures the written samples in the same way. test/large.sh tries the largest inputs, test/runaway.py huge and endless outputs, test/endless_digits.py a runaway's digits with no spaces, test/short_outputs.py many short ones against a large answer, and test/long_tokens.py one long token among many lines. slow/long_tokens.sh runs more of those cases than the gate does.
 
 ## Speed
 
 On one core, a million decimals take about a second, and 120,000 saved outputs of 100 numbers take 20 s. 200,000 lines in any order take about 5 s, or up to 45 s if each is within the tolerance of many others. Kinds, heads and `ignore-case` add little to that. `rejudge` pairs no lines for an output with too few tokens or too many, though `check` does, to choose its message. An output is held in memory, at about 50 bytes for each token, or 125 with lines in any order. Reading stops about a million tokens past the answer's count, so any number of lines that say `1` are rejected in a moment, and in under 150 MB.
 
-With lines in any order, a long number in an output is paid for once. A long decimal in the answer may be paid for again with each line, so one of 100,000 places against 20,000 wrong lines takes 30 s. `borderline` takes about 7 s to write out and judge the integer `1e10000000`.
+A long number in an output is worked out only as far as the answer and the tolerances could tell a difference, so against `1` or `0.5`, 200 MB of digits are rejected in about a second, as letters are. It stays slow if the answer or a tolerance has millions of digits, or an exponent in the millions, and in any order one such number in its column is enough. Against `1e300000000`, those digits take 25 s, or 100 s in any order.
+
+With lines in any order, a long decimal in the answer may be paid for again with each line, so one of 100,000 places against 20,000 wrong lines takes 30 s. `borderline` takes about 7 s to write out and judge the integer `1e10000000`.

@@ -9,6 +9,7 @@ import ./number
 import ./pairing { Shortage }
 import ./pool { Range }
 import ./ranking
+import ./scale
 import ./token { Kind, Value }
 import ./tolerance { Tolerance }
 
@@ -388,7 +389,12 @@ fn Comparison.blame(self, expected: Line, leftovers: [Line]) -> Difference {
 fn Comparison.wrong_token_count(self, expected: [Value], got: Line) -> Int {
   var count = (expected.size - got.size).abs()
   for column in 0..min(expected.size, got.size) {
-    value = Value.of(@output.token(got.first + column), @layout.column_kind(column), @tolerance)
+    value = scale.read_against(
+      expected[column],
+      @output.token(got.first + column),
+      @layout.column_kind(column),
+      @tolerance,
+    )
     if expected[column].mismatch(value, @tolerance) is not none { count += 1 }
   }
 

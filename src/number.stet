@@ -4,6 +4,7 @@ part proofs/number
 
 import big { Integer, Nat }
 import system
+import ./distance
 
 // The value is `coefficient` × 10^`exponent`. One value has many forms, as 1.5 and 1.50 do.
 pub data Number { coefficient: Integer, exponent: Integer }
@@ -90,6 +91,32 @@ pub fn Numeral.number(self) -> Number {
   exponent = @exponent else return Number { coefficient, exponent: Integer.from_int(-@places) }
   (is_negative, digits) = cut_sign(exponent)
   Number { coefficient, exponent: signed(is_negative, digits).sub_int(@places) }
+}
+
+// The written exponent. One that's far past `reach`, on either side of zero, is cut back to it
+// unread.
+pub fn Numeral.exponent_up_to(self, reach: Integer) -> Integer {
+  proved require reach.value() >= 0
+  claim result.value() == @exponent_value()
+    or result.value() == reach.value() and reach.value() < @exponent_value()
+    or result.value() == -reach.value() and @exponent_value() < -reach.value()
+
+  (is_negative, written) = cut_sign(@exponent else "0")
+  digits = without_leading_zeros(written)
+  if digits.size <= reach.magnitude.bit_length() { return signed(is_negative, digits) }
+  proof digits_outgrow_bits(digits, reach.value())
+  if is_negative { reach.neg() } else { reach }
+}
+
+pub fn without_leading_zeros(digits: [u8]) -> [u8] {
+  proved require is_digits(digits)
+  claim is_digits(result) and result.first() != some('0')
+  claim value_of_digits(result, 10) == value_of_digits(digits, 10)
+
+  first = digits.find_where(digit => digit != '0') else digits.size
+  proof digits_are_split(digits, first)
+  proof digits_are_bounded(digits[..first])
+  digits[first..]
 }
 
 pub spec fn is_numeric(byte: u8) -> Bool { byte is '0'..='9' | '+' | '-' | '.' | 'e' | 'E' }

@@ -5,14 +5,11 @@ part proofs/ranking
 
 import ./distance
 import ./pool { Range }
-import ./scale
+import ./scale { Scale }
 import ./token { Kind, Value }
 import ./tolerance { Tolerance }
 
 pub data Ranking { ranges: List<Range>, ranks: List<Int> }
-
-// One token may be compared with all the others, so a longer one than this is worth shortening.
-const long_token_bytes = 100
 
 pub fn rank(expected: [[u8]], outputs: [[u8]], kind: Kind, tolerance: Tolerance) -> Ranking {
   // An output's token matches an expected one exactly if its rank is in that one's range.
@@ -29,17 +26,16 @@ pub fn rank(expected: [[u8]], outputs: [[u8]], kind: Kind, tolerance: Tolerance)
   output_ids = ids_of(edit ids, outputs)
 
   spellings = ids.keys()
-  var values = spellings.map(bytes => Value.of(bytes, kind, tolerance))
-  prove every i, want in values {
+  var values = spellings[..expected_count].map(bytes => Value.of(bytes, kind, tolerance))
+  scale = Scale(values, tolerance)
+  values += spellings[expected_count..].map(bytes => scale.read(bytes, kind, tolerance))
+  prove every i, want in values[..expected_count] {
     every j, got in values {
       want.accepts(got, tolerance) == token.is_match(spellings[i], spellings[j], kind, tolerance)
     }
   } by {
-    token.values_match_as_tokens(spellings[i], want, spellings[j], got, kind, tolerance)
-  }
-
-  if spellings.any(bytes => bytes.size > long_token_bytes) {
-    scale.shorten(edit values, expected_count, tolerance)
+    scale.reading_keeps_matches(want, got, spellings[j], kind, tolerance)
+    token.values_match_as_tokens(spellings[i], want, spellings[j], kind, tolerance)
   }
 
   ranked = rank_values(values, expected_count, tolerance)

@@ -1,5 +1,6 @@
 import random
 import ./number { Number }
+import ./scale { long_token_bytes }
 import ./tolerance { Limit }
 
 const samples: List<Text> = [

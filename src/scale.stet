@@ -1,52 +1,31 @@
-// Puts a short number in the place of a long one, where no answer could tell them apart. A number
-// that's compared many times then costs what the answers' digits do, however long it was printed.
+// Reads a long number as a short one that no answer could tell from it. An output's number then
+// costs a pass over its bytes and what the answers' digits do, however long it was printed.
 
 part proofs/scale
 
 import big { Integer }
 import ./distance { in_units, sign_of }
-import ./number { Number }
-import ./token { Value }
+import ./number { Number, Numeral }
+import ./token { Kind, Value }
 import ./tolerance { Tolerance }
 
-// Shortens the values that come after the first `expected_count`, which are the answers.
-pub fn shorten(edit values: [Value], expected_count: Size, tolerance: Tolerance) {
-  proved require expected_count <= values.size
+// A token that's no longer than this is quick to read in full.
+pub const long_token_bytes = 100
 
-  // No match is gained or lost.
-  claim every i in 0..expected_count {
-    every j in 0..values.size {
-      values[i].accepts(values[j], tolerance) == (old values)[i].accepts((old values)[j], tolerance)
-    }
-  }
+// Reads an output's token, to be compared with one answer.
+pub fn read_against(want: Value, output: [u8], kind: Kind, tolerance: Tolerance) -> Value {
+  claim want.accepts(result, tolerance) == want.accepts_token(output, kind, tolerance)
+  claim if kind is :text or not number.is_number(output) { result.is_of(output, kind, tolerance) }
 
-  scale = Scale(values[..expected_count], tolerance)
-  for at in expected_count..values.size {
-    // Only the outputs before `at` have changed, and each matches what it did.
-    invariant every j in 0..values.size {
-      if expected_count <= j < at {
-        every expected in (old values)[..expected_count] {
-          expected.accepts(values[j], tolerance) == expected.accepts((old values)[j], tolerance)
-        }
-      } else {
-        identical(values[j], (old values)[j])
-      }
-    }
-
-    (:integer(got) | :decimal(got)) = values[at] else continue
-    short = scale.stand_in(got)
-    prove every expected in values[..expected_count] {
-      expected.accepts(:decimal(short), tolerance) == expected.accepts(values[at], tolerance)
-    } by {
-      scale.alike_match_alike(expected, short, got, tolerance)
-    }
-
-    values[at] = :decimal(short)
-  }
+  if output.size <= long_token_bytes { return Value.of(output, kind, tolerance) }
+  scale = Scale([want], tolerance)
+  got = scale.read(output, kind, tolerance)
+  proof scale.reading_keeps_matches(want, got, output, kind, tolerance)
+  got
 }
 
 // Some numbers are all whole counts of 10^`finest`, and smaller in size than 10^`top`.
-type Scale { finest: Integer, top: Integer }
+pub type Scale { finest: Integer, top: Integer }
   claim @finest.value() <= 0 <= @top.value()
 
 spec fn Scale.holds(self, number: Number) -> Bool {
@@ -54,13 +33,13 @@ spec fn Scale.holds(self, number: Number) -> Bool {
     and number.exponent.value() + big.bit_size(number.coefficient.magnitude.value()) <= @top.value()
 }
 
-spec fn Scale.suits(self, expected: Value, tolerance: Tolerance) -> Bool {
+pub spec fn Scale.suits(self, expected: Value, tolerance: Tolerance) -> Bool {
   @holds(tolerance.absolute.amount)
     and @holds(tolerance.relative.amount)
     and if expected is :integer(want) | :decimal(want) { @holds(want) }
 }
 
-fn Scale.new(answers: [Value], tolerance: Tolerance) -> Scale {
+pub fn Scale.new(answers: [Value], tolerance: Tolerance) -> Scale {
   claim every expected in answers { result.suits(expected, tolerance) }
 
   var scale = Scale { finest: Integer.from_int(0), top: Integer.from_int(0) }
@@ -104,47 +83,69 @@ spec fn Scale.are_alike(self, a: Number, b: Number) -> Bool {
   }
 }
 
-fn Scale.stand_in(self, got: Number) -> Number {
+// The value is the token's own, or a number that stands in for it.
+pub spec fn Scale.is_reading(
+  self,
+  value: Value,
+  output: [u8],
+  kind: Kind,
+  tolerance: Tolerance,
+) -> Bool {
+  value.is_of(output, kind, tolerance)
+    or (kind is not :text
+      and value is :decimal(short)
+      and number.value_of(output) is some(got)
+      and @are_alike(short, got))
+}
+
+pub fn Scale.read(self, output: [u8], kind: Kind, tolerance: Tolerance) -> Value {
+  claim @is_reading(result, output, kind, tolerance)
+
+  if output.size > long_token_bytes and kind is not :text and Numeral.of(output) is some(numeral) {
+    return :decimal(@stand_in(numeral))
+  }
+
+  Value.of(output, kind, tolerance)
+}
+
+fn Scale.stand_in(self, numeral: Numeral) -> Number {
+  spec got = numeral.value()
   claim @are_alike(result, got)
 
-  if got.coefficient.is_zero() { return Number(0) }
+  digits = number.without_leading_zeros(numeral.digits)
+  if digits.is_empty() { return Number(0) }
 
-  too_large = Number { coefficient: Integer.from_int(1), exponent: @top.mul_int(2).add_int(1) }
-  if distance.compare(got, too_large) >= 0 {
+  // An exponent past `reach` puts all the digits above `top` or below `unit`, as `reach` does.
+  unit = @finest.mul_int(2)
+  top = @top.mul_int(2).add_int(1)
+  reach = top.sub(unit).add_int(numeral.places).add_int(digits.size)
+  exponent = numeral.exponent_up_to(reach).sub_int(numeral.places)
+
+  if exponent.add_int(digits.size).compare(top) > 0 {
+    too_large = Number { coefficient: number.signed(numeral.is_negative, "1"), exponent: top }
+    proof digits_outgrow(got, too_large, numeral.is_negative, digits)
     proof @too_large_is_alike(too_large, got)
     return too_large
   }
 
-  too_low = too_large.negated()
-  if distance.compare(got, too_low) <= 0 {
-    // As above, on the other side of zero.
-    proof @too_large_is_alike(too_low, got)
-    return too_low
+  if exponent.compare(unit) >= 0 {
+    return Number { coefficient: number.signed(numeral.is_negative, digits), exponent }
   }
 
-  unit = @finest.mul_int(2)
-  if got.exponent.compare(unit) >= 0 { got } else { cut_off(got, unit) }
-}
-
-// Drops the digits below 10^`unit`, and puts a 1 in their place unless they're all zeros.
-fn cut_off(number: Number, unit: Integer) -> Number {
-  proved require number.exponent.value() < unit.value()
-  claim every edge: Edge {
-    side(result, edge, unit.value()) == side(number, edge, unit.value())
+  // The digits below 10^`unit` are dropped, and a 1 takes their place unless they're all zeros.
+  dropped = if unit.sub(exponent).to_int() is some(gap) and gap < digits.size {
+    gap
+  } else {
+    digits.size
   }
 
-  reach = number.coefficient.magnitude.bit_length()
-  divisor = distance.shifted(Integer.from_int(1), unit.sub(number.exponent), reach)
-  division = number.coefficient.div_rem_truncated(divisor) else panic("a power of ten isn't zero")
+  kept = digits.size - dropped
+  mark: u8 = if digits[kept..].all(digit => digit == '0') { '0' } else { '1' }
   short = Number {
-    coefficient: division.quotient.mul_int(10).add_int(division.remainder.sign()),
+    coefficient: number.signed(numeral.is_negative, digits[..kept] + [mark]),
     exponent: unit.sub_int(1),
   }
 
-  spec gap = unit.value() - number.exponent.value()
-  spec quotient = division.quotient.value()
-  spec remainder = division.remainder.value()
-  proof narrowing_keeps_division(number.coefficient.value(), quotient, remainder, gap, reach)
-  proof cut_keeps_sides(short, number, unit.value(), quotient, remainder)
+  proof dropping_keeps_sides(short, got, unit.value(), numeral.is_negative, digits, kept, mark)
   short
 }

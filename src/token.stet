@@ -2,6 +2,7 @@
 
 import ./distance
 import ./number { Number }
+import ./scale
 import ./tolerance { Tolerance, is_same_but_for_case }
 import ./whole
 
@@ -97,6 +98,18 @@ pub spec fn Value.accepts(self, output: Value, tolerance: Tolerance) -> Bool {
   }
 }
 
+// Whether it accepts the token's value, read in full.
+pub spec fn Value.accepts_token(self, output: [u8], kind: Kind, tolerance: Tolerance) -> Bool {
+  if kind is not :text and number.value_of(output) is some(got) {
+    return @accepts(:decimal(got), tolerance)
+  }
+
+  @accepts(
+    if kind.ignores_case(tolerance) { :caseless(output.lower_ascii()) } else { :word(output) },
+    tolerance,
+  )
+}
+
 pub fn Value.mismatch(self, output: Value, tolerance: Tolerance) -> Mismatch? {
   claim (result is none) == @accepts(output, tolerance)
 
@@ -172,7 +185,7 @@ pub fn mismatch(expected: [u8], output: [u8], kind: Kind, tolerance: Tolerance) 
 
   // What isn't a finite number never matches a numeric answer, and a word matches only itself,
   // in any case if that's ignored.
-  claim if number.parse(expected) is none or number.parse(output) is none {
+  claim if not number.is_number(expected) or not number.is_number(output) {
     (result is none)
       == if kind is not :text and tolerance.ignores_case and not number.is_number(expected) {
         is_same_but_for_case(expected, output)
@@ -193,19 +206,19 @@ pub fn mismatch(expected: [u8], output: [u8], kind: Kind, tolerance: Tolerance) 
 
   // Most tokens are the same as the answer's, and then needn't be read as numbers.
   if expected == output { return none }
-  Value.of(expected, kind, tolerance).mismatch(Value.of(output, kind, tolerance), tolerance)
+  want = Value.of(expected, kind, tolerance)
+  want.mismatch(scale.read_against(want, output, kind, tolerance), tolerance)
 }
 
 pub proof fn values_match_as_tokens(
   expected: [u8],
   want: Value,
   output: [u8],
-  got: Value,
   kind: Kind,
   tolerance: Tolerance,
 ) {
-  require want.is_of(expected, kind, tolerance), got.is_of(output, kind, tolerance)
-  claim want.accepts(got, tolerance) == is_match(expected, output, kind, tolerance)
+  require want.is_of(expected, kind, tolerance)
+  claim want.accepts_token(output, kind, tolerance) == is_match(expected, output, kind, tolerance)
 }
 
 pub proof fn ignoring_case_only_adds_words(

@@ -22,6 +22,15 @@ test "the absolute tolerance passes, and a hair beyond it fails" {
   expect judge("1.0", each("1.1{hair}", "0.89999999999999999999"), absolute: "0.1") == :too_far
 }
 
+test "a number of any length passes at the tolerance, and fails beyond it" {
+  length = each(90, 100, 1_000_000)
+  zeros = "0".repeat(length)
+  at_limit = each("1.1{zeros}", "{zeros}.9", "11{zeros}e-{length + 1}", "9e-{zeros}1")
+  expect judge("1.0", at_limit, absolute: "0.1") is none
+  beyond = each("1.1{zeros}1", "0.8{"9".repeat(length)}", "11{zeros}1e-{length + 2}")
+  expect judge("1.0", beyond, absolute: "0.1") == :too_far
+}
+
 test "the relative tolerance is a share of the answer, and not of the output" {
   expect judge("-200.0", each("-100", "-300"), relative: "0.5") is none
   expect judge("-200.0", each("-300.{hair}", "-400", "200"), relative: "0.5") == :too_far

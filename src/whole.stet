@@ -3,7 +3,6 @@
 import big { Integer }
 import ./distance
 import ./number { Number }
-import ./scale
 
 pub spec fn is_whole(number: Number) -> Bool {
   number.exponent.value() >= 0
@@ -51,5 +50,19 @@ proof fn narrowing_keeps_remainder(n: Int, quotient: Int, remainder: Int, places
 
   claim divisor > 0 and n % divisor == remainder and n / divisor == quotient
 
-  scale.narrowing_keeps_division(n, quotient, remainder, places, reach)
+  narrowing_keeps_division(n, quotient, remainder, places, reach)
+}
+
+// A divisor that's larger than the number can be narrowed to any other that is.
+proof fn narrowing_keeps_division(n: Int, quotient: Int, remainder: Int, gap: Int, reach: Int) {
+  require gap >= 0, reach >= 0, max(n, -n) < big.power(2, reach)
+
+  spec divisor = big.power(10, min(gap, reach))
+
+  require n == quotient * divisor + remainder, -divisor < remainder < divisor, remainder * n >= 0
+
+  claim n == quotient * big.power(10, gap) + remainder
+  claim -big.power(10, gap) < remainder < big.power(10, gap)
+
+  if gap > reach { distance.ten_outgrows_two(reach) }
 }

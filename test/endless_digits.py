@@ -18,13 +18,13 @@ def timed(args, code, printed, limit):
     return time.monotonic() - start
 
 
-def time_both(rules, reason, limits=(None, None)):
+def time_both(rules, reason, limits=(None, None), changes=0):
     """Returns the times of check and rejudge."""
     Path("c/problems/A/rules.txt").write_text("\n".join(rules))
     options = [word for rule in rules for word in f"--{rule}".split()]
     return (
         timed(["check", answer, output, *options], 1, f": {reason}\n", limits[0]),
-        timed(["rejudge", "c"], 0, "Verdicts that would change: 0 of 1\n", limits[1]),
+        timed(["rejudge", "c"], 0, f"Verdicts that would change: {changes} of 1\n", limits[1]),
     )
 
 
@@ -35,13 +35,13 @@ def time_of_letters(size, rules):
     return time_both(rules, "not a finite number")
 
 
-def expect_quick(expected, rules, token, reason):
+def expect_quick(expected, rules, token, reason, changes=0):
     for order in (), ("any-order",):
-        print(expected, *rules, *order, f"{token[:12]}…{token[-12:]}", flush=True)
+        print(expected[:12], *rules, *order, f"{token[:12]}…{token[-12:]}", flush=True)
         limits = [1 + 10 * seconds for seconds in time_of_letters(round(len(token), -6), order)]
         answer.write_text(expected)
         output.write_text(token)
-        time_both((*rules, *order), reason, limits)
+        time_both((*rules, *order), reason, limits, changes)
 
 
 answer.parent.mkdir(parents=True, exist_ok=True)
@@ -53,7 +53,7 @@ expect_quick("0.5", ["absolute 1e-6"], "1" * 200 * MB, "beyond the tolerance")
 ones, zeros = "1" * 40 * MB, "0" * 40 * MB
 for token in f"-{ones}.5", f"0.{ones}", f"0.4999989{ones}", f"0.{zeros}1", f"{zeros}2", f"1e{ones}", f"1e-{ones}":
     expect_quick("0.5", ["absolute 1e-6"], token, "beyond the tolerance")
-expect_quick("1", [], f"1.{zeros}1", "a different integer")
-expect_quick("7" * 1000, ["relative 1e-9", "columns real"], ones, "beyond the tolerance")
+expect_quick("1", [], f"1.{zeros}1", "a different integer", changes=1)  # as a float, it's 1
+expect_quick("7" * 1000, ["relative 1e-9", "columns real"], ones, "beyond the tolerance", changes=1)  # both are inf
 expect_quick("YES", ["ignore-case"], ones, "a different word")
 expect_quick("1", [], f"{ones}e", "not a finite number")

@@ -6,6 +6,11 @@ part of number
 // proof can't suppose that a call which is never made would return.
 pub spec fn value_of(token: [u8]) -> Number? {
   claim (result is not none) == is_number(token)
+  claim if is_integer(token) {
+    result is some(number)
+      and number.coefficient.value() == integer_value(token)
+      and number.exponent.value() == 0
+  }
 
   numeral = try Numeral.of(token)
   numeral.value()
@@ -65,4 +70,14 @@ pub proof fn digits_are_split(digits: [u8], at: Int) {
   decreases digits.size
 
   if at < digits.size { digits_are_split(digits[..digits.size - 1], at) }
+}
+
+proof fn digits_outgrow_bits(digits: [u8], n: Int) {
+  require is_digits(digits), n >= 0, digits.size > big.bit_size(n), digits[0] != '0'
+  claim value_of_digits(digits, 10) > n
+
+  digits_are_bounded(digits)
+  big.bit_size_upper_bound(n)
+  big.power_of_two_is_monotonic(big.bit_size(n), digits.size - 1)
+  distance.ten_outgrows_two(digits.size - 1)
 }

@@ -2,6 +2,24 @@
 
 part of scale
 
+pub proof fn Scale.reading_keeps_matches(
+  self,
+  want: Value,
+  got: Value,
+  output: [u8],
+  kind: Kind,
+  tolerance: Tolerance,
+) {
+  require @suits(want, tolerance), @is_reading(got, output, kind, tolerance)
+  claim want.accepts(got, tolerance) == want.accepts_token(output, kind, tolerance)
+
+  if not got.is_of(output, kind, tolerance)
+      and got is :decimal(short)
+      and number.value_of(output) is some(long) {
+    @alike_match_alike(want, short, long, tolerance)
+  }
+}
+
 proof fn Scale.alike_match_alike(
   self,
   expected: Value,
@@ -81,6 +99,19 @@ proof fn Scale.is_below_top(self, number: Number, unit: Int, places: Int) {
   big.exponents_add(10, digits, number.exponent.value() - unit)
 }
 
+// A number whose first digit stands at a power of ten, or above it, is at least as large.
+proof fn digits_outgrow(got: Number, power: Number, is_negative: Bool, digits: [u8]) {
+  require number.is_digits(digits), digits.size > 0, digits[0] != '0'
+  require got.coefficient.value() == number.signed_value(is_negative, digits)
+  require power.coefficient.value() == if is_negative { -1 } else { 1 }
+  require got.exponent.value() + digits.size > power.exponent.value()
+  claim if is_negative { distance.order(got, power) <= 0 } else { distance.order(got, power) >= 0 }
+
+  spec gap = max(power.exponent.value() - got.exponent.value(), 0)
+  number.digits_are_bounded(digits)
+  big.exponents_add(10, gap, digits.size - 1 - gap)
+}
+
 // Once a number is past every edge, one that's farther out is no different.
 proof fn Scale.too_large_is_alike(self, too_large: Number, got: Number) {
   require too_large.exponent.value() == 2 * @top.value() + 1
@@ -107,16 +138,35 @@ proof fn cut_keeps_sides(short: Number, long: Number, unit: Int, quotient: Int, 
   }
 }
 
-// A divisor that's larger than the number can be narrowed to any other that is.
-pub proof fn narrowing_keeps_division(n: Int, quotient: Int, remainder: Int, gap: Int, reach: Int) {
-  require gap >= 0, reach >= 0, max(n, -n) < big.power(2, reach)
+// `short` has the first `kept` digits of `long`, which are those from 10^`unit` up, and then
+// `mark`.
+proof fn dropping_keeps_sides(
+  short: Number,
+  long: Number,
+  unit: Int,
+  is_negative: Bool,
+  digits: [u8],
+  kept: Int,
+  mark: u8,
+) {
+  spec gap = unit - long.exponent.value()
 
-  spec divisor = big.power(10, min(gap, reach))
+  require number.is_digits(digits), 0 <= kept, gap > 0, kept == max(digits.size - gap, 0)
+  require mark == if (every digit in digits[kept..] { digit == '0' }) { '0' } else { '1' }
+  require long.coefficient.value() == number.signed_value(is_negative, digits)
+  require short.coefficient.value() == number.signed_value(is_negative, digits[..kept] + [mark])
+  require short.exponent.value() == unit - 1
 
-  require n == quotient * divisor + remainder, -divisor < remainder < divisor, remainder * n >= 0
+  claim every edge: Edge { side(short, edge, unit) == side(long, edge, unit) }
 
-  claim n == quotient * big.power(10, gap) + remainder
-  claim -big.power(10, gap) < remainder < big.power(10, gap)
-
-  if gap > reach { distance.ten_outgrows_two(reach) }
+  number.digits_are_split(digits, kept)
+  number.digits_are_bounded(digits[kept..])
+  big.exponents_add(10, digits.size - kept, gap - (digits.size - kept))
+  cut_keeps_sides(
+    short,
+    long,
+    unit,
+    number.signed_value(is_negative, digits[..kept]),
+    number.signed_value(is_negative, digits[kept..]),
+  )
 }

@@ -1,14 +1,14 @@
 # Notes
 
 ## Open questions about the spec
-- Should `ignore-case` reach a `text` column? Its ticket speaks of any word and doesn't mention `text`, while rule 11 says that `text` matches only in bytes. Rule 11 is kept, so under `text`, `yes` doesn't match `YES`. Words whose case is free need another kind, such as `auto`.
+None.
 
 ## Rules that must always hold
 1. A number of any length passes exactly at the tolerance, and fails beyond it by however little.
 2. An integer answer must match in value, at any length. A number's kind says whether it's an integer.
 3. A token that isn't a finite number never matches a numeric answer.
 4. An output passes only if it has everything that was expected and nothing more. Allowing any order never rejects an output that passes in order, or any order of right lines below the heads. It never lets a missing, extra or wrong token through, and no line counts twice.
-5. Every verdict that would change is shown, with the token behind it, and no other is.
+5. Every verdict that would change is shown, with the token behind it, and no other is. If the verdict was lost, the tokens that are shown really don't match.
 6. A problem counts once for a member who solved it, however many times they submitted.
 7. The club's answers and saved outputs are never changed.
 8. A borderline output is exactly at its limit, or past it, as its name says.
@@ -18,7 +18,7 @@
 12. Even in any order, an output passes only if it begins by matching the head's tokens, in order.
 13. A problem with no `columns` and no `head` is judged, explained and sampled by its tokens' spellings alone.
 14. `ignore-case` never rejects an output that passes without it, in either order.
-15. `ignore-case` never lets through a word that differs in more than the case of A to Z. It changes no number's match, no past verdict and no sample.
+15. `ignore-case` goes by bytes: it never lets through a word that differs in more than the case of the bytes A to Z, even where such a byte is part of another character. It doesn't reach `text`, and changes no number's match, no past verdict and no sample.
 16. Without `ignore-case`, a word's case counts in every verdict and explanation.
 17. A test that's behind a link is judged or refused, never dropped.
 

@@ -125,6 +125,10 @@ This writes outputs at and just past an answer's limits into a new or empty fold
 - With lines in any order, `check` guesses which line was meant, so it may name a token that's right. The token that `rejudge` names for a lost verdict is a guess too. It's compared with the one in the same position of the answer, unless its line matches a whole line of the answer below the heads, and then `rejudge` gives `check`'s message.
 - A very long decimal in an answer can be slow, as the last section says. So can a very long integer under `real`, and a very long number in an output if the answer or a tolerance is very long too, or has a huge exponent.
 - Only surplus tokens stop the reading of an output. One that's huge with white space or with very long tokens is held whole, at twice its size or more.
+- A runaway's first million surplus tokens are held, so lines of 1,000 letters take about 1 GB.
+- In CP949, `ignore-case` can confuse some rare syllables.
+- No kind suits hexadecimal codes whose case is free. `text` needs the same case, and the other kinds read a code such as `1e3` or `0012` as a number.
+- Only a name that ends in `.ans`, in lower case, is a test.
 
 ## What's proved
 

@@ -4,7 +4,6 @@ part proofs/number
 
 import big { Integer, Nat }
 import system
-import ./distance
 
 // The value is `coefficient` × 10^`exponent`. One value has many forms, as 1.5 and 1.50 do.
 pub data Number { coefficient: Integer, exponent: Integer }

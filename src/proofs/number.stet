@@ -75,9 +75,4 @@ pub proof fn digits_are_split(digits: [u8], at: Int) {
 proof fn digits_outgrow_bits(digits: [u8], n: Int) {
   require is_digits(digits), n >= 0, digits.size > big.bit_size(n), digits[0] != '0'
   claim value_of_digits(digits, 10) > n
-
-  digits_are_bounded(digits)
-  big.bit_size_upper_bound(n)
-  big.power_of_two_is_monotonic(big.bit_size(n), digits.size - 1)
-  distance.ten_outgrows_two(digits.size - 1)
 }

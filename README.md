@@ -137,7 +137,7 @@ These hold for every run that finishes. That it finishes, without running out of
 **Numbers and words**
 
 - A token is a number exactly when it has an optional sign, digits with at most one point, and an optional exponent. So `1.2.3`, `-`, `e5`, `1e+`, NaN and infinity aren't numbers, and never match a numeric answer.
-- Every number, including `.5` and `-.5e3`, is read as its exact value, and a printed number reads back the same.
+- Every number, including `.5` and `-.5e3`, is read as its exact value, and a printed number reads back the same. A long number in an output is compared by a shorter one, which matches just the same answers.
 - A number matches a decimal answer exactly when it's within a tolerance or at it, in exact arithmetic, for any digits and exponent.
 - A number matches an integer answer exactly when their values are equal, at any length.
 - Without `ignore-case`, a word matches only itself. With it, a token matches a word outside `text` exactly when they differ at most in the case of A to Z, and numbers match as before. This is proved of bytes, so it holds for letters in UTF-8. In CP949, some syllables end in a letter's byte, so 똂 matches 똠.

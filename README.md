@@ -123,7 +123,7 @@ This writes outputs at and just past an answer's limits into a new or empty fold
 
 - A submission that lost an output counts as rejected before, so it's never shown as losing its verdict, even if another of its outputs is `nan`.
 - With lines in any order, `check` guesses which line was meant, so it may name a token that's right. The token that `rejudge` names for a lost verdict is a guess too. It's compared with the one in the same position of the answer, unless its line matches a whole line of the answer below the heads, and then `rejudge` gives `check`'s message.
-- A very long decimal in an answer can be slow, as the last section says. So can a very long integer under `real`, and a very long number in an output if the answer or a tolerance is very long too, or has a huge exponent.
+- A very long number in an answer can be slow, as the last section says. So can one in an output, if the answer or a tolerance is very long too, or has a huge exponent.
 - Only surplus tokens stop the reading of an output. One that's huge with white space or with very long tokens is held whole, at twice its size or more.
 - A runaway's first million surplus tokens are held, so lines of 1,000 letters take about 1 GB.
 - In CP949, `ignore-case` can confuse some rare syllables.
@@ -199,4 +199,4 @@ On one core, a million decimals take about a second, and 120,000 saved outputs o
 
 A long number in an output is worked out only as far as the answer and the tolerances could tell a difference, so against `1` or `0.5`, 200 MB of digits are rejected in about a second, as letters are. It stays slow if the answer or a tolerance has millions of digits, or an exponent in the millions, and in any order one such number in its column is enough. Against `1e300000000`, those digits take 25 s, or 100 s in any order.
 
-With lines in any order, a long decimal in the answer may be paid for again with each line, so one of 100,000 places against 20,000 wrong lines takes 30 s. `borderline` takes about 7 s to write out and judge the integer `1e10000000`.
+With lines in any order, a long number in the answer may be paid for again with each line, so a decimal of 100,000 places against 20,000 wrong lines takes 30 s. `borderline` takes about 7 s to write out and judge the integer `1e10000000`.

@@ -68,6 +68,35 @@ test "borderline writes the same samples whether or not case is ignored" with sc
   })
 }
 
+test "in any order, a sample past a limit may pass, and the table says so" with scenarios {
+  with_tool(() => {
+    write_file("ans", "1.1\n1.0\n")
+    expect run_command("borderline ans samples --absolute 0.1 --any-order") == CommandResult {
+      stdout: """
+        File                  Old       New       What's changed
+        at-upper-limit.out    rejected  accepted  every decimal at its upper limit
+        past-upper-limit.out  rejected  accepted  line 2, token 1
+        at-lower-limit.out    rejected  accepted  every decimal at its lower limit
+        past-lower-limit.out  accepted  rejected  line 2, token 1
+        nan.out               accepted  rejected  line 2, token 1
+        inf.out               rejected  rejected  line 2, token 1
+
+        """,
+    }
+
+    for (name, contents) in [
+      ("at-upper-limit", "1.2\n1.1\n"),
+      ("past-upper-limit", "1.1\n1.100000000000000000001\n"),
+      ("at-lower-limit", "1.0\n0.9\n"),
+      ("past-lower-limit", "1.1\n0.899999999999999999999\n"),
+      ("nan", "1.1\nnan\n"),
+      ("inf", "1.1\ninf\n"),
+    ] {
+      expect read_file("samples/{name}.out") == contents
+    }
+  })
+}
+
 test "borderline leaves a folder alone if it has files" with scenarios {
   with_tool(() => {
     write_file("kept/nan.out", "1.0")

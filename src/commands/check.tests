@@ -30,6 +30,17 @@ test "a long number is judged by its value, and not by its length" with scenario
   })
 }
 
+test "in any order, a long number that's just past the tolerance is blamed" with scenarios {
+  zeros = "0".repeat(120)
+  with_tool(() => {
+    write_file("ans", "0.5\n1\n")
+    output = "1.{zeros}\n0.500001{zeros}1\n"
+    expect run_command("check ans - --any-order --absolute 1e-6", input: output) == rejected(
+      "line 2, token 1: got \"0.500001{zeros[..40]}…\" (129 bytes), expected \"0.5\" (the answer's line 1, token 1): beyond the tolerance"
+    )
+  })
+}
+
 test "each option sets its own tolerance" with scenarios {
   with_tool(() => {
     write_file("answer", "100.0 0.0")
@@ -37,6 +48,25 @@ test "each option sets its own tolerance" with scenarios {
     expect run_command("check answer - --relative 0.5", input: "150 0") == accepted
     expect run_command("check answer - --absolute 0.5", input: "150 0").exit_code == 1
     expect run_command("check answer - --relative 0.5", input: "100.5 0.5").exit_code == 1
+  })
+}
+
+test "each token may meet a different tolerance" with scenarios {
+  with_tool(() => {
+    write_file("ans", "-200.0 0.0 10.0\n")
+    expect run_command("check ans - --absolute 0.5 --relative 0.01", input: "-198 -0.5 10.51\n")
+      == rejected(`line 1, token 3: got "10.51", expected "10.0": beyond the tolerance`)
+  })
+}
+
+test "a second tolerance replaces the first, but a second --columns is refused" with scenarios {
+  with_tool(() => {
+    write_file("ans", "1.0\n")
+    expect run_command("check ans - -a 1e-6 -a 1", input: "1.5\n") == accepted
+
+    write_file("ans", "1\n")
+    expect run_command("check ans - --columns real --columns text", input: "1\n")
+      == refused("--columns: this rule was already given (see --help)")
   })
 }
 
@@ -140,6 +170,16 @@ test "case is ignored on the heads, and on lines in any order" with scenarios {
       "check ans - --ignore-case --any-order --absolute 1e-6 --head auto --columns auto,real",
       input: "POSSIBLE\ndaegu impossible\nSeoul 3\nBusan 7.5\nSEOUL 29.000001\n",
     ) == accepted
+  })
+}
+
+test "in any order, a word under text is blamed for its case" with scenarios {
+  with_tool(() => {
+    write_file("ans", "YES aB\nNO cd\n")
+    command = "check ans - --ignore-case --any-order --columns auto,text"
+    expect run_command(command, input: "no cd\nyes ab\n") == rejected(
+      `line 2, token 2: got "ab", expected "aB" (the answer's line 1, token 2): a different word`
+    )
   })
 }
 

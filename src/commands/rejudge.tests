@@ -288,6 +288,66 @@ test "a compiled program doesn't stop a rejudging" with scenarios {
   })
 }
 
+test "hidden names and other endings are passed over, and a name's case counts" with scenarios {
+  with_tool(() => {
+    write_files([
+      ("problems/A/rules.txt", "relative 0.1\n"),
+      ("problems/A/2.ans", "1.0\n"),
+      ("problems/A/10.ans", "20.0\n"),
+      ("problems/A/3.ANS", "9\n"),
+      ("problems/A/.old/4.ans", "9\n"),
+      ("submissions/Ann/A/1/2.out", "nan\n"),
+      ("submissions/Ann/A/1/10.out", "-nan\n"),
+      ("submissions/Ann/A/2/2.out", "1\n"),
+      ("submissions/ann/A/1/2.out", "1.1\n"),
+      ("submissions/ann/A/1/10.out", "20\n"),
+      ("submissions/ann/A/2/2.out", "1.1\n"),
+      ("submissions/ann/A/2/10.out", "23\n"),
+      ("submissions/ann/A/3/2.out", "1.1\n"),
+      ("submissions/ann/A/3/10.out", "21\n"),
+      ("submissions/.bob/A/1/2.out", "1\n"),
+    ])
+
+    expect run_command("rejudge c") == CommandResult {
+      stdout: """
+        Verdicts that would change: 3 of 5
+        Ann/A/1: accepted -> rejected
+          test 2: line 1, token 1: got "nan", expected "1.0": not a finite number
+          test 10: line 1, token 1: got "-nan", expected "20.0": not a finite number
+        ann/A/1: rejected -> accepted
+          test 2: line 1, token 1: got "1.1", expected "1.0": within the tolerance, but not as floats
+        ann/A/3: rejected -> accepted
+          test 2: line 1, token 1: got "1.1", expected "1.0": within the tolerance, but not as floats
+
+        Rejected only for outputs that weren't saved:
+        Ann/A/2: no output for test 10
+
+        Member  Solved  Would be  Change
+        ann          0         1      +1
+        Ann          1         0      -1
+
+        Problem  Solvers  Would be  Change  Rules
+        A              1         1          relative 0.1
+
+        """,
+    }
+  })
+}
+
+test "an output for an unknown test gives no report" with scenarios {
+  with_tool(() => {
+    write_files([
+      ("problems/A/rules.txt", ""),
+      ("problems/A/1.ans", "7\n"),
+      ("submissions/ann/A/1/1.out", "7\n"),
+      ("submissions/ann/A/1/01.out", "7\n"),
+    ])
+
+    expect run_command("rejudge c")
+      == refused(`"c/submissions/ann/A/1/01.out": the problem has no test of this name`)
+  })
+}
+
 test "a member's name can't forge a line of the report" with scenarios {
   with_tool(() => {
     write_files([

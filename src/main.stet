@@ -124,8 +124,22 @@ fn run(command: Command) -> u8 {
   }
 }
 
+// std/cli says that every list can be repeated, but `--columns` is a list only to refuse a second.
+fn print_help(lines: [LogLine]) {
+  for line in lines {
+    text = line.unquoted()
+    is_columns = text.trim_start().starts_with("--columns ")
+    Console.print(if is_columns { text.trim_suffix(" (can be repeated)") } else { text })
+  }
+}
+
 fn main() -> u8 {
-  command = cli.read<Command>("checker") catch e { return cli.report(e) }
+  command = cli.read<Command>("checker", prints_help: false) catch e {
+    if e.reason is not :help { return cli.report(e) }
+    print_help(e.help)
+    return 0
+  }
+
   run(command) catch e {
     // A quoted path has each backslash as \x5c, and they're shown doubled everywhere else.
     message = "{e}".replace(`\x5c`, `\\`)

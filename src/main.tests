@@ -30,6 +30,29 @@ fn refused_for_misfit(path: Str, place: Str, token: Str) -> CommandResult {
 
 const marks: List<List<u8>> = [[0xef, 0xbb, 0xbf], [0xff, 0xfe], [0xfe, 0xff]]
 
+test "the help says that --head can be repeated, and not that --columns can" with scenarios {
+  (command, operand, purpose) = each(
+    ("check", "OUTPUT", "judge one output"),
+    ("borderline", "FOLDER", "write outputs at and just past the limits"),
+  )
+  with_tool(() => {
+    expect run_command("{command} --help") == CommandResult {
+      stdout: """
+        usage: checker {command} [options] ANSWER {operand}
+        {purpose}
+          -a, --absolute NUMBER  how far a decimal may be from the answer, such as 1e-6
+          -r, --relative NUMBER  the same, as a share of the answer. Meeting either is enough
+          --any-order            let the lines come in any order
+          --ignore-case          let a word's letters A to Z be in either case, unless its kind is text
+          --head KINDS           what one line at the top holds, in place of --columns (can be repeated)
+          --columns KINDS        one list for all other lines, such as text,real. A kind is real, integer, text or auto
+          -h, --help
+
+        """,
+    }
+  })
+}
+
 test "an unknown or missing kind, or a second --columns, is refused" with scenarios {
   command = each("check ans ans", "borderline ans made")
   option = each("--columns", "--head")

@@ -1,10 +1,9 @@
 import random
+import ./helpers { document_of, draw, tenth, written }
 import ./layout { Columns }
-import ./tolerance { Limit }
 
 fn unordered(answer: Str, output: Str, layout: Layout = Layout {}) -> Difference? {
-  tenth = Tolerance { absolute: Limit.read("0.1") else panic("0.1 is a limit") }
-  compare(Document(copy answer.bytes), Document(copy output.bytes), layout, tenth)
+  compare(document_of(answer), document_of(output), layout, tenth())
 }
 
 test "lines may move, and blank ones don't count" {
@@ -70,26 +69,30 @@ fn some_order_fits(expected: [List<Sample>], got: [List<Sample>]) -> Bool {
   }
 }
 
-fn written(lines: [List<Sample>]) -> Text {
-  lines.map(line => line.map(sample => sample.text).join(" ")).join("\n")
+fn text_of(lines: [List<Sample>]) -> Text {
+  written(lines.map(line => line.map(sample => Text(sample.text))))
 }
 
-fn draw(edit rng: random.Rng) -> Sample { Sample.all[rng.below(Sample.all.size)] }
+fn draw_lines(edit rng: random.Rng, most: Int) -> List<List<Sample>> {
+  List.filled_by(
+    1 + rng.below(most),
+    _ => List.filled_by(1 + rng.below(2), _ => draw(edit rng, Sample.all)),
+  )
+}
 
 test "an output passes exactly if some order of its lines does" (seed: Int) {
   var rng = random.new(seed)
-  expected =
-    List.filled_by(1 + rng.below(6), _ => List.filled_by(1 + rng.below(2), _ => draw(edit rng)))
+  expected = draw_lines(edit rng, 6)
   var got = copy expected
   for _ in 0..rng.below(4) {
     edit line = got[rng.below(got.size)]
-    line[rng.below(line.size)] = draw(edit rng)
+    line[rng.below(line.size)] = draw(edit rng, Sample.all)
   }
 
   if rng.below(8) == 0 { got.push(got[0]) }
   rng.shuffle(edit got)
   if rng.below(8) == 0 { _ = got.pop() }
-  expect (unordered(written(expected), written(got)) is none) == some_order_fits(expected, got)
+  expect (unordered(text_of(expected), text_of(got)) is none) == some_order_fits(expected, got)
 }
 
 test "a token's line is expected exactly if it fits one of the answer's below the heads" (
@@ -97,15 +100,13 @@ test "a token's line is expected exactly if it fits one of the answer's below th
   has_head: Bool,
 ) {
   var rng = random.new(seed)
-  expected =
-    List.filled_by(1 + rng.below(6), _ => List.filled_by(1 + rng.below(2), _ => draw(edit rng)))
-  got = List.filled_by(1 + rng.below(3), _ => List.filled_by(1 + rng.below(2), _ => draw(edit rng)))
-  answer = Document(written(expected).into_bytes())
-  output = Document(written(got).into_bytes())
+  expected = draw_lines(edit rng, 6)
+  got = draw_lines(edit rng, 3)
+  answer = document_of(text_of(expected))
+  output = document_of(text_of(got))
   layout = Layout { heads: if has_head { [try Columns.read("auto")] } else { [] } }
-  tenth = Tolerance { absolute: try Limit.read("0.1") }
   for at, line in got.flat_map(line => line.map(_ => line)) {
-    expect is_on_expected_line(answer, output, at, layout, tenth)
+    expect is_on_expected_line(answer, output, at, layout, tenth())
       == expected[Int(has_head)..].any(wanted => line_fits(wanted, line))
   }
 }

@@ -1,7 +1,8 @@
+import ./helpers { document_of, tenth }
 import ./rules
 
 fn made(answer: Str, rule_lines: Str) -> List<Text> {
-  document = Document(copy answer.bytes)
+  document = document_of(answer)
   given = rules.parse(rule_lines)
   samples(document, given.layout, given.tolerance)
     .map(sample => "{sample.name()}: {sample.output(document).utf8_lossy()}")
@@ -65,7 +66,7 @@ test "samples at a limit pass, and all that are past one fail" (
   absolute: (u8, i8),
   relative: (u8, i8),
 ) {
-  answer = Document(copy "{decimal.0}e{decimal.1} {integer}".bytes)
+  answer = document_of("{decimal.0}e{decimal.1} {integer}")
   allowed = rules.parse("absolute {absolute.0}e{absolute.1}\nrelative {relative.0}e{relative.1}")
   kinds = allowed.layout.kinds(answer)
   passing = samples(answer, allowed.layout, allowed.tolerance)
@@ -84,8 +85,8 @@ table Piece | text: Str {
 
 // The claims stop at a sample's replacements, so this follows them into the bytes.
 test "an output is the answer with just its sample's tokens replaced" (pieces: List<Piece>) {
-  answer = Document(copy "{pieces.map(piece => piece.text).join("")}9".bytes)
-  for sample in samples(answer, Layout {}, rules.parse("absolute 0.1").tolerance) {
+  answer = document_of("{pieces.map(piece => piece.text).join("")}9")
+  for sample in samples(answer, Layout {}, tenth()) {
     var expected = List.filled_by(answer.token_count(), at => copy answer.token(at))
     for (at, text) in sample.replacements { expected[at] = copy text.bytes }
 

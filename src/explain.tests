@@ -1,10 +1,11 @@
+import ./helpers { document_of }
 import ./rules
 
 fn explained(answer: Str, output: Str, cause: Difference, rule_lines: Str = "") -> Text {
   given = rules.parse(rule_lines)
-  expected = Document(copy answer.bytes)
+  expected = document_of(answer)
   kinds = given.layout.kinds(expected)
-  difference(expected, Document(copy output.bytes), cause, kinds, given.tolerance)
+  difference(expected, document_of(output), cause, kinds, given.tolerance)
 }
 
 test "a difference says where it is" {

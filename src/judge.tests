@@ -1,13 +1,9 @@
+import ./helpers { document_of, tenth }
 import ./layout { Layout }
-import ./tolerance { Limit }
-
-fn tenth() -> Tolerance {
-  Tolerance { absolute: Limit.read("0.1") else panic("0.1 is a limit") }
-}
 
 fn ordered(answer: Str, output: Str) -> Difference? {
-  expected = Document(copy answer.bytes)
-  in_order(expected, Document(copy output.bytes), Layout {}.kinds(expected), tenth())
+  expected = document_of(answer)
+  in_order(expected, document_of(output), Layout {}.kinds(expected), tenth())
 }
 
 test "white space doesn't matter" {

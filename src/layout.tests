@@ -1,7 +1,8 @@
+import ./helpers { document_of }
 import ./rules
 
 fn kinds_of(answer: Str, rule_lines: Str) -> Text {
-  rules.parse(rule_lines).layout.kinds(Document(copy answer.bytes)).map(kind => kind.name).join(" ")
+  rules.parse(rule_lines).layout.kinds(document_of(answer)).map(kind => kind.name).join(" ")
 }
 
 test "the last kind covers the rest of its line, and spare kinds are unused" {

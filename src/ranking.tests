@@ -1,7 +1,7 @@
 import random
+import ./helpers { draw, tolerance_of }
 import ./number { Number }
 import ./scale { long_token_bytes }
-import ./tolerance { Limit }
 
 const samples: List<Text> = [
   "-2", "-1.0", "-0.5", "-1e-30", "0", "-0.0", "1e-30", "0.5", "0.50", "0.51", "1", "1.0", "+1",
@@ -27,8 +27,6 @@ fn long_samples() -> List<Text> {
 
 const limits: List<Text> = ["0", "0.01", "0.5", "1", "3"]
 
-fn draw(edit rng: random.Rng, choices: [Text]) -> Text { choices[rng.below(choices.size)] }
-
 test "a rank is in a range exactly if the tokens match" (
   seed: Int,
   kind: Kind,
@@ -36,8 +34,7 @@ test "a rank is in a range exactly if the tokens match" (
 ) {
   var rng = random.new(seed)
   allowed = Tolerance {
-    absolute: try Limit.read(draw(edit rng, limits)),
-    relative: try Limit.read(draw(edit rng, limits)),
+    ..tolerance_of(draw(edit rng, limits), draw(edit rng, limits)),
     ignores_case,
   }
 
@@ -59,7 +56,7 @@ test "a run's end is found wherever it is" {
   length = each(0..=limit)
   values = List.filled_by(2 * limit + 1, n => Value.decimal(Number(n)))
   order = List.filled_by(values.size, n => n)
-  allowed = Tolerance { absolute: try Limit.read("{length}") }
+  allowed = tolerance_of("{length}")
   expect Sorted { values, order, tolerance: allowed }.run_around(limit)
     == Range { low: limit - length, high: limit + length }
 }

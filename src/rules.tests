@@ -1,3 +1,5 @@
+import ./helpers { document_of }
+
 test "a file of rules is read" {
   expect "{parse("")}" == "exact"
   expect "{parse("any-order")}" == "exact, any order"
@@ -50,7 +52,7 @@ test "a second ignore-case, or one with a word after it, is refused" {
 }
 
 fn old_verdict(rules: Str, answer: Str, output: Str) -> Size? {
-  parse(rules).old_verdict(Document(copy answer.bytes), Document(copy output.bytes))
+  parse(rules).old_verdict(document_of(answer), document_of(output))
 }
 
 test "the old module gets both tolerances, and knows nothing of line order" {
@@ -85,8 +87,8 @@ test "every rule is read, and every line counted, however the lines end" (
 
 fn verdict(rules: Str, answer: Str, output: Str) -> Difference? {
   given = parse(rules)
-  expected = Document(copy answer.bytes)
-  given.new_verdict(expected, given.layout.kinds(expected), Document(copy output.bytes))
+  expected = document_of(answer)
+  given.new_verdict(expected, given.layout.kinds(expected), document_of(output))
 }
 
 const one_head = "any-order\nhead integer"

@@ -1,10 +1,9 @@
 import random
-import ./tolerance { Limit }
+import ./helpers { draw, tenth, tolerance_of }
 
 fn shortened(answer: Str, output: Str) -> Text {
-  tenth = Tolerance { absolute: Limit.read("0.1") else panic("0.1 is a limit") }
-  want = Value.of(answer, :auto, tenth)
-  :decimal(short) = read_against(want, output, :auto, tenth) else panic("the output is a number")
+  want = Value.of(answer, :auto, tenth())
+  :decimal(short) = read_against(want, output, :auto, tenth()) else panic("the output is a number")
   "{short}"
 }
 
@@ -18,8 +17,6 @@ test "a long number gets a short stand-in" {
   expect shortened("1.0", each("1{zeros}", "1e9{zeros}")) == "1e7"
   expect shortened("1.0", "-1{zeros}.5") == "-1e7"
 }
-
-fn draw(edit rng: random.Rng, choices: [Text]) -> Text { choices[rng.below(choices.size)] }
 
 // A long spelling of a number that's at, near or far from the answers' limits in the test below.
 fn long_number(edit rng: random.Rng) -> Text {
@@ -47,11 +44,7 @@ fn long_number(edit rng: random.Rng) -> Text {
 test "a long number is judged as it would be if it were read in full" (seed: Int, kind: Kind) {
   var rng = random.new(seed)
   limits: List<Text> = ["0", "0.01", "0.1", "0.5", "1", "1e150"]
-  allowed = Tolerance {
-    absolute: try Limit.read(draw(edit rng, limits)),
-    relative: try Limit.read(draw(edit rng, limits)),
-  }
-
+  allowed = tolerance_of(draw(edit rng, limits), draw(edit rng, limits))
   answer = draw(edit rng, ["0", "0.0", "1", "1.0", "-1.0", "10", "10.0", "1e100", "1e-100", "a"])
   want = Value.of(answer, kind, allowed)
   for _ in 0..20 {

@@ -1,10 +1,11 @@
 import random
+import ./helpers { document_of, draw, written }
 import ./rules as rule_files
 
 fn outcome(rules: Str, answer: Str, output: Str) -> Outcome {
   given = rule_files.parse(rules)
-  expected = Document(copy answer.bytes)
-  Outcome.of(given, expected, given.layout.kinds(expected), Document(copy output.bytes))
+  expected = document_of(answer)
+  Outcome.of(given, expected, given.layout.kinds(expected), document_of(output))
 }
 
 test "the checkers agree on ordinary outputs" {
@@ -88,8 +89,6 @@ fn in_lines(tokens: [Text], breaks: [Bool]) -> List<List<Text>> {
   lines
 }
 
-fn written(lines: [List<Text>]) -> Text { lines.map(line => line.join(" ")).join("\n") }
-
 test "a line of the answer is blamed only where check blames it, and other blame stays in place" (
   seed: Int,
   has_head: Bool,
@@ -97,16 +96,16 @@ test "a line of the answer is blamed only where check blames it, and other blame
   // As floats these are all alike, and as text they all differ.
   spellings: List<Text> = ["1", "01", "1.0"]
   var rng = random.new(seed)
-  wanted = List.filled_by(2 + rng.below(7), _ => spellings[rng.below(3)])
-  printed = wanted.map(token => if rng.below(2) == 0 { token } else { spellings[rng.below(3)] })
+  wanted = List.filled_by(2 + rng.below(7), _ => draw(edit rng, spellings))
+  printed = wanted.map(token => if rng.below(2) == 0 { token } else { draw(edit rng, spellings) })
   breaks = wanted.map(_ => rng.below(3) > 0)
   expected = in_lines(wanted, breaks)
   got = in_lines(printed, breaks.map(is_break => is_break != (rng.below(8) == 0)))
 
   rule_lines = "any-order\ncolumns text\n{if has_head { "head text" } else { "" }}"
   given = rule_files.parse(rule_lines)
-  answer = Document(written(expected).into_bytes())
-  output = Document(written(got).into_bytes())
+  answer = document_of(written(expected))
+  output = document_of(written(got))
   kinds = given.layout.kinds(answer)
   found = given.new_verdict(answer, kinds, output) else return
 

@@ -1,3 +1,4 @@
+import ./helpers { tolerance_of }
 import ./tolerance { Limit }
 
 fn judge(
@@ -7,12 +8,7 @@ fn judge(
   relative: Str = "0",
   kind: Kind = :auto,
 ) -> Mismatch? {
-  limits = Tolerance {
-    absolute: Limit.read(absolute) else panic("a test's tolerance is misspelled"),
-    relative: Limit.read(relative) else panic("a test's tolerance is misspelled"),
-  }
-
-  mismatch(expected, output, kind, limits)
+  mismatch(expected, output, kind, tolerance_of(absolute, relative))
 }
 
 const hair = "000000000000000000000000000000000000001"

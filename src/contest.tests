@@ -74,10 +74,14 @@ test "other files are passed over" {
   expect summary() == before
 }
 
-fn refusal_with(path: Str, text: Str = "") -> Text {
-  Fs.files["c/{path}"] = copy text.bytes
+fn refusal() -> Text {
   _ = rejudge("c") catch LayoutError(e) { return "{e.path}: {e.message}" }
   "nothing"
+}
+
+fn refusal_with(path: Str, text: Str = "") -> Text {
+  Fs.files["c/{path}"] = copy text.bytes
+  refusal()
 }
 
 test "an output for an unknown problem is refused" {
@@ -178,45 +182,36 @@ table Spelling     | folder: Str                                | in_nfc: Str? {
   cut_decomposed   | "\u{1109}\u{1165}\u{10feec}"               | none
 }
 
-test "two members are refused exactly if they're spellings of one name" {
-  first = each(Spelling.all)
-  second = each(Spelling.all)
-  Fs.files["c/submissions/{first.folder}/B/1/2.out"] = []
-  expected = if first != second and first.in_nfc is some(name) and second.in_nfc == name {
-    "c/submissions/{name}: this member's name is spelled in two ways"
-  } else {
-    "nothing"
-  }
-
-  expect refusal_with("submissions/{second.folder}/A/1/2.out") == expected
+// What may be spelled in two ways, and the path that's refused for it.
+table Named | folder: Str   | ending: Str {
+  member    | "submissions" | ""
+  problem   | "problems"    | ""
+  test      | "problems/A"  | ".ans"
 }
 
-test "two problems are refused exactly if they're spellings of one name" {
-  first = each(Spelling.all)
-  second = each(Spelling.all)
-  for spelling in [first, second] { Fs.files["c/problems/{spelling.folder}/1.ans"] = [] }
-
-  Fs.files["c/problems/{first.folder}/rules.txt"] = []
-  expected = if first != second and first.in_nfc is some(name) and second.in_nfc == name {
-    "c/problems/{name}: this problem's name is spelled in two ways"
-  } else {
-    "nothing"
+fn Named.add(self, name: Str) {
+  paths: List<Text> = match self {
+    :member => ["submissions/{name}/A/1/2.out", "submissions/{name}/B/1/2.out"]
+    :problem => ["problems/{name}/1.ans", "problems/{name}/rules.txt"]
+    :test => ["problems/A/{name}.ans"]
   }
 
-  expect refusal_with("problems/{second.folder}/rules.txt") == expected
+  for path in paths { Fs.files["c/{path}"] = [] }
 }
 
-test "two tests of a problem are refused exactly if they're spellings of one name" {
+test "two members, problems or tests are refused exactly if they're spellings of one name" {
+  named = each(Named.all)
   first = each(Spelling.all)
   second = each(Spelling.all)
-  Fs.files["c/problems/A/{first.folder}.ans"] = []
+  named.add(first.folder)
+  named.add(second.folder)
   expected = if first != second and first.in_nfc is some(name) and second.in_nfc == name {
-    "c/problems/A/{name}.ans: this test's name is spelled in two ways"
+    "c/{named.folder}/{name}{named.ending}: this {named.name}'s name is spelled in two ways"
   } else {
     "nothing"
   }
 
-  expect refusal_with("problems/A/{second.folder}.ans") == expected
+  expect refusal() == expected
 }
 
 // Where a link at the top of problem A leads, and whether that's to a file of the same problem.

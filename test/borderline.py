@@ -1,11 +1,11 @@
 #!/usr/bin/env python3
 """Has the built program, $PROGRAM, write borderline outputs for random answers, and measures the
 files with Python's fractions."""
-import os
 import random
-import subprocess
 from fractions import Fraction
 from pathlib import Path
+
+from harness import run, save
 
 rng = random.Random(2027)
 
@@ -29,10 +29,10 @@ for case in range(90):
     if case >= 60:
         answer[:3] = [str(rng.randrange(-999, 999)), draw_decimal(), rng.choice([f"{integer}.00", f"{integer}e45"])]
         integer, options = int(Fraction(answer[2])), ["--columns", "real,text,integer,real"]
-    Path("answer").write_text(" ".join(answer), encoding="utf-8")
+    save("answer", " ".join(answer))
     folder = f"samples{case}"
     command = ["borderline", "answer", folder, "--absolute", absolute, "--relative", relative, *options]
-    table = subprocess.check_output([os.environ["PROGRAM"], *command], encoding="utf-8")
+    table = run(command).stdout
 
     for side, label, sign in [("upper", "plus", 1), ("lower", "minus", -1)]:
         at, past = read(folder, f"at-{side}-limit"), read(folder, f"past-{side}-limit")

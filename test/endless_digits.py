@@ -1,37 +1,28 @@
 #!/usr/bin/env python3
 """Has the built program, $PROGRAM, reject a runaway that prints digits with no spaces. That should
 take under ten times as long as the same file of letters does."""
-import os
-import subprocess
-import time
 from functools import cache
-from pathlib import Path
 
-MB = 1_000_000
-answer, output = Path("c/problems/A/1.ans"), Path("c/submissions/ann/A/1/1.out")
+from harness import MB, save, timed
 
-
-def timed(args, code, printed, limit):
-    start = time.monotonic()
-    run = subprocess.run([os.environ["PROGRAM"], *args], capture_output=True, text=True, timeout=limit)
-    assert run.returncode == code and printed in run.stdout, run
-    return time.monotonic() - start
+answer, output = "c/problems/A/1.ans", "c/submissions/ann/A/1/1.out"
 
 
 def time_both(rules, reason, limits=(None, None), changes=0):
     """Returns the times of check and rejudge."""
-    Path("c/problems/A/rules.txt").write_text("\n".join(rules))
+    save("c/problems/A/rules.txt", "\n".join(rules))
     options = [word for rule in rules for word in f"--{rule}".split()]
-    return (
-        timed(["check", answer, output, *options], 1, f": {reason}\n", limits[0]),
-        timed(["rejudge", "c"], 0, f"Verdicts that would change: {changes} of 1\n", limits[1]),
-    )
+    verdict, check_seconds = timed(["check", answer, output, *options], 1, limits[0])
+    assert f": {reason}\n" in verdict, verdict
+    report, rejudge_seconds = timed(["rejudge", "c"], 0, limits[1])
+    assert f"Verdicts that would change: {changes} of 1\n" in report, report
+    return check_seconds, rejudge_seconds
 
 
 @cache
 def time_of_letters(size, rules):
-    answer.write_text("1\n")
-    output.write_text("x" * size)
+    save(answer, "1\n")
+    save(output, "x" * size)
     return time_both(rules, "not a finite number")
 
 
@@ -39,13 +30,11 @@ def expect_quick(expected, rules, token, reason, changes=0):
     for order in (), ("any-order",):
         print(expected[:12], *rules, *order, f"{token[:12]}…{token[-12:]}", flush=True)
         limits = [1 + 10 * seconds for seconds in time_of_letters(round(len(token), -6), order)]
-        answer.write_text(expected)
-        output.write_text(token)
+        save(answer, expected)
+        save(output, token)
         time_both((*rules, *order), reason, limits, changes)
 
 
-answer.parent.mkdir(parents=True, exist_ok=True)
-output.parent.mkdir(parents=True, exist_ok=True)
 expect_quick("1", [], "1" * 200 * MB, "a different integer")
 expect_quick("0.5", ["absolute 1e-6"], "1" * 200 * MB, "beyond the tolerance")
 

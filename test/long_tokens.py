@@ -2,25 +2,21 @@
 """Has the built program, $PROGRAM, judge many lines in any order with one long token among them.
 The token should cost about what it does alone, and not that much again for each line.
 With --all, as slow/long_tokens.sh passes, it tries every kind of token in every place."""
-import os
-import subprocess
 import sys
-import time
 from functools import cache
-from pathlib import Path
+
+from harness import save, timed
 
 LINES = 50_000
 DIGITS = 1_000_000
 
 
 def time_rejection(answer, output, limit=None):
-    Path("answer").write_text("\n".join(answer))
-    Path("output").write_text("\n".join(output))
-    command = [os.environ["PROGRAM"], "check", "answer", "output", "--any-order", "--absolute", "1e-6"]
-    start = time.monotonic()
-    run = subprocess.run(command, capture_output=True, text=True, timeout=limit)
-    assert run.returncode == 1 and run.stdout.startswith("rejected: "), run
-    return time.monotonic() - start
+    save("answer", "\n".join(answer))
+    save("output", "\n".join(output))
+    verdict, seconds = timed(["check", "answer", "output", "--any-order", "--absolute", "1e-6"], 1, limit)
+    assert verdict.startswith("rejected: "), verdict
+    return seconds
 
 
 @cache

@@ -2,13 +2,13 @@
 """Rejudges a random contest with the built program, $PROGRAM, and with Python's fractions and
 floats, and expects the same changed verdicts, causes, reruns and solved counts."""
 import itertools
-import os
 import random
 import re
-import subprocess
 from decimal import Decimal, getcontext
 from fractions import Fraction
 from pathlib import Path
+
+from harness import run, save
 
 getcontext().prec = 200
 rng = random.Random(2027)
@@ -104,9 +104,8 @@ def damage(output):
         output.insert(output.index(line) + 1, [line.pop()])
 
 
-def save(path, lines):
-    Path(path).parent.mkdir(parents=True, exist_ok=True)
-    Path(path).write_text("".join(" ".join(line) + "\n" for line in lines), encoding="utf-8")
+def written(lines):
+    return "".join(" ".join(line) + "\n" for line in lines)
 
 
 def check_cause(message, test, answer, output, layout, limits, match):
@@ -144,13 +143,13 @@ for problem in [*plain_problems, *problems_with_kinds, *problems_with_letters]:
     rules = [["absolute", limits[0]], ["relative", limits[1]], ["any-order"] * any_order, ["ignore-case"] * ignores_case]
     heads, columns = layout = ([], None) if problem in plain_problems else draw_layout()
     rules += [["head", *kinds] for kinds in heads] + ([["columns", *columns]] if columns else [])
-    save(f"c/problems/{problem}/rules.txt", rules)
+    save(f"c/problems/{problem}/rules.txt", written(rules))
     answers = [
         [[draw_token(kind_at(row, column, *layout), has_letters) for column in (0, 1)] for row in range(size)]
         for size in (1, 3 + len(heads))
     ]
     for test, answer in enumerate(answers):
-        save(f"c/problems/{problem}/{test}.ans", answer)
+        save(f"c/problems/{problem}/{test}.ans", written(answer))
 
     for member, attempt in itertools.product(members, range(3)):
         title = f"{member}/{problem}/{attempt}"
@@ -168,7 +167,7 @@ for problem in [*plain_problems, *problems_with_kinds, *problems_with_letters]:
             if heads and rng.random() < 0.4:
                 rest = output[len(heads):]
                 output[len(heads):] = rng.sample(rest, len(rest))
-            save(f"c/submissions/{title}/{test}.out", output)
+            save(f"c/submissions/{title}/{test}.out", written(output))
             old = passes(old_match, answer, output, layout, limits)
             new = passes(new_match, answer, output, layout, limits) or any_order and pairs_off(answer, output, layout, limits)
             trials.append((old, new, (str(test), answer, output, layout, limits)))
@@ -185,7 +184,7 @@ for problem in [*plain_problems, *problems_with_kinds, *problems_with_letters]:
         if now:
             solved_now.add((member, problem))
 
-report = subprocess.check_output([os.environ["PROGRAM"], "rejudge", "c"], encoding="utf-8")
+report = run(["rejudge", "c"]).stdout
 assert {verdict for _, verdict in changes} == {"accepted", "rejected"}
 assert "the same word in another case" in report
 entries = re.findall(r"^(\S+): \w+ -> (\w+)\n((?:  test .*\n)+)", report, re.M)

@@ -4,24 +4,16 @@ import itertools
 import os
 import resource
 import subprocess
-from pathlib import Path
 
-PROGRAM = os.environ["PROGRAM"]
-MB = 1_000_000
+from harness import MB, PROGRAM, run, save
+
 SURPLUS = 'rejected: line 2, token 1: got "1", expected nothing more\n'
 
 
-def save(path, text, times=1):
-    Path(path).parent.mkdir(parents=True, exist_ok=True)
-    with open(path, "w") as file:
-        for _ in range(times):
-            file.write(text)
-
-
 def expect(args, code, printed):
-    run = subprocess.run([PROGRAM, *args], capture_output=True, text=True)
-    errors = [line for line in run.stderr.splitlines() if "this development build" not in line]
-    assert (run.returncode, run.stdout, errors) == (code, printed, []), run
+    done = run(args, code)
+    errors = [line for line in done.stderr.splitlines() if "this development build" not in line]
+    assert (done.stdout, errors) == (printed, []), done
 
     # This is the peak of the largest process, and the C module has one of its own.
     peak = resource.getrusage(resource.RUSAGE_CHILDREN).ru_maxrss * 1024
@@ -31,14 +23,14 @@ def expect(args, code, printed):
 def verdict_on_endless(start, repeated, options):
     """No amount of memory would do if all of a runaway were kept, so the program has to stop reading."""
     command = [PROGRAM, "check", answer, "-", *options]
-    with subprocess.Popen(command, stdin=subprocess.PIPE, stdout=subprocess.PIPE, bufsize=0) as run:
+    with subprocess.Popen(command, stdin=subprocess.PIPE, stdout=subprocess.PIPE, bufsize=0) as process:
         try:
-            run.stdin.write(start.encode())
+            process.stdin.write(start.encode())
             for _ in range(3000):
-                run.stdin.write(repeated.encode() * 1000)
+                process.stdin.write(repeated.encode() * 1000)
         except BrokenPipeError:
-            return run.wait(), run.stdout.read().decode()
-        run.kill()
+            return process.wait(), process.stdout.read().decode()
+        process.kill()
         raise AssertionError(f"still reading after three million of {repeated!r}, with {options}")
 
 

@@ -1,29 +1,21 @@
 #!/usr/bin/env python3
 """Has the built program, $PROGRAM, rejudge many outputs that are too short for a large answer.
 They should cost about as much in any order as they do in order."""
-import os
 import random
-import subprocess
-import time
-from pathlib import Path
+
+from harness import save, timed
 
 MEMBERS = 200
 rng = random.Random(2027)
 lines = [f"{rng.uniform(0, 1000):.6f} {rng.uniform(0, 1000):.6f}\n" for _ in range(200_000)]
 
 
-def save(path, text):
-    Path(path).parent.mkdir(parents=True, exist_ok=True)
-    Path(path).write_text(text)
-
-
 def time_rejudging(rules, limit=None):
     save("c/problems/A/rules.txt", rules)
-    start = time.monotonic()
-    report = subprocess.check_output([os.environ["PROGRAM"], "rejudge", "c"], text=True, timeout=limit)
+    report, seconds = timed(["rejudge", "c"], 0, limit)
     assert report.startswith(f"Verdicts that would change: 0 of {MEMBERS}\n"), report
     assert report.splitlines()[-1].split()[:3] == ["A", "0", "0"], report
-    return time.monotonic() - start
+    return seconds
 
 
 def expect_quick(rules, draw_output):

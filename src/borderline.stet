@@ -3,9 +3,8 @@
 part proofs/borderline
 
 import big { Integer }
+import ./answer { Answer }
 import ./distance { in_units }
-import ./document { Document }
-import ./layout { Layout }
 import ./number { Number }
 import ./token { Value }
 import ./tolerance { Tolerance }
@@ -36,15 +35,16 @@ pub fn Sample.name(self) -> Text {
 pub fn Sample.file_name(self) -> Text { "{@name()}.out" }
 
 // Says what's replaced, in words.
-pub fn Sample.change(self, answer: Document) -> Text {
+pub fn Sample.change(self, answer: Answer) -> Text {
   match @kind {
     :at_limit(side) => "every decimal at its {side.name} limit"
     :integers_with_point => "every integer with .0 after it"
-    :past_limit(_) | :integer_off_by_one(_) | :nan | :inf => answer.place(@replacements[0].0)
+    :past_limit(_) | :integer_off_by_one(_) | :nan | :inf =>
+      answer.document.place(@replacements[0].0)
   }
 }
 
-pub fn Sample.output(self, answer: Document) -> List<u8> { answer.replacing(@replacements) }
+pub fn Sample.output(self, answer: Answer) -> List<u8> { answer.document.replacing(@replacements) }
 
 pub table Refusal | message: LogLine {
   no_numbers      | "the answer has no numbers, so nothing is borderline"
@@ -115,46 +115,41 @@ spec fn spells_with_point(text: [u8], integer: Int) -> Bool {
     }
 }
 
-spec fn is_decimal_at(at: Int, answer: Document, kinds: [token.Kind]) -> Bool {
-  0 <= at < min(answer.token_count(), kinds.size) and kinds[at].makes_decimal(answer.token(at))
+spec fn is_decimal_at(at: Int, answer: Answer) -> Bool {
+  0 <= at < answer.token_count() and answer.kinds[at].makes_decimal(answer.token(at))
 }
 
-spec fn is_integer_at(at: Int, answer: Document, kinds: [token.Kind]) -> Bool {
-  0 <= at < min(answer.token_count(), kinds.size) and kinds[at].makes_integer(answer.token(at))
+spec fn is_integer_at(at: Int, answer: Answer) -> Bool {
+  0 <= at < answer.token_count() and answer.kinds[at].makes_integer(answer.token(at))
 }
 
-spec fn Sample.is_as_named(
-  self,
-  answer: Document,
-  kinds: [token.Kind],
-  tolerance: Tolerance,
-) -> Bool {
+spec fn Sample.is_as_named(self, answer: Answer) -> Bool {
   opaque
   (every (at, text) in @replacements {
-    at < min(answer.token_count(), kinds.size)
-      and @kind.fits(answer.token(at), kinds[at], text, tolerance)
+    at < answer.token_count()
+      and @kind.fits(answer.token(at), answer.kinds[at], text, answer.rules.tolerance)
   })
     and match @kind {
       :at_limit(_) => every at in 0..answer.token_count() {
-        if is_decimal_at(at, answer, kinds) { @replacements.any(each => each.0 == at) }
+        if is_decimal_at(at, answer) { @replacements.any(each => each.0 == at) }
       }
       :integers_with_point => every at in 0..answer.token_count() {
-        if is_integer_at(at, answer, kinds) { @replacements.any(each => each.0 == at) }
+        if is_integer_at(at, answer) { @replacements.any(each => each.0 == at) }
       }
       :past_limit(_) | :integer_off_by_one(_) | :nan | :inf => @replacements.size == 1
     }
 }
 
 // Each entry is a token's index and its value.
-spec fn are_decimals(entries: [(Size, Number)], answer: Document, kinds: [token.Kind]) -> Bool {
+spec fn are_decimals(entries: [(Size, Number)], answer: Answer) -> Bool {
   every (at, value) in entries {
-    is_decimal_at(at, answer, kinds) and number.parse(answer.token(at)) == some(value)
+    is_decimal_at(at, answer) and number.parse(answer.token(at)) == some(value)
   }
 }
 
-spec fn are_integers(entries: [(Size, Integer)], answer: Document, kinds: [token.Kind]) -> Bool {
+spec fn are_integers(entries: [(Size, Integer)], answer: Answer) -> Bool {
   every (at, integer) in entries {
-    is_integer_at(at, answer, kinds)
+    is_integer_at(at, answer)
       and number.parse(answer.token(at)) is some(spelled)
       and whole.is_whole(spelled)
       and whole.value(spelled) == integer.value()
@@ -162,42 +157,40 @@ spec fn are_integers(entries: [(Size, Integer)], answer: Document, kinds: [token
 }
 
 // A sample that's meant to fail has one wrong token, so a checker can't reject it for another.
-pub fn samples(answer: Document, layout: Layout, tolerance: Tolerance) -> List<Sample> {
+pub fn samples(answer: Answer) -> List<Sample> {
   claim if succeeds {
-    every sample in result { sample.is_as_named(answer, layout.kinds(answer), tolerance) }
+    every sample in result { sample.is_as_named(answer) }
   }
 
-  claim if succeeds
-      and any at in 0..answer.token_count() { is_decimal_at(at, answer, layout.kinds(answer)) } {
+  claim if succeeds and any at in 0..answer.token_count() { is_decimal_at(at, answer) } {
     every side: Side {
       result.any(sample => sample.kind == :at_limit(side))
         and result.any(sample => sample.kind == :past_limit(side))
     }
   }
 
-  kinds = layout.kinds(answer)
   var decimals = List<(Size, Number)>()
   var integers = List<(Size, Integer)>()
   var last_number: Size? = none
   for at in 0..answer.token_count() {
     // Each number so far is in the list for its kind.
-    invariant are_decimals(decimals, answer, kinds) and are_integers(integers, answer, kinds)
+    invariant are_decimals(decimals, answer) and are_integers(integers, answer)
 
     // No decimal is passed over.
     invariant every done in 0..at {
-      if is_decimal_at(done, answer, kinds) { decimals.any(each => each.0 == done) }
+      if is_decimal_at(done, answer) { decimals.any(each => each.0 == done) }
     }
 
     // Nor is any integer.
     invariant every done in 0..at {
-      if is_integer_at(done, answer, kinds) { integers.any(each => each.0 == done) }
+      if is_integer_at(done, answer) { integers.any(each => each.0 == done) }
     }
 
     invariant if last_number is some(last) {
-      last < at and kinds[last] is not :text and number.parse(answer.token(last)) is not none
+      last < at and answer.kinds[last] is not :text and number.parse(answer.token(last)) is not none
     }
 
-    match Value.of(answer.token(at), kinds[at], tolerance) {
+    match Value.of(answer.token(at), answer.kinds[at], answer.rules.tolerance) {
       :word(_) | :caseless(_) => continue
       :integer(value) => integers.push((at, written_out(value)))
       :decimal(value) => decimals.push((at, value))
@@ -207,27 +200,21 @@ pub fn samples(answer: Document, layout: Layout, tolerance: Tolerance) -> List<S
   }
 
   number_at = last_number else fail Refusal.no_numbers
-  upper = decimal_samples(proof_only(answer), proof_only(kinds), decimals, tolerance, :upper)
-  lower = decimal_samples(proof_only(answer), proof_only(kinds), decimals, tolerance, :lower)
-  exact = integer_samples(proof_only(answer), proof_only(kinds), integers)
+  upper = decimal_samples(answer, decimals, :upper)
+  lower = decimal_samples(answer, decimals, :lower)
+  exact = integer_samples(proof_only(answer), integers)
   words = [with_one(:nan, number_at, "nan"), with_one(:inf, number_at, "inf")]
   upper + lower + exact + words
 }
 
-fn decimal_samples(
-  answer: ProofOnly<Document>,
-  kinds: ProofOnly<List<token.Kind>>,
-  decimals: [(Size, Number)],
-  tolerance: Tolerance,
-  side: Side,
-) -> List<Sample> {
-  proved require are_decimals(decimals, answer, kinds)
+fn decimal_samples(answer: Answer, decimals: [(Size, Number)], side: Side) -> List<Sample> {
+  proved require are_decimals(decimals, answer)
   proved require every at in 0..answer.token_count() {
-    if is_decimal_at(at, answer, kinds) { decimals.any(each => each.0 == at) }
+    if is_decimal_at(at, answer) { decimals.any(each => each.0 == at) }
   }
 
   claim if succeeds {
-    every sample in result { sample.is_as_named(answer, kinds, tolerance) }
+    every sample in result { sample.is_as_named(answer) }
   }
 
   claim if succeeds and decimals.size > 0 {
@@ -235,17 +222,18 @@ fn decimal_samples(
   }
 
   (last_at, last) = decimals.last() else return []
+  tolerance = answer.rules.tolerance
   limits = decimals.map(((at, value)) => (at, limit_text(value, tolerance, side)))
   prove every i in 0..decimals.size {
     limits[i].0 == decimals[i].0
       and Kind.at_limit(side)
-        .fits(answer.token(limits[i].0), kinds[limits[i].0], limits[i].1, tolerance)
+        .fits(answer.token(limits[i].0), answer.kinds[limits[i].0], limits[i].1, tolerance)
   }
 
   at_limit = Sample { kind: :at_limit(side), replacements: limits }
-  prove at_limit.is_as_named(answer, kinds, tolerance)
+  prove at_limit.is_as_named(answer)
   past_limit = with_one(:past_limit(side), last_at, past_limit_text(last, tolerance, side))
-  prove past_limit.is_as_named(answer, kinds, tolerance)
+  prove past_limit.is_as_named(answer)
   [at_limit, past_limit]
 }
 
@@ -261,19 +249,13 @@ fn past_limit_text(expected: Number, tolerance: Tolerance, side: Side) -> Text {
   just_past(limit_of(expected, tolerance, side), side).text()
 }
 
-fn integer_samples(
-  answer: ProofOnly<Document>,
-  kinds: ProofOnly<List<token.Kind>>,
-  integers: [(Size, Integer)],
-) -> List<Sample> {
-  proved require are_integers(integers, answer, kinds)
+fn integer_samples(answer: ProofOnly<Answer>, integers: [(Size, Integer)]) -> List<Sample> {
+  proved require are_integers(integers, answer)
   proved require every at in 0..answer.token_count() {
-    if is_integer_at(at, answer, kinds) { integers.any(each => each.0 == at) }
+    if is_integer_at(at, answer) { integers.any(each => each.0 == at) }
   }
 
-  claim every tolerance: Tolerance {
-    every sample in result { sample.is_as_named(answer, kinds, tolerance) }
-  }
+  claim every sample in result { sample.is_as_named(answer) }
 
   // The longest integer is the one that floats are likeliest to confuse with its neighbors.
   (longest_at, longest) =

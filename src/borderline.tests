@@ -1,11 +1,10 @@
-import ./helpers { document_of, tenth }
-import ./rules
+import ./document { Document }
+import ./helpers { answer_of }
+import ./verdict
 
-fn made(answer: Str, rule_lines: Str) -> List<Text> {
-  document = document_of(answer)
-  given = rules.parse(rule_lines)
-  samples(document, given.layout, given.tolerance)
-    .map(sample => "{sample.name()}: {sample.output(document).utf8_lossy()}")
+fn made(text: Str, rule_lines: Str) -> List<Text> {
+  answer = answer_of(text, rule_lines)
+  samples(answer).map(sample => "{sample.name()}: {sample.output(answer).utf8_lossy()}")
 }
 
 test "each kind of number gets its samples, and the rest of the answer is kept" {
@@ -66,11 +65,10 @@ test "samples at a limit pass, and all that are past one fail" (
   absolute: (u8, i8),
   relative: (u8, i8),
 ) {
-  answer = document_of("{decimal.0}e{decimal.1} {integer}")
-  allowed = rules.parse("absolute {absolute.0}e{absolute.1}\nrelative {relative.0}e{relative.1}")
-  kinds = allowed.layout.kinds(answer)
-  passing = samples(answer, allowed.layout, allowed.tolerance)
-    .filter(sample => allowed.new_verdict(answer, kinds, Document(sample.output(answer))) is none)
+  limits = "absolute {absolute.0}e{absolute.1}\nrelative {relative.0}e{relative.1}"
+  answer = answer_of("{decimal.0}e{decimal.1} {integer}", limits)
+  passing = samples(answer)
+    .filter(sample => verdict.by_new_checker(answer, Document(sample.output(answer))) is none)
   expect passing.map(sample => sample.name())
     == ["at-upper-limit", "at-lower-limit", "integers-with-point"]
 }
@@ -85,13 +83,13 @@ table Piece | text: Str {
 
 // The claims stop at a sample's replacements, so this follows them into the bytes.
 test "an output is the answer with just its sample's tokens replaced" (pieces: List<Piece>) {
-  answer = document_of("{pieces.map(piece => piece.text).join("")}9")
-  for sample in samples(answer, Layout {}, tenth()) {
+  answer = answer_of("{pieces.map(piece => piece.text).join("")}9", "absolute 0.1")
+  for sample in samples(answer) {
     var expected = List.filled_by(answer.token_count(), at => copy answer.token(at))
     for (at, text) in sample.replacements { expected[at] = copy text.bytes }
 
     output = Document(sample.output(answer))
     expect List.filled_by(output.token_count(), at => copy output.token(at)) == expected
-    expect output.lines() == answer.lines()
+    expect output.lines() == answer.document.lines()
   }
 }

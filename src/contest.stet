@@ -8,11 +8,10 @@ import file_details
 import io
 import system
 import unicode
-import ./document { Document }
+import ./answer { Answer }
 import ./inputs
 import ./rules { Rules }
 import ./submission { Outcome, Submission, Trial }
-import ./token { Kind }
 
 pub data Problem { name: Text, rules: Rules, tests: List<Text> } where tests.size > 0
 
@@ -135,17 +134,16 @@ fn judge_problem(folder: Path, problem: Problem, problem_at: Size, edit queue: [
   }
 
   // A submission is judged by its own problem's rules, against the answer to the test in hand.
-  claim before Pending.judge(pending, test_name, used, answer, _) {
+  claim before Pending.judge(pending, test_name, answer) {
     pending.problem_at == problem_at
-      and used == problem.rules
+      and answer.rules == problem.rules
       and any io.read(path, _) returned bytes {
-        identical(path, answer_file(folder, test_name)) and bytes == answer.bytes
+        identical(path, answer_file(folder, test_name)) and bytes == answer.document.bytes
       }
   }
 
   for test_name in problem.tests {
-    answer = inputs.read_answer(answer_file(folder, test_name), problem.rules.layout)
-    kinds = problem.rules.layout.kinds(answer)
+    answer = inputs.read_answer(answer_file(folder, test_name), problem.rules)
     spec before = queue
     for index in 0..queue.size {
       // This problem's submissions so far have one more trial, and the rest are as they were.
@@ -156,9 +154,7 @@ fn judge_problem(folder: Path, problem: Problem, problem_at: Size, edit queue: [
         )
       }
 
-      if queue[index].problem_at == problem_at {
-        queue[index].judge(test_name, problem.rules, answer, kinds)
-      }
+      if queue[index].problem_at == problem_at { queue[index].judge(test_name, answer) }
     }
   }
 }
@@ -176,8 +172,7 @@ spec fn Pending.follows(self, earlier: Pending, tests: [Text]) -> Bool {
     and tests_tried(@submission) == tests_tried(earlier.submission) + tests
 }
 
-fn Pending.judge(edit self, test_name: Str, rules: Rules, answer: Document, kinds: [Kind]) {
-  proved require rules.layout.gives(kinds, answer)
+fn Pending.judge(edit self, test_name: Str, answer: Answer) {
   claim if succeeds { @follows(old self, [test_name]) }
 
   // The trial is the outcome for the output that was saved, if there is one.
@@ -185,11 +180,10 @@ fn Pending.judge(edit self, test_name: Str, rules: Rules, answer: Document, kind
     @submission.trials.last() is some(trial)
       and if @saved.has(test_name) {
         any inputs.read_output(path, against) returned saved {
-          any Outcome.of(used, expected, _, output) returned outcome {
+          any Outcome.of(expected, output) returned outcome {
             identical(path, some(@output_file(test_name)))
               and against == answer
               and output == saved
-              and used == rules
               and expected == answer
               and trial.outcome == outcome
           }
@@ -200,7 +194,7 @@ fn Pending.judge(edit self, test_name: Str, rules: Rules, answer: Document, kind
   }
 
   outcome: Outcome = if @saved.has(test_name) {
-    Outcome.of(rules, answer, kinds, inputs.read_output(@output_file(test_name), answer))
+    Outcome.of(answer, inputs.read_output(@output_file(test_name), answer))
   } else {
     :unsaved
   }

@@ -1,10 +1,17 @@
 // What the tests of several modules share.
 
 import random
+import ./answer { Answer }
 import ./document { Document }
+import ./rules
 import ./tolerance { Limit, Tolerance }
 
 pub fn document_of(text: Str) -> Document { Document(copy text.bytes) }
+
+// `rule_lines` is what the problem's rules.txt holds.
+pub fn answer_of(text: Str, rule_lines: Str = "") -> Answer {
+  Answer(document_of(text), rules.parse(rule_lines))
+}
 
 // The text of a file that has these lines of tokens.
 pub fn written(lines: [List<Text>]) -> Text { lines.map(line => line.join(" ")).join("\n") }

@@ -2,11 +2,12 @@
 
 import io
 import system
+import ./answer { Answer }
 import ./any_order
 import ./document { Document }
 import ./explain
-import ./layout { Layout }
 import ./legacy
+import ./rules { Rules }
 
 // A mark would be part of the first token, so no ordinary output could pass.
 pub data MarkedAnswer { path: Text }
@@ -26,16 +27,16 @@ pub MisfitAnswer is Shown {
   }
 }
 
-pub fn read_answer(path: Path, layout: Layout) -> Document {
+pub fn read_answer(path: Path, rules: Rules) -> Answer {
   claim if succeeds {
-    not result.has_byte_order_mark() and layout.is_fitted_by(result)
+    not result.document.has_byte_order_mark() and result.fits_its_columns()
   }
 
-  answer = Document(io.read(path))
-  if answer.has_byte_order_mark() { fail MarkedAnswer { path: path.display() } }
-  if layout.first_misfit(answer) is some(at) {
+  answer = Answer(Document(io.read(path)), rules)
+  if answer.document.has_byte_order_mark() { fail MarkedAnswer { path: path.display() } }
+  if answer.first_misfit() is some(at) {
     token = explain.quoted(answer.token(at))
-    fail MisfitAnswer { path: path.display(), place: answer.place(at), token }
+    fail MisfitAnswer { path: path.display(), place: answer.document.place(at), token }
   }
 
   answer
@@ -43,7 +44,7 @@ pub fn read_answer(path: Path, layout: Layout) -> Document {
 
 // Reads an output, or standard input if there's no path. A runaway may be larger than memory, so
 // it's only read until the rest could change neither its verdict nor the token that's blamed.
-pub fn read_output(path: Path?, answer: Document) -> Document {
+pub fn read_output(path: Path?, answer: Answer) -> Document {
   claim never uses files except [files.read]
   claim before io.reader_or_stdin(opened) { identical(opened, path) }
 
@@ -63,7 +64,7 @@ pub fn read_output(path: Path?, answer: Document) -> Document {
 
   var input = io.reader_or_stdin(path), bytes = List<u8>(), count = 0
   spec name = input.name
-  while not any_order.is_runaway(count, answer) and input.fill(1) > 0 {
+  while not any_order.is_runaway(count, answer.document) and input.fill(1) > 0 {
     invariant input.name == name and input.end == system.no_limit
     invariant input.position() == bytes.size and count == legacy.token_count(bytes)
     invariant every contents: List<u8> {

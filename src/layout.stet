@@ -83,19 +83,3 @@ pub fn Layout.kinds(self, answer: Document) -> List<Kind> {
 pub spec fn Layout.gives(self, kinds: [Kind], answer: Document) -> Bool {
   @kinds(answer) returns _ and kinds == @kinds(answer)
 }
-
-pub spec fn Layout.is_fitted_by(self, answer: Document) -> Bool {
-  every at, kind in @kinds(answer) { kind.may_hold(answer.token(at)) }
-}
-
-// The index of the answer's first token that doesn't fit its column.
-pub fn Layout.first_misfit(self, answer: Document) -> Size? {
-  claim (result is none) == @is_fitted_by(answer)
-  claim if result is some(at) { not @kinds(answer)[at].may_hold(answer.token(at)) }
-
-  for at, kind in @kinds(answer) {
-    if not kind.admits(answer.token(at)) { return at }
-  }
-
-  none
-}

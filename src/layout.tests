@@ -1,8 +1,7 @@
-import ./helpers { document_of }
-import ./rules
+import ./helpers { answer_of }
 
 fn kinds_of(answer: Str, rule_lines: Str) -> Text {
-  rules.parse(rule_lines).layout.kinds(document_of(answer)).map(kind => kind.name).join(" ")
+  answer_of(answer, rule_lines).kinds.map(kind => kind.name).join(" ")
 }
 
 test "the last kind covers the rest of its line, and spare kinds are unused" {

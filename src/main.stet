@@ -12,19 +12,20 @@ import ./layout { Columns, Layout }
 import ./report
 import ./rules { Rules }
 import ./tolerance { Limit, Tolerance }
+import ./verdict
 
 // No file is ever replaced or removed: the program only reads, makes folders and adds new files.
 claim never uses files except [files.read, io.make_folders, io.lock, io.save_new]
 
 // Nothing is judged against, or made from, an answer that starts with a byte-order mark.
-claim before Rules.new_verdict(_, answer, _, _) { not answer.has_byte_order_mark() }
-claim before Rules.accepts(_, answer, _, _) { not answer.has_byte_order_mark() }
-claim before borderline.samples(answer, _, _) { not answer.has_byte_order_mark() }
+claim before verdict.by_new_checker(answer, _) { not answer.document.has_byte_order_mark() }
+claim before verdict.accepts(answer, _) { not answer.document.has_byte_order_mark() }
+claim before borderline.samples(answer) { not answer.document.has_byte_order_mark() }
 
 // The same goes for an answer with a token that doesn't fit its column.
-claim before Rules.new_verdict(rules, answer, _, _) { rules.layout.is_fitted_by(answer) }
-claim before Rules.accepts(rules, answer, _, _) { rules.layout.is_fitted_by(answer) }
-claim before borderline.samples(answer, layout, _) { layout.is_fitted_by(answer) }
+claim before verdict.by_new_checker(answer, _) { answer.fits_its_columns() }
+claim before verdict.accepts(answer, _) { answer.fits_its_columns() }
+claim before borderline.samples(answer) { answer.fits_its_columns() }
 
 // Judges contest outputs with exact decimals.
 type Command =
@@ -71,22 +72,22 @@ fn check(answer_file: Path, output_file: Path?, rules: Rules) -> u8 {
   claim if succeeds {
     any io.read(path, _) returned expected {
       any inputs.read_output(_, against) returned got {
-        any Rules.new_verdict(_, answer, _, output) returned _ {
+        any verdict.by_new_checker(answer, output) returned _ {
           path == answer_file
-            and answer.bytes == expected
+            and answer.document.bytes == expected
+            and answer.rules == rules
             and against == answer
             and output == got
-            and result == if rules.are_met(answer, output) { 0 } else { 1 }
+            and result == if verdict.meets_rules(answer, output) { 0 } else { 1 }
         }
       }
     }
   }
 
-  answer = inputs.read_answer(answer_file, rules.layout)
+  answer = inputs.read_answer(answer_file, rules)
   output = inputs.read_output(output_file, answer)
-  kinds = rules.layout.kinds(answer)
-  if rules.new_verdict(answer, kinds, output) is some(difference) {
-    cause = explain.difference(answer, output, difference, kinds, rules.tolerance)
+  if verdict.by_new_checker(answer, output) is some(difference) {
+    cause = explain.difference(answer.document, output, difference, answer.kinds, rules.tolerance)
     io.write_stdout("rejected: {cause}\n")
     return 1
   }
@@ -102,8 +103,8 @@ fn rejudge(folder: Path) -> u8 {
 
 // The folder has to be new or empty, so that no answer is replaced and no stale sample is left.
 fn write_borderline(answer_file: Path, folder: Path, rules: Rules) -> u8 {
-  answer = inputs.read_answer(answer_file, rules.layout)
-  samples = borderline.samples(answer, rules.layout, rules.tolerance)
+  answer = inputs.read_answer(answer_file, rules)
+  samples = borderline.samples(answer)
   io.make_folders(folder)
   _lock = io.lock("{folder}/")
   if not io.list_names(folder).is_empty() { fail io.error(folder, :not_empty) }
@@ -111,7 +112,7 @@ fn write_borderline(answer_file: Path, folder: Path, rules: Rules) -> u8 {
     io.save_new("{folder}/{sample.file_name()}", sample.output(answer))
   }
 
-  io.write_stdout(report.sample_table(answer, samples, rules))
+  io.write_stdout(report.sample_table(answer, samples))
   0
 }
 

@@ -2,13 +2,14 @@
 
 import system
 import unicode
+import ./answer { Answer }
 import ./borderline { Sample }
 import ./contest { Results }
 import ./document { Document }
 import ./explain
-import ./rules { Rules }
 import ./standings { Tally }
 import ./submission { Submission }
+import ./verdict
 
 pub fn rejudging(results: Results) -> Text {
   sections = [
@@ -50,7 +51,8 @@ fn heading(changed: Int, total: Int) -> Text {
 }
 
 fn describe(entry: Submission) -> Text {
-  var lines = "{title(entry)}: {verdict(entry.was_accepted())} -> {verdict(entry.is_accepted())}\n"
+  var lines =
+    "{title(entry)}: {verdict_name(entry.was_accepted())} -> {verdict_name(entry.is_accepted())}\n"
   for trial in entry.causes() {
     (:now_fails(cause) | :now_passes(cause)) = trial.outcome else panic("a cause is a change")
     lines.add("  test {shown(trial.test_name)}: {cause}\n")
@@ -103,15 +105,14 @@ fn cells(tally: Tally) -> List<Text> {
 
 // Each sample is really judged. If lines may come in any order, one that's past its own limit can
 // still pass, by taking another line's place.
-pub fn sample_table(answer: Document, samples: [Sample], rules: Rules) -> Text {
+pub fn sample_table(answer: Answer, samples: [Sample]) -> Text {
   var rows: List<List<Text>> = [["File", "Old", "New", "What's changed"]]
-  kinds = rules.layout.kinds(answer)
   for sample in samples {
     output = Document(sample.output(answer))
     rows.push([
       sample.file_name(),
-      verdict(rules.old_verdict(answer, output) is none),
-      verdict(rules.new_verdict(answer, kinds, output) is none),
+      verdict_name(verdict.by_old_checker(answer, output) is none),
+      verdict_name(verdict.by_new_checker(answer, output) is none),
       sample.change(answer),
     ])
   }
@@ -121,7 +122,7 @@ pub fn sample_table(answer: Document, samples: [Sample], rules: Rules) -> Text {
 
 fn title(entry: Submission) -> Text { shown("{entry.member}/{entry.problem}/{entry.name}") }
 
-fn verdict(is_accepted: Bool) -> Str {
+fn verdict_name(is_accepted: Bool) -> Str {
   if is_accepted { "accepted" } else { "rejected" }
 }
 

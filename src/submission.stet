@@ -1,43 +1,52 @@
 // A submission's old and new verdicts, and why they differ.
 
+import ./answer { Answer }
 import ./document { Document }
 import ./explain
-import ./rules { Rules }
-import ./token { Kind }
+import ./verdict
 
 // What the two checkers make of one test. A change holds the token behind it, in words.
 pub type Outcome = unsaved | passes_both | fails_both | now_fails(Text) | now_passes(Text)
 
-pub fn Outcome.of(rules: Rules, answer: Document, kinds: [Kind], output: Document) -> Outcome {
-  proved require rules.layout.gives(kinds, answer)
-
-  // The outcome is what the two checkers said of these files, under these rules.
+pub fn Outcome.of(answer: Answer, output: Document) -> Outcome {
+  // The outcome is what the two checkers said of these files, under the answer's rules.
   claim result is not :unsaved
-  claim result.passes_now() == rules.are_met(answer, output)
-  claim any Rules.old_verdict(used, expected, got) returned verdict {
-    used == rules
-      and expected == answer
+  claim result.passes_now() == verdict.meets_rules(answer, output)
+  claim any verdict.by_old_checker(expected, got) returned rejected {
+    expected == answer
       and got == output
-      and result.passed_before() == (verdict is none)
+      and result.passed_before() == (rejected is none)
       and if result is :now_passes(cause) {
-        verdict is some(at)
-          and cause == explain.old_rejection(answer, output, at, rules.layout, rules.tolerance)
+        rejected is some(at)
+          and cause == explain.old_rejection(
+            answer.document, output, at, answer.rules.layout, answer.rules.tolerance,
+          )
       }
   }
 
   // As above, a change is explained from what the rejecting checker found.
   claim if result is :now_fails(cause) {
-    rules.new_verdict(answer, kinds, output) is some(difference)
-      and cause == explain.new_rejection(answer, output, difference, rules.layout, rules.tolerance)
+    verdict.by_new_checker(answer, output) is some(difference)
+      and cause == explain.new_rejection(
+        answer.document, output, difference, answer.rules.layout, answer.rules.tolerance,
+      )
   }
 
-  if rules.old_verdict(answer, output) is some(at) {
-    if not rules.accepts(answer, kinds, output) { return :fails_both }
-    return :now_passes(explain.old_rejection(answer, output, at, rules.layout, rules.tolerance))
+  if verdict.by_old_checker(answer, output) is some(at) {
+    if not verdict.accepts(answer, output) { return :fails_both }
+    return :now_passes(
+      explain.old_rejection(
+        answer.document, output, at, answer.rules.layout, answer.rules.tolerance,
+      )
+    )
   }
 
-  difference = rules.new_verdict(answer, kinds, output) else return :passes_both
-  :now_fails(explain.new_rejection(answer, output, difference, rules.layout, rules.tolerance))
+  difference = verdict.by_new_checker(answer, output) else return :passes_both
+  :now_fails(
+    explain.new_rejection(
+      answer.document, output, difference, answer.rules.layout, answer.rules.tolerance,
+    )
+  )
 }
 
 pub fn Outcome.passed_before(self) -> Bool { self is :passes_both | :now_fails(_) }

@@ -1,11 +1,8 @@
 import random
-import ./helpers { document_of, draw, written }
-import ./rules as rule_files
+import ./helpers { answer_of, document_of, draw, written }
 
 fn outcome(rules: Str, answer: Str, output: Str) -> Outcome {
-  given = rule_files.parse(rules)
-  expected = document_of(answer)
-  Outcome.of(given, expected, given.layout.kinds(expected), document_of(output))
+  Outcome.of(answer_of(answer, rules), document_of(output))
 }
 
 test "the checkers agree on ordinary outputs" {
@@ -103,11 +100,9 @@ test "a line of the answer is blamed only where check blames it, and other blame
   got = in_lines(printed, breaks.map(is_break => is_break != (rng.below(8) == 0)))
 
   rule_lines = "any-order\ncolumns text\n{if has_head { "head text" } else { "" }}"
-  given = rule_files.parse(rule_lines)
-  answer = document_of(written(expected))
+  answer = answer_of(written(expected), rule_lines)
   output = document_of(written(got))
-  kinds = given.layout.kinds(answer)
-  found = given.new_verdict(answer, kinds, output) else return
+  found = verdict.by_new_checker(answer, output) else return
 
   at = if found is :wrong(_, named, _) and wanted[named] != printed[named] {
     named
@@ -120,8 +115,9 @@ test "a line of the answer is blamed only where check blames it, and other blame
 
   line = got.flat_map(line => line.map(_ => line))[at]
   cause = if expected[Int(has_head)..].has(line) { found } else { :wrong(at, at, :different_word) }
-  expect Outcome.of(given, answer, kinds, output)
-    == :now_fails(explain.difference(answer, output, cause, kinds, given.tolerance))
+  expect Outcome.of(answer, output) == :now_fails(
+    explain.difference(answer.document, output, cause, answer.kinds, answer.rules.tolerance)
+  )
 }
 
 test "what the old module wrongly rejected now passes" {

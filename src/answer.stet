@@ -1,0 +1,43 @@
+// An expected answer, with its problem's rules. Whatever judges, explains or samples takes one of
+// these, so it can't be given the kinds of another answer, or of other rules.
+
+import ./document { Document, Line }
+import ./rules { Rules }
+import ./token { Kind }
+
+pub type Answer {
+  pub readonly document: Document,
+  pub readonly rules: Rules,
+
+  // The kind of each token. They're kept so that a large answer isn't gone through again for each
+  // short output.
+  pub readonly kinds: List<Kind>,
+}
+  claim @rules.layout.gives(@kinds, @document)
+
+pub fn Answer.new(take document: Document, take rules: Rules) -> Answer {
+  claim result.document == old document and result.rules == old rules
+
+  kinds = rules.layout.kinds(document)
+  Answer { document, rules, kinds }
+}
+
+pub fn Answer.token_count(self) -> Size { @document.token_count() }
+
+pub fn Answer.token(self, index: Size) -> [u8] { @document.token(index) }
+
+pub spec fn Answer.fits_its_columns(self) -> Bool {
+  every at, kind in @kinds { kind.may_hold(@token(at)) }
+}
+
+// The index of the first token that doesn't fit its column.
+pub fn Answer.first_misfit(self) -> Size? {
+  claim (result is none) == @fits_its_columns()
+  claim if result is some(at) { not @kinds[at].may_hold(@token(at)) }
+
+  for at, kind in @kinds {
+    if not kind.admits(@token(at)) { return at }
+  }
+
+  none
+}

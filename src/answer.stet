@@ -3,7 +3,7 @@
 
 import ./document { Document, Line }
 import ./rules { Rules }
-import ./token { Kind }
+import ./token { Kind, Mismatch }
 
 pub type Answer {
   pub readonly document: Document,
@@ -25,6 +25,18 @@ pub fn Answer.new(take document: Document, take rules: Rules) -> Answer {
 pub fn Answer.token_count(self) -> Size { @document.token_count() }
 
 pub fn Answer.token(self, index: Size) -> [u8] { @document.token(index) }
+
+pub fn Answer.lines(self) -> List<Line> { @document.lines() }
+
+// Whether an output's token matches the one at `index`.
+pub spec fn Answer.is_matched(self, index: Size, output: [u8]) -> Bool {
+  token.is_match(@token(index), output, @kinds[index], @rules.tolerance)
+}
+
+// Returns why an output's token doesn't match the one at `index`, or none if it does.
+pub fn Answer.mismatch(self, index: Size, output: [u8]) -> Mismatch? {
+  token.mismatch(@token(index), output, @kinds[index], @rules.tolerance)
+}
 
 pub spec fn Answer.fits_its_columns(self) -> Bool {
   every at, kind in @kinds { kind.may_hold(@token(at)) }

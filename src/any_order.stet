@@ -2,30 +2,23 @@
 
 part proofs/any_order
 
+import ./answer { Answer }
 import ./document { Document, Line }
 import ./judge { Difference }
-import ./layout { Layout }
 import ./number
 import ./pairing { Shortage }
 import ./pool { Range }
 import ./ranking
 import ./scale
-import ./token { Kind, Value }
-import ./tolerance { Tolerance }
+import ./token { Value }
 
-type Comparison {
-  answer: read Document,
-  output: read Document,
-  layout: read Layout,
-  kinds: [Kind],
-  tolerance: read Tolerance,
-}
-  claim @kinds.size == @answer.token_count()
+type Comparison { answer: read Answer, output: read Document }
 
 // The line is one of the answer's, and its tokens have the kinds that the layout gives its columns.
 spec fn Comparison.is_in_columns(self, line: Line) -> Bool {
-  line.end() <= @answer.token_count()
-    and every column in 0..line.size { @kinds[line.first + column] == @layout.column_kind(column) }
+  line.end() <= @answer.token_count() and every column in 0..line.size {
+    @answer.kinds[line.first + column] == @answer.rules.layout.column_kind(column)
+  }
 }
 
 // Two lines have as many tokens, and each matches the one in its column.
@@ -34,12 +27,7 @@ spec fn Comparison.lines_match(self, expected: Line, got: Line) -> Bool {
     and expected.end() <= @answer.token_count()
     and got.end() <= @output.token_count()
     and every column in 0..expected.size {
-      token.is_match(
-        @answer.token(expected.first + column),
-        @output.token(got.first + column),
-        @kinds[expected.first + column],
-        @tolerance,
-      )
+      @answer.is_matched(expected.first + column, @output.token(got.first + column))
     }
 }
 
@@ -71,72 +59,55 @@ spec fn Comparison.match_line_for_line(self, expected: [Line], got: [Line], coun
 }
 
 // The output's first lines match the answer's heads, line for line.
-pub spec fn heads_match(
-  answer: Document,
-  output: Document,
-  layout: Layout,
-  tolerance: Tolerance,
-) -> Bool {
-  comparison = Comparison { answer, output, layout, kinds: layout.kinds(answer), tolerance }
-  comparison.match_line_for_line(answer.lines(), output.lines(), layout.head_count(answer.lines()))
+pub spec fn heads_match(answer: Answer, output: Document) -> Bool {
+  comparison = Comparison { answer, output }
+  comparison.match_line_for_line(
+    answer.lines(),
+    output.lines(),
+    answer.rules.layout.head_count(answer.lines()),
+  )
 }
 
 // Below the heads, the lines of the two files can be paired off, so that each pair matches.
-pub spec fn can_be_paired(
-  answer: Document,
-  output: Document,
-  layout: Layout,
-  tolerance: Tolerance,
-) -> Bool {
-  comparison = Comparison { answer, output, layout, kinds: layout.kinds(answer), tolerance }
-  top = layout.head_count(answer.lines())
+pub spec fn can_be_paired(answer: Answer, output: Document) -> Bool {
+  comparison = Comparison { answer, output }
+  top = answer.rules.layout.head_count(answer.lines())
   top <= output.lines().size and comparison.can_pair(answer.lines()[top..], output.lines()[top..])
 }
 
-pub fn starts_with_heads(
-  answer: Document,
-  output: Document,
-  layout: Layout,
-  tolerance: Tolerance,
-) -> Bool {
-  claim result == heads_match(answer, output, layout, tolerance)
-  claim if result { judge.begins_with_heads(answer, output, layout, tolerance) }
+pub fn starts_with_heads(answer: Answer, output: Document) -> Bool {
+  claim result == heads_match(answer, output)
+  claim if result { judge.begins_with_heads(answer, output) }
 
-  if layout.heads.is_empty() { return true }
-  kinds = layout.kinds(answer)
-  comparison = Comparison { answer, output, layout, kinds, tolerance }
+  if answer.rules.layout.heads.is_empty() { return true }
+  comparison = Comparison { answer, output }
   expected = answer.lines()
   got = output.lines()
-  for row in 0..layout.head_count(expected) {
+  for row in 0..answer.rules.layout.head_count(expected) {
     if row >= got.size or comparison.line_difference(expected[row], got[row]) is not none {
       return false
     }
   }
 
-  proof comparison.heads_line_up(expected, got, layout.head_count(expected))
+  proof comparison.heads_line_up(expected, got, answer.rules.layout.head_count(expected))
   true
 }
 
 // Whether the output's token at `at` is on a line that matches one of the answer's below the heads.
-pub fn is_on_expected_line(
-  answer: Document,
-  output: Document,
-  at: Size,
-  layout: Layout,
-  tolerance: Tolerance,
-) -> Bool {
+pub fn is_on_expected_line(answer: Answer, output: Document, at: Size) -> Bool {
   got = output.lines().first_where(line => at < line.first + line.size)
     else panic("every token is on a line")
   lines = answer.lines()
-  var candidates = lines[layout.head_count(lines)..].filter(line => line.size == got.size)
+  var candidates =
+    lines[answer.rules.layout.head_count(lines)..].filter(line => line.size == got.size)
 
   // Ranking reads the output's token just once, and it may be long and the candidates many.
   for column in 0..got.size {
     ranked = ranking.rank(
       candidates.map(line => answer.token(line.first + column)),
       [output.token(got.first + column)],
-      layout.column_kind(column),
-      tolerance,
+      answer.rules.layout.column_kind(column),
+      answer.rules.tolerance,
     )
 
     var matching = List<Line>()
@@ -154,30 +125,22 @@ pub fn is_on_expected_line(
 // blame.
 const max_paired_surplus = 1_000_000
 
-pub fn is_runaway(token_count: Size, answer: Document) -> Bool {
+pub fn is_runaway(token_count: Size, answer: Answer) -> Bool {
   token_count - answer.token_count() > max_paired_surplus
 }
 
 // Returns none if each line of the answer below its heads can have a matching line of the output to
 // itself, with none left over.
-pub fn compare(
-  answer: Document,
-  output: Document,
-  layout: Layout,
-  tolerance: Tolerance,
-) -> Difference? {
-  proved require heads_match(answer, output, layout, tolerance)
-  claim (result is none) == can_be_paired(answer, output, layout, tolerance)
+pub fn compare(answer: Answer, output: Document) -> Difference? {
+  proved require heads_match(answer, output)
+  claim (result is none) == can_be_paired(answer, output)
   claim if result is none { answer.token_count() == output.token_count() }
-  claim if result is none { judge.has_no_stray_word(answer, output, tolerance) }
-  claim if result is some(difference) {
-    judge.is_real(difference, answer, output, layout.kinds(answer), tolerance)
-  }
+  claim if result is none { judge.has_no_stray_word(answer, output) }
+  claim if result is some(difference) { judge.is_real(difference, answer, output) }
 
-  kinds = layout.kinds(answer)
-  comparison = Comparison { answer, output, layout, kinds, tolerance }
+  comparison = Comparison { answer, output }
   if is_runaway(output.token_count(), answer) {
-    spec skipped = layout.head_count(answer.lines())
+    spec skipped = answer.rules.layout.head_count(answer.lines())
     proof comparison.surplus_is_below(answer.lines(), output.lines(), skipped)
     proof comparison.other_counts_cannot_pair(answer.lines()[skipped..], output.lines()[skipped..])
     return :extra(answer.token_count())
@@ -185,7 +148,7 @@ pub fn compare(
 
   answer_lines = answer.lines()
   output_lines = output.lines()
-  top = layout.head_count(answer_lines)
+  top = answer.rules.layout.head_count(answer_lines)
   expected = answer_lines[top..]
   got = output_lines[top..]
   partners = comparison.pair_lines(expected, got)
@@ -308,8 +271,8 @@ fn Comparison.pair_group(
     ranked = ranking.rank(
       wanted.map(index => @answer.token(expected[index].first + column)),
       offered.map(index => @output.token(got[index].first + column)),
-      @layout.column_kind(column),
-      @tolerance,
+      @answer.rules.layout.column_kind(column),
+      @answer.rules.tolerance,
     )
 
     // Every expected line has the same kind in this column, so one ranking serves them all.
@@ -370,15 +333,15 @@ fn indexes_by_size(lines: [Line]) -> Map<Size, List<Size>> {
 fn Comparison.blame(self, expected: Line, leftovers: [Line]) -> Difference {
   proved require expected.size > 0, expected.end() <= @answer.token_count()
   proved require every line in leftovers { line.end() <= @output.token_count() }
-  claim judge.is_real(result, @answer, @output, @kinds, @tolerance)
+  claim judge.is_real(result, @answer, @output)
 
   // The expected line is read just once, since it may be long and the leftovers many.
   values = List.filled_by(
     expected.size,
     column => Value.of(
       @answer.token(expected.first + column),
-      @layout.column_kind(column),
-      @tolerance,
+      @answer.rules.layout.column_kind(column),
+      @answer.rules.tolerance,
     ),
   )
   closest =
@@ -392,10 +355,10 @@ fn Comparison.wrong_token_count(self, expected: [Value], got: Line) -> Int {
     value = scale.read_against(
       expected[column],
       @output.token(got.first + column),
-      @layout.column_kind(column),
-      @tolerance,
+      @answer.rules.layout.column_kind(column),
+      @answer.rules.tolerance,
     )
-    if expected[column].mismatch(value, @tolerance) is not none { count += 1 }
+    if expected[column].mismatch(value, @answer.rules.tolerance) is not none { count += 1 }
   }
 
   count
@@ -404,9 +367,7 @@ fn Comparison.wrong_token_count(self, expected: [Value], got: Line) -> Int {
 fn Comparison.line_difference(self, expected: Line, got: Line) -> Difference? {
   proved require expected.end() <= @answer.token_count(), got.end() <= @output.token_count()
   claim (result is none) == @lines_match(expected, got)
-  claim if result is some(difference) {
-    judge.is_real(difference, @answer, @output, @kinds, @tolerance)
-  }
+  claim if result is some(difference) { judge.is_real(difference, @answer, @output) }
 
   for column in 0..min(expected.size, got.size) {
     difference = @token_difference(expected.first + column, got.first + column)
@@ -419,9 +380,5 @@ fn Comparison.line_difference(self, expected: Line, got: Line) -> Difference? {
 }
 
 fn Comparison.token_difference(self, expected: Size, got: Size) -> Difference? {
-  :wrong(
-    expected,
-    got,
-    try token.mismatch(@answer.token(expected), @output.token(got), @kinds[expected], @tolerance),
-  )
+  :wrong(expected, got, try @answer.mismatch(expected, @output.token(got)))
 }

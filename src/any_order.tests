@@ -1,9 +1,8 @@
 import random
-import ./helpers { document_of, draw, tenth, written }
-import ./layout { Columns }
+import ./helpers { answer_of, document_of, draw, written }
 
-fn unordered(answer: Str, output: Str, layout: Layout = Layout {}) -> Difference? {
-  compare(document_of(answer), document_of(output), layout, tenth())
+fn unordered(answer: Str, output: Str, rule_lines: Str = "") -> Difference? {
+  compare(answer_of(answer, "absolute 0.1\n{rule_lines}"), document_of(output))
 }
 
 test "lines may move, and blank ones don't count" {
@@ -33,12 +32,10 @@ test "the blame falls on the leftover line that's most alike" {
   expect unordered("a 1 1.0\nb 2 2.0", "b 2 nan\na 1 1.2") == :wrong(2, 5, :too_far)
 }
 
-fn columns(names: Str) -> Layout { Layout { columns: Columns.read(names) } }
-
 test "each column is paired and blamed by its own kind" {
-  expect unordered("01 5\n1 7", "1 6.9\n01 5.1", columns("text,real")) is none
-  expect unordered("1.0\n2.0", "2\n1.1", columns("integer")) == :wrong(0, 1, :different_integer)
-  expect unordered("01 02 5\n3 4 6", "1 2 5\n01 02 7", columns("text,text,real"))
+  expect unordered("01 5\n1 7", "1 6.9\n01 5.1", "columns text real") is none
+  expect unordered("1.0\n2.0", "2\n1.1", "columns integer") == :wrong(0, 1, :different_integer)
+  expect unordered("01 02 5\n3 4 6", "1 2 5\n01 02 7", "columns text text real")
     == :wrong(2, 5, :too_far)
 }
 
@@ -102,11 +99,10 @@ test "a token's line is expected exactly if it fits one of the answer's below th
   var rng = random.new(seed)
   expected = draw_lines(edit rng, 6)
   got = draw_lines(edit rng, 3)
-  answer = document_of(text_of(expected))
+  answer = answer_of(text_of(expected), "absolute 0.1\n{if has_head { "head auto" } else { "" }}")
   output = document_of(text_of(got))
-  layout = Layout { heads: if has_head { [try Columns.read("auto")] } else { [] } }
   for at, line in got.flat_map(line => line.map(_ => line)) {
-    expect is_on_expected_line(answer, output, at, layout, tenth())
+    expect is_on_expected_line(answer, output, at)
       == expected[Int(has_head)..].any(wanted => line_fits(wanted, line))
   }
 }

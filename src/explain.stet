@@ -1,105 +1,69 @@
 // Points to the token behind a verdict, in words.
 
 import unicode
+import ./answer { Answer }
 import ./any_order
 import ./document { Document }
 import ./judge { Difference }
-import ./layout { Layout }
 import ./number
-import ./token as tokens { Kind }
-import ./tolerance { Tolerance }
 
-pub fn difference(
-  answer: Document,
-  output: Document,
-  cause: Difference,
-  kinds: [Kind],
-  tolerance: Tolerance,
-) -> Text {
+pub fn difference(answer: Answer, output: Document, cause: Difference) -> Text {
   match cause {
-    :wrong(expected, got, reason) => {
-      focus =
-        first_difference(answer.token(expected), output.token(got), kinds[expected], tolerance)
-      "{pair(answer, expected, output, got, focus)}: {reason.message}"
-    }
-    :missing(at) => "missing {quoted(answer.token(at))}, from the answer's {answer.place(at)}"
+    :wrong(expected, got, reason) => "{pair(answer, expected, output, got)}: {reason.message}"
+    :missing(at) =>
+      "missing {quoted(answer.token(at))}, from the answer's {answer.document.place(at)}"
     :extra(at) => "{output.place(at)}: got {quoted(output.token(at))}, expected nothing more"
   }
 }
 
 // Explains why the old module rejected the token at `at`, in an output that's now accepted. Such an
 // output has as many tokens as the answer, so both have that one.
-pub fn old_rejection(
-  answer: Document,
-  output: Document,
-  at: Size,
-  layout: Layout,
-  tolerance: Tolerance,
-) -> Text {
-  kind = layout.kinds(answer)[at]
-  want = answer.token(at)
-  have = output.token(at)
-  reason = if tokens.mismatch(want, have, kind, tolerance) is not none {
+pub fn old_rejection(answer: Answer, output: Document, at: Size) -> Text {
+  reason = if answer.mismatch(at, output.token(at)) is not none {
     "the lines are in another order"
-  } else if is_caseless_word(want, kind, tolerance) {
+  } else if is_caseless_word(answer, at) {
     "the same word in another case"
   } else {
     "within the tolerance, but not as floats"
   }
 
-  "{pair(answer, at, output, at, first_difference(want, have, kind, tolerance))}: {reason}"
+  "{pair(answer, at, output, at)}: {reason}"
 }
 
 // Explains the new rejection of an output that the old module accepted. `found` is what `check`
 // would say, which in any order is a guess. So it's used only if comparing in place blames a line
 // that may be right, and just moved.
-pub fn new_rejection(
-  answer: Document,
-  output: Document,
-  found: Difference,
-  layout: Layout,
-  tolerance: Tolerance,
-) -> Text {
-  kinds = layout.kinds(answer)
-  in_place = difference_in_place(answer, output, found, kinds, tolerance)
+pub fn new_rejection(answer: Answer, output: Document, found: Difference) -> Text {
+  in_place = difference_in_place(answer, output, found)
   if in_place != found
       and in_place is :wrong(_, at, _)
-      and any_order.is_on_expected_line(answer, output, at, layout, tolerance) {
-    return difference(answer, output, found, kinds, tolerance)
+      and any_order.is_on_expected_line(answer, output, at) {
+    return difference(answer, output, found)
   }
 
-  difference(answer, output, in_place, kinds, tolerance)
+  difference(answer, output, in_place)
 }
 
 // An output that the old module accepted has a token for each of the answer's, in the same order,
 // so it can be compared in that order whatever the rules.
-fn difference_in_place(
-  answer: Document,
-  output: Document,
-  found: Difference,
-  kinds: [Kind],
-  tolerance: Tolerance,
-) -> Difference {
-  proved require kinds.size == answer.token_count()
-
+fn difference_in_place(answer: Answer, output: Document, found: Difference) -> Difference {
   // The token that was found is preferred, since an earlier one may be on a line that's only moved.
-  if found is :wrong(_, at, _)
-      and tokens.mismatch(answer.token(at), output.token(at), kinds[at], tolerance)
-        is some(reason) {
+  if found is :wrong(_, at, _) and answer.mismatch(at, output.token(at)) is some(reason) {
     return :wrong(at, at, reason)
   }
 
-  judge.in_order(answer, output, kinds, tolerance) else panic("what passes in order is accepted")
+  judge.in_order(answer, output) else panic("what passes in order is accepted")
 }
 
-fn is_caseless_word(expected: [u8], kind: Kind, tolerance: Tolerance) -> Bool {
-  kind.ignores_case(tolerance) and number.parse(expected) is none
+fn is_caseless_word(answer: Answer, at: Size) -> Bool {
+  answer.kinds[at].ignores_case(answer.rules.tolerance) and number.parse(answer.token(at)) is none
 }
 
 // Where two tokens first differ. Case that's ignored is passed over, unless nothing else differs,
 // since then it's what stopped the old module.
-fn first_difference(want: [u8], have: [u8], kind: Kind, tolerance: Tolerance) -> Size {
-  if is_caseless_word(want, kind, tolerance) and not want.equals_no_case_ascii(have) {
+fn first_difference(answer: Answer, at: Size, have: [u8]) -> Size {
+  want = answer.token(at)
+  if is_caseless_word(answer, at) and not want.equals_no_case_ascii(have) {
     shared_prefix_size(want.lower_ascii(), have.lower_ascii())
   } else {
     shared_prefix_size(want, have)
@@ -113,14 +77,15 @@ fn shared_prefix_size(a: [u8], b: [u8]) -> Size {
   size
 }
 
-fn pair(answer: Document, expected: Size, output: Document, got: Size, focus: Size) -> Text {
+fn pair(answer: Answer, expected: Size, output: Document, got: Size) -> Text {
   want = answer.token(expected)
   have = output.token(got)
+  focus = first_difference(answer, expected, have)
   place = output.place(got)
-  source = if answer.place(expected) == place {
+  source = if answer.document.place(expected) == place {
     ""
   } else {
-    " (the answer's {answer.place(expected)})"
+    " (the answer's {answer.document.place(expected)})"
   }
 
   "{place}: got {quoted(have, focus)}, expected {quoted(want, focus)}{source}"

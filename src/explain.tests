@@ -1,11 +1,7 @@
-import ./helpers { document_of }
-import ./rules
+import ./helpers { answer_of, document_of }
 
 fn explained(answer: Str, output: Str, cause: Difference, rule_lines: Str = "") -> Text {
-  given = rules.parse(rule_lines)
-  expected = document_of(answer)
-  kinds = given.layout.kinds(expected)
-  difference(expected, document_of(output), cause, kinds, given.tolerance)
+  difference(answer_of(answer, rule_lines), document_of(output), cause)
 }
 
 test "a difference says where it is" {

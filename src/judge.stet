@@ -1,10 +1,9 @@
-// The new verdict on a whole output. `kinds` has the kind of each of the answer's tokens.
+// Compares an output with an answer, token by token.
 
+import ./answer { Answer }
 import ./document { Document }
-import ./layout { Layout }
 import ./number
-import ./token { Kind, Mismatch }
-import ./tolerance { Tolerance }
+import ./token { Mismatch }
 
 // Why an output is rejected. The numbers are indexes of tokens.
 pub type Difference =
@@ -13,60 +12,40 @@ pub type Difference =
   | extra(output: Size)
 
 // A difference names tokens that are there, and a pair that it calls wrong doesn't match.
-pub spec fn is_real(
-  difference: Difference,
-  answer: Document,
-  output: Document,
-  kinds: [Kind],
-  tolerance: Tolerance,
-) -> Bool {
+pub spec fn is_real(difference: Difference, answer: Answer, output: Document) -> Bool {
   match difference {
     :wrong(i, j, reason) => i < answer.token_count()
-      and i < kinds.size
       and j < output.token_count()
-      and token.mismatch(answer.token(i), output.token(j), kinds[i], tolerance) == some(reason)
+      and answer.mismatch(i, output.token(j)) == some(reason)
     :missing(i) => i < answer.token_count()
     :extra(j) => j < output.token_count()
   }
 }
 
-pub spec fn match_in_order(
-  answer: Document,
-  output: Document,
-  kinds: [Kind],
-  tolerance: Tolerance,
-) -> Bool {
+pub spec fn match_in_order(answer: Answer, output: Document) -> Bool {
   answer.token_count() == output.token_count()
-    and kinds.size == answer.token_count()
-    and every i in 0..answer.token_count() {
-      token.is_match(answer.token(i), output.token(i), kinds[i], tolerance)
-    }
+    and every i in 0..answer.token_count() { answer.is_matched(i, output.token(i)) }
 }
 
 // Each token of the output is a finite number, or else a word that the answer has too.
-pub spec fn has_no_stray_word(answer: Document, output: Document, tolerance: Tolerance) -> Bool {
+pub spec fn has_no_stray_word(answer: Answer, output: Document) -> Bool {
   every j in 0..output.token_count() {
     number.is_number(output.token(j)) or any i in 0..answer.token_count() {
-      tolerance.covers_word(answer.token(i), output.token(j))
+      answer.rules.tolerance.covers_word(answer.token(i), output.token(j))
     }
   }
 }
 
 // Each token of the heads is matched, by its head's kind, at the same index in the output.
-pub spec fn begins_with_heads(
-  answer: Document,
-  output: Document,
-  layout: Layout,
-  tolerance: Tolerance,
-) -> Bool {
+pub spec fn begins_with_heads(answer: Answer, output: Document) -> Bool {
   every row, line in answer.lines() {
-    if layout.heads.get(row) is some(head) {
+    if answer.rules.layout.heads.get(row) is some(head) {
       line.end() <= output.token_count() and every column in 0..line.size {
         token.is_match(
           answer.token(line.first + column),
           output.token(line.first + column),
           head.kind(column),
-          tolerance,
+          answer.rules.tolerance,
         )
       }
     }
@@ -74,33 +53,23 @@ pub spec fn begins_with_heads(
 }
 
 // Compares token by token, wherever the lines break. Returns none if the output is accepted.
-pub fn in_order(
-  answer: Document,
-  output: Document,
-  kinds: [Kind],
-  tolerance: Tolerance,
-) -> Difference? {
-  proved require kinds.size == answer.token_count()
-
+pub fn in_order(answer: Answer, output: Document) -> Difference? {
   // An output is accepted exactly if it has a match for each token, and nothing more.
-  claim (result is none) == match_in_order(answer, output, kinds, tolerance)
-  claim if result is none { has_no_stray_word(answer, output, tolerance) }
+  claim (result is none) == match_in_order(answer, output)
+  claim if result is none { has_no_stray_word(answer, output) }
 
   // Each rejection has a real cause.
-  claim if result is some(difference) { is_real(difference, answer, output, kinds, tolerance) }
+  claim if result is some(difference) { is_real(difference, answer, output) }
   claim match result {
     none => true
-    some(:wrong(i, j, reason)) => i == j
-      and token.mismatch(answer.token(i), output.token(j), kinds[i], tolerance) == some(reason)
+    some(:wrong(i, j, reason)) => i == j and answer.mismatch(i, output.token(j)) == some(reason)
     some(:missing(i)) => i == output.token_count() and i < answer.token_count()
     some(:extra(i)) => i == answer.token_count() and i < output.token_count()
   }
 
   shared = min(answer.token_count(), output.token_count())
   for i in 0..shared {
-    if token.mismatch(answer.token(i), output.token(i), kinds[i], tolerance) is some(reason) {
-      return :wrong(i, i, reason)
-    }
+    if answer.mismatch(i, output.token(i)) is some(reason) { return :wrong(i, i, reason) }
   }
 
   if shared < answer.token_count() { return :missing(shared) }

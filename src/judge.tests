@@ -1,9 +1,7 @@
-import ./helpers { document_of, tenth }
-import ./layout { Layout }
+import ./helpers { answer_of, document_of }
 
 fn ordered(answer: Str, output: Str) -> Difference? {
-  expected = document_of(answer)
-  in_order(expected, document_of(output), Layout {}.kinds(expected), tenth())
+  in_order(answer_of(answer, "absolute 0.1"), document_of(output))
 }
 
 test "white space doesn't matter" {

@@ -87,7 +87,7 @@ fn check(answer_file: Path, output_file: Path?, rules: Rules) -> u8 {
   answer = inputs.read_answer(answer_file, rules)
   output = inputs.read_output(output_file, answer)
   if verdict.by_new_checker(answer, output) is some(difference) {
-    cause = explain.difference(answer.document, output, difference, answer.kinds, rules.tolerance)
+    cause = explain.difference(answer, output, difference)
     io.write_stdout("rejected: {cause}\n")
     return 1
   }

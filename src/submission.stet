@@ -17,36 +17,23 @@ pub fn Outcome.of(answer: Answer, output: Document) -> Outcome {
       and got == output
       and result.passed_before() == (rejected is none)
       and if result is :now_passes(cause) {
-        rejected is some(at)
-          and cause == explain.old_rejection(
-            answer.document, output, at, answer.rules.layout, answer.rules.tolerance,
-          )
+        rejected is some(at) and cause == explain.old_rejection(answer, output, at)
       }
   }
 
   // As above, a change is explained from what the rejecting checker found.
   claim if result is :now_fails(cause) {
     verdict.by_new_checker(answer, output) is some(difference)
-      and cause == explain.new_rejection(
-        answer.document, output, difference, answer.rules.layout, answer.rules.tolerance,
-      )
+      and cause == explain.new_rejection(answer, output, difference)
   }
 
   if verdict.by_old_checker(answer, output) is some(at) {
     if not verdict.accepts(answer, output) { return :fails_both }
-    return :now_passes(
-      explain.old_rejection(
-        answer.document, output, at, answer.rules.layout, answer.rules.tolerance,
-      )
-    )
+    return :now_passes(explain.old_rejection(answer, output, at))
   }
 
   difference = verdict.by_new_checker(answer, output) else return :passes_both
-  :now_fails(
-    explain.new_rejection(
-      answer.document, output, difference, answer.rules.layout, answer.rules.tolerance,
-    )
-  )
+  :now_fails(explain.new_rejection(answer, output, difference))
 }
 
 pub fn Outcome.passed_before(self) -> Bool { self is :passes_both | :now_fails(_) }

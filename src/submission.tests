@@ -115,9 +115,7 @@ test "a line of the answer is blamed only where check blames it, and other blame
 
   line = got.flat_map(line => line.map(_ => line))[at]
   cause = if expected[Int(has_head)..].has(line) { found } else { :wrong(at, at, :different_word) }
-  expect Outcome.of(answer, output) == :now_fails(
-    explain.difference(answer.document, output, cause, answer.kinds, answer.rules.tolerance)
-  )
+  expect Outcome.of(answer, output) == :now_fails(explain.difference(answer, output, cause))
 }
 
 test "what the old module wrongly rejected now passes" {

@@ -8,14 +8,10 @@ import ./legacy { Legacy }
 
 // Whether the output deserves to be accepted.
 pub spec fn meets_rules(answer: Answer, output: Document) -> Bool {
-  judge.match_in_order(answer.document, output, answer.kinds, answer.rules.tolerance)
+  judge.match_in_order(answer, output)
     or (answer.rules.allows_any_order
-      and any_order.heads_match(
-        answer.document, output, answer.rules.layout, answer.rules.tolerance,
-      )
-      and any_order.can_be_paired(
-        answer.document, output, answer.rules.layout, answer.rules.tolerance,
-      ))
+      and any_order.heads_match(answer, output)
+      and any_order.can_be_paired(answer, output))
 }
 
 // Ignoring case never rejects an output that passes without it, in either order.
@@ -26,48 +22,31 @@ pub proof fn ignoring_case_only_permits_more(strict: Answer, lenient: Answer, ou
   require lenient.rules.layout == strict.rules.layout
   claim if meets_rules(strict, output) { meets_rules(lenient, output) }
 
-  any_order.ignoring_case_keeps_pairs(
-    strict.document, output, strict.rules.layout, strict.rules.tolerance, lenient.rules.tolerance,
-  )
+  any_order.ignoring_case_keeps_pairs(strict, lenient, output)
 }
 
 // The exact verdict, which is none if the output is accepted.
 pub fn by_new_checker(answer: Answer, output: Document) -> Difference? {
   claim (result is none) == meets_rules(answer, output)
-  claim if result is some(difference) {
-    judge.is_real(difference, answer.document, output, answer.kinds, answer.rules.tolerance)
-  }
+  claim if result is some(difference) { judge.is_real(difference, answer, output) }
 
   // Allowing any order only permits more.
-  claim if judge.match_in_order(answer.document, output, answer.kinds, answer.rules.tolerance) {
-    result is none
-  }
+  claim if judge.match_in_order(answer, output) { result is none }
 
   // Whatever the rules, nobody passes with too few tokens, too many, or a NaN that wasn't expected.
   claim if result is none {
-    answer.token_count() == output.token_count()
-      and judge.has_no_stray_word(answer.document, output, answer.rules.tolerance)
+    answer.token_count() == output.token_count() and judge.has_no_stray_word(answer, output)
   }
 
   // Nor does anybody pass without beginning as the heads do, token for token.
-  claim if result is none {
-    judge.begins_with_heads(answer.document, output, answer.rules.layout, answer.rules.tolerance)
-  }
+  claim if result is none { judge.begins_with_heads(answer, output) }
 
   // Unless its first lines match the heads, an output is blamed as it would be in order.
-  claim if not any_order.heads_match(
-    answer.document, output, answer.rules.layout, answer.rules.tolerance,
-  ) {
-    result == judge.in_order(answer.document, output, answer.kinds, answer.rules.tolerance)
-  }
+  claim if not any_order.heads_match(answer, output) { result == judge.in_order(answer, output) }
 
-  in_order =
-    judge.in_order(answer.document, output, answer.kinds, answer.rules.tolerance) else return none
-  if answer.rules.allows_any_order
-      and any_order.starts_with_heads(
-        answer.document, output, answer.rules.layout, answer.rules.tolerance,
-      ) {
-    any_order.compare(answer.document, output, answer.rules.layout, answer.rules.tolerance)
+  in_order = judge.in_order(answer, output) else return none
+  if answer.rules.allows_any_order and any_order.starts_with_heads(answer, output) {
+    any_order.compare(answer, output)
   } else {
     in_order
   }
@@ -77,9 +56,7 @@ pub fn by_new_checker(answer: Answer, output: Document) -> Difference? {
 pub fn accepts(answer: Answer, output: Document) -> Bool {
   claim result == meets_rules(answer, output)
 
-  proof any_order.pairing_takes_as_many_tokens(
-    answer.document, output, answer.rules.layout, answer.rules.tolerance,
-  )
+  proof any_order.pairing_takes_as_many_tokens(answer, output)
   output.token_count() == answer.token_count() and by_new_checker(answer, output) is none
 }
 

@@ -93,7 +93,7 @@ proof fn Comparison.every_token_is_matched(
     any line in got { line.has(j) }
   }
 
-  claim judge.has_no_stray_word(@answer, @output, @tolerance)
+  claim judge.has_no_stray_word(@answer, @output)
 
   prove every row, line in got { @has_no_stray_word(line) } by {
     if row >= top {
@@ -105,7 +105,7 @@ proof fn Comparison.every_token_is_matched(
 spec fn Comparison.has_no_stray_word(self, line: Line) -> Bool {
   line.end() <= @output.token_count() and every j in line.first..line.end() {
     number.is_number(@output.token(j)) or any i in 0..@answer.token_count() {
-      @tolerance.covers_word(@answer.token(i), @output.token(j))
+      @answer.rules.tolerance.covers_word(@answer.token(i), @output.token(j))
     }
   }
 }
@@ -140,21 +140,14 @@ proof fn Comparison.surplus_is_below(self, expected: [Line], got: [Line], top: I
   @heads_line_up(expected, got, top)
 }
 
-pub proof fn pairing_takes_as_many_tokens(
-  answer: Document,
-  output: Document,
-  layout: Layout,
-  tolerance: Tolerance,
-) {
-  require layout.kinds(answer) returns _
-  claim if heads_match(answer, output, layout, tolerance)
-      and can_be_paired(answer, output, layout, tolerance) {
+pub proof fn pairing_takes_as_many_tokens(answer: Answer, output: Document) {
+  claim if heads_match(answer, output) and can_be_paired(answer, output) {
     answer.token_count() == output.token_count()
   }
 
-  spec comparison = Comparison { answer, output, layout, kinds: layout.kinds(answer), tolerance }
-  spec top = layout.head_count(answer.lines())
-  if heads_match(answer, output, layout, tolerance) {
+  spec comparison = Comparison { answer, output }
+  spec top = answer.rules.layout.head_count(answer.lines())
+  if heads_match(answer, output) {
     comparison.surplus_is_below(answer.lines(), output.lines(), top)
     if answer.token_count() != output.token_count() {
       comparison.other_counts_cannot_pair(answer.lines()[top..], output.lines()[top..])
@@ -163,31 +156,14 @@ pub proof fn pairing_takes_as_many_tokens(
 }
 
 // Lines that match still do once case is ignored, so the same pairing serves.
-pub proof fn ignoring_case_keeps_pairs(
-  answer: Document,
-  output: Document,
-  layout: Layout,
-  strict: Tolerance,
-  lenient: Tolerance,
-) {
-  require lenient.is_caseless_form_of(strict), layout.kinds(answer) returns _
-  claim if heads_match(answer, output, layout, strict) {
-    heads_match(answer, output, layout, lenient)
-  }
+pub proof fn ignoring_case_keeps_pairs(strict: Answer, lenient: Answer, output: Document) {
+  require lenient.document == strict.document, lenient.rules.layout == strict.rules.layout
+  require lenient.rules.tolerance.is_caseless_form_of(strict.rules.tolerance)
+  claim if heads_match(strict, output) { heads_match(lenient, output) }
+  claim if can_be_paired(strict, output) { can_be_paired(lenient, output) }
 
-  claim if can_be_paired(answer, output, layout, strict) {
-    can_be_paired(answer, output, layout, lenient)
-  }
-
-  spec before = Comparison {
-    answer,
-    output,
-    layout,
-    kinds: layout.kinds(answer),
-    tolerance: strict,
-  }
-
-  spec after = Comparison { ..before, tolerance: lenient }
+  spec before = Comparison { answer: strict, output }
+  spec after = Comparison { answer: lenient, output }
   prove every want: Line {
     every have: Line {
       if before.lines_match(want, have) { after.lines_match(want, have) }

@@ -1,5 +1,6 @@
 import file_details
 import system { FakeDisk }
+import ./archive { LayoutError }
 
 fn small_contest() -> FakeDisk {
   var disk = FakeDisk.new()

@@ -5,8 +5,8 @@ import system
 import ./answer { Answer }
 import ./any_order
 import ./document { Document }
-import ./explain
 import ./legacy
+import ./quoting
 import ./rules { Rules }
 
 // A mark would be part of the first token, so no ordinary output could pass.
@@ -35,7 +35,7 @@ pub fn read_answer(path: Path, rules: Rules) -> Answer {
   answer = Answer(Document(io.read(path)), rules)
   if answer.document.has_byte_order_mark() { fail MarkedAnswer { path: path.display() } }
   if answer.first_misfit() is some(at) {
-    token = explain.quoted(answer.token(at))
+    token = quoting.quoted(answer.token(at))
     fail MisfitAnswer { path: path.display(), place: answer.document.place(at), token }
   }
 

@@ -6,7 +6,7 @@ import ./answer { Answer }
 import ./borderline { Sample }
 import ./contest { Results }
 import ./document { Document }
-import ./explain
+import ./quoting
 import ./standings { Tally }
 import ./submission { Submission }
 import ./verdict
@@ -127,4 +127,4 @@ fn verdict_name(is_accepted: Bool) -> Str {
 }
 
 // A folder's name could hold a line break or an escape, or be in an older Korean encoding.
-fn shown(name: Str) -> Text { explain.escaped(system.raw_name_bytes(name)) }
+fn shown(name: Str) -> Text { quoting.escaped(system.raw_name_bytes(name)) }

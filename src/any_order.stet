@@ -9,6 +9,7 @@ import ./number
 import ./pairing { Shortage }
 import ./pool { Range }
 import ./ranking
+import ./runaway { is_runaway }
 import ./scale
 import ./token { Value }
 
@@ -119,14 +120,6 @@ pub fn is_on_expected_line(answer: Answer, output: Document, at: Size) -> Bool {
   }
 
   not candidates.is_empty()
-}
-
-// An output with more surplus tokens than this isn't worth pairing, just to choose a token to
-// blame.
-const max_paired_surplus = 1_000_000
-
-pub fn is_runaway(token_count: Size, answer: Answer) -> Bool {
-  token_count - answer.token_count() > max_paired_surplus
 }
 
 // Returns none if each line of the answer below its heads can have a matching line of the output to

@@ -3,11 +3,11 @@
 import io
 import system
 import ./answer { Answer }
-import ./any_order
 import ./document { Document }
 import ./legacy
 import ./quoting
 import ./rules { Rules }
+import ./runaway { is_runaway }
 
 // A mark would be part of the first token, so no ordinary output could pass.
 pub data MarkedAnswer { path: Text }
@@ -64,7 +64,7 @@ pub fn read_output(path: Path?, answer: Answer) -> Document {
 
   var input = io.reader_or_stdin(path), bytes = List<u8>(), count = 0
   spec name = input.name
-  while not any_order.is_runaway(count, answer) and input.fill(1) > 0 {
+  while not is_runaway(count, answer) and input.fill(1) > 0 {
     invariant input.name == name and input.end == system.no_limit
     invariant input.position() == bytes.size and count == legacy.token_count(bytes)
     invariant every contents: List<u8> {

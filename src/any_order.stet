@@ -3,6 +3,7 @@
 part proofs/any_order
 
 import ./answer { Answer }
+import ./blame
 import ./document { Document, Line }
 import ./judge { Difference }
 import ./number
@@ -10,8 +11,6 @@ import ./pairing { Shortage }
 import ./pool { Range }
 import ./ranking
 import ./runaway { is_runaway }
-import ./scale
-import ./token { Value }
 
 type Comparison { answer: read Answer, output: read Document }
 
@@ -22,14 +21,8 @@ spec fn Comparison.is_in_columns(self, line: Line) -> Bool {
   }
 }
 
-// Two lines have as many tokens, and each matches the one in its column.
 spec fn Comparison.lines_match(self, expected: Line, got: Line) -> Bool {
-  expected.size == got.size
-    and expected.end() <= @answer.token_count()
-    and got.end() <= @output.token_count()
-    and every column in 0..expected.size {
-      @answer.is_matched(expected.first + column, @output.token(got.first + column))
-    }
+  judge.lines_match(@answer, @output, expected, got)
 }
 
 // Each expected line that has a partner matches it, and has it to itself.
@@ -81,45 +74,18 @@ pub fn starts_with_heads(answer: Answer, output: Document) -> Bool {
   claim if result { judge.begins_with_heads(answer, output) }
 
   if answer.rules.layout.heads.is_empty() { return true }
-  comparison = Comparison { answer, output }
   expected = answer.lines()
   got = output.lines()
   for row in 0..answer.rules.layout.head_count(expected) {
-    if row >= got.size or comparison.line_difference(expected[row], got[row]) is not none {
+    if row >= got.size
+        or judge.line_difference(answer, output, expected[row], got[row]) is not none {
       return false
     }
   }
 
+  spec comparison = Comparison { answer, output }
   proof comparison.heads_line_up(expected, got, answer.rules.layout.head_count(expected))
   true
-}
-
-// Whether the output's token at `at` is on a line that matches one of the answer's below the heads.
-pub fn is_on_expected_line(answer: Answer, output: Document, at: Size) -> Bool {
-  got = output.lines().first_where(line => at < line.first + line.size)
-    else panic("every token is on a line")
-  lines = answer.lines()
-  var candidates =
-    lines[answer.rules.layout.head_count(lines)..].filter(line => line.size == got.size)
-
-  // Ranking reads the output's token just once, and it may be long and the candidates many.
-  for column in 0..got.size {
-    ranked = ranking.rank(
-      candidates.map(line => answer.token(line.first + column)),
-      [output.token(got.first + column)],
-      answer.rules.layout.column_kind(column),
-      answer.rules.tolerance,
-    )
-
-    var matching = List<Line>()
-    for index, range in ranked.ranges {
-      if range.low <= ranked.ranks[0] <= range.high { matching.push(candidates[index]) }
-    }
-
-    candidates = matching
-  }
-
-  not candidates.is_empty()
 }
 
 // Returns none if each line of the answer below its heads can have a matching line of the output to
@@ -147,7 +113,7 @@ pub fn compare(answer: Answer, output: Document) -> Difference? {
   partners = comparison.pair_lines(expected, got)
   leftovers = comparison.checked_leftovers(expected, got, partners)
   if partners.find_where(partner => partner is none) is some(unpaired) {
-    return comparison.blame(expected[unpaired], leftovers)
+    return blame.unpaired_line(answer, output, expected[unpaired], leftovers)
   }
 
   if leftovers.first() is some(line) {
@@ -187,7 +153,8 @@ fn Comparison.checked_leftovers(
     }
 
     line = partner else continue
-    if is_used[line] or @line_difference(expected[index], got[line]) is not none {
+    if is_used[line]
+        or judge.line_difference(@answer, @output, expected[index], got[line]) is not none {
       panic("the search paired lines that don't match, or used one twice")
     }
 
@@ -320,58 +287,4 @@ fn indexes_by_size(lines: [Line]) -> Map<Size, List<Size>> {
   }
 
   groups
-}
-
-// Explains why an expected line has no partner, by the leftover line that's most like it.
-fn Comparison.blame(self, expected: Line, leftovers: [Line]) -> Difference {
-  proved require expected.size > 0, expected.end() <= @answer.token_count()
-  proved require every line in leftovers { line.end() <= @output.token_count() }
-  claim judge.is_real(result, @answer, @output)
-
-  // The expected line is read just once, since it may be long and the leftovers many.
-  values = List.filled_by(
-    expected.size,
-    column => Value.of(
-      @answer.token(expected.first + column),
-      @answer.rules.layout.column_kind(column),
-      @answer.rules.tolerance,
-    ),
-  )
-  closest =
-    leftovers.min_by(got => @wrong_token_count(values, got)) else return :missing(expected.first)
-  @line_difference(expected, closest) else panic("two lines that match were both left unpaired")
-}
-
-fn Comparison.wrong_token_count(self, expected: [Value], got: Line) -> Int {
-  var count = (expected.size - got.size).abs()
-  for column in 0..min(expected.size, got.size) {
-    value = scale.read_against(
-      expected[column],
-      @output.token(got.first + column),
-      @answer.rules.layout.column_kind(column),
-      @answer.rules.tolerance,
-    )
-    if expected[column].mismatch(value, @answer.rules.tolerance) is not none { count += 1 }
-  }
-
-  count
-}
-
-fn Comparison.line_difference(self, expected: Line, got: Line) -> Difference? {
-  proved require expected.end() <= @answer.token_count(), got.end() <= @output.token_count()
-  claim (result is none) == @lines_match(expected, got)
-  claim if result is some(difference) { judge.is_real(difference, @answer, @output) }
-
-  for column in 0..min(expected.size, got.size) {
-    difference = @token_difference(expected.first + column, got.first + column)
-    if difference is not none { return difference }
-  }
-
-  if got.size < expected.size { return :missing(expected.first + got.size) }
-  if got.size > expected.size { return :extra(got.first + expected.size) }
-  none
-}
-
-fn Comparison.token_difference(self, expected: Size, got: Size) -> Difference? {
-  :wrong(expected, got, try @answer.mismatch(expected, @output.token(got)))
 }

@@ -40,16 +40,16 @@ test "each column is paired and blamed by its own kind" {
 }
 
 // The model knows each token as hundredths, and tries every order of the lines.
-table Sample | text: Str | hundredths: Int? | slack: Int {
-  word       | "x"       | none             | 0
-  one        | "1"       | 100              | 0
-  low        | "0.9"     | 90               | 10
-  middle     | "1.0"     | 100              | 10
-  high       | "1.10"    | 110              | 10
-  beyond     | "111e-2"  | 111              | 10
+pub table Sample | text: Str | hundredths: Int? | slack: Int {
+  word           | "x"       | none             | 0
+  one            | "1"       | 100              | 0
+  low            | "0.9"     | 90               | 10
+  middle         | "1.0"     | 100              | 10
+  high           | "1.10"    | 110              | 10
+  beyond         | "111e-2"  | 111              | 10
 }
 
-fn line_fits(expected: [Sample], got: [Sample]) -> Bool {
+pub fn line_fits(expected: [Sample], got: [Sample]) -> Bool {
   expected.size == got.size and every i, want in expected {
     if want.hundredths is some(a) and got[i].hundredths is some(b) {
       (a - b).abs() <= want.slack
@@ -66,11 +66,11 @@ fn some_order_fits(expected: [List<Sample>], got: [List<Sample>]) -> Bool {
   }
 }
 
-fn text_of(lines: [List<Sample>]) -> Text {
+pub fn text_of(lines: [List<Sample>]) -> Text {
   written(lines.map(line => line.map(sample => Text(sample.text))))
 }
 
-fn draw_lines(edit rng: random.Rng, most: Int) -> List<List<Sample>> {
+pub fn draw_lines(edit rng: random.Rng, most: Int) -> List<List<Sample>> {
   List.filled_by(
     1 + rng.below(most),
     _ => List.filled_by(1 + rng.below(2), _ => draw(edit rng, Sample.all)),
@@ -90,19 +90,4 @@ test "an output passes exactly if some order of its lines does" (seed: Int) {
   rng.shuffle(edit got)
   if rng.below(8) == 0 { _ = got.pop() }
   expect (unordered(text_of(expected), text_of(got)) is none) == some_order_fits(expected, got)
-}
-
-test "a token's line is expected exactly if it fits one of the answer's below the heads" (
-  seed: Int,
-  has_head: Bool,
-) {
-  var rng = random.new(seed)
-  expected = draw_lines(edit rng, 6)
-  got = draw_lines(edit rng, 3)
-  answer = answer_of(text_of(expected), "absolute 0.1\n{if has_head { "head auto" } else { "" }}")
-  output = document_of(text_of(got))
-  for at, line in got.flat_map(line => line.map(_ => line)) {
-    expect is_on_expected_line(answer, output, at)
-      == expected[Int(has_head)..].any(wanted => line_fits(wanted, line))
-  }
 }

@@ -1,7 +1,6 @@
 // Points to the token behind a verdict, in words.
 
 import ./answer { Answer }
-import ./any_order
 import ./document { Document }
 import ./judge { Difference }
 import ./number
@@ -28,31 +27,6 @@ pub fn old_rejection(answer: Answer, output: Document, at: Size) -> Text {
   }
 
   "{pair(answer, at, output, at)}: {reason}"
-}
-
-// Explains the new rejection of an output that the old module accepted. `found` is what `check`
-// would say, which in any order is a guess. So it's used only if comparing in place blames a line
-// that may be right, and just moved.
-pub fn new_rejection(answer: Answer, output: Document, found: Difference) -> Text {
-  in_place = difference_in_place(answer, output, found)
-  if in_place != found
-      and in_place is :wrong(_, at, _)
-      and any_order.is_on_expected_line(answer, output, at) {
-    return difference(answer, output, found)
-  }
-
-  difference(answer, output, in_place)
-}
-
-// An output that the old module accepted has a token for each of the answer's, in the same order,
-// so it can be compared in that order whatever the rules.
-fn difference_in_place(answer: Answer, output: Document, found: Difference) -> Difference {
-  // The token that was found is preferred, since an earlier one may be on a line that's only moved.
-  if found is :wrong(_, at, _) and answer.mismatch(at, output.token(at)) is some(reason) {
-    return :wrong(at, at, reason)
-  }
-
-  judge.in_order(answer, output) else panic("what passes in order is accepted")
 }
 
 fn is_caseless_word(answer: Answer, at: Size) -> Bool {

@@ -1,7 +1,7 @@
 // Compares an output with an answer, token by token.
 
 import ./answer { Answer }
-import ./document { Document }
+import ./document { Document, Line }
 import ./number
 import ./token { Mismatch }
 
@@ -69,10 +69,45 @@ pub fn in_order(answer: Answer, output: Document) -> Difference? {
 
   shared = min(answer.token_count(), output.token_count())
   for i in 0..shared {
-    if answer.mismatch(i, output.token(i)) is some(reason) { return :wrong(i, i, reason) }
+    if token_difference(answer, output, i, i) is some(difference) { return difference }
   }
 
   if shared < answer.token_count() { return :missing(shared) }
   if shared < output.token_count() { return :extra(shared) }
   none
+}
+
+// Two lines have as many tokens, and each matches the one in its column.
+pub spec fn lines_match(answer: Answer, output: Document, expected: Line, got: Line) -> Bool {
+  expected.size == got.size
+    and expected.end() <= answer.token_count()
+    and got.end() <= output.token_count()
+    and every column in 0..expected.size {
+      answer.is_matched(expected.first + column, output.token(got.first + column))
+    }
+}
+
+// Compares one line of the answer with one of the output.
+pub fn line_difference(answer: Answer, output: Document, expected: Line, got: Line) -> Difference? {
+  proved require expected.end() <= answer.token_count(), got.end() <= output.token_count()
+  claim (result is none) == lines_match(answer, output, expected, got)
+  claim if result is some(difference) { is_real(difference, answer, output) }
+
+  for column in 0..min(expected.size, got.size) {
+    difference = token_difference(answer, output, expected.first + column, got.first + column)
+    if difference is not none { return difference }
+  }
+
+  if got.size < expected.size { return :missing(expected.first + got.size) }
+  if got.size > expected.size { return :extra(got.first + expected.size) }
+  none
+}
+
+pub fn token_difference(
+  answer: Answer,
+  output: Document,
+  expected: Size,
+  got: Size,
+) -> Difference? {
+  :wrong(expected, got, try answer.mismatch(expected, output.token(got)))
 }

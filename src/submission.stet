@@ -1,6 +1,7 @@
 // A submission's old and new verdicts, and why they differ.
 
 import ./answer { Answer }
+import ./blame
 import ./document { Document }
 import ./explain
 import ./verdict
@@ -24,7 +25,8 @@ pub fn Outcome.of(answer: Answer, output: Document) -> Outcome {
   // As above, a change is explained from what the rejecting checker found.
   claim if result is :now_fails(cause) {
     verdict.by_new_checker(answer, output) is some(difference)
-      and cause == explain.new_rejection(answer, output, difference)
+      and cause
+        == explain.difference(answer, output, blame.lost_verdict(answer, output, difference))
   }
 
   if verdict.by_old_checker(answer, output) is some(at) {
@@ -33,7 +35,7 @@ pub fn Outcome.of(answer: Answer, output: Document) -> Outcome {
   }
 
   difference = verdict.by_new_checker(answer, output) else return :passes_both
-  :now_fails(explain.new_rejection(answer, output, difference))
+  :now_fails(explain.difference(answer, output, blame.lost_verdict(answer, output, difference)))
 }
 
 pub fn Outcome.passed_before(self) -> Bool { self is :passes_both | :now_fails(_) }

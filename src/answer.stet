@@ -3,7 +3,7 @@
 
 import ./document { Document, Line }
 import ./rules { Rules }
-import ./token { Kind, Mismatch }
+import ./token { Criteria, Kind, Mismatch }
 
 pub type Answer {
   pub readonly document: Document,
@@ -28,14 +28,16 @@ pub fn Answer.token(self, index: Size) -> [u8] { @document.token(index) }
 
 pub fn Answer.lines(self) -> List<Line> { @document.lines() }
 
+pub fn Answer.criteria(self, index: Size) -> Criteria { @rules.criteria(@kinds[index]) }
+
 // Whether an output's token matches the one at `index`.
 pub spec fn Answer.is_matched(self, index: Size, output: [u8]) -> Bool {
-  token.is_match(@token(index), output, @kinds[index], @rules.tolerance)
+  token.is_match(@token(index), output, @criteria(index))
 }
 
 // Returns why an output's token doesn't match the one at `index`, or none if it does.
 pub fn Answer.mismatch(self, index: Size, output: [u8]) -> Mismatch? {
-  token.mismatch(@token(index), output, @kinds[index], @rules.tolerance)
+  token.mismatch(@token(index), output, @criteria(index))
 }
 
 pub spec fn Answer.fits_its_columns(self) -> Bool {
@@ -52,4 +54,9 @@ pub fn Answer.first_misfit(self) -> Size? {
   }
 
   none
+}
+
+// Whether this is `strict` with case ignored.
+pub spec fn Answer.is_caseless_form_of(self, strict: Answer) -> Bool {
+  @document == strict.document and @rules == Rules { ..strict.rules, ignores_case: true }
 }

@@ -11,6 +11,7 @@ import ./pairing { Shortage }
 import ./pool { Range }
 import ./ranking
 import ./runaway { is_runaway }
+import ./word
 
 type Comparison { answer: read Answer, output: read Document }
 
@@ -231,8 +232,7 @@ fn Comparison.pair_group(
     ranked = ranking.rank(
       wanted.map(index => @answer.token(expected[index].first + column)),
       offered.map(index => @output.token(got[index].first + column)),
-      @answer.rules.layout.column_kind(column),
-      @answer.rules.tolerance,
+      @answer.rules.column_criteria(column),
     )
 
     // Every expected line has the same kind in this column, so one ranking serves them all.

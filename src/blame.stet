@@ -21,11 +21,7 @@ pub fn unpaired_line(
   // The expected line is read just once, since it may be long and the leftovers many.
   values = List.filled_by(
     expected.size,
-    column => Value.of(
-      answer.token(expected.first + column),
-      answer.rules.layout.column_kind(column),
-      answer.rules.tolerance,
-    ),
+    column => Value.of(answer.token(expected.first + column), answer.rules.column_criteria(column)),
   )
   closest = leftovers.min_by(got => wrong_token_count(answer, output, values, got))
     else return :missing(expected.first)
@@ -36,13 +32,9 @@ pub fn unpaired_line(
 fn wrong_token_count(answer: Answer, output: Document, expected: [Value], got: Line) -> Int {
   var count = (expected.size - got.size).abs()
   for column in 0..min(expected.size, got.size) {
-    value = scale.read_against(
-      expected[column],
-      output.token(got.first + column),
-      answer.rules.layout.column_kind(column),
-      answer.rules.tolerance,
-    )
-    if expected[column].mismatch(value, answer.rules.tolerance) is not none { count += 1 }
+    criteria = answer.rules.column_criteria(column)
+    value = scale.read_against(expected[column], output.token(got.first + column), criteria)
+    if expected[column].mismatch(value, criteria.tolerance) is not none { count += 1 }
   }
 
   count
@@ -85,8 +77,7 @@ fn is_on_expected_line(answer: Answer, output: Document, at: Size) -> Bool {
     ranked = ranking.rank(
       candidates.map(line => answer.token(line.first + column)),
       [output.token(got.first + column)],
-      answer.rules.layout.column_kind(column),
-      answer.rules.tolerance,
+      answer.rules.column_criteria(column),
     )
 
     var matching = List<Line>()

@@ -190,8 +190,8 @@ pub fn samples(answer: Answer) -> List<Sample> {
       last < at and answer.kinds[last] is not :text and number.parse(answer.token(last)) is not none
     }
 
-    match Value.of(answer.token(at), answer.kinds[at], answer.rules.tolerance) {
-      :word(_) | :caseless(_) => continue
+    match Value.of(answer.token(at), answer.criteria(at)) {
+      :word(_) => continue
       :integer(value) => integers.push((at, written_out(value)))
       :decimal(value) => decimals.push((at, value))
     }

@@ -3,8 +3,9 @@
 import ./answer { Answer }
 import ./document { Document }
 import ./judge { Difference }
-import ./number
 import ./quoting { quoted }
+import ./token { Criteria }
+import ./word
 
 pub fn difference(answer: Answer, output: Document, cause: Difference) -> Text {
   match cause {
@@ -20,7 +21,7 @@ pub fn difference(answer: Answer, output: Document, cause: Difference) -> Text {
 pub fn old_rejection(answer: Answer, output: Document, at: Size) -> Text {
   reason = if answer.mismatch(at, output.token(at)) is not none {
     "the lines are in another order"
-  } else if is_caseless_word(answer, at) {
+  } else if word.is_caseless(answer.token(at), answer.criteria(at)) {
     "the same word in another case"
   } else {
     "within the tolerance, but not as floats"
@@ -29,15 +30,10 @@ pub fn old_rejection(answer: Answer, output: Document, at: Size) -> Text {
   "{pair(answer, at, output, at)}: {reason}"
 }
 
-fn is_caseless_word(answer: Answer, at: Size) -> Bool {
-  answer.kinds[at].ignores_case(answer.rules.tolerance) and number.parse(answer.token(at)) is none
-}
-
 // Where two tokens first differ. Case that's ignored is passed over, unless nothing else differs,
 // since then it's what stopped the old module.
-fn first_difference(answer: Answer, at: Size, have: [u8]) -> Size {
-  want = answer.token(at)
-  if is_caseless_word(answer, at) and not want.equals_no_case_ascii(have) {
+fn first_difference(want: [u8], have: [u8], criteria: Criteria) -> Size {
+  if word.is_caseless(want, criteria) and not want.equals_no_case_ascii(have) {
     shared_prefix_size(want.lower_ascii(), have.lower_ascii())
   } else {
     shared_prefix_size(want, have)
@@ -54,7 +50,7 @@ fn shared_prefix_size(a: [u8], b: [u8]) -> Size {
 fn pair(answer: Answer, expected: Size, output: Document, got: Size) -> Text {
   want = answer.token(expected)
   have = output.token(got)
-  focus = first_difference(answer, expected, have)
+  focus = first_difference(want, have, answer.criteria(expected))
   place = output.place(got)
   source = if answer.document.place(expected) == place {
     ""

@@ -24,6 +24,4 @@ fn limit_of(text: Str) -> Limit {
   Limit.read(text) else panic("a test's tolerance is misspelled")
 }
 
-pub fn tenth() -> Tolerance { tolerance_of("0.1") }
-
 pub fn draw<T: Copy>(edit rng: random.Rng, choices: [T]) -> T { choices[rng.below(choices.size)] }

@@ -4,6 +4,7 @@ import ./answer { Answer }
 import ./document { Document, Line }
 import ./number
 import ./token { Mismatch }
+import ./word
 
 // Why an output is rejected. The numbers are indexes of tokens.
 pub type Difference =
@@ -31,7 +32,7 @@ pub spec fn match_in_order(answer: Answer, output: Document) -> Bool {
 pub spec fn has_no_stray_word(answer: Answer, output: Document) -> Bool {
   every j in 0..output.token_count() {
     number.is_number(output.token(j)) or any i in 0..answer.token_count() {
-      answer.rules.tolerance.covers_word(answer.token(i), output.token(j))
+      word.is_same(answer.token(i), output.token(j), answer.rules.ignores_case)
     }
   }
 }
@@ -44,8 +45,7 @@ pub spec fn begins_with_heads(answer: Answer, output: Document) -> Bool {
         token.is_match(
           answer.token(line.first + column),
           output.token(line.first + column),
-          head.kind(column),
-          answer.rules.tolerance,
+          answer.rules.criteria(head.kind(column)),
         )
       }
     }

@@ -60,8 +60,9 @@ fn RuleOptions.rules(self) -> Rules {
   absolute = @absolute else Limit.zero()
   relative = @relative else Limit.zero()
   Rules {
-    tolerance: Tolerance { absolute, relative, ignores_case: @ignore_case },
+    tolerance: Tolerance { absolute, relative },
     allows_any_order: @any_order,
+    ignores_case: @ignore_case,
     layout: Layout { heads: @head, columns: @columns.first() },
   }
 }

@@ -6,17 +6,17 @@ part proofs/ranking
 import ./distance
 import ./pool { Range }
 import ./scale { Scale }
-import ./token { Kind, Value }
+import ./token { Criteria, Value }
 import ./tolerance { Tolerance }
 
 pub data Ranking { ranges: List<Range>, ranks: List<Int> }
 
-pub fn rank(expected: [[u8]], outputs: [[u8]], kind: Kind, tolerance: Tolerance) -> Ranking {
+pub fn rank(expected: [[u8]], outputs: [[u8]], criteria: Criteria) -> Ranking {
   // An output's token matches an expected one exactly if its rank is in that one's range.
   claim result.ranges.size == expected.size and result.ranks.size == outputs.size
   claim every i, range in result.ranges {
     every j, rank in result.ranks {
-      range.has(rank) == token.is_match(expected[i], outputs[j], kind, tolerance)
+      range.has(rank) == token.is_match(expected[i], outputs[j], criteria)
     }
   }
 
@@ -26,19 +26,19 @@ pub fn rank(expected: [[u8]], outputs: [[u8]], kind: Kind, tolerance: Tolerance)
   output_ids = ids_of(edit ids, outputs)
 
   spellings = ids.keys()
-  var values = spellings[..expected_count].map(bytes => Value.of(bytes, kind, tolerance))
-  scale = Scale(values, tolerance)
-  values += spellings[expected_count..].map(bytes => scale.read(bytes, kind, tolerance))
+  var values = spellings[..expected_count].map(bytes => Value.of(bytes, criteria))
+  scale = Scale(values, criteria.tolerance)
+  values += spellings[expected_count..].map(bytes => scale.read(bytes, criteria))
   prove every i, want in values[..expected_count] {
     every j, got in values {
-      want.accepts(got, tolerance) == token.is_match(spellings[i], spellings[j], kind, tolerance)
+      want.accepts(got, criteria.tolerance) == token.is_match(spellings[i], spellings[j], criteria)
     }
   } by {
-    scale.reading_keeps_matches(want, got, spellings[j], kind, tolerance)
-    token.values_match_as_tokens(spellings[i], want, spellings[j], kind, tolerance)
+    scale.reading_keeps_matches(want, got, spellings[j], criteria)
+    token.values_match_as_tokens(spellings[i], want, spellings[j], criteria)
   }
 
-  ranked = rank_values(values, expected_count, tolerance)
+  ranked = rank_values(values, expected_count, criteria.tolerance)
 
   Ranking {
     ranges: expected_ids.map(id => ranked.ranges[id]),
@@ -214,10 +214,7 @@ fn Sorted.run_end(self, at: Int, direction: Direction) -> Int {
 spec fn precedes(a: Value, b: Value) -> Bool {
   opaque
   match (a, b) {
-    (:caseless(x), :caseless(y)) => x < y
-    (:caseless(_), _) => false
-    (_, :caseless(_)) => true
-    (:word(x), :word(y)) => x < y
+    (:word(x), :word(y)) => x.key() < y.key()
     (:word(_), _) => false
     (_, :word(_)) => true
     (:integer(x) | :decimal(x), :integer(y) | :decimal(y)) => distance.order(x, y) < 0
@@ -229,10 +226,7 @@ fn is_before(a: Value, b: Value) -> Bool {
   claim result == precedes(a, b)
 
   match (a, b) {
-    (:caseless(x), :caseless(y)) => x < y
-    (:caseless(_), _) => false
-    (_, :caseless(_)) => true
-    (:word(x), :word(y)) => x < y
+    (:word(x), :word(y)) => x.key() < y.key()
     (:word(_), _) => false
     (_, :word(_)) => true
     (:integer(x) | :decimal(x), :integer(y) | :decimal(y)) => distance.compare(x, y) < 0

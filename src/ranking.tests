@@ -2,6 +2,7 @@ import random
 import ./helpers { draw, tolerance_of }
 import ./number { Number }
 import ./scale { long_token_bytes }
+import ./token { Kind }
 
 const samples: List<Text> = [
   "-2", "-1.0", "-0.5", "-1e-30", "0", "-0.0", "1e-30", "0.5", "0.50", "0.51", "1", "1.0", "+1",
@@ -33,20 +34,17 @@ test "a rank is in a range exactly if the tokens match" (
   ignores_case: Bool,
 ) {
   var rng = random.new(seed)
-  allowed = Tolerance {
-    ..tolerance_of(draw(edit rng, limits), draw(edit rng, limits)),
-    ignores_case,
-  }
-
+  allowed = tolerance_of(draw(edit rng, limits), draw(edit rng, limits))
+  criteria = Criteria { kind, tolerance: allowed, ignores_case }
   expected = List.filled_by(1 + rng.below(8), _ => draw(edit rng, samples))
   var outputs = List.filled_by(1 + rng.below(20), _ => draw(edit rng, samples))
   for _ in 0..rng.below(4) { outputs.push(draw(edit rng, long_samples())) }
 
-  ranking = rank(expected.map(text => text.bytes), outputs.map(text => text.bytes), kind, allowed)
+  ranking = rank(expected.map(text => text.bytes), outputs.map(text => text.bytes), criteria)
   for i, range in ranking.ranges {
     for j, output in outputs {
       expect (range.low <= ranking.ranks[j] <= range.high)
-        == (token.mismatch(expected[i], output, kind, allowed) is none)
+        == (token.mismatch(expected[i], output, criteria) is none)
     }
   }
 }

@@ -1,12 +1,24 @@
 // How one problem is judged.
 
 import ./layout { Columns, Layout }
+import ./token { Criteria, Kind }
 import ./tolerance { Limit, Tolerance }
 
 pub data Rules {
   tolerance: Tolerance = Tolerance {},
   allows_any_order: Bool = false,
+  ignores_case: Bool = false,
   layout: Layout = Layout {},
+}
+
+// What a token of this kind is matched by.
+pub fn Rules.criteria(self, kind: Kind) -> Criteria {
+  Criteria { kind, tolerance: @tolerance, ignores_case: @ignores_case }
+}
+
+// The same, for a column below the heads.
+pub fn Rules.column_criteria(self, column: Size) -> Criteria {
+  @criteria(@layout.column_kind(column))
 }
 
 pub data BadRule { line_number: Int, mistake: Mistake }
@@ -30,7 +42,7 @@ pub fn parse(file: [u8]) -> Rules {
       ["absolute", limit] => rules.tolerance.absolute = parse_limit(limit, line_number)
       ["relative", limit] => rules.tolerance.relative = parse_limit(limit, line_number)
       ["any-order"] => rules.allows_any_order = true
-      ["ignore-case"] => rules.tolerance.ignores_case = true
+      ["ignore-case"] => rules.ignores_case = true
       ["head", ..] => rules.layout.heads.push(parse_columns(words[1..], line_number))
       ["columns", ..] => rules.layout.columns = parse_columns(words[1..], line_number)
       else => fail BadRule { line_number, mistake: :unknown }
@@ -61,7 +73,7 @@ pub Rules is Shown {
     if not @tolerance.relative.is_zero() { parts.push("relative {@tolerance.relative}") }
     if parts.is_empty() { parts.push("exact") }
     if @allows_any_order { parts.push("any order") }
-    if @tolerance.ignores_case { parts.push("ignore case") }
+    if @ignores_case { parts.push("ignore case") }
     for head in @layout.heads { parts.push("head {head.names()}") }
     if @layout.columns is some(columns) { parts.push("columns {columns.names()}") }
     parts.join(", ")

@@ -6,21 +6,21 @@ part proofs/scale
 import big { Integer }
 import ./distance { in_units, sign_of }
 import ./number { Number, Numeral }
-import ./token { Kind, Value }
+import ./token { Criteria, Value }
 import ./tolerance { Tolerance }
 
 // A token that's no longer than this is quick to read in full.
 pub const long_token_bytes = 100
 
 // Reads an output's token, to be compared with one answer.
-pub fn read_against(want: Value, output: [u8], kind: Kind, tolerance: Tolerance) -> Value {
-  claim want.accepts(result, tolerance) == want.accepts_token(output, kind, tolerance)
-  claim if kind is :text or not number.is_number(output) { result.is_of(output, kind, tolerance) }
+pub fn read_against(want: Value, output: [u8], criteria: Criteria) -> Value {
+  claim want.accepts(result, criteria.tolerance) == want.accepts_token(output, criteria)
+  claim if criteria.kind is :text or not number.is_number(output) { result.is_of(output, criteria) }
 
-  if output.size <= long_token_bytes { return Value.of(output, kind, tolerance) }
-  scale = Scale([want], tolerance)
-  got = scale.read(output, kind, tolerance)
-  proof scale.reading_keeps_matches(want, got, output, kind, tolerance)
+  if output.size <= long_token_bytes { return Value.of(output, criteria) }
+  scale = Scale([want], criteria.tolerance)
+  got = scale.read(output, criteria)
+  proof scale.reading_keeps_matches(want, got, output, criteria)
   got
 }
 
@@ -84,28 +84,24 @@ spec fn Scale.are_alike(self, a: Number, b: Number) -> Bool {
 }
 
 // The value is the token's own, or a number that stands in for it.
-pub spec fn Scale.is_reading(
-  self,
-  value: Value,
-  output: [u8],
-  kind: Kind,
-  tolerance: Tolerance,
-) -> Bool {
-  value.is_of(output, kind, tolerance)
-    or (kind is not :text
+pub spec fn Scale.is_reading(self, value: Value, output: [u8], criteria: Criteria) -> Bool {
+  value.is_of(output, criteria)
+    or (criteria.kind is not :text
       and value is :decimal(short)
       and number.value_of(output) is some(got)
       and @are_alike(short, got))
 }
 
-pub fn Scale.read(self, output: [u8], kind: Kind, tolerance: Tolerance) -> Value {
-  claim @is_reading(result, output, kind, tolerance)
+pub fn Scale.read(self, output: [u8], criteria: Criteria) -> Value {
+  claim @is_reading(result, output, criteria)
 
-  if output.size > long_token_bytes and kind is not :text and Numeral.of(output) is some(numeral) {
+  if output.size > long_token_bytes
+      and criteria.kind is not :text
+      and Numeral.of(output) is some(numeral) {
     return :decimal(@stand_in(numeral))
   }
 
-  Value.of(output, kind, tolerance)
+  Value.of(output, criteria)
 }
 
 fn Scale.stand_in(self, numeral: Numeral) -> Number {

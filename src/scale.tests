@@ -1,9 +1,11 @@
 import random
-import ./helpers { draw, tenth, tolerance_of }
+import ./helpers { draw, tolerance_of }
+import ./token { Kind }
 
 fn shortened(answer: Str, output: Str) -> Text {
-  want = Value.of(answer, :auto, tenth())
-  :decimal(short) = read_against(want, output, :auto, tenth()) else panic("the output is a number")
+  criteria = Criteria { kind: :auto, tolerance: tolerance_of("0.1"), ignores_case: false }
+  want = Value.of(answer, criteria)
+  :decimal(short) = read_against(want, output, criteria) else panic("the output is a number")
   "{short}"
 }
 
@@ -46,10 +48,11 @@ test "a long number is judged as it would be if it were read in full" (seed: Int
   limits: List<Text> = ["0", "0.01", "0.1", "0.5", "1", "1e150"]
   allowed = tolerance_of(draw(edit rng, limits), draw(edit rng, limits))
   answer = draw(edit rng, ["0", "0.0", "1", "1.0", "-1.0", "10", "10.0", "1e100", "1e-100", "a"])
-  want = Value.of(answer, kind, allowed)
+  criteria = Criteria { kind, tolerance: allowed, ignores_case: false }
+  want = Value.of(answer, criteria)
   for _ in 0..20 {
     output = long_number(edit rng)
-    expect want.mismatch(read_against(want, output, kind, allowed), allowed)
-      == want.mismatch(Value.of(output, kind, allowed), allowed)
+    expect want.mismatch(read_against(want, output, criteria), allowed)
+      == want.mismatch(Value.of(output, criteria), allowed)
   }
 }

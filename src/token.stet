@@ -3,8 +3,9 @@
 import ./distance
 import ./number { Number }
 import ./scale
-import ./tolerance { Tolerance, is_same_but_for_case }
+import ./tolerance { Tolerance }
 import ./whole
+import ./word { Word }
 
 // What a problem says that a place in its answer holds. Under `auto` the spelling decides: an
 // integer is written with digits alone, and a decimal has a point or an exponent.
@@ -44,39 +45,29 @@ fn is_nan_or_infinity(token: [u8]) -> Bool {
     or word.equals_no_case_ascii("infinity")
 }
 
-// Whether a word in a place of this kind may be in any case. Text is always matched by its bytes.
-pub fn Kind.ignores_case(self, tolerance: Tolerance) -> Bool {
-  tolerance.ignores_case and self is not :text
-}
+// All that decides which tokens match one of the answer's.
+pub data Criteria { kind: Kind, tolerance: read Tolerance, ignores_case: Bool }
 
-pub type Value =
-  | word([u8])
-  | caseless(List<u8>)  // a word whose case is ignored, in lower case
-  | integer(Number)
-  | decimal(Number)
+pub type Value = word(Word) | integer(Number) | decimal(Number)
 
-pub spec fn Value.is_of(self, token: [u8], kind: Kind, tolerance: Tolerance) -> Bool {
+pub spec fn Value.is_of(self, token: [u8], criteria: Criteria) -> Bool {
+  kind = criteria.kind
   match self {
-    :word(word) => word == token
-      and not kind.ignores_case(tolerance)
+    :word(read) => read.key() == word.key_of(token, criteria)
       and (kind is :text or number.value_of(token) is none)
-    :caseless(word) => word == token.lower_ascii()
-      and kind.ignores_case(tolerance)
-      and number.value_of(token) is none
     :integer(integer) => kind.makes_integer(token) and number.value_of(token) == some(integer)
     :decimal(decimal) => kind.makes_decimal(token) and number.value_of(token) == some(decimal)
   }
 }
 
-// An output's token is read by the kind of the answer's token that it's compared with.
-pub fn Value.of(token: [u8], kind: Kind, tolerance: Tolerance) -> Value {
-  claim result.is_of(token, kind, tolerance)
+// An output's token is read by the criteria of the answer's token that it's compared with.
+pub fn Value.of(token: [u8], criteria: Criteria) -> Value {
+  from token
+  claim result.is_of(token, criteria)
 
-  if kind is :text { return :word(token) }
-  value = number.parse(token) else {
-    return if kind.ignores_case(tolerance) { :caseless(token.lower_ascii()) } else { :word(token) }
-  }
-
+  kind = criteria.kind
+  if kind is :text { return :word(Word.of(token, criteria)) }
+  value = number.parse(token) else return :word(Word.of(token, criteria))
   is_integer = kind is :integer or (kind is :auto and number.is_written_as_integer(token))
   if is_integer { :integer(value) } else { :decimal(value) }
 }
@@ -90,8 +81,7 @@ pub table Mismatch  | message: Str {
 
 pub spec fn Value.accepts(self, output: Value, tolerance: Tolerance) -> Bool {
   match (self, output) {
-    (:word(expected), :word(got)) => expected == got
-    (:caseless(expected), :caseless(got)) => expected == got
+    (:word(expected), :word(got)) => expected.key() == got.key()
     (:integer(expected), :integer(got) | :decimal(got)) => distance.order(expected, got) == 0
     (:decimal(expected), :integer(got) | :decimal(got)) => tolerance.covers(expected, got)
     else => false
@@ -99,30 +89,21 @@ pub spec fn Value.accepts(self, output: Value, tolerance: Tolerance) -> Bool {
 }
 
 // Whether it accepts the token's value, read in full.
-pub spec fn Value.accepts_token(self, output: [u8], kind: Kind, tolerance: Tolerance) -> Bool {
-  if kind is not :text and number.value_of(output) is some(got) {
-    return @accepts(:decimal(got), tolerance)
+pub spec fn Value.accepts_token(self, output: [u8], criteria: Criteria) -> Bool {
+  if criteria.kind is not :text and number.value_of(output) is some(got) {
+    return @accepts(:decimal(got), criteria.tolerance)
   }
 
-  @accepts(
-    if kind.ignores_case(tolerance) { :caseless(output.lower_ascii()) } else { :word(output) },
-    tolerance,
-  )
+  self is :word(expected) and expected.key() == word.key_of(output, criteria)
 }
 
 pub fn Value.mismatch(self, output: Value, tolerance: Tolerance) -> Mismatch? {
   claim (result is none) == @accepts(output, tolerance)
 
   match self {
-    :word(expected) => if output is :word(word) and word == expected {
-      none
-    } else {
-      :different_word
-    }
-    :caseless(expected) => if output is :caseless(word) and word == expected {
-      none
-    } else {
-      :different_word
+    :word(expected) => {
+      :word(got) = output else return :different_word
+      if got.key() == expected.key() { none } else { :different_word }
     }
     :integer(expected) => {
       (:integer(got) | :decimal(got)) = output else return :not_a_number
@@ -136,32 +117,34 @@ pub fn Value.mismatch(self, output: Value, tolerance: Tolerance) -> Mismatch? {
 }
 
 // The whole rule for one token. The claims about lines and outputs are stated with it.
-pub spec fn is_match(expected: [u8], output: [u8], kind: Kind, tolerance: Tolerance) -> Bool {
+pub spec fn is_match(expected: [u8], output: [u8], criteria: Criteria) -> Bool {
   opaque
 
   claim if result {
-    number.is_number(output) or tolerance.covers_word(expected, output)
+    number.is_number(output) or word.is_same(expected, output, criteria.ignores_case)
   }
 
+  kind = criteria.kind
   if kind is :text { return expected == output }
-  want = number.value_of(expected) else return tolerance.covers_word(expected, output)
+  want = number.value_of(expected) else return word.is_same(expected, output, criteria.ignores_case)
   got = number.value_of(output) else return false
   if kind.makes_integer(expected) {
     distance.order(want, got) == 0
   } else {
-    tolerance.covers(want, got)
+    criteria.tolerance.covers(want, got)
   }
 }
 
 // Returns why the output's token doesn't match, or none if it does.
-pub fn mismatch(expected: [u8], output: [u8], kind: Kind, tolerance: Tolerance) -> Mismatch? {
-  claim (result is none) == is_match(expected, output, kind, tolerance)
+pub fn mismatch(expected: [u8], output: [u8], criteria: Criteria) -> Mismatch? {
+  spec kind = criteria.kind
+  claim (result is none) == is_match(expected, output, criteria)
 
   // A decimal answer is matched up to and at the tolerance, and never beyond it.
   claim if kind.makes_decimal(expected)
       and number.parse(expected) is some(want)
       and number.parse(output) is some(got)
-      and tolerance.allows(want, got) returns is_allowed {
+      and criteria.tolerance.allows(want, got) returns is_allowed {
     (result is none) == is_allowed
   }
 
@@ -187,8 +170,8 @@ pub fn mismatch(expected: [u8], output: [u8], kind: Kind, tolerance: Tolerance) 
   // in any case if that's ignored.
   claim if not number.is_number(expected) or not number.is_number(output) {
     (result is none)
-      == if kind is not :text and tolerance.ignores_case and not number.is_number(expected) {
-        is_same_but_for_case(expected, output)
+      == if kind is not :text and criteria.ignores_case and not number.is_number(expected) {
+        word.is_same_but_for_case(expected, output)
       } else {
         expected == output
       }
@@ -206,39 +189,11 @@ pub fn mismatch(expected: [u8], output: [u8], kind: Kind, tolerance: Tolerance) 
 
   // Most tokens are the same as the answer's, and then needn't be read as numbers.
   if expected == output { return none }
-  want = Value.of(expected, kind, tolerance)
-  want.mismatch(scale.read_against(want, output, kind, tolerance), tolerance)
+  want = Value.of(expected, criteria)
+  want.mismatch(scale.read_against(want, output, criteria), criteria.tolerance)
 }
 
-pub proof fn values_match_as_tokens(
-  expected: [u8],
-  want: Value,
-  output: [u8],
-  kind: Kind,
-  tolerance: Tolerance,
-) {
-  require want.is_of(expected, kind, tolerance)
-  claim want.accepts_token(output, kind, tolerance) == is_match(expected, output, kind, tolerance)
-}
-
-pub proof fn ignoring_case_only_adds_words(
-  expected: [u8],
-  output: [u8],
-  kind: Kind,
-  strict: Tolerance,
-  lenient: Tolerance,
-) {
-  require lenient.is_caseless_form_of(strict)
-
-  spec matched = is_match(expected, output, kind, strict)
-  spec matches = is_match(expected, output, kind, lenient)
-  claim if matched { matches }
-
-  // A match that's gained is never of a number or of text, and only case sets its words apart.
-  claim if matches and not matched {
-    kind is not :text
-      and number.parse(expected) is none
-      and number.parse(output) is none
-      and is_same_but_for_case(expected, output)
-  }
+pub proof fn values_match_as_tokens(expected: [u8], want: Value, output: [u8], criteria: Criteria) {
+  require want.is_of(expected, criteria)
+  claim want.accepts_token(output, criteria) == is_match(expected, output, criteria)
 }

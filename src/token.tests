@@ -8,7 +8,8 @@ fn judge(
   relative: Str = "0",
   kind: Kind = :auto,
 ) -> Mismatch? {
-  mismatch(expected, output, kind, tolerance_of(absolute, relative))
+  allowed = tolerance_of(absolute, relative)
+  mismatch(expected, output, Criteria { kind, tolerance: allowed, ignores_case: false })
 }
 
 const hair = "000000000000000000000000000000000000001"
@@ -85,32 +86,6 @@ test "under real or integer, words and numbers still never match each other" {
   expect judge("IMPOSSIBLE", "IMPOSSIBLE", kind: kind) is none
   expect judge("IMPOSSIBLE", each("impossible", "0"), kind: kind) == :different_word
   expect judge("0", each("IMPOSSIBLE", "nan"), kind: kind) == :not_a_number
-}
-
-fn in_any_case(expected: [u8], output: [u8], kind: Kind = :auto) -> Mismatch? {
-  mismatch(expected, output, kind, Tolerance { ignores_case: true })
-}
-
-test "if case is ignored, a word may differ in that and nothing else" {
-  kind = each(Kind.auto, Kind.real, Kind.integer)
-  for (expected, output) in [("YES", "yEs"), ("서울a", "서울A"), ("nan", "NaN"), ("1e+", "1E+")] {
-    expect in_any_case(expected, output, kind) is none
-  }
-
-  for (expected, output) in [("YES", "ye"), ("É", "é"), ("k", "\u{212a}"), ("YES", "1")] {
-    expect in_any_case(expected, output, kind) == :different_word
-  }
-}
-
-test "the bytes beside A to Z have no case, and nor have those past ASCII" {
-  byte = u8(each(0x10, 0x40, 0x5b, 0xc1, 0xda))
-  expect in_any_case([byte], [byte + 0x20]) == :different_word
-}
-
-test "ignoring case changes nothing for numbers, or for text" {
-  expect in_any_case("1e3", each("1E3", "1000")) is none
-  expect in_any_case("1e3", each("NAN", "Inf")) == :not_a_number
-  expect in_any_case(each("YES", "1E3"), each("yes", "1e3"), :text) == :different_word
 }
 
 test "NaN and infinity don't fit real or integer, and other words do" {

@@ -1,4 +1,4 @@
-// How far an output's token may be from the answer's.
+// How far an output's number may be from a decimal of the answer.
 
 import big
 import ./distance { in_units }
@@ -24,33 +24,7 @@ pub Limit is FromText {
   }
 }
 
-// The limits are for decimals, and `ignores_case` is for words.
-pub data Tolerance {
-  absolute: Limit = Limit.zero(),
-  relative: Limit = Limit.zero(),
-  ignores_case: Bool = false,
-}
-
-// Whether the output is the expected word, in a case that's allowed.
-pub spec fn Tolerance.covers_word(self, expected: [u8], output: [u8]) -> Bool {
-  expected == output or (@ignores_case and is_same_but_for_case(expected, output))
-}
-
-// Whether this is `strict` with case ignored.
-pub spec fn Tolerance.is_caseless_form_of(self, strict: Tolerance) -> Bool {
-  @ignores_case and @absolute == strict.absolute and @relative == strict.relative
-}
-
-// Wherever the bytes differ, they're the two cases of a letter from A to Z.
-pub spec fn is_same_but_for_case(a: [u8], b: [u8]) -> Bool {
-  a.size == b.size and every at in 0..a.size {
-    a[at] == b[at] or is_capital_of(a[at], b[at]) or is_capital_of(b[at], a[at])
-  }
-}
-
-spec fn is_capital_of(capital: u8, small: u8) -> Bool {
-  'A' <= capital <= 'Z' and Int(capital) - 'A' == Int(small) - 'a'
-}
+pub data Tolerance { absolute: Limit = Limit.zero(), relative: Limit = Limit.zero() }
 
 // The relative tolerance times the size of the expected answer.
 pub fn Tolerance.relative_to(self, expected: Number) -> Number {

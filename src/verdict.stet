@@ -16,10 +16,7 @@ pub spec fn meets_rules(answer: Answer, output: Document) -> Bool {
 
 // Ignoring case never rejects an output that passes without it, in either order.
 pub proof fn ignoring_case_only_permits_more(strict: Answer, lenient: Answer, output: Document) {
-  require lenient.document == strict.document
-  require lenient.rules.tolerance.is_caseless_form_of(strict.rules.tolerance)
-  require lenient.rules.allows_any_order == strict.rules.allows_any_order
-  require lenient.rules.layout == strict.rules.layout
+  require lenient.is_caseless_form_of(strict)
   claim if meets_rules(strict, output) { meets_rules(lenient, output) }
 
   any_order.ignoring_case_keeps_pairs(strict, lenient, output)

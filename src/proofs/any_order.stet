@@ -105,7 +105,7 @@ proof fn Comparison.every_token_is_matched(
 spec fn Comparison.has_no_stray_word(self, line: Line) -> Bool {
   line.end() <= @output.token_count() and every j in line.first..line.end() {
     number.is_number(@output.token(j)) or any i in 0..@answer.token_count() {
-      @answer.rules.tolerance.covers_word(@answer.token(i), @output.token(j))
+      word.is_same(@answer.token(i), @output.token(j), @answer.rules.ignores_case)
     }
   }
 }
@@ -157,8 +157,7 @@ pub proof fn pairing_takes_as_many_tokens(answer: Answer, output: Document) {
 
 // Lines that match still do once case is ignored, so the same pairing serves.
 pub proof fn ignoring_case_keeps_pairs(strict: Answer, lenient: Answer, output: Document) {
-  require lenient.document == strict.document, lenient.rules.layout == strict.rules.layout
-  require lenient.rules.tolerance.is_caseless_form_of(strict.rules.tolerance)
+  require lenient.is_caseless_form_of(strict)
   claim if heads_match(strict, output) { heads_match(lenient, output) }
   claim if can_be_paired(strict, output) { can_be_paired(lenient, output) }
 

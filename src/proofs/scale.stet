@@ -7,16 +7,15 @@ pub proof fn Scale.reading_keeps_matches(
   want: Value,
   got: Value,
   output: [u8],
-  kind: Kind,
-  tolerance: Tolerance,
+  criteria: Criteria,
 ) {
-  require @suits(want, tolerance), @is_reading(got, output, kind, tolerance)
-  claim want.accepts(got, tolerance) == want.accepts_token(output, kind, tolerance)
+  require @suits(want, criteria.tolerance), @is_reading(got, output, criteria)
+  claim want.accepts(got, criteria.tolerance) == want.accepts_token(output, criteria)
 
-  if not got.is_of(output, kind, tolerance)
+  if not got.is_of(output, criteria)
       and got is :decimal(short)
       and number.value_of(output) is some(long) {
-    @alike_match_alike(want, short, long, tolerance)
+    @alike_match_alike(want, short, long, criteria.tolerance)
   }
 }
 

@@ -16,15 +16,10 @@ pub fn Number.negated(self) -> Number {
   Number { coefficient: @coefficient.neg(), exponent: @exponent }
 }
 
-// Reads a finite decimal, such as -12, 1.50, .5, 5. or 6.02E+23, and nothing else.
-pub fn parse(token: [u8]) -> Number? {
+// What a token is worth, if it's a number. A match is stated with this and not with `parse`, since
+// a long token is never parsed in full, and a proof can't suppose that such a call would return.
+pub spec fn value_of(token: [u8]) -> Number? {
   claim (result is not none) == is_number(token)
-  claim result == value_of(token) by {
-    if result is some(read) and value_of(token) is some(value) {
-      read.coefficient.equals_by_value(value.coefficient)
-      read.exponent.equals_by_value(value.exponent)
-    }
-  }
 
   // No word is a number, so nor is any spelling of NaN or infinity, or one in hexadecimal.
   claim if result is not none {
@@ -36,6 +31,19 @@ pub fn parse(token: [u8]) -> Number? {
     result is some(number)
       and number.coefficient.value() == integer_value(token)
       and number.exponent.value() == 0
+  }
+
+  numeral = try Numeral.of(token)
+  numeral.value()
+}
+
+// Reads a finite decimal, such as -12, 1.50, .5, 5. or 6.02E+23, and nothing else.
+pub fn parse(token: [u8]) -> Number? {
+  claim result == value_of(token) by {
+    if result is some(read) and value_of(token) is some(value) {
+      read.coefficient.equals_by_value(value.coefficient)
+      read.exponent.equals_by_value(value.exponent)
+    }
   }
 
   numeral = try Numeral.of(token)
@@ -81,6 +89,20 @@ pub spec fn Numeral.spells(self, number: Number) -> Bool {
 
 pub spec fn Numeral.exponent_value(self) -> Int {
   if @exponent is some(exponent) { integer_value(exponent) } else { 0 }
+}
+
+pub spec fn Numeral.value(self) -> Number {
+  opaque
+
+  claim @spells(result)
+
+  proof digits_are_bounded(@digits)
+  proof digits_are_bounded(without_sign(@exponent else []))
+
+  Number {
+    coefficient: integer_of(signed_value(@is_negative, @digits), @digits.size),
+    exponent: integer_of(@exponent_value() - @places, without_sign(@exponent else []).size),
+  }
 }
 
 pub fn Numeral.number(self) -> Number {

@@ -1,34 +1,6 @@
-// What a run of digits is worth, and why every token that's a number has a value.
+// What a run of digits is worth, and why it always fits in an Integer.
 
 part of number
-
-// What `parse` returns. Claims about code that doesn't parse all of a token need this, since a
-// proof can't suppose that a call which is never made would return.
-pub spec fn value_of(token: [u8]) -> Number? {
-  claim (result is not none) == is_number(token)
-  claim if is_integer(token) {
-    result is some(number)
-      and number.coefficient.value() == integer_value(token)
-      and number.exponent.value() == 0
-  }
-
-  numeral = try Numeral.of(token)
-  numeral.value()
-}
-
-pub spec fn Numeral.value(self) -> Number {
-  opaque
-
-  claim @spells(result)
-
-  proof digits_are_bounded(@digits)
-  proof digits_are_bounded(without_sign(@exponent else []))
-
-  Number {
-    coefficient: integer_of(signed_value(@is_negative, @digits), @digits.size),
-    exponent: integer_of(@exponent_value() - @places, without_sign(@exponent else []).size),
-  }
-}
 
 // An Integer has room for `size` digits, give or take a count of places.
 spec fn integer_of(n: Int, size: Size) -> Integer {

@@ -137,60 +137,64 @@ pub spec fn is_match(expected: [u8], output: [u8], criteria: Criteria) -> Bool {
 
 // Returns why the output's token doesn't match, or none if it does.
 pub fn mismatch(expected: [u8], output: [u8], criteria: Criteria) -> Mismatch? {
-  spec kind = criteria.kind
   claim (result is none) == is_match(expected, output, criteria)
 
-  // A decimal answer is matched up to and at the tolerance, and never beyond it.
-  claim if kind.makes_decimal(expected)
-      and number.parse(expected) is some(want)
-      and number.parse(output) is some(got)
-      and criteria.tolerance.allows(want, got) returns is_allowed {
-    (result is none) == is_allowed
-  }
-
-  // Integers match in value at any length, whatever the tolerance.
-  claim if kind is :integer | :auto and number.is_integer(expected) and number.is_integer(output) {
-    (result is none) == (number.integer_value(expected) == number.integer_value(output))
-  }
-
-  // The same goes for an integer whose answer or output has a point or an exponent.
-  claim if kind.makes_integer(expected)
-      and number.parse(expected) is some(want)
-      and number.parse(output) is some(got)
-      and distance.compare(want, got) returns order {
-    (result is none) == (order == 0)
-  }
-
   // Text is matched by its bytes, whatever number they may spell.
-  claim if kind is :text {
+  claim if criteria.kind is :text {
     result == if expected == output { none } else { some(:different_word) }
   }
 
-  // What isn't a finite number never matches a numeric answer, and a word matches only itself,
-  // in any case if that's ignored.
-  claim if not number.is_number(expected) or not number.is_number(output) {
-    (result is none)
-      == if kind is not :text and criteria.ignores_case and not number.is_number(expected) {
-        word.is_same_but_for_case(expected, output)
-      } else {
-        expected == output
-      }
-  }
-
-  // That includes a malformed number, such as 1.2.3, -, e5 or 1e+.
-  claim if kind is not :text and number.is_number(expected) and not number.is_number(output) {
+  // Nobody passes for a number by printing "nan", "inf" or a malformed one, such as 1.2.3 or 1e+.
+  claim if criteria.kind is not :text
+      and number.is_number(expected)
+      and not number.is_number(output) {
     result == :not_a_number
-  }
-
-  // Nobody passes by printing "nan" or "inf", in any spelling.
-  claim if number.parse(expected) is not none and (output.has('n') or output.has('N')) {
-    result == if kind is :text { Mismatch.different_word } else { Mismatch.not_a_number }
   }
 
   // Most tokens are the same as the answer's, and then needn't be read as numbers.
   if expected == output { return none }
   want = Value.of(expected, criteria)
   want.mismatch(scale.read_against(want, output, criteria), criteria.tolerance)
+}
+
+// A decimal answer is matched up to and at the tolerance, and never beyond it.
+pub proof fn decimals_match_up_to_the_tolerance(expected: [u8], output: [u8], criteria: Criteria) {
+  require criteria.kind.makes_decimal(expected)
+  claim if number.parse(expected) is some(want)
+      and number.parse(output) is some(got)
+      and criteria.tolerance.allows(want, got) returns is_allowed {
+    is_match(expected, output, criteria) == is_allowed
+  }
+}
+
+// Integers match in value at any length, whatever the tolerance.
+pub proof fn integers_match_in_value(expected: [u8], output: [u8], criteria: Criteria) {
+  spec matches = is_match(expected, output, criteria)
+  claim if criteria.kind is :integer | :auto
+      and number.is_integer(expected)
+      and number.is_integer(output) {
+    matches == (number.integer_value(expected) == number.integer_value(output))
+  }
+
+  // The same goes for an integer whose answer or output has a point or an exponent.
+  claim if criteria.kind.makes_integer(expected)
+      and number.parse(expected) is some(want)
+      and number.parse(output) is some(got)
+      and distance.compare(want, got) returns order {
+    matches == (order == 0)
+  }
+}
+
+// What isn't a finite number never matches a numeric answer, and a word matches only itself, in any
+// case if that's ignored.
+pub proof fn words_match_only_themselves(expected: [u8], output: [u8], criteria: Criteria) {
+  require not number.is_number(expected) or not number.is_number(output)
+  claim is_match(expected, output, criteria)
+    == if criteria.kind is not :text and criteria.ignores_case and not number.is_number(expected) {
+      word.is_same_but_for_case(expected, output)
+    } else {
+      expected == output
+    }
 }
 
 pub proof fn values_match_as_tokens(expected: [u8], want: Value, output: [u8], criteria: Criteria) {

@@ -56,6 +56,8 @@ fn Scale.widen(edit self, number: Number) {
   claim @holds(number)
   claim @finest.value() <= (old @finest).value() and @top.value() >= (old @top).value()
 
+  // `top` only has to be high enough. A number has no more digits than bits, and its bits can be
+  // counted without writing it out.
   top = number.exponent.add_int(number.coefficient.magnitude.bit_length())
   if top.compare(@top) > 0 { @top = top }
   if number.exponent.compare(@finest) < 0 { @finest = number.exponent }
@@ -111,14 +113,16 @@ fn Scale.stand_in(self, numeral: Numeral) -> Number {
   digits = number.without_leading_zeros(numeral.digits)
   if digits.is_empty() { return Number(0) }
 
-  // An exponent past `reach` puts all the digits above `top` or below `unit`, as `reach` does.
+  // Every edge is a whole count of 10^`unit`, and smaller in size than 10^`ceiling`.
   unit = @finest.mul_int(2)
-  top = @top.mul_int(2).add_int(1)
-  reach = top.sub(unit).add_int(numeral.places).add_int(digits.size)
+  ceiling = @top.mul_int(2).add_int(1)
+
+  // An exponent past `reach` puts all the digits above `ceiling` or below `unit`, as `reach` does.
+  reach = ceiling.sub(unit).add_int(numeral.places).add_int(digits.size)
   exponent = numeral.exponent_up_to(reach).sub_int(numeral.places)
 
-  if exponent.add_int(digits.size).compare(top) > 0 {
-    too_large = Number { coefficient: number.signed(numeral.is_negative, "1"), exponent: top }
+  if exponent.add_int(digits.size).compare(ceiling) > 0 {
+    too_large = Number { coefficient: number.signed(numeral.is_negative, "1"), exponent: ceiling }
     proof digits_outgrow(got, too_large, numeral.is_negative, digits)
     proof @too_large_is_alike(too_large, got)
     return too_large

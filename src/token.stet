@@ -39,10 +39,10 @@ pub fn Kind.admits(self, token: [u8]) -> Bool {
 }
 
 fn is_nan_or_infinity(token: [u8]) -> Bool {
-  word = if token is ['+' | '-', ..] { token[1..] } else { token }
-  word.equals_no_case_ascii("nan")
-    or word.equals_no_case_ascii("inf")
-    or word.equals_no_case_ascii("infinity")
+  (_, unsigned) = number.cut_sign(token)
+  unsigned.equals_no_case_ascii("nan")
+    or unsigned.equals_no_case_ascii("inf")
+    or unsigned.equals_no_case_ascii("infinity")
 }
 
 // All that decides which tokens match one of the answer's.

@@ -28,11 +28,12 @@ pub fn Answer.token(self, index: Size) -> [u8] { @document.token(index) }
 
 pub fn Answer.lines(self) -> List<Line> { @document.lines() }
 
+// What the token at `index` is matched by.
 pub fn Answer.criteria(self, index: Size) -> Criteria { @rules.criteria(@kinds[index]) }
 
 // Whether an output's token matches the one at `index`.
 pub spec fn Answer.is_matched(self, index: Size, output: [u8]) -> Bool {
-  token.is_match(@token(index), output, @criteria(index))
+  token.is_match(@token(index), output, @rules.criteria(@kinds[index]))
 }
 
 // Returns why an output's token doesn't match the one at `index`, or none if it does.

@@ -13,6 +13,10 @@ pub data Rules {
 
 // What a token of this kind is matched by.
 pub fn Rules.criteria(self, kind: Kind) -> Criteria {
+  // The claims about verdicts call this too, so they wouldn't notice if it dropped a rule.
+  claim result.kind == kind and result.tolerance == @tolerance
+  claim result.ignores_case == @ignores_case
+
   Criteria { kind, tolerance: @tolerance, ignores_case: @ignores_case }
 }
 

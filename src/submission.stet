@@ -24,9 +24,12 @@ pub fn Outcome.of(answer: Answer, output: Document) -> Outcome {
 
   // As above, a change is explained from what the rejecting checker found.
   claim if result is :now_fails(cause) {
-    verdict.by_new_checker(answer, output) is some(difference)
-      and cause
-        == explain.difference(answer, output, blame.lost_verdict(answer, output, difference))
+    any blame.lost_verdict(expected, got, found) returned blamed {
+      expected == answer
+        and got == output
+        and verdict.by_new_checker(answer, output) == some(found)
+        and cause == explain.difference(answer, output, blamed)
+    }
   }
 
   if verdict.by_old_checker(answer, output) is some(at) {

@@ -31,13 +31,16 @@ None.
 - A message shows 48 bytes of a long token, around where it first differs. Where case is ignored, a word is shown around its first difference in more than case, if it has one.
 - Only the first token that doesn't fit its column is reported.
 - In any order, `check` points to the leftover line that's most like the first expected line with no partner. But an output that doesn't match the heads gets the message that it would get in order, and a runaway that does is blamed on its first token past the answer's count.
-- A runaway isn't read to its end, so a program that pipes it to `check` finds the pipe closed.
+- For a lost verdict, `rejudge` points to a token that doesn't match the one in the same position of the answer. But if that token's line matches a whole line of the answer below the heads, it gives `check`'s message, even one that says a token is missing or extra.
+- Where the old checker stopped at a word whose case is ignored, `rejudge` gives the reason "the same word in another case".
+- A program that pipes a runaway to `check` finds the pipe closed.
 
 ### Rejudging
 - Past verdicts are worked out by the old C module, with the problem's tolerances, always in order, and with no kinds, heads or `ignore-case`. A verdict that a judge changed by hand isn't seen, nor is a crash or a timeout after the right output was printed.
 - `rejudge` stops with no report at a problem with no rules.txt or no tests, a wrong or repeated rule, an output for an unknown problem or test, an answer or output where a folder belongs or in a folder too deep, or a link that has to be followed and leads out of its folder. It passes over hidden files and folders, and files with other endings.
-- An a.out above an attempt, or a folder of that name in one, isn't a compiled program, so it's refused.
-- A link in a problem's folder is refused if it leaves the contest's folder, even to come back. A link that's an answer or rules.txt is refused if it leaves the problem's folder in that way.
+- A file named exactly a.out, in or below an attempt, is taken for a compiled program and passed over, unless the problem has a test named `a`. An a.out above an attempt, or a folder of that name in one, is refused.
+- Two names are spellings of one if they're the same in NFC, as 민수 is from a Mac and from Windows. To get a report, merge the two folders, or keep just one of the two tests.
+- At any depth in a problem's folder, a link that isn't hidden is refused if it leads to a folder, out of the problem's folder or nowhere. So is one that leaves the contest's folder and comes back, or an answer or rules.txt that leaves the problem's folder in that way.
 - A link to another attempt, such as `latest`, is one more submission.
 
 ### Borderline outputs

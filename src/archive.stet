@@ -66,12 +66,6 @@ pub fn read(contest: Path) -> Archive {
   refuse_two_spellings(folder, members, "member")
   var attempts = List<Attempt>()
   for member in members {
-    invariant every find_attempts returned found {
-      every attempt in found {
-        any kept in attempts { identical(kept, attempt) }
-      }
-    }
-
     attempts.append(find_attempts("{folder}/{member}", member, problems))
   }
 

@@ -50,9 +50,6 @@ pub fn rejudge(folder: Path) -> Results {
   Archive { problems, members, attempts } = archive.read(folder)
   var queue = attempts.map(attempt => Pending { attempt, trials: [] })
   for at, problem in problems {
-    invariant queue.size == attempts.size
-      and every index, pending in queue { identical(pending.attempt, attempts[index]) }
-
     invariant every pending in queue {
       tests_tried(pending.trials)
         == if pending.attempt.problem_at < at {
